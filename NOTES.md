@@ -1,0 +1,17 @@
+# Notes
+
+## Open questions
+- **What is a rotation's saving measured against?** We take it to be the size of the training
+  recording, in real encoded bytes, with the rotations that were chosen before it. A rotation isn't
+  judged again once later ones have been built on it.
+- **How wide may the declared range be?** The spec doesn't say. We allow any range of 32-bit readings
+  with up to 2^20 values (a full turn in thousandths of a degree fits), on 1 to 255 channels. That is
+  what 32-bit arithmetic can rotate without overflow. A wider one is refused when it's declared.
+
+## Rules that must always hold
+1. Every reading that I encode comes back exactly, even at the sensor's limits.
+2. No intermediate value overflows while my readings are in the range that I declared.
+3. A rotation is kept only if it saves more bytes on my training recording than it takes to describe.
+4. A reading outside the declared range is refused, and never quietly changed.
+5. A damaged recording is refused, and no bytes can crash the decoder.
+6. Decoding uses only integers, so a recording reads the same on every machine.
