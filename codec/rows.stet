@@ -1,0 +1,15 @@
+// A recording is worked on in short blocks of frames. A block has one row for each channel, so that
+// a loop over time becomes vector instructions, and the whole block stays in the fastest cache.
+
+pub const block_frames = 64
+
+// One channel's values in one block.
+pub type Row = [i32; block_frames]
+
+// How many of a row's values are in use. Only a recording's last block can be short.
+pub type FrameCount = Int where 1 <= it <= block_frames
+
+// No value in a row is further from 0 than this, before or after any rotation.
+pub const max_magnitude = 1 << 23
+
+pub spec fn is_bounded(value: Int) -> Bool { -max_magnitude <= value <= max_magnitude }
