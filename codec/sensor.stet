@@ -1,0 +1,102 @@
+// What a caller declares about their readings, and the way from those readings to rows and back.
+
+import ./rows { Row, block_frames }
+
+// A rotation names each of its channels in one byte.
+pub const max_channels = 255
+
+// Readings of 20 bits leave room for the rotations to gather every channel's motion into one.
+pub const max_values = 1 << 20
+
+pub type ChannelCount = Int where 1 <= it <= max_channels
+
+// Each frame has one reading for each channel, and every reading is from `low` to `high`.
+pub data Sensor { channels: ChannelCount, low: i32, high: i32 }
+  where 0 <= Int(high) - low < max_values
+
+pub type InvalidSensor = channel_count | empty_range | range_too_wide
+
+InvalidSensor is Shown {
+  fn text(self) -> Text {
+    match self {
+      :channel_count => "a sensor needs from 1 to {max_channels} channels"
+      :empty_range => "a sensor's lowest reading can't be above its highest"
+      :range_too_wide => "a sensor's range can have at most {max_values} values"
+    }
+  }
+}
+
+// Frames and channels are counted from 0.
+pub type InvalidReadings = incomplete_frame | out_of_range(frame: Int, channel: Int)
+
+InvalidReadings is Shown {
+  fn text(self) -> Text {
+    match self {
+      :incomplete_frame => "the last frame lacks some of its readings"
+      :out_of_range(frame, channel) =>
+        "the reading in frame {frame}, channel {channel} is outside the sensor's range"
+    }
+  }
+}
+
+pub fn Sensor.new(channels: Int, low: i32, high: i32) -> Sensor fails InvalidSensor {
+  count = ChannelCount.of(channels) else fail :channel_count
+  if low > high { fail :empty_range }
+  if Int(high) - low >= max_values { fail :range_too_wide }
+  Sensor { channels: count, low, high }
+}
+
+// Rows hold each reading's distance from this, so only the range's width matters to them.
+pub fn Sensor.center(self) -> i32 { i32(@low + @radius()) }
+
+// The furthest that a reading can be from the center.
+pub fn Sensor.radius(self) -> Int { (Int(@high) - @low + 1) / 2 }
+
+pub simd fn Sensor.covers(self, readings: [i32]) -> Bool {
+  claim result == readings.all(reading => @low <= reading <= @high)
+
+  var lowest = @low, highest = @high
+  for reading in readings {
+    lowest = min(lowest, reading)
+    highest = max(highest, reading)
+  }
+
+  lowest == @low and highest == @high
+}
+
+pub fn Sensor.validate(self, readings: [i32]) fails InvalidReadings {
+  claim succeeds
+    == (readings.size % @channels == 0 and readings.all(reading => @low <= reading <= @high))
+
+  if readings.size % @channels != 0 { fail :incomplete_frame }
+  if @covers(readings) { return }
+  at = readings.find_where(reading => not (@low <= reading <= @high)) else never
+  fail :out_of_range(at / @channels, at % @channels)
+}
+
+pub fn Sensor.empty_block(self) -> List<Row> { List.filled(@channels, [i32(0); block_frames]) }
+
+// Fills a block from up to 64 frames of valid readings. The rest of each row is set to 0.
+pub fn Sensor.load_block(self, readings: [i32], edit block: [Row]) {
+  require block.size == @channels, readings.size <= block_frames * @channels
+
+  center = @center()
+  frames = readings.size / @channels
+  for channel in 0..@channels {
+    edit row = block[channel]
+    for frame in 0..frames { row[frame] = readings[frame * @channels + channel] - center }
+    row[frames..].fill(0)
+  }
+}
+
+// Undoes `load_block`. A value that `load_block` can't give becomes a reading that's out of range,
+// even if its sum wraps.
+pub fn Sensor.store_block(self, block: [Row], edit readings: [i32]) {
+  require block.size == @channels, readings.size <= block_frames * @channels
+
+  center = @center()
+  for frame in 0..readings.size / @channels {
+    edit target = readings[frame * @channels..][..block.size]
+    for channel in 0..block.size { target[channel] = block[channel][frame] +% center }
+  }
+}
