@@ -1,0 +1,38 @@
+import ./rows { block_frames, max_magnitude }
+
+type RotationOfFour = Rotation where it.second < 4
+
+test "combining undoes separating" (rotations: List<RotationOfFour>, original: [Row; 4]) {
+  model = Model.from_rotations(Sensor(4, 0, 4095), rotations) else panic("the model is valid")
+  var block = copy original
+  separate(model, edit block)
+  combine(model, edit block)
+  expect block == original
+}
+
+test "a model can't name a missing channel, or have more rotations than there is room for" {
+  sensor = Sensor(24, 0, 1_048_575)
+  rotation = Rotation { first: 0, second: 23, angle: 50 }
+  room = max_rotations(sensor)
+  expect room >= 24 * 23 / 2  // That many can turn 24 channels in any direction.
+  expect Model.from_rotations(sensor, List.filled(room, rotation)) is not none
+  expect Model.from_rotations(sensor, List.filled(room + 1, rotation)) is none
+  expect Model.from_rotations(sensor, [Rotation { ..rotation, second: 24 }]) is none
+}
+
+test "128 joints at the limit of a wide range can be gathered into one channel" {
+  var rotations = List<Rotation>()
+  for level in 0..7 {
+    for pair in 0..(64 >> level) {
+      first = pair << (level + 1)
+      rotations.push(Rotation { first: u8(first), second: u8(first + (1 << level)), angle: 106 })
+    }
+  }
+
+  model = Model.from_rotations(Sensor(128, 0, 800_000), rotations) else panic("there is room")
+  var block = List.filled(128, [i32(400_000); block_frames])
+  separate(model, edit block)
+  expect 4_500_000 <= block[0][0] <= max_magnitude  // That is about the square root of 128 times.
+  combine(model, edit block)
+  expect block.all(row => row.all(value => value == 400_000))
+}
