@@ -1,0 +1,97 @@
+// Predicts each value of a row from the ones before it, and keeps only the differences, which are
+// called residuals.
+//
+// Every predictor follows a running average. One that averages the values suits a channel that
+// holds little but noise. One that averages the steps between values suits a moving one.
+
+import arrays
+import ./rows { FrameCount, Row, block_frames }
+
+// The average has a window of 2^shift frames. A recording names a predictor by its position here.
+pub table Predictor | follows_steps: Bool | shift: Shift {
+  level_1           | false               | 0
+  level_2           | false               | 1
+  level_4           | false               | 2
+  level_16          | false               | 4
+  trend_1           | true                | 0
+  trend_2           | true                | 1
+  trend_4           | true                | 2
+  trend_8           | true                | 3
+}
+
+pub type Shift = i32 where 0 <= it <= 4
+
+const predictor_count = 8
+
+// The table's columns, laid out to be loaded as vectors.
+const lane_follows_steps: [Bool; predictor_count] =
+  arrays.map(Predictor.all, predictor => predictor.follows_steps)
+
+const lane_shifts: [Shift; predictor_count] =
+  arrays.map(Predictor.all, predictor => predictor.shift)
+
+// Finds the predictor with the smallest total error on a row's first `count` values, and writes its
+// residuals, followed by zeros. `before` is the same channel's row in the block before.
+pub simd fn predict(before: Row, row: Row, count: FrameCount, edit residuals: Row) -> Predictor {
+  // The predictors run side by side, one in each lane.
+  var sums = [i32(0); predictor_count], errors = [u32(0); predictor_count]
+  for lane in 0..predictor_count { sums[lane] = starting_sum(before, Predictor.all[lane]) }
+
+  var trials = [[i32(0); predictor_count]; block_frames], previous = before[block_frames - 1]
+  for frame in 0..count {
+    value = row[frame]
+    var misses = [i32(0); predictor_count]
+    for lane in 0..predictor_count {
+      target = if lane_follows_steps[lane] { value -% previous } else { value }
+      misses[lane] = target -% (sums[lane] >> lane_shifts[lane])
+      sums[lane] +%= misses[lane]
+      errors[lane] +%= misses[lane].abs()
+    }
+
+    trials[frame] = misses
+    previous = value
+  }
+
+  var best = 0
+  for lane in 1..predictor_count {
+    if errors[lane] < errors[best] { best = lane }
+  }
+
+  for frame in 0..block_frames { residuals[frame] = trials[frame][best] }
+  Predictor.all[best]
+}
+
+// Undoes `predict`. On entry `row` is the row before, and it becomes the new one, followed by
+// zeros. The sums wrap so that forged residuals can't cause a panic.
+pub simd fn restore(edit row: Row, predictor: Predictor, residuals: Row, count: FrameCount) {
+  shift = predictor.shift
+  var sum = starting_sum(row, predictor)
+  if predictor.follows_steps {
+    var value = row[block_frames - 1]
+    for frame in 0..count {
+      value +%= (sum >> shift) +% residuals[frame]
+      sum +%= residuals[frame]
+      row[frame] = value
+    }
+  } else {
+    for frame in 0..count {
+      row[frame] = (sum >> shift) +% residuals[frame]
+      sum +%= residuals[frame]
+    }
+  }
+
+  row[count..].fill(0)
+}
+
+// An average is kept as a sum over its window, with half a window added to round it. It starts from
+// the end of the row before, so that any predictor can follow any other.
+inline fn starting_sum(before: Row, predictor: Predictor) -> i32 {
+  window = 1 << Int(predictor.shift)
+  var sum = i32(window / 2)
+  if predictor.follows_steps {
+    return sum +% before[block_frames - 1] -% before[block_frames - 1 - window]
+  }
+
+  for value in before[block_frames - window..] { sum +%= value }
+  sum
+}
