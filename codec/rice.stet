@@ -1,0 +1,152 @@
+// Rice codes for one row of residuals, laid out so that they can be read without a branch for each.
+//
+// The residuals 0, -1, 1, -2, 2… have the codes 0, 1, 2, 3, 4… Each code is split into its k low
+// bits and a quotient, and a row of n is written as:
+//
+//   k planes   each has one of the low bits of all n codes, and the highest plane comes first
+//   quotients  for each, that many 0 bits and then a 1 bit. Together they take at most 32 bytes
+//
+// Bits fill a byte from its lowest. Each plane, and the last quotient, is padded to a whole byte.
+
+import arrays
+import masks
+
+import ./rows { FrameCount, Row, block_frames }
+
+pub const max_low_bits = 30
+pub type LowBits = Int where 0 <= it <= max_low_bits
+
+// A row of zeros takes no bytes, so a hand that keeps still costs almost nothing.
+pub type Coding = all_zero | rice(LowBits)
+
+pub data Plan { coding: Coding, size: Size }
+
+// With this limit, the position of any bit among a row's quotients fits in a byte.
+const max_quotient_bytes = 32
+
+// Chooses how to code a row, and says how many bytes that takes. Past `count`, it must hold zeros.
+pub simd fn plan(residuals: Row, count: FrameCount) -> Plan {
+  var total = 0
+  for residual in residuals { total += to_code(residual) }
+  if total == 0 { return Plan { coding: :all_zero, size: 0 } }
+
+  // With this many low bits the quotients average at most 3, which keeps them within their limit.
+  var low_bits = 0
+  while low_bits < max_low_bits and total >> low_bits > 3 * count { low_bits += 1 }
+
+  var size = coded_size(residuals, count, low_bits)
+  while low_bits < max_low_bits {
+    next_size = coded_size(residuals, count, low_bits + 1)
+    if next_size > size { break }
+    low_bits += 1
+    size = next_size
+  }
+
+  Plan { coding: :rice(low_bits), size }
+}
+
+inline fn coded_size(residuals: Row, count: FrameCount, low_bits: LowBits) -> Size {
+  var zeros = u32(0)  // `plan` only asks where this comes to at most 192.
+  for residual in residuals { zeros +%= to_code(residual) >> low_bits }
+  low_bits * plane_size(count) + (count + zeros).ceil_div(8)
+}
+
+// Writes a row with the coding that `plan` chose for it.
+pub simd fn write(residuals: Row, count: FrameCount, coding: Coding, edit output: List<u8>) {
+  :rice(low_bits) = coding else return
+  var codes = [u32(0); block_frames]
+  for frame in 0..block_frames { codes[frame] = to_code(residuals[frame]) }
+
+  for bit in reverse 0..low_bits {
+    plane = masks.bitmask_x64(frame => (codes[frame] >> bit) & 1 == 1)
+    output.extend(plane.le_bytes()[..plane_size(count)])
+  }
+
+  var word = u64(0), used = 0
+  for code in codes[..count] {
+    used += code >> low_bits
+    while used >= 64 {
+      output.put_le64(word)
+      word = 0
+      used -= 64
+    }
+
+    word |= u64(1) << used
+    used += 1
+  }
+
+  output.extend(word.le_bytes()[..used.ceil_div(8)])
+}
+
+// Reads `count` residuals from the start of the input, and returns how many bytes they took.
+// Returns none if the input is too short or isn't in this format. The rest of the row is
+// unspecified.
+pub simd fn read(input: [u8], count: FrameCount, coding: Coding, edit residuals: Row) -> Size? {
+  claim if result is some(size) { size <= input.size }
+
+  :rice(low_bits) = coding else {
+    residuals.fill(0)
+    return 0
+  }
+
+  planes_size = low_bits * plane_size(count)
+  if planes_size > input.size { return none }
+  var codes = [u32(0); block_frames]
+  quotients_size = try read_quotients(input[planes_size..], count, edit codes)
+  for index in 0..low_bits {
+    plane = input[index * plane_size(count)..].load_le64_padded()
+    (early, late) = (u32.wrap(plane), u32(plane >> 32))
+    for frame in 0..32 { codes[frame] = (codes[frame] <<% 1) | ((early >> frame) & 1) }
+    for frame in 0..32 {
+      codes[32 + frame] = (codes[32 + frame] <<% 1) | ((late >> frame) & 1)
+    }
+  }
+
+  for frame in 0..block_frames { residuals[frame] = from_code(codes[frame]) }
+  planes_size + quotients_size
+}
+
+// Lists where the 1 bits are, a byte at a time. The quotients are the gaps between them.
+inline fn read_quotients(
+  input: [u8],
+  count: FrameCount,
+  edit quotients: [u32; block_frames],
+) -> Size? {
+  // The first stands for a 1 bit at position -1, and the last eight are room for a whole store.
+  var ones = [u8(255); 1 + block_frames + 8]
+  var found = 0, size = 0
+  available = min(input.size, max_quotient_bytes)
+  while found < count {
+    if size >= available { return none }
+    byte = input[size]
+    ones.store_le64(1 + found, ones_in_byte[byte] + u64(size) * 0x0808_0808_0808_0808)
+    found += byte.count_ones()
+    size += 1
+  }
+
+  if found > count { return none }
+  for frame in 0..block_frames { quotients[frame] = u32(ones[frame + 1] -% ones[frame] -% 1) }
+  size
+}
+
+// For each byte, the positions of its 1 bits, one in each byte of a word and lowest first.
+const ones_in_byte: [u64; 256] = arrays.filled_by(byte => positions_of_ones(u8(byte)))
+
+fn positions_of_ones(byte: u8) -> u64 {
+  var positions = u64(0)
+  for bit in reverse 0..8 {
+    if (byte >> bit) & 1 == 1 { positions = (positions <<% 8) | u64(bit) }
+  }
+
+  positions
+}
+
+fn plane_size(count: FrameCount) -> Size { (count + 7) / 8 }
+
+inline fn to_code(residual: i32) -> u32 {
+  claim from_code(result) == residual by bits
+
+  (u32.wrap(residual) <<% 1) ^ u32.wrap(residual >> 31)
+}
+
+inline fn from_code(code: u32) -> i32 { i32.wrap((code >> 1) ^ (u32(0) -% (code & 1))) }
