@@ -1,0 +1,65 @@
+import random
+
+fn sealed(contents: [u8]) -> List<u8> { concat([contents, crc.crc32(0, contents).le_bytes()]) }
+
+fn sample() -> List<u8> {
+  rotations = [
+    Rotation { first: 0, second: 2, angle: 106 },
+    Rotation { first: 1, second: 2, angle: -9 },
+  ]
+  model = Model.from_rotations(Sensor(3, -100, 900), rotations) else panic("the model is valid")
+  encode(model, List.filled_by(3 * 70, at => i32(4 * at + at * at % 7)))
+}
+
+// Two channels from 0 to 100, and one rotation of 45 degrees.
+const header: List<u8> = concat(["HMT1", [2, 0, 0, 0, 0, 100, 0, 0, 0, 1, 0, 0, 1, 106]])
+
+test "the format, worked by hand" {
+  // Centered on 50 and rotated, the frames are (14, 0) and (15, 0). So the first row has the codes
+  // 0 and 2, with no low bits, and the second is all zero.
+  encoded = sealed(header + [2, 28, 0, 0, 0b100_1, 31])
+  recording = decode(encoded)
+  expect recording.readings == [60, 60, 60, 61]
+  expect encode(recording.model, recording.readings) == encoded
+  expect encode(recording.model, []) == sealed(header + [0])
+}
+
+test "a recording that's cut short, extended or changed in any bit is refused" {
+  encoded = sample()
+  expect decode(encoded) succeeds
+  expect decode("RIFF and more") fails :unknown_format
+  expect decode(encoded + [0]) fails :wrong_checksum
+  for size in 0..encoded.size { expect decode(encoded[..size]) fails }
+  for bit in 0..8 * encoded.size {
+    var damaged = copy encoded
+    damaged[bit / 8] ^= u8(1) << (bit % 8)
+    expect decode(damaged) fails
+  }
+}
+
+test "an impossible model is refused" {
+  // No channels, a range that's empty or too wide, a bad pair of channels, and too large an angle.
+  (at, byte) = each((4, 0), (5, 101), (11, 16), (15, 1), (16, 2), (17, 107))
+  var contents = header + [0]
+  contents[at] = u8(byte)
+  expect decode(sealed(contents)) fails :malformed
+}
+
+test "impossible frames are refused" {
+  expect decode(sealed(header + [1, 0, 0, 31, 31])).readings == [50, 50]
+  expect decode(sealed(header + [1, 0, 0, 31])) fails :malformed
+  expect decode(sealed(header + [1, 0, 0, 31, 31, 0])) fails :malformed
+
+  // The first gives readings above 100, and the second says that it has 2^49 frames.
+  expect decode(sealed(header + [1, 200, 1, 0, 31, 31])) fails :malformed
+  expect decode(sealed(header + List.filled(7, u8(128)) + [1, 0, 0, 31, 31])) fails :malformed
+}
+
+test "a forgery is refused, or gives readings in its sensor's range" (seed: u32) {
+  var rng = random.new(seed), contents = sample()
+  contents.truncate(contents.size - checksum_size)
+  for _ in 0..=rng.below(4) { contents[rng.below(contents.size)] = u8(rng.below(256)) }
+  recording = decode(sealed(contents)) catch _ { return }
+  sensor = recording.model.sensor
+  expect recording.readings.all(reading => sensor.low <= reading <= sensor.high)
+}

@@ -1,0 +1,85 @@
+import random { Rng }
+
+import ./codec/headroom
+
+type Motion = still | wandering | noise | slamming
+type Placement = lowest | around_zero | highest
+type Channels = Int where 1 <= it <= 5
+type Frames = Int where 0 <= it <= 200
+type Bits = Int where 0 <= it <= 20
+
+data Session {
+  channels: Channels,
+  frames: Frames,
+  bits: Bits,
+  placement: Placement,
+  motion: Motion,
+  seed: u32,
+}
+
+fn Session.sensor(self) -> Sensor {
+  span = i32((1 << @bits) - 1)
+  low = match @placement {
+    :lowest => i32.min_value()
+    :around_zero => -span / 2
+    :highest => i32.max_value() - span
+  }
+
+  Sensor(@channels, low, low + span)
+}
+
+fn record(sensor: Sensor, frames: Int, motion: Motion, edit rng: Rng) -> List<i32> {
+  var position = rng.between(sensor.low, sensor.high)
+  List.filled_by(frames * sensor.channels, _ => {
+    position = match motion {
+      :still => position
+      :wandering => (position + rng.between(-40, 40)).clamp(sensor.low, sensor.high)
+      :noise => rng.between(sensor.low, sensor.high)
+      :slamming => if rng.chance(0.5) { sensor.low } else { sensor.high }
+    }
+
+    i32(position)
+  })
+}
+
+fn random_model(sensor: Sensor, count: Int, edit rng: Rng) -> Model {
+  if sensor.channels == 1 { return Model.untrained(sensor) }
+  rotations = List.filled_by(count, _ => {
+    second = rng.between(1, sensor.channels - 1)
+    Rotation {
+      first: u8(rng.below(second)),
+      second: u8(second),
+      angle: i32(rng.between(-106, 106)),
+    }
+  })
+
+  Model.from_rotations(sensor, rotations) else panic("the test asked for too many rotations")
+}
+
+test "every reading returns exactly, whatever the model" (session: Session, rotations: u8) {
+  var rng = random.new(session.seed)
+  model = random_model(session.sensor(), rotations, edit rng)
+  readings = record(model.sensor, session.frames, session.motion, edit rng)
+  expect decode(encode(model, readings)) == Recording { model, readings }
+}
+
+test "the limits of the widest sensor return, through the most rotations, at a block's edges" {
+  var rng = random.new(1)
+  sensor = Sensor(each(2, 24, 255), 0, 1_048_575)
+  model = random_model(sensor, headroom.max_rotations(sensor), edit rng)
+  readings = record(sensor, each(0, 1, 63, 64, 65, 128), :slamming, edit rng)
+  expect decode(encode(model, readings)).readings == readings
+}
+
+test "readings that don't fit the sensor aren't encoded" {
+  model = Model.untrained(Sensor(2, 0, 4095))
+  expect encode(model, [0, 4095, 0, 4096]) fails :out_of_range(1, 1)
+  expect encode(model, [-1, 0]) fails :out_of_range(0, 0)
+  expect encode(model, [1, 2, 3]) fails :incomplete_frame
+}
+
+test "a still hand takes one byte for each channel of each block" {
+  model = Model.untrained(Sensor(24, 0, 4095))
+  short = encode(model, List.filled(24 * 64 * 2, i32(900)))
+  expect encode(model, List.filled(24 * 64 * 12, i32(900))).size == short.size + 24 * 10
+}
