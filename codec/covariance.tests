@@ -1,0 +1,25 @@
+// The second joint moves half as far as the first, the third mirrors the first, and the last is
+// still.
+fn coupled_joints() -> Covariance {
+  readings = [0, 30, 10, 80, 20].flat_map(x => copy [i32(2 * x), i32(x + 500), i32(-2 * x), 7][..])
+  Covariance.measure(readings, 4, 1)
+}
+
+test "joints that move together are found, with the angle between them" {
+  covariance = coupled_joints()
+  expect covariance.coupling(0, 1) == 1.0 and covariance.coupling(0, 3) == 0.0
+  expect covariance.separating_angle(0, 1) == 60  // 26.6 degrees, whose tangent is a half.
+  expect covariance.separating_angle(0, 2) == -106
+  expect covariance.separating_angle(0, 3) == 0
+}
+
+test "the suggested rotation moves the shared motion into one channel" {
+  var covariance = coupled_joints()
+  covariance.rotate(Rotation { first: 0, second: 1, angle: 60 })
+  expect covariance.products[1][1] < covariance.products[0][0] / 10_000.0
+  expect covariance.separating_angle(0, 1) == 0
+}
+
+test "a recording that's shorter than the lag suggests nothing" {
+  expect Covariance.measure([1, 2, 3, 4], 2, 8).coupling(0, 1) == 0.0
+}
