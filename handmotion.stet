@@ -9,6 +9,7 @@ pub module
 import ./codec/format
 import ./codec/model as models
 import ./codec/sensor as sensors
+import ./codec/training
 import ./codec/lifting
 
 pub type Angle = lifting.Angle
@@ -28,6 +29,11 @@ pub type Recording = format.Recording
 pub type InvalidSensor = sensors.InvalidSensor
 pub type InvalidReadings = sensors.InvalidReadings
 pub type Damaged = format.Damaged
+
+// Learns rotations from a recording. Each one saves more bytes there than it takes to describe.
+pub fn train(sensor: Sensor, readings: [i32]) -> Model fails InvalidReadings {
+  training.train(sensor, readings)
+}
 
 // Encodes any readings that fit the model's sensor. The result includes the model.
 pub fn encode(model: Model, readings: [i32]) -> List<u8> fails InvalidReadings {

@@ -4,21 +4,27 @@
 import ./lifting { Angle, max_angle }
 import ./model { Rotation }
 
-// For each pair of channels, the sum of the products of their changes.
+// For each pair of channels, the sum of the products of their accelerations.
 pub type Covariance { products: List<List<F64>> }
 
-// Measures the changes across `lag` frames, in valid readings.
+// Measures valid readings, by comparing frames that are `lag` apart. It looks at accelerations
+// because prediction already removes a joint's position and any steady speed.
 pub simd fn Covariance.measure(readings: [i32], channels: Size, lag: Size) -> Covariance {
   var products = List.filled(channels, List.filled(channels, 0.0))
-  var changes = List.filled(channels, 0.0)
-  for frame in lag..readings.size / channels {
+  var accelerations = List.filled(channels, 0.0)
+  for frame in 2 * lag..readings.size / channels {
     now = readings[frame * channels..][..channels]
     earlier = readings[(frame - lag) * channels..][..channels]
-    for channel in 0..channels { changes[channel] = F64(now[channel]) - F64(earlier[channel]) }
+    earliest = readings[(frame - 2 * lag) * channels..][..channels]
     for channel in 0..channels {
-      change = changes[channel]
+      accelerations[channel] =
+        F64(now[channel]) - 2.0 * F64(earlier[channel]) + F64(earliest[channel])
+    }
+
+    for channel in 0..channels {
+      acceleration = accelerations[channel]
       edit sums = products[channel][..channels]
-      for other in 0..channels { sums[other] += change * changes[other] }
+      for other in 0..channels { sums[other] += acceleration * accelerations[other] }
     }
   }
 

@@ -29,6 +29,9 @@ const magic = "HMT1"
 const checksum_size = 4
 const all_zero_mark = 31
 
+// The bytes that it takes to describe one rotation.
+pub const rotation_size = 3
+
 pub data Recording { model: Model, readings: List<i32> }
 
 // A recording that's `malformed` has the right checksum, but can't have come from `encode`.
@@ -146,6 +149,27 @@ fn read_frames(edit input: Cursor, model: Model) -> List<i32> {
   }
 
   readings
+}
+
+// The bytes that `encode` spends on one channel, given its row from each block.
+pub fn channel_size(rows: [Row], frames: Size) -> Size {
+  require rows.size == frames.ceil_div(block_frames)
+
+  if frames == 0 { return 0 }
+  var first_value = List<u8>()
+  leb128.put_zigzag(edit first_value, rows[0][0])
+
+  var size = first_value.size
+  var before = [rows[0][0]; block_frames]
+  var residuals = [i32(0); block_frames]
+  for index, row in rows {
+    count = min(block_frames, frames - index * block_frames)
+    _ = prediction.predict(before, row, count, edit residuals)
+    size += 1 + rice.plan(residuals, count).size
+    before = row
+  }
+
+  size
 }
 
 fn write_row(before: Row, row: Row, count: FrameCount, edit output: List<u8>) {
