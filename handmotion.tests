@@ -1,6 +1,8 @@
 import random { Rng }
 
 import ./codec/headroom
+import ./demo/glove { Hand }
+import ./tests/plain_decoder
 
 type Motion = still | wandering | noise | slamming
 type Placement = lowest | around_zero | highest
@@ -56,11 +58,17 @@ fn random_model(sensor: Sensor, count: Int, edit rng: Rng) -> Model {
   Model.from_rotations(sensor, rotations) else panic("the test asked for too many rotations")
 }
 
+fn expect_round_trip(model: Model, readings: [i32]) {
+  encoded = encode(model, readings)
+  expect decode(encoded) == Recording { model, readings }
+  expect plain_decoder.decode(encoded) == readings
+}
+
 test "every reading returns exactly, whatever the model" (session: Session, rotations: u8) {
   var rng = random.new(session.seed)
   model = random_model(session.sensor(), rotations, edit rng)
   readings = record(model.sensor, session.frames, session.motion, edit rng)
-  expect decode(encode(model, readings)) == Recording { model, readings }
+  expect_round_trip(model, readings)
 }
 
 test "the limits of the widest sensor return, through the most rotations, at a block's edges" {
@@ -68,7 +76,25 @@ test "the limits of the widest sensor return, through the most rotations, at a b
   sensor = Sensor(each(2, 24, 255), 0, 1_048_575)
   model = random_model(sensor, headroom.max_rotations(sensor), edit rng)
   readings = record(sensor, each(0, 1, 63, 64, 65, 128), :slamming, edit rng)
-  expect decode(encode(model, readings)).readings == readings
+  expect_round_trip(model, readings)
+}
+
+test "every joint can jump between the limits at once" {
+  sensor = Sensor(each(24, 100), 0, 1_048_575)
+  period = each(1, 20)
+  readings =
+    List.filled_by(70 * sensor.channels, at => i32(at / sensor.channels / period % 2) * sensor.high)
+  model = train(sensor, readings)
+  expect model.rotations.size >= sensor.channels - 1  // They're all gathered into one channel.
+  expect_round_trip(model, readings)
+}
+
+test "a hand's grasps return, with a model that was saved as an empty recording" {
+  var hand = Hand(2)
+  model = train(Sensor(glove.joints, 0, glove.highest_reading), hand.record(5, 100))
+  saved = encode(model, [])
+  expect decode(saved).model == model
+  expect_round_trip(decode(saved).model, hand.record(10, 100))
 }
 
 test "readings that don't fit the sensor aren't encoded" {
