@@ -6,20 +6,33 @@
 import ./rows { max_magnitude }
 import ./sensor { Sensor }
 
-const max_energy = max_magnitude * max_magnitude
+pub const max_energy = max_magnitude * max_magnitude
 
-// The most energy that one rotation can leave. The fraction covers the error in its sine, and the
-// constant covers its three roundings.
-fn grown(energy: Int) -> Int { energy + energy / 128 + 4096 }
+// The most energy that a frame can have after this many rotations. The fraction covers the error in
+// a rotation's sine, and the constant covers its three roundings, as energy.stet proves.
+pub spec fn energy_limit(sensor: Sensor, rotations: Int) -> Int {
+  claim result >= 0
+
+  if rotations <= 0 { return sensor.channels * (sensor.radius() * sensor.radius()) }
+  before = energy_limit(sensor, rotations - 1)
+  before + before / 128 + 4096
+}
+
+pub spec fn has_room(sensor: Sensor, rotations: Int) -> Bool {
+  every done in 0..=rotations { energy_limit(sensor, done) <= max_energy }
+}
 
 pub fn max_rotations(sensor: Sensor) -> Size {
-  var energy = sensor.channels * sensor.radius() * sensor.radius(), count = 0
-  while grown(energy) <= max_energy {
+  claim has_room(sensor, result)
+
+  var energy = sensor.channels * (sensor.radius() * sensor.radius()), count = 0
+  loop {
+    invariant 4096 * count <= energy <= max_energy
+    invariant energy == energy_limit(sensor, count) and has_room(sensor, count)
     decreases max_energy - energy
 
-    energy = grown(energy)
+    energy += energy / 128 + 4096
+    if energy > max_energy { return count }
     count += 1
   }
-
-  count
 }

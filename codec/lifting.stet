@@ -45,7 +45,22 @@ pub inline fn unrotate(first: i32, second: i32, angle: Angle) -> (i32, i32) {
 }
 
 pub simd fn rotate_rows(edit first: Row, edit second: Row, angle: Angle) {
-  for i in 0..block_frames { (first[i], second[i]) = rotate(first[i], second[i], angle) }
+  claim every i in 0..block_frames {
+    is_rotated(old first[i], old second[i], angle, first[i], second[i])
+  }
+
+  for i in 0..block_frames {
+    invariant every done in 0..i {
+      is_rotated(old first[done], old second[done], angle, first[done], second[done])
+    }
+
+    invariant every left in i..block_frames {
+      first[left] == old first[left] and second[left] == old second[left]
+    }
+
+    proof rotation_is_exact(first[i], second[i], angle)
+    (first[i], second[i]) = rotate(first[i], second[i], angle)
+  }
 }
 
 pub simd fn unrotate_rows(edit first: Row, edit second: Row, angle: Angle) {
@@ -61,17 +76,22 @@ pub spec fn exact_rotation(first: Int, second: Int, angle: Angle) -> (Int, Int) 
 
 pub spec fn exact_scale(value: Int, factor: Int) -> Int { (value * factor + 128).floor_div(256) }
 
+// Whether (x, y) is the exact rotation of (a, b), if those are within `max_magnitude`.
+pub spec fn is_rotated(a: Int, b: Int, angle: Angle, x: Int, y: Int) -> Bool {
+  if is_bounded(a) and is_bounded(b) { (x, y) == exact_rotation(a, b, angle) }
+}
+
 pub proof fn rotation_is_reversible(first: i32, second: i32, angle: Angle) {
   spec rotated = rotate(first, second, angle)
   claim unrotate(rotated.0, rotated.1, angle) == (first, second)
 }
 
 pub proof fn rotation_is_exact(first: i32, second: i32, angle: Angle) {
-  require is_bounded(first), is_bounded(second)
+  spec rotated = rotate(first, second, angle)
 
-  claim rotate(first, second, angle).0 == exact_rotation(first, second, angle).0
-  claim rotate(first, second, angle).1 == exact_rotation(first, second, angle).1
+  claim is_rotated(first, second, angle, rotated.0, rotated.1)
 
+  if not (is_bounded(first) and is_bounded(second)) { return }
   spec sheared = first + exact_scale(second, angle)
   spec new_second = second - exact_scale(sheared, sine_of(angle))
   product_is_within(second, 1 << 23, angle, max_angle)
@@ -79,7 +99,7 @@ pub proof fn rotation_is_exact(first: i32, second: i32, angle: Angle) {
   product_is_within(new_second, 1 << 24, angle, max_angle)
 }
 
-proof fn product_is_within(a: Int, a_limit: Int, b: Int, b_limit: Int) {
+pub proof fn product_is_within(a: Int, a_limit: Int, b: Int, b_limit: Int) {
   require -a_limit <= a <= a_limit, -b_limit <= b <= b_limit
 
   claim -a_limit * b_limit <= a * b <= a_limit * b_limit
