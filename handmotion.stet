@@ -7,21 +7,19 @@
 pub module
 
 import ./codec/format
+import ./codec/lifting
 import ./codec/model as models
 import ./codec/sensor as sensors
 import ./codec/training
-import ./codec/lifting
-
-pub type Angle = lifting.Angle
-
-pub type ChannelCount = sensors.ChannelCount
 
 // `Sensor(channels, low, high)` declares how many joints are recorded, and their range.
 pub type Sensor = sensors.Sensor
+pub type ChannelCount = sensors.ChannelCount
 
 // A sensor, and the rotations that separate its channels.
 pub type Model = models.Model
 pub type Rotation = models.Rotation
+pub type Angle = lifting.Angle
 
 // Decoded readings, and the model that they were encoded with.
 pub type Recording = format.Recording
@@ -32,13 +30,22 @@ pub type Damaged = format.Damaged
 
 // Learns rotations from a recording. Each one saves more bytes there than it takes to describe.
 pub fn train(sensor: Sensor, readings: [i32]) -> Model fails InvalidReadings {
+  claim succeeds == sensors.are_valid(sensor, readings)
+
   training.train(sensor, readings)
 }
 
 // Encodes any readings that fit the model's sensor. The result includes the model.
 pub fn encode(model: Model, readings: [i32]) -> List<u8> fails InvalidReadings {
+  claim succeeds == sensors.are_valid(model.sensor, readings)
+
   format.encode(model, readings)
 }
 
 // Returns exactly what was encoded. One byte can stand for at most 64 readings.
-pub fn decode(encoded: [u8]) -> Recording fails Damaged { format.decode(encoded) }
+pub fn decode(encoded: [u8]) -> Recording fails Damaged {
+  claim never panics
+  claim terminates
+
+  format.decode(encoded)
+}

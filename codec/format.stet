@@ -18,12 +18,12 @@ import crc
 import cursor { Cursor }
 import leb128
 
+import ./lifting { Angle }
 import ./model { Model, Rotation, combine, separate }
 import ./prediction { Predictor }
 import ./rice { Coding }
 import ./rows { FrameCount, Row, block_frames }
 import ./sensor { InvalidReadings, Sensor }
-import ./lifting { Angle }
 
 const magic = "HMT1"
 const checksum_size = 4

@@ -64,9 +64,13 @@ pub simd fn Sensor.covers(self, readings: [i32]) -> Bool {
   lowest == @low and highest == @high
 }
 
+pub spec fn are_valid(sensor: Sensor, readings: [i32]) -> Bool {
+  readings.size % sensor.channels == 0
+    and every reading in readings { sensor.low <= reading <= sensor.high }
+}
+
 pub fn Sensor.validate(self, readings: [i32]) fails InvalidReadings {
-  claim succeeds
-    == (readings.size % @channels == 0 and readings.all(reading => @low <= reading <= @high))
+  claim succeeds == are_valid(self, readings)
 
   if readings.size % @channels != 0 { fail :incomplete_frame }
   if @covers(readings) { return }
