@@ -89,4 +89,4 @@ proof fn square_of_nearby(value: Int, unrounded: Int, distance: Int) {
   product_is_within(error, distance * unit, error, distance * unit)
 }
 
-pub proof fn square_is_nonnegative(a: Int) { claim a * a >= 0 }
+proof fn square_is_nonnegative(a: Int) { claim a * a >= 0 }

@@ -23,7 +23,7 @@ import ./model { Model, Rotation, combine, separate }
 import ./prediction { Predictor }
 import ./rice { Coding }
 import ./rows { FrameCount, Row, block_frames }
-import ./sensor { InvalidReadings, Sensor }
+import ./sensor { InvalidReadings, Sensor, is_centered }
 
 const magic = "HMT1"
 const checksum_size = 4
@@ -57,11 +57,18 @@ pub fn encode(model: Model, readings: [i32]) -> List<u8> fails InvalidReadings {
   var block = sensor.empty_block(), before = sensor.empty_block()
   block_size = block_frames * sensor.channels
   for start in 0..readings.size by block_size {
+    invariant every row in before { prediction.is_row_bounded(row) }
+
     frames = readings[start..].first_items(block_size)
     sensor.load_block(frames, edit block)
+
+    // This is what `separate` needs to be free of overflow.
+    prove is_centered(sensor, block)
     separate(model, edit block)
     if start == 0 {
       for channel, row in block {
+        invariant every earlier in before { prediction.is_row_bounded(earlier) }
+
         leb128.put_zigzag(edit output, row[0])
         before[channel].fill(row[0])
       }
@@ -173,6 +180,8 @@ pub fn channel_size(rows: [Row], frames: Size) -> Size {
 }
 
 fn write_row(before: Row, row: Row, count: FrameCount, edit output: List<u8>) {
+  proved require prediction.is_row_bounded(before) and prediction.is_row_bounded(row)
+
   var residuals = [i32(0); block_frames]
   predictor = prediction.predict(before, row, count, edit residuals)
   coding = rice.plan(residuals, count).coding

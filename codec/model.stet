@@ -2,11 +2,11 @@
 
 part model_bounds
 
-import ./energy { rotation_adds_little, square_is_nonnegative }
+import ./energy { rotation_adds_little }
 import ./headroom { energy_limit, has_room, max_energy, max_rotations }
 import ./lifting { Angle, exact_rotation, product_is_within }
 import ./rows { Row, block_frames, is_bounded, max_magnitude }
-import ./sensor { Sensor }
+import ./sensor { Sensor, is_centered }
 
 pub data Rotation { first: u8, second: u8, angle: Angle } where first < second
 
@@ -53,13 +53,6 @@ pub simd fn combine(model: Model, edit block: [Row]) {
     block.edit_two(rotation.first, rotation.second, (first, second) => {
       lifting.unrotate_rows(edit first, edit second, rotation.angle)
     })
-  }
-}
-
-// Whether a block could hold readings from the sensor, less its center.
-pub spec fn is_centered(sensor: Sensor, block: [Row]) -> Bool {
-  every channel in 0..block.size {
-    every frame in 0..block_frames { -sensor.radius() <= block[channel][frame] <= sensor.radius() }
   }
 }
 

@@ -5,7 +5,7 @@
 // holds little but noise. One that averages the steps between values suits a moving one.
 
 import arrays
-import ./rows { FrameCount, Row, block_frames }
+import ./rows { FrameCount, Row, block_frames, is_bounded, max_magnitude }
 
 // The average has a window of 2^shift frames. A recording names a predictor by its position here.
 pub table Predictor | follows_steps: Bool | shift: Shift {
@@ -33,15 +33,54 @@ const lane_shifts: [Shift; predictor_count] =
 // Finds the predictor with the smallest total error on a row's first `count` values, and writes its
 // residuals, followed by zeros. `before` is the same channel's row in the block before.
 pub simd fn predict(before: Row, row: Row, count: FrameCount, edit residuals: Row) -> Predictor {
+  spec is_in_bounds = is_row_bounded(before) and is_row_bounded(row)
+
+  // The operators wrap for speed, but the residuals are those that unlimited integers give.
+  claim if is_in_bounds {
+    every frame in 0..count {
+      residuals[frame] == exact_residual(before, row, result, frame)
+    }
+  }
+
   // The predictors run side by side, one in each lane.
   var sums = [i32(0); predictor_count], errors = [u32(0); predictor_count]
   for lane in 0..predictor_count { sums[lane] = starting_sum(before, Predictor.all[lane]) }
 
   var trials = [[i32(0); predictor_count]; block_frames], previous = before[block_frames - 1]
   for frame in 0..count {
+    invariant previous == previous_value(before, row, frame)
+    invariant if is_in_bounds {
+      every lane in 0..predictor_count {
+        sums[lane] == exact_sum(before, row, Predictor.all[lane], frame)
+      }
+    }
+
+    invariant if is_in_bounds {
+      every done in 0..frame {
+        every lane in 0..predictor_count {
+          trials[done][lane] == exact_residual(before, row, Predictor.all[lane], done)
+        }
+      }
+    }
+
     value = row[frame]
     var misses = [i32(0); predictor_count]
     for lane in 0..predictor_count {
+      invariant if is_in_bounds {
+        every done in 0..lane {
+          sums[done] == exact_sum(before, row, Predictor.all[done], frame + 1)
+            and misses[done] == exact_residual(before, row, Predictor.all[done], frame)
+        }
+      }
+
+      invariant if is_in_bounds {
+        every left in lane..predictor_count {
+          sums[left] == exact_sum(before, row, Predictor.all[left], frame)
+        }
+      }
+
+      proof lanes_match_table(lane)
+      proof sum_is_bounded(before, row, Predictor.all[lane], frame)
       target = if lane_follows_steps[lane] { value -% previous } else { value }
       misses[lane] = target -% (sums[lane] >> lane_shifts[lane])
       sums[lane] +%= misses[lane]
@@ -86,12 +125,67 @@ pub simd fn restore(edit row: Row, predictor: Predictor, residuals: Row, count: 
 // An average is kept as a sum over its window, with half a window added to round it. It starts from
 // the end of the row before, so that any predictor can follow any other.
 inline fn starting_sum(before: Row, predictor: Predictor) -> i32 {
+  claim if is_row_bounded(before) { is_sum_bounded(result, predictor) }
+
   window = 1 << Int(predictor.shift)
   var sum = i32(window / 2)
   if predictor.follows_steps {
     return sum +% before[block_frames - 1] -% before[block_frames - 1 - window]
   }
 
-  for value in before[block_frames - window..] { sum +%= value }
+  for added, value in before[block_frames - window..] {
+    invariant if is_row_bounded(before) {
+      -added * max_magnitude <= sum - window / 2 <= added * max_magnitude
+    }
+
+    sum +%= value
+  }
+
   sum
+}
+
+pub spec fn is_row_bounded(row: Row) -> Bool {
+  every frame in 0..block_frames { is_bounded(row[frame]) }
+}
+
+// A step between two values can be twice as large as either, and so can the average of the steps.
+spec fn is_sum_bounded(sum: Int, predictor: Predictor) -> Bool {
+  -2 * max_magnitude <= sum >> Int(predictor.shift) <= 2 * max_magnitude
+}
+
+pub spec fn exact_residual(before: Row, row: Row, predictor: Predictor, frame: Int) -> Int {
+  exact_sum(before, row, predictor, frame + 1) - exact_sum(before, row, predictor, frame)
+}
+
+// A predictor's sum after some frames, worked out with unlimited integers.
+spec fn exact_sum(before: Row, row: Row, predictor: Predictor, frames: Int) -> Int {
+  if not (1 <= frames <= block_frames) { return starting_sum(before, predictor) }
+  sum = exact_sum(before, row, predictor, frames - 1)
+  base = if predictor.follows_steps { previous_value(before, row, frames - 1) } else { 0 }
+  sum + (row[frames - 1] - base) - (sum >> Int(predictor.shift))
+}
+
+spec fn previous_value(before: Row, row: Row, frame: Int) -> Int {
+  if 1 <= frame <= block_frames { row[frame - 1] } else { before[block_frames - 1] }
+}
+
+proof fn sum_is_bounded(before: Row, row: Row, predictor: Predictor, frames: Int) {
+  spec sum = exact_sum(before, row, predictor, frames)
+
+  claim if is_row_bounded(before) and is_row_bounded(row) {
+    is_sum_bounded(sum, predictor) and -(1 << 29) <= sum <= 1 << 29
+  } by {
+    cases predictor
+  }
+
+  decreases frames
+
+  if frames > 0 { sum_is_bounded(before, row, predictor, frames - 1) }
+}
+
+proof fn lanes_match_table(lane: Int) {
+  require 0 <= lane < predictor_count
+
+  claim lane_shifts[lane] == Predictor.all[lane].shift by { cases lane }
+  claim lane_follows_steps[lane] == Predictor.all[lane].follows_steps by { cases lane }
 }

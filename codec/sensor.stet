@@ -80,15 +80,35 @@ pub fn Sensor.validate(self, readings: [i32]) fails InvalidReadings {
 
 pub fn Sensor.empty_block(self) -> List<Row> { List.filled(@channels, [i32(0); block_frames]) }
 
+// Whether a block could hold readings from the sensor, less its center.
+pub spec fn is_centered(sensor: Sensor, block: [Row]) -> Bool {
+  every channel in 0..block.size {
+    every frame in 0..block_frames { -sensor.radius() <= block[channel][frame] <= sensor.radius() }
+  }
+}
+
 // Fills a block from up to 64 frames of valid readings. The rest of each row is set to 0.
 pub fn Sensor.load_block(self, readings: [i32], edit block: [Row]) {
   require block.size == @channels, readings.size <= block_frames * @channels
 
+  spec is_in_range = every reading in readings { @low <= reading <= @high }
+
+  claim if is_in_range { is_centered(self, block) }
+
   center = @center()
   frames = readings.size / @channels
   for channel in 0..@channels {
+    invariant if is_in_range { is_centered(self, block[..channel]) }
+
     edit row = block[channel]
-    for frame in 0..frames { row[frame] = readings[frame * @channels + channel] - center }
+    for frame in 0..frames {
+      invariant if is_in_range {
+        every done in 0..frame { -@radius() <= row[done] <= @radius() }
+      }
+
+      row[frame] = readings[frame * @channels + channel] - center
+    }
+
     row[frames..].fill(0)
   }
 }
