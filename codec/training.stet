@@ -58,27 +58,27 @@ fn Search.new(sensor: Sensor, readings: [i32]) -> Search {
   }
 }
 
-// Tries one covariance's suggestions, until every pair that it suggests has been turned down.
+// Tries one covariance's suggestions, until every pair has been turned down.
 fn Search.sweep(edit self, guide: Size, room: Size) {
-  var refused = List.filled(@tracks.size, List.filled(@tracks.size, false))
+  var pairs = List<(u8, u8)>()
+  for first in 0..@tracks.size {
+    for second in first + 1..@tracks.size { pairs.push((u8(first), u8(second))) }
+  }
+
+  sort_weakest_first(edit pairs, @covariances[guide])
   while @rotations.size < room {
-    rotation = suggest(@covariances[guide], refused) else return
-    if not @keep_if_it_pays(rotation) { refused[rotation.first][rotation.second] = true }
+    (first, second) = pairs.last() else return
+    angle = @covariances[guide].separating_angle(first, second)
+    if @keep_if_it_pays(Rotation { first, second, angle }) {
+      sort_weakest_first(edit pairs, @covariances[guide])
+    } else {
+      _ = pairs.pop()
+    }
   }
 }
 
-fn suggest(covariance: Covariance, refused: [List<Bool>]) -> Rotation? {
-  var best: (u8, u8)? = none, strongest = 0.0
-  for first in 0..refused.size {
-    for second in first + 1..refused.size {
-      if refused[first][second] { continue }
-      coupling = covariance.coupling(u8(first), u8(second))
-      if coupling > strongest { (best, strongest) = ((u8(first), u8(second)), coupling) }
-    }
-  }
-
-  (first, second) = try best
-  Rotation { first, second, angle: covariance.separating_angle(first, second) }
+fn sort_weakest_first(edit pairs: [(u8, u8)], covariance: Covariance) {
+  pairs.sort_by(((first, second)) => covariance.coupling(first, second))
 }
 
 fn Search.keep_if_it_pays(edit self, rotation: Rotation) -> Bool {
