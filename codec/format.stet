@@ -23,7 +23,7 @@ import ./model { Model, Rotation, combine, separate }
 import ./prediction { Predictor }
 import ./rice { Coding }
 import ./rows { FrameCount, Row, block_frames }
-import ./sensor { InvalidReadings, Sensor, is_centered }
+import ./sensor { InvalidReadings, Sensor }
 
 const magic = "HMT1"
 const checksum_size = 4
@@ -61,9 +61,6 @@ pub fn encode(model: Model, readings: [i32]) -> List<u8> fails InvalidReadings {
 
     frames = readings[start..].first_items(block_size)
     sensor.load_block(frames, edit block)
-
-    // This is what `separate` needs to be free of overflow.
-    prove is_centered(sensor, block)
     separate(model, edit block)
     if start == 0 {
       for channel, row in block {

@@ -28,15 +28,14 @@ pub fn Model.from_rotations(sensor: Sensor, take rotations: List<Rotation>) -> M
 // Turns a block of joints into a block of separate motions.
 pub simd fn separate(model: Model, edit block: [Row]) {
   require block.size == model.sensor.channels
+  proved require is_centered(model.sensor, block)
 
-  // With readings in range, nothing overflows: each value is the one that unlimited integers give.
-  claim if is_centered(model.sensor, old block) {
-    is_exact(block, old block, model, model.rotations.size)
-  }
+  // Nothing overflows: each value is the one that unlimited integers give.
+  claim is_exact(block, old block, model, model.rotations.size)
 
   proof stays_bounded(old block, model, 0)
   for done, rotation in model.rotations {
-    invariant if is_centered(model.sensor, old block) { is_exact(block, old block, model, done) }
+    invariant is_exact(block, old block, model, done)
 
     proof stays_bounded(old block, model, done + 1)
     block.edit_two(rotation.first, rotation.second, (first, second) => {

@@ -36,3 +36,10 @@ test "128 joints at the limit of a wide range can be gathered into one channel" 
   combine(model, edit block)
   expect block.all(row => row.all(value => value == 400_000))
 }
+
+test "the room for rotations is as documented, and its count always fits the format's two bytes" {
+  expect max_rotations(Sensor(24, 0, 4095)) > 1600
+  expect max_rotations(Sensor(24, 0, 1_048_575)) > 300
+  expect max_rotations(Sensor(255, 0, 1_048_575)) == 0
+  expect max_rotations(Sensor(2, 0, 0)) <= 65_535  // No sensor starts with less energy.
+}
