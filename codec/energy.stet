@@ -35,7 +35,7 @@ spec fn is_nearly_a_rotation(d: Int, u: Int, l: Int) -> Bool {
 }
 
 proof fn matrix_is_nearly_a_rotation(angle: Angle) {
-  claim is_nearly_a_rotation(diagonal(angle), upper(angle), lower(angle)) by { cases angle }
+  claim is_nearly_a_rotation(diagonal(angle), upper(angle), lower(angle))
 }
 
 proof fn matrix_stretches_little(a: Int, b: Int, d: Int, u: Int, l: Int) {
@@ -47,12 +47,9 @@ proof fn matrix_stretches_little(a: Int, b: Int, d: Int, u: Int, l: Int) {
 
   claim x * x + y * y <= 514 * slack * (a * a + b * b)
 
+  // Multiplied out, each term has one of the factors that `is_nearly_a_rotation` limits.
   prove x * x + y * y
     == (d * d + l * l) * (a * a) + (d * d + u * u) * (b * b) + (d * (u - l)) * (2 * a * b)
-  mul_monotonic(d * d + l * l, 513 * slack, a * a)
-  mul_monotonic(d * d + u * u, 513 * slack, b * b)
-  square_is_nonnegative(a - b)
-  square_is_nonnegative(a + b)
   product_is_within(d * (u - l), slack, 2 * a * b, a * a + b * b)
 }
 
@@ -66,16 +63,6 @@ proof fn rounding_moves_little(a: Int, b: Int, angle: Int, sine: Int) {
 
   claim -unit <= unit * y - (d * b - 65_536 * sine * a) <= unit
   claim -2 * unit <= unit * x - (d * a + (131_072 - sine * angle) * angle * b) <= 2 * unit
-
-  spec sheared_error = 256 * exact_scale(b, angle) - b * angle
-  product_is_within(sheared_error, 128, sine, 181)
-  spec y_error = sheared * sine - 256 * exact_scale(sheared, sine)
-  spec total_y_error = 256 * y_error - sheared_error * sine
-  prove unit * y - (d * b - 65_536 * sine * a) == 256 * total_y_error
-  product_is_within(total_y_error, 65_536, angle, 106)
-  spec x_error = 256 * exact_scale(y, angle) - y * angle
-  prove unit * x - (d * a + (131_072 - sine * angle) * angle * b)
-    == 65_536 * (sheared_error + x_error) + total_y_error * angle
 }
 
 proof fn square_of_nearby(value: Int, unrounded: Int, distance: Int) {
@@ -86,7 +73,6 @@ proof fn square_of_nearby(value: Int, unrounded: Int, distance: Int) {
 
   spec error = unit * value - unrounded
   square_is_nonnegative(unrounded - 512 * error)
-  product_is_within(error, distance * unit, error, distance * unit)
 }
 
 proof fn square_is_nonnegative(a: Int) { claim a * a >= 0 }

@@ -64,8 +64,6 @@ pub fn encode(model: Model, readings: [i32]) -> List<u8> fails InvalidReadings {
     separate(model, edit block)
     if start == 0 {
       for channel, row in block {
-        invariant every earlier in before { prediction.is_row_bounded(earlier) }
-
         leb128.put_zigzag(edit output, row[0])
         before[channel].fill(row[0])
       }

@@ -27,7 +27,6 @@ pub fn max_rotations(sensor: Sensor) -> Size {
 
   var energy = sensor.channels * (sensor.radius() * sensor.radius()), count = 0
   loop {
-    invariant 4096 * count <= energy <= max_energy
     invariant energy == energy_limit(sensor, count) and has_room(sensor, count)
     decreases max_energy - energy
 

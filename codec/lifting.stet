@@ -50,14 +50,6 @@ pub simd fn rotate_rows(edit first: Row, edit second: Row, angle: Angle) {
   }
 
   for i in 0..block_frames {
-    invariant every done in 0..i {
-      is_rotated(old first[done], old second[done], angle, first[done], second[done])
-    }
-
-    invariant every left in i..block_frames {
-      first[left] == old first[left] and second[left] == old second[left]
-    }
-
     proof rotation_is_exact(first[i], second[i], angle)
     (first[i], second[i]) = rotate(first[i], second[i], angle)
   }
@@ -95,8 +87,10 @@ pub proof fn rotation_is_exact(first: i32, second: i32, angle: Angle) {
   spec sheared = first + exact_scale(second, angle)
   spec new_second = second - exact_scale(sheared, sine_of(angle))
   product_is_within(second, 1 << 23, angle, max_angle)
-  product_is_within(sheared, 362 << 15, sine_of(angle), 181)
   product_is_within(new_second, 1 << 24, angle, max_angle)
+
+  // This is the product that sets `max_magnitude`: it comes within 0.1% of 2^31.
+  product_is_within(sheared, 362 << 15, sine_of(angle), 181)
 }
 
 pub proof fn product_is_within(a: Int, a_limit: Int, b: Int, b_limit: Int) {

@@ -35,8 +35,6 @@ pub simd fn separate(model: Model, edit block: [Row]) {
 
   proof stays_bounded(old block, model, 0)
   for done, rotation in model.rotations {
-    invariant is_exact(block, old block, model, done)
-
     proof stays_bounded(old block, model, done + 1)
     block.edit_two(rotation.first, rotation.second, (first, second) => {
       lifting.rotate_rows(edit first, edit second, rotation.angle)

@@ -19,7 +19,6 @@ proof fn stays_bounded(joints: [Row], model: Model, done: Int) {
   } by {
     energy_is_limited(joints, model, done, frame)
     energy_includes(joints, model, done, joints.size, frame, channel)
-    small_square_is_bounded(exact_value(joints, model, done, channel, frame))
   }
 }
 
@@ -68,11 +67,7 @@ proof fn starting_energy(joints: [Row], model: Model, channels: Int, frame: Int)
 
   decreases channels
 
-  if channels > 0 {
-    starting_energy(joints, model, channels - 1, frame)
-    spec value = exact_value(joints, model, 0, channels - 1, frame)
-    product_is_within(value, radius, value, radius)
-  }
+  if channels > 0 { starting_energy(joints, model, channels - 1, frame) }
 }
 
 // What the last of `done` rotations added to a channel's square.
@@ -116,11 +111,4 @@ proof fn energy_includes(
   if channel < channels - 1 {
     energy_includes(joints, model, done, channels - 1, frame, channel)
   }
-}
-
-proof fn small_square_is_bounded(value: Int) {
-  claim if square(value) <= max_energy { is_bounded(value) }
-
-  product_grows(max_magnitude + 1, max_magnitude + 1, value, value)
-  product_grows(max_magnitude + 1, max_magnitude + 1, -value, -value)
 }

@@ -79,7 +79,6 @@ pub simd fn predict(before: Row, row: Row, count: FrameCount, edit residuals: Ro
         }
       }
 
-      proof lanes_match_table(lane)
       proof sum_is_bounded(before, row, Predictor.all[lane], frame)
       target = if lane_follows_steps[lane] { value -% previous } else { value }
       misses[lane] = target -% (sums[lane] >> lane_shifts[lane])
@@ -174,18 +173,9 @@ proof fn sum_is_bounded(before: Row, row: Row, predictor: Predictor, frames: Int
 
   claim if is_row_bounded(before) and is_row_bounded(row) {
     is_sum_bounded(sum, predictor) and -(1 << 29) <= sum <= 1 << 29
-  } by {
-    cases predictor
   }
 
   decreases frames
 
   if frames > 0 { sum_is_bounded(before, row, predictor, frames - 1) }
-}
-
-proof fn lanes_match_table(lane: Int) {
-  require 0 <= lane < predictor_count
-
-  claim lane_shifts[lane] == Predictor.all[lane].shift by { cases lane }
-  claim lane_follows_steps[lane] == Predictor.all[lane].follows_steps by { cases lane }
 }

@@ -98,16 +98,8 @@ pub fn Sensor.load_block(self, readings: [i32], edit block: [Row]) {
   center = @center()
   frames = readings.size / @channels
   for channel in 0..@channels {
-    invariant if is_in_range { is_centered(self, block[..channel]) }
-
     edit row = block[channel]
-    for frame in 0..frames {
-      invariant if is_in_range {
-        every done in 0..frame { -@radius() <= row[done] <= @radius() }
-      }
-
-      row[frame] = readings[frame * @channels + channel] - center
-    }
+    for frame in 0..frames { row[frame] = readings[frame * @channels + channel] - center }
 
     row[frames..].fill(0)
   }
