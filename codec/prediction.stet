@@ -4,7 +4,6 @@
 // Every predictor follows a running average. One that averages the values suits a channel that
 // holds little but noise. One that averages the steps between values suits a moving one.
 
-import arrays
 import ./rows { FrameCount, Row, block_frames, is_bounded, max_magnitude }
 
 // The average has a window of 2^shift frames. A recording names a predictor by its position here.
@@ -24,11 +23,19 @@ pub type Shift = i32 where 0 <= it <= 4
 const predictor_count = 8
 
 // The table's columns, laid out to be loaded as vectors.
-const lane_follows_steps: [Bool; predictor_count] =
-  arrays.map(Predictor.all, predictor => predictor.follows_steps)
+data Lanes { follows_steps: [Bool; predictor_count], shifts: [Shift; predictor_count] }
 
-const lane_shifts: [Shift; predictor_count] =
-  arrays.map(Predictor.all, predictor => predictor.shift)
+const lanes = lay_out_lanes()
+
+fn lay_out_lanes() -> Lanes {
+  var columns = Lanes { follows_steps: [false; predictor_count], shifts: [0; predictor_count] }
+  for lane, predictor in Predictor.all {
+    columns.follows_steps[lane] = predictor.follows_steps
+    columns.shifts[lane] = predictor.shift
+  }
+
+  columns
+}
 
 // Finds the predictor with the smallest total error on a row's first `count` values, and writes its
 // residuals, followed by zeros. `before` is the same channel's row in the block before.
@@ -80,8 +87,8 @@ pub simd fn predict(before: Row, row: Row, count: FrameCount, edit residuals: Ro
       }
 
       proof sum_is_bounded(before, row, Predictor.all[lane], frame)
-      target = if lane_follows_steps[lane] { value -% previous } else { value }
-      misses[lane] = target -% (sums[lane] >> lane_shifts[lane])
+      target = if lanes.follows_steps[lane] { value -% previous } else { value }
+      misses[lane] = target -% (sums[lane] >> lanes.shifts[lane])
       sums[lane] +%= misses[lane]
       errors[lane] +%= misses[lane].abs()
     }

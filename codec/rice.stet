@@ -8,7 +8,6 @@
 //
 // Bits fill a byte from its lowest. Each plane, and the last quotient, is padded to a whole byte.
 
-import arrays
 import masks
 
 import ./rows { FrameCount, Row, block_frames }
@@ -130,15 +129,17 @@ inline fn read_quotients(
 }
 
 // For each byte, the positions of its 1 bits, one in each byte of a word and lowest first.
-const ones_in_byte: [u64; 256] = arrays.filled_by(byte => positions_of_ones(u8(byte)))
+const ones_in_byte = list_ones_in_bytes()
 
-fn positions_of_ones(byte: u8) -> u64 {
-  var positions = u64(0)
-  for bit in reverse 0..8 {
-    if (byte >> bit) & 1 == 1 { positions = (positions <<% 8) | u64(bit) }
+fn list_ones_in_bytes() -> [u64; 256] {
+  var words = [u64(0); 256]
+  for byte in 0..256 {
+    for bit in reverse 0..8 {
+      if (byte >> bit) & 1 == 1 { words[byte] = (words[byte] <<% 8) | u64(bit) }
+    }
   }
 
-  positions
+  words
 }
 
 fn plane_size(count: FrameCount) -> Size { (count + 7) / 8 }
