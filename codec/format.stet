@@ -23,7 +23,7 @@ import ./model { Model, Rotation, combine, separate }
 import ./prediction { Predictor }
 import ./rice { Coding }
 import ./rows { FrameCount, Row, block_frames }
-import ./sensor { InvalidReadings, Sensor }
+import ./sensor { InvalidReadings, Sensor, is_centered }
 
 const magic = "HMT1"
 const checksum_size = 4
@@ -48,6 +48,9 @@ Damaged is Shown {
 }
 
 pub fn encode(model: Model, readings: [i32]) -> List<u8> fails InvalidReadings {
+  // This is what `separate` needs to be free of overflow.
+  claim before separate(applied, joints) { is_centered(applied.sensor, joints) }
+
   sensor = model.sensor
   sensor.validate(readings)
   var output = copy magic.bytes

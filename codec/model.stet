@@ -28,10 +28,11 @@ pub fn Model.from_rotations(sensor: Sensor, take rotations: List<Rotation>) -> M
 // Turns a block of joints into a block of separate motions.
 pub simd fn separate(model: Model, edit block: [Row]) {
   require block.size == model.sensor.channels
-  proved require is_centered(model.sensor, block)
 
-  // Nothing overflows: each value is the one that unlimited integers give.
-  claim is_exact(block, old block, model, model.rotations.size)
+  // With readings in range, nothing overflows: each value is the one that unlimited integers give.
+  claim if is_centered(model.sensor, old block) {
+    is_exact(block, old block, model, model.rotations.size)
+  }
 
   proof stays_bounded(old block, model, 0)
   for done, rotation in model.rotations {

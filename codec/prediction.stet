@@ -90,7 +90,7 @@ pub simd fn predict(before: Row, row: Row, count: FrameCount, edit residuals: Ro
       target = if lanes.follows_steps[lane] { value -% previous } else { value }
       misses[lane] = target -% (sums[lane] >> lanes.shifts[lane])
       sums[lane] +%= misses[lane]
-      errors[lane] +%= misses[lane].abs()
+      errors[lane] +%= misses[lane].abs()  // A miss is at most 2^25, so 64 of them fit.
     }
 
     trials[frame] = misses
