@@ -109,3 +109,10 @@ test "a still hand takes one byte for each channel of each block" {
   short = encode(model, List.filled(24 * 64 * 2, i32(900)))
   expect encode(model, List.filled(24 * 64 * 12, i32(900))).size == short.size + 24 * 10
 }
+
+test "a refusal says what's wrong" {
+  expect "{InvalidSensor.range_too_wide}" == "a sensor's range can have at most 1048576 values"
+  expect "{InvalidReadings.out_of_range(7, 2)}"
+    == "the reading in frame 7, channel 2 is outside the sensor's range"
+  expect "{Damaged.wrong_checksum}" == "the recording is damaged or incomplete"
+}

@@ -50,6 +50,9 @@ test "impossible frames are refused" {
   expect decode(sealed(header + [1, 0, 0, 31])) fails :malformed
   expect decode(sealed(header + [1, 0, 0, 31, 31, 0])) fails :malformed
 
+  // This one's first value is 2^31.
+  expect decode(sealed(header + [1, 128, 128, 128, 128, 16, 0, 31, 31])) fails :malformed
+
   // The first gives readings above 100, and the second says that it has 2^49 frames.
   expect decode(sealed(header + [1, 200, 1, 0, 31, 31])) fails :malformed
   expect decode(sealed(header + List.filled(7, u8(128)) + [1, 0, 0, 31, 31])) fails :malformed
