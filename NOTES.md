@@ -15,3 +15,14 @@
 4. A reading outside the declared range is refused, and never quietly changed.
 5. A damaged recording is refused, and no bytes can crash the decoder.
 6. Decoding uses only integers, so a recording reads the same on every machine.
+
+## Other rules
+- All channels share one declared range. Joints with different ranges declare one that covers them all.
+- A model has only as many rotations as are sure not to overflow, and training stops there. For 24
+  channels that's over 1,600 at 12 bits and over 300 at 20 bits. For 255 channels of 20 bits it's none.
+- Training is greedy, so its model is good but not the best. It suggests angles with floats, which
+  can affect which model is chosen, and never how a recording decodes.
+- A recording is encoded and decoded whole, in memory. Each block is predicted from the one before it,
+  so decoding can't start in the middle.
+- Readings that are pure noise come out a few percent larger than if they were packed.
+- A recording may have no frames.
