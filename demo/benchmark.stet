@@ -1,35 +1,99 @@
-// Times training, encoding and decoding on an hour of simulated readings.
+// Times the work on a lab's archive, and then on some recordings that are unlike it. Only the
+// package's calls are timed. Each line's checksum covers the encoded bytes, to compare builds.
 
+import crc
 import handmotion { Sensor }
+import random
 
 import ./glove { Hand }
 
-const rounds = 10
+const wearers = 8
+const trials = 300
+const analyses = 20
+const frames_per_second = 100
 
-fn main() {
-  var hand = Hand(1)
-  readings = hand.record(3600, 100)
-
-  start = Clock.monotonic()
-  model = handmotion.train(Sensor(glove.joints, 0, glove.highest_reading), readings)
-  report("train", Clock.monotonic() - start, readings.size)
-
-  var encoding = 1h, decoding = 1h
-  for _ in 0..rounds {
-    started = Clock.monotonic()
-    encoded = handmotion.encode(model, readings)
-    halfway = Clock.monotonic()
-    decoded = handmotion.decode(encoded)
-    decoding = min(decoding, Clock.monotonic() - halfway)
-    encoding = min(encoding, halfway - started)
-    if decoded.readings != readings { panic("the readings changed") }
-  }
-
-  report("encode", encoding, readings.size)
-  report("decode", decoding, readings.size)
+type Totals {
+  training: Duration = 0s,
+  encoding: Duration = 0s,
+  decoding: Duration = 0s,
+  checksum: u32 = 0,
 }
 
-fn report(job: Str, time: Duration, readings: Size) {
-  rate = F64(readings) / time.float_seconds() / 1e6
-  Console.print("{job.pad_end(6)} {time.ms()} ms, or {rate.to_fixed(0)} million readings a second")
+fn main() {
+  sensor = Sensor(glove.joints, 0, glove.highest_reading)
+  var sessions = Totals {}, short = Totals {}
+  for wearer in 1..=wearers {
+    var hand = Hand(wearer, independence: 40.0), rng = random.new(wearer)
+    model = sessions.train(sensor, hand.record(300, frames_per_second))
+    var archive = List<List<u8>>()
+    session = sessions.encode(model, hand.record(3600, frames_per_second))
+    for _ in 0..trials {
+      archive.push(short.encode(model, hand.record(rng.between(3, 10), frames_per_second)))
+    }
+
+    for _ in 0..analyses {
+      sessions.decode(session)
+      for trial in archive { short.decode(trial) }
+    }
+  }
+
+  sessions.report("sessions")
+  short.report("trials")
+  Console.print("the whole archive took {(sessions.total() + short.total()).ms()} ms")
+
+  var hand = Hand(1, independence: 40.0)
+  time_unusual("one frame", sensor, hand.record(1, 10)[..glove.joints], 10_000)
+  time_unusual("25 frames/s", sensor, hand.record(600, 25), 10)
+
+  var rng = random.new(1)
+  noise = List.filled_by(24 * 15_000, _ => i32(rng.below(4096)))
+  time_unusual("pure noise", sensor, noise, 10)
+  time_unusual("one joint", Sensor(1, 0, 4095), noise.map(reading => reading / 256), 10)
+
+  fine = hand.record(150, frames_per_second).map(reading => 256 * reading + i32(rng.below(256)))
+  time_unusual("20 bits", Sensor(glove.joints, 0, 1_048_575), fine, 10)
+}
+
+fn time_unusual(label: Str, sensor: Sensor, readings: [i32], rounds: Size) {
+  var totals = Totals {}
+  for _ in 0..rounds {
+    encoded = totals.encode(totals.train(sensor, readings), readings)
+    for _ in 0..analyses { totals.decode(encoded) }
+  }
+
+  totals.report(label)
+}
+
+fn Totals.train(edit self, sensor: Sensor, readings: [i32]) -> handmotion.Model {
+  start = Clock.monotonic()
+  model = handmotion.train(sensor, readings)
+  @training += Clock.monotonic() - start
+  model
+}
+
+fn Totals.encode(edit self, model: handmotion.Model, readings: [i32]) -> List<u8> {
+  start = Clock.monotonic()
+  encoded = handmotion.encode(model, readings)
+  @encoding += Clock.monotonic() - start
+
+  if handmotion.decode(encoded).readings != readings { panic("the readings changed") }
+  @checksum = crc.crc32c(@checksum, encoded)
+  encoded
+}
+
+fn Totals.decode(edit self, encoded: [u8]) {
+  start = Clock.monotonic()
+  if handmotion.decode(encoded).readings.is_empty() { panic("the readings were lost") }
+  @decoding += Clock.monotonic() - start
+}
+
+fn Totals.total(self) -> Duration { @training + @encoding + @decoding }
+
+fn Totals.report(self, label: Str) {
+  times = "train {column(@training)}, encode {column(@encoding)}, decode {column(@decoding)}"
+  Console.print("{label.pad_end(11)} {times}, checksum {@checksum.hex(8)}")
+}
+
+fn column(time: Duration) -> Text {
+  "{(1000.0 * time.float_seconds()).to_fixed(1).pad_start(6)} ms"
 }

@@ -14,16 +14,17 @@ const noise = 1.5  // The standard deviation of a reading's error.
 // How far a joint turns with each motion, from where it rests.
 type Joint { rest: F64, weights: List<F64> }
 
-pub type Hand { joints: List<Joint>, rng: Rng }
+pub type Hand { joints: List<Joint>, independence: F64, rng: Rng }
 
-pub fn Hand.new(seed: Int) -> Hand {
+// In each grasp, a joint also strays by up to `independence` from where the shared motions put it.
+pub fn Hand.new(seed: Int, independence: F64 = 0.0) -> Hand {
   var rng = random.new(seed)
   anatomy = List.filled_by(joints, _ => Joint {
     rest: 1500.0 + 1000.0 * rng.float(),
     weights: List.filled_by(motions, _ => 500.0 * rng.normal()),
   })
 
-  Hand { joints: anatomy, rng }
+  Hand { joints: anatomy, independence, rng }
 }
 
 // Each call records new grasps by the same hand.
@@ -32,25 +33,35 @@ pub fn Hand.record(edit self, seconds: Size, frames_per_second: Size) -> List<i3
 
   frames = seconds * frames_per_second
   var readings = List<i32>(), grasp = List.filled(motions, 0.0)
+  var strays = List.filled(joints, 0.0)
+  readings.reserve_exact(frames * joints)
   while readings.size < frames * joints {
     next = List.filled_by(motions, _ => 2.0 * @rng.float() - 1.0)
+    next_strays = List.filled_by(joints, _ => @stray())
     reach_frames = @rng.between(50, 120) * frames_per_second / 100
     hold_frames = @rng.between(10, 60) * frames_per_second / 100
     for frame in 0..reach_frames + hold_frames {
       progress = minimum_jerk(min(F64(frame) / F64(reach_frames), 1.0))
       pose = List.filled_by(motions, i => grasp[i] + progress * (next[i] - grasp[i]))
-      for joint in @joints { readings.push(joint.measure(pose, edit @rng)) }
+      for index, joint in @joints {
+        stray = strays[index] + progress * (next_strays[index] - strays[index])
+        reading = joint.measure(pose, stray, edit @rng)
+        if readings.size < frames * joints { readings.push(reading) }
+      }
     }
 
-    grasp = next
+    (grasp, strays) = (next, next_strays)
   }
 
-  readings.truncate(frames * joints)
   readings
 }
 
-fn Joint.measure(self, pose: [F64], edit rng: Rng) -> i32 {
-  var angle = @rest + noise * rng.normal()
+fn Hand.stray(edit self) -> F64 {
+  if @independence == 0.0 { 0.0 } else { @independence * (2.0 * @rng.float() - 1.0) }
+}
+
+fn Joint.measure(self, pose: [F64], stray: F64, edit rng: Rng) -> i32 {
+  var angle = @rest + stray + noise * rng.normal()
   for motion, weight in @weights { angle += weight * pose[motion] }
   i32(angle.round().to_int_clamped(0, highest_reading))
 }
