@@ -22,7 +22,8 @@ pub spec fn has_room(sensor: Sensor, rotations: Int) -> Bool {
   every done in 0..=rotations { energy_limit(sensor, done) <= max_energy }
 }
 
-pub fn max_rotations(sensor: Sensor) -> Size {
+// The most rotations that there's room for. Counting stops early if it reaches `enough`.
+pub fn max_rotations(sensor: Sensor, enough: Size? = none) -> Size {
   claim has_room(sensor, result)
 
   var energy = sensor.channels * (sensor.radius() * sensor.radius()), count = 0
@@ -31,7 +32,7 @@ pub fn max_rotations(sensor: Sensor) -> Size {
     decreases max_energy - energy
 
     energy += energy / 128 + 4096
-    if energy > max_energy { return count }
+    if energy > max_energy or count == enough { return count }
     count += 1
   }
 }

@@ -41,5 +41,7 @@ test "the room for rotations is as documented, and its count always fits the for
   expect max_rotations(Sensor(24, 0, 4095)) > 1600
   expect max_rotations(Sensor(24, 0, 1_048_575)) > 300
   expect max_rotations(Sensor(255, 0, 1_048_575)) == 0
+  expect max_rotations(Sensor(24, 0, 4095), enough: 70) == 70
+  expect max_rotations(Sensor(255, 0, 1_048_575), enough: 70) == 0
   expect max_rotations(Sensor(2, 0, 0)) <= 65_535  // No sensor starts with less energy.
 }
