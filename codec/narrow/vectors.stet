@@ -1,0 +1,42 @@
+// The modules in this folder do the codec's work in 16 bits, which is enough for most sensors, and
+// lets one instruction handle 32 values. They give the same answers as the 32-bit code above them,
+// and leave to it whatever doesn't fit.
+
+pub const lanes = 32
+
+// Unless a comment says otherwise, this is half a block of one channel.
+pub type Vector = [i16; lanes]
+
+// No value after a rotation is further from 0 than this, so the sum or difference of two fits too.
+pub const max_magnitude = (1 << 14) - 1
+
+// A vector is four runs of eight lanes. Moving values within a run is cheap on every processor.
+pub const run = 8
+
+// Eight vectors. They start as eight channels, with eight frames in each run. Once they're
+// transposed, run `r` of vector `i` has all eight channels of frame `8 * r + i`.
+pub type Tile = [Vector; run]
+
+pub const zeros: Vector = [0; lanes]
+
+pub inline fn vector_of(value_at: fn(Int) -> i16) -> Vector {
+  var vector = [i16(0); lanes]
+  for lane in 0..lanes { vector[lane] = value_at(lane) }
+  vector
+}
+
+// Swaps a tile's channels with the frames of each run. Doing it twice changes nothing.
+pub inline fn transposed(tile: Tile) -> Tile { shuffled(shuffled(shuffled(tile))) }
+
+// Interleaves the first four vectors with the last four, within each run.
+inline fn shuffled(tile: Tile) -> Tile {
+  var result = [[i16(0); lanes]; run]
+  for i in 0..run {
+    for lane in 0..lanes {
+      from = lane / run * run + i % 2 * 4 + lane % run / 2
+      result[i][lane] = if lane % 2 == 0 { tile[i / 2][from] } else { tile[i / 2 + 4][from] }
+    }
+  }
+
+  result
+}
