@@ -206,7 +206,7 @@ fn row_header(predictor: Predictor, coding: Coding) -> u8 {
   u8(Int(predictor) * 32 + mark)
 }
 
-fn parse_row_header(header: u8) -> (Predictor, Coding) {
+pub fn parse_row_header(header: u8) -> (Predictor, Coding) {
   mark = header % 32
   (Predictor.all[header / 32], if mark == all_zero_mark { :all_zero } else { :rice(mark) })
 }

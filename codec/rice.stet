@@ -129,7 +129,7 @@ inline fn read_quotients(
 }
 
 // For each byte, the positions of its 1 bits, one in each byte of a word and lowest first.
-const ones_in_byte = list_ones_in_bytes()
+pub const ones_in_byte = list_ones_in_bytes()
 
 fn list_ones_in_bytes() -> [u64; 256] {
   var words = [u64(0); 256]
@@ -142,7 +142,7 @@ fn list_ones_in_bytes() -> [u64; 256] {
   words
 }
 
-fn plane_size(count: FrameCount) -> Size { (count + 7) / 8 }
+pub fn plane_size(count: FrameCount) -> Size { (count + 7) / 8 }
 
 inline fn to_code(residual: i32) -> u32 {
   claim from_code(result) == residual by bits
