@@ -3,6 +3,7 @@ import random { Rng }
 import ./codec/headroom
 import ./demo/glove { Hand }
 import ./tests/plain_decoder
+import ./tests/recordings { random_model }
 
 type Motion = still | wandering | noise | slamming
 type Placement = lowest | around_zero | highest
@@ -44,20 +45,6 @@ fn record(sensor: Sensor, frames: Int, motion: Motion, edit rng: Rng) -> List<i3
   })
 }
 
-fn random_model(sensor: Sensor, count: Int, edit rng: Rng) -> Model {
-  if sensor.channels == 1 { return Model.untrained(sensor) }
-  rotations = List.filled_by(count, _ => {
-    second = rng.between(1, sensor.channels - 1)
-    Rotation {
-      first: u8(rng.below(second)),
-      second: u8(second),
-      angle: i32(rng.between(-106, 106)),
-    }
-  })
-
-  Model.from_rotations(sensor, rotations) else panic("the test asked for too many rotations")
-}
-
 fn expect_round_trip(model: Model, readings: [i32]) {
   encoded = encode(model, readings)
   expect decode(encoded) == Recording { model, readings }
@@ -68,6 +55,12 @@ test "every reading returns exactly, whatever the model" (session: Session, rota
   var rng = random.new(session.seed)
   model = random_model(session.sensor(), rotations, edit rng)
   readings = record(model.sensor, session.frames, session.motion, edit rng)
+  expect_round_trip(model, readings)
+}
+
+test "every reading returns exactly, from many joints of few bits" (session: recordings.Session) {
+  var rng = random.new(session.seed)
+  (model, readings) = session.record(edit rng)
   expect_round_trip(model, readings)
 }
 

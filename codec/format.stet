@@ -20,6 +20,7 @@ import leb128
 
 import ./lifting { Angle }
 import ./model { Model, Rotation, combine, separate }
+import ./narrow/decoder
 import ./prediction { Predictor }
 import ./rice { Coding }
 import ./rows { FrameCount, Row, block_frames }
@@ -133,11 +134,22 @@ fn read_frames(edit input: Cursor, model: Model) -> List<i32> {
   // Every row takes a byte, so a short input can't ask for much memory.
   if frames.ceil_div(block_frames) * sensor.channels > input.remaining() { fail Damaged.malformed }
 
-  var motions = sensor.empty_block()
-  for edit row in motions {
-    row.fill(i32.of(input.zigzag_varint()) else fail Damaged.malformed)
+  var first_values = List.filled(sensor.channels, i32(0))
+  for edit value in first_values {
+    value = i32.of(input.zigzag_varint()) else fail Damaged.malformed
   }
 
+  blocks = input.bytes(input.remaining())
+  decoder.decode(blocks, model, first_values, frames)
+    else read_blocks(blocks, model, first_values, frames)
+}
+
+// Decodes the blocks of any recording, in 32 bits.
+pub fn read_blocks(blocks: [u8], model: Model, first_values: [i32], frames: Size) -> List<i32> {
+  require first_values.size == model.sensor.channels, frames <= 1 << 55
+
+  sensor = model.sensor
+  var input = cursor.new(blocks), motions = first_values.map(value => [value; block_frames])
   var readings = List<i32>(), joints = sensor.empty_block(), residuals = [i32(0); block_frames]
   var buffer = List.filled(block_frames * sensor.channels, i32(0))
   readings.reserve(frames * sensor.channels)
@@ -153,6 +165,7 @@ fn read_frames(edit input: Cursor, model: Model) -> List<i32> {
     readings.extend(decoded)
   }
 
+  if not input.is_at_end() { fail Damaged.malformed }
   readings
 }
 

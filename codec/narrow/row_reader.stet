@@ -13,6 +13,13 @@ import ./vectors { Tile, lanes, max_magnitude, run }
 // any running total of them.
 pub data Group { predictors: [u8; run] = [0; run], halves: [Tile; 2] = [[[0; lanes]; run]; 2] }
 
+pub inline fn Group.clear(edit self, channel: Int) {
+  require 0 <= channel < run
+
+  @predictors[channel] = 0
+  for half in 0..2 { @halves[half][channel].fill(0) }
+}
+
 pub type GroupSize = Int where 1 <= it <= run
 
 // A usual row has at most this many low bits, bytes of quotients, and 0 bits in any one quotient.

@@ -1,0 +1,162 @@
+// Decodes a recording's blocks in 16 bits, a strip at a time.
+//
+// It doesn't test each value for overflow. If the readings come out in range, then rotating them
+// gives back the values that were restored, and `fit_16_bits` says that those are within
+// `max_magnitude`. No step from one value to the next is large enough to wrap around to such a
+// value, so they're all the ones that 32 bits would give.
+
+import ../model { Model }
+import ../rows { FrameCount, block_frames }
+import ../sensor { ChannelCount, Sensor }
+import ./restoring { State }
+import ./rotations { Strip, fit_16_bits, strip_blocks }
+import ./row_reader { Group, Scratch, read_group }
+import ./vectors { Tile, lanes, max_magnitude, run, transposed, vector_of, zeros }
+
+const strip_frames = strip_blocks * block_frames
+type StripFrames = Int where 1 <= it <= strip_frames
+
+// Returns the readings in a recording's blocks, given each channel's first value. Returns none if
+// they're malformed, or might not fit in 16 bits.
+pub fn decode(input: [u8], model: Model, first_values: [i32], frames: Size) -> List<i32>? {
+  require first_values.size == model.sensor.channels, frames <= 1 << 55
+
+  channels = model.sensor.channels
+  if not fit_16_bits(model.sensor, model.rotations) { return none }
+  if first_values.any(value => value.abs() > max_magnitude) { return none }
+
+  var reader = Reader(first_values), strips = List.filled(channels.round_up(run), empty_strip)
+  var readings = List.filled(frames.round_up(lanes) * channels, i32(0))
+  for start in 0..frames by strip_frames {
+    count = min(strip_frames, frames - start)
+    if not reader.read_strip(input, channels, count, edit strips) { return none }
+    if not finish(model, count, edit strips, edit readings[start * channels..]) { return none }
+  }
+
+  if reader.at != input.size { return none }
+  readings.truncate(frames * channels)
+  readings
+}
+
+const empty_strip: Strip = [zeros; 2 * strip_blocks]
+
+// For each group of channels, `latest` has the transposed tile that was restored last.
+type Reader { at: Size = 0, latest: List<Tile> }
+
+fn Reader.new(first_values: [i32]) -> Reader {
+  latest = first_values.chunks(run).map(values => {
+    [vector_of(lane => i16.wrap(values.get(lane % run) else 0)); run]
+  })
+
+  Reader { latest }
+}
+
+// Reads the next blocks' motions into a strip for each channel, and pads their last vector with
+// zeros.
+simd fn Reader.read_strip(
+  edit self,
+  input: [u8],
+  channels: ChannelCount,
+  frames: StripFrames,
+  edit strips: [Strip],
+) -> Bool {
+  require strips.size == run * @latest.size, @latest.size == (channels + 7) / run
+
+  var scratch = Scratch(), group = Group {}, at = @at
+  for block in 0..(frames + 63) / block_frames {
+    count = min(block_frames, frames - block * block_frames)
+    for index in 0..@latest.size {
+      size = min(run, channels - index * run)
+      end = if count == block_frames {
+        read_group(input, at, size, block_frames, edit scratch, edit group)
+      } else {
+        read_group(input, at, size, count, edit scratch, edit group)
+      }
+
+      at = end else return false
+      for unused in size..run { group.clear(unused) }
+
+      var state = State(group, @latest[index])
+      if not state.has_room() { return false }
+      for half in 0..2 {
+        values = state.restore(transposed(group.halves[half]))
+        if half == 1 { @latest[index] = values }
+        rows = transposed(values)
+        for channel in 0..run {
+          strips[index * run + channel][2 * block + half] = rows[channel]
+        }
+      }
+    }
+  }
+
+  @at = at
+  if frames % lanes != 0 {
+    used = i16(frames % lanes)
+    for edit strip in strips {
+      last = strip[frames / lanes]
+      strip[frames / lanes] = vector_of(lane => if i16(lane) < used { last[lane] } else { 0 })
+    }
+  }
+
+  true
+}
+
+// Turns strips of motions into readings, and returns whether those are all in the sensor's range.
+// It writes whole vectors, and the frames that pad the last one are in range.
+fn finish(model: Model, frames: StripFrames, edit strips: [Strip], edit readings: [i32]) -> Bool {
+  rotations.combine(model, edit strips, frames.ceil_div(block_frames))
+  store(model.sensor, strips, frames.ceil_div(lanes), edit readings)
+}
+
+simd fn store(sensor: Sensor, strips: [Strip], vectors: Int, edit readings: [i32]) -> Bool {
+  require 0 <= vectors <= 2 * strip_blocks, strips.size >= sensor.channels
+  require readings.size >= vectors * lanes * sensor.channels
+
+  (channels, center) = (sensor.channels, sensor.center())
+  var lowest = zeros, highest = zeros
+  for index in 0..vectors {
+    edit target = readings[index * lanes * channels..][..lanes * channels]
+    if channels < run {
+      for channel in 0..channels {
+        values = strips[channel][index]
+        for lane in 0..lanes { lowest[lane] = min(lowest[lane], values[lane]) }
+        for lane in 0..lanes { highest[lane] = max(highest[lane], values[lane]) }
+        for frame in 0..lanes {
+          target[frame * channels + channel] = i32(values[frame]) +% center
+        }
+      }
+
+      continue
+    }
+
+    // If the last group isn't full, it overlaps the one before.
+    for group in 0..(channels + 7) / run {
+      first = min(group * run, channels - run)
+      var tile = [zeros; run]
+      for channel in 0..run {
+        tile[channel] = strips[first + channel][index]
+        for lane in 0..lanes { lowest[lane] = min(lowest[lane], tile[channel][lane]) }
+        for lane in 0..lanes { highest[lane] = max(highest[lane], tile[channel][lane]) }
+      }
+
+      frames = transposed(tile)
+      for pair in 0..2 {
+        for i in 0..run {
+          var wide = [i32(0); 2 * run]
+          for lane in 0..2 * run { wide[lane] = i32(frames[i][2 * run * pair + lane]) +% center }
+          for side in 0..2 {
+            edit row = target[((2 * pair + side) * run + i) * channels + first..][..run]
+            for lane in 0..run { row[lane] = wide[side * run + lane] }
+          }
+        }
+      }
+    }
+  }
+
+  var least = i16(0), most = i16(0)
+  for lane in 0..lanes {
+    (least, most) = (min(least, lowest[lane]), max(most, highest[lane]))
+  }
+
+  sensor.low <= Int(center) + least and Int(center) + most <= sensor.high
+}

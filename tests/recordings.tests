@@ -1,0 +1,51 @@
+// Generates recordings on each side of what fits in 16 bits, to compare that code with the rest.
+
+import random { Rng }
+
+import ../codec/model { Model, Rotation }
+import ../codec/sensor { Sensor }
+
+pub type Channels = Int where 1 <= it <= 26
+pub type Frames = Int where 0 <= it <= 600
+pub type Bits = Int where 0 <= it <= 15
+
+pub data Session { channels: Channels, frames: Frames, bits: Bits, low: i16, seed: u32 }
+
+// Each joint sweeps at its own speed, with its own share of a common motion, noise and leaps.
+pub fn Session.record(self, edit rng: Rng) -> (Model, List<i32>) {
+  sensor = Sensor(@channels, @low, i32(Int(@low) + (1 << @bits) - 1))
+  var readings = List.filled(@frames * @channels, i32(0))
+  speed = 1 << rng.below(@bits / 2 + 1)
+  common = List.filled_by(@frames, _ => rng.between(-speed, speed))
+  for channel in 0..@channels {
+    var position = rng.between(sensor.low, sensor.high), velocity = 0
+    (share, noise) = (rng.between(-3, 3), (1 << rng.below(rng.below(@bits + 1) + 1)) - 1)
+    leaps = if rng.chance(0.2) { 0.02 } else { 0.0 }
+    for frame in 0..@frames {
+      if rng.chance(0.02) { velocity = rng.between(-speed, speed) * rng.below(4) }
+      if rng.chance(leaps) {
+        position = if rng.chance(0.5) { sensor.low } else { sensor.high }
+      }
+
+      position = (position + velocity + share * common[frame]).clamp(sensor.low, sensor.high)
+      reading = (position + rng.between(-noise, noise)).clamp(sensor.low, sensor.high)
+      readings[frame * @channels + channel] = i32(reading)
+    }
+  }
+
+  (random_model(sensor, rng.below(3 * @channels), edit rng), readings)
+}
+
+pub fn random_model(sensor: Sensor, count: Int, edit rng: Rng) -> Model {
+  if sensor.channels == 1 { return Model.untrained(sensor) }
+  rotations = List.filled_by(count, _ => {
+    second = rng.between(1, sensor.channels - 1)
+    Rotation {
+      first: u8(rng.below(second)),
+      second: u8(second),
+      angle: i32(rng.between(-106, 106)),
+    }
+  })
+
+  Model.from_rotations(sensor, rotations) else panic("the test asked for too many rotations")
+}
