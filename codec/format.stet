@@ -115,7 +115,9 @@ fn read_model(edit input: Cursor) -> Model {
   sensor = Sensor(channels, low, high) catch _ { fail Damaged.malformed }
 
   var rotations = List<Rotation>()
-  for _ in 0..input.le16() {
+  count = input.le16()
+  rotations.reserve(min(count, input.remaining() / rotation_size))
+  for _ in 0..count {
     first = input.u8()
     second = input.u8()
     angle = Angle.of(i8.wrap(input.u8())) else fail Damaged.malformed

@@ -5,16 +5,24 @@
 // `max_magnitude`. No step from one value to the next is large enough to wrap around to such a
 // value, so they're all the ones that 32 bits would give.
 
+import parallel
+
 import ../model { Model }
-import ../rows { FrameCount, block_frames }
+import ../rows { block_frames }
 import ../sensor { ChannelCount, Sensor }
 import ./restoring { State }
-import ./rotations { Strip, fit_16_bits, strip_blocks }
+import ./rotations { Strip, empty_strip, fit_16_bits, strip_blocks }
 import ./row_reader { Group, Scratch, read_group }
-import ./vectors { Tile, lanes, max_magnitude, run, transposed, vector_of, zeros }
+import ./vectors { Tile, lanes, max_magnitude, run, store_tile, transposed, vector_of, zeros }
 
 const strip_frames = strip_blocks * block_frames
 type StripFrames = Int where 1 <= it <= strip_frames
+
+// A long recording is decoded in parts, on several cores. A smaller part isn't worth waking one
+// for.
+const min_part_readings = 1 << 17
+const max_parts = 16
+type PartCount = Int where 1 <= it <= max_parts
 
 // Returns the readings in a recording's blocks, given each channel's first value. Returns none if
 // they're malformed, or might not fit in 16 bits.
@@ -25,30 +33,89 @@ pub fn decode(input: [u8], model: Model, first_values: [i32], frames: Size) -> L
   if not fit_16_bits(model.sensor, model.rotations) { return none }
   if first_values.any(value => value.abs() > max_magnitude) { return none }
 
-  var reader = Reader(first_values), strips = List.filled(channels.round_up(run), empty_strip)
   var readings = List.filled(frames.round_up(lanes) * channels, i32(0))
-  for start in 0..frames by strip_frames {
-    count = min(strip_frames, frames - start)
-    if not reader.read_strip(input, channels, count, edit strips) { return none }
-    if not finish(model, count, edit strips, edit readings[start * channels..]) { return none }
-  }
-
-  if reader.at != input.size { return none }
+  parts = (readings.size / min_part_readings).clamp(1, max_parts)
+  end = decode_parts(input, model, Reader(first_values), frames, parts, edit readings)
+  if end != input.size { return none }
   readings.truncate(frames * channels)
   readings
 }
 
-const empty_strip: Strip = [zeros; 2 * strip_blocks]
+// Leaves the first part to another core, and skims it to find the state that the next one starts
+// in. Handing over the values themselves was slower than restoring them twice. Returns where the
+// last part ends.
+fn decode_parts(
+  input: [u8],
+  model: Model,
+  take reader: Reader,
+  frames: Size,
+  parts: PartCount,
+  edit readings: [i32],
+) -> Size? {
+  decreases parts
 
-// For each group of channels, `latest` has the transposed tile that was restored last.
-type Reader { at: Size = 0, latest: List<Tile> }
+  first = (frames / parts).round_down(strip_frames)
+  if parts == 1 or first == 0 {
+    return decode_part(input, model, reader, frames, edit readings)
+  }
+
+  (end, middle) = readings.edit_split(first * model.sensor.channels, (early, late) => {
+    parallel.both_complete(
+      () => {
+        ahead = try reader.skimmed(input, first / block_frames)
+        decode_parts(input, model, ahead, frames - first, parts - 1, edit late)
+      },
+      () => decode_part(input, model, reader, first, edit early),
+    )
+  })
+
+  if middle is none { none } else { end }
+}
+
+fn decode_part(
+  input: [u8],
+  model: Model,
+  take start: Reader,
+  frames: Size,
+  edit readings: [i32],
+) -> Size? {
+  channels = model.sensor.channels
+  var reader = start, strips = List.filled(channels.round_up(run), empty_strip)
+  for done in 0..frames by strip_frames {
+    count = min(strip_frames, frames - done)
+    if not reader.read_strip(input, count, edit strips) { return none }
+    if not finish(model, count, edit strips, edit readings[done * channels..]) { return none }
+  }
+
+  reader.at
+}
+
+// Where the next block starts, and the transposed tile that each group of channels ended with.
+type Reader { at: Size = 0, channels: ChannelCount, latest: List<Tile> }
+  where latest.size == (channels + 7) / run
 
 fn Reader.new(first_values: [i32]) -> Reader {
   latest = first_values.chunks(run).map(values => {
     [vector_of(lane => i16.wrap(values.get(lane % run) else 0)); run]
   })
 
-  Reader { latest }
+  Reader { channels: first_values.size, latest }
+}
+
+// The reader that some whole blocks would leave, if they can be decoded.
+simd fn Reader.skimmed(self, input: [u8], blocks: Size) -> Reader? {
+  var scratch = Scratch(), group = Group {}, at = @at, latest = copy @latest
+  for _ in 0..blocks {
+    for index in 0..latest.size {
+      size = min(run, @channels - index * run)
+      at = try read_group(input, at, size, block_frames, edit scratch, edit group)
+      var state = State(group, latest[index])
+      _ = state.restore(transposed(group.halves[0]))
+      store_tile(state.restore(transposed(group.halves[1])), edit latest[index])
+    }
+  }
+
+  Reader { at, channels: @channels, latest }
 }
 
 // Reads the next blocks' motions into a strip for each channel, and pads their last vector with
@@ -56,17 +123,17 @@ fn Reader.new(first_values: [i32]) -> Reader {
 simd fn Reader.read_strip(
   edit self,
   input: [u8],
-  channels: ChannelCount,
   frames: StripFrames,
   edit strips: [Strip],
 ) -> Bool {
-  require strips.size == run * @latest.size, @latest.size == (channels + 7) / run
+  require strips.size == run * @latest.size
 
   var scratch = Scratch(), group = Group {}, at = @at
   for block in 0..(frames + 63) / block_frames {
     count = min(block_frames, frames - block * block_frames)
     for index in 0..@latest.size {
-      size = min(run, channels - index * run)
+      // A full block gets its own copy of the code, in which the count is a constant.
+      size = min(run, @channels - index * run)
       end = if count == block_frames {
         read_group(input, at, size, block_frames, edit scratch, edit group)
       } else {
@@ -74,13 +141,11 @@ simd fn Reader.read_strip(
       }
 
       at = end else return false
-      for unused in size..run { group.clear(unused) }
-
       var state = State(group, @latest[index])
       if not state.has_room() { return false }
       for half in 0..2 {
         values = state.restore(transposed(group.halves[half]))
-        if half == 1 { @latest[index] = values }
+        if half == 1 { store_tile(values, edit @latest[index]) }
         rows = transposed(values)
         for channel in 0..run {
           strips[index * run + channel][2 * block + half] = rows[channel]

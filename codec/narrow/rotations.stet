@@ -3,7 +3,7 @@
 import ../lifting { max_angle, sine_of }
 import ../model { Model, Rotation }
 import ../sensor { Sensor, max_channels }
-import ./vectors { Vector, lanes, max_magnitude }
+import ./vectors { Vector, lanes, max_magnitude, zeros }
 
 // Blocks are rotated several at a time, since each rotation has to wait for the one before it.
 pub const strip_blocks = 4
@@ -11,6 +11,8 @@ pub const strip_blocks = 4
 // One channel's values in those blocks.
 pub type Strip = [Vector; 2 * strip_blocks]
 pub type BlockCount = Int where 0 <= it <= strip_blocks
+
+pub const empty_strip: Strip = [zeros; 2 * strip_blocks]
 
 // Whether any readings from the sensor stay within `max_magnitude`, all through these rotations.
 //

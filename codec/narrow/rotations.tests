@@ -1,5 +1,5 @@
 import ../lifting { Angle }
-import ./vectors { vector_of, zeros }
+import ./vectors { vector_of }
 
 type Value = i16 where -max_magnitude <= it <= max_magnitude
 

@@ -13,13 +13,6 @@ import ./vectors { Tile, lanes, max_magnitude, run }
 // any running total of them.
 pub data Group { predictors: [u8; run] = [0; run], halves: [Tile; 2] = [[[0; lanes]; run]; 2] }
 
-pub inline fn Group.clear(edit self, channel: Int) {
-  require 0 <= channel < run
-
-  @predictors[channel] = 0
-  for half in 0..2 { @halves[half][channel].fill(0) }
-}
-
 pub type GroupSize = Int where 1 <= it <= run
 
 // A usual row has at most this many low bits, bytes of quotients, and 0 bits in any one quotient.
@@ -30,6 +23,9 @@ const usual_quotient = 14
 
 // The bytes after a row's planes that can be loaded while it's read.
 const margin = 32
+
+// A row is finished this many rows after it's scanned, so that its small stores are done by then.
+const lag = 2
 
 // Space for the positions of each row's 1 bits. The first stands for a 1 bit at position -1.
 pub type Scratch { ones: [Ones; run] = [[255; 3 * block_frames]; run] }
@@ -47,34 +43,40 @@ pub inline fn read_group(
   edit scratch: Scratch,
   edit group: Group,
 ) -> Size? {
-  // All the rows are scanned first, so that their small stores are done before they're loaded.
   var at = start, starts = [Size(0); run], low_bits = [u8(0); run]
-  for channel in 0..size {
-    if at >= input.size { return none }
-    header = input[at]
-    group.predictors[channel] = header / 32
-    low_bits[channel] = header % 32
-    starts[channel] = at
+  for channel in 0..size + lag {
+    if channel < size {
+      if at >= input.size { return none }
+      header = input[at]
+      group.predictors[channel] = header / 32
+      low_bits[channel] = header % 32
+      starts[channel] = at
 
-    quotients = at + 1 + Int(header % 32) * plane_size(count)
-    if header % 32 <= usual_low_bits and quotients <= input.size - margin {
-      if find_ones(input[quotients..][..margin], count, edit scratch.ones[channel]) is some(bytes) {
+      quotients = at + 1 + Int(header % 32) * plane_size(count)
+      if header % 32 <= usual_low_bits
+          and quotients <= input.size - margin
+          and find_ones(input[quotients..][..margin], count, edit scratch.ones[channel])
+            is some(bytes) {
         at = quotients + bytes
-        continue
+      } else {
+        low_bits[channel] = usual_low_bits + 1
+        at += try read_unusual(input[at..], count, channel, edit group)
       }
     }
 
-    low_bits[channel] = usual_low_bits + 1
-    at += try read_unusual(input[at..], count, channel, edit group)
+    if channel < lag { continue }
+    earlier = channel - lag
+    bits = low_bits[earlier]
+    if bits > usual_low_bits { continue }
+    row = input[starts[earlier]..]
+    if not read_usual(row[1..][..margin], bits, count, scratch.ones[earlier], earlier, edit group) {
+      _ = try read_unusual(row, count, earlier, edit group)
+    }
   }
 
-  for channel in 0..size {
-    bits = low_bits[channel]
-    if bits > usual_low_bits { continue }
-    row = input[starts[channel]..]
-    if not read_usual(row[1..][..margin], bits, count, scratch.ones[channel], channel, edit group) {
-      _ = try read_unusual(row, count, channel, edit group)
-    }
+  for unused in size..run {
+    group.predictors[unused] = 0
+    for half in 0..2 { group.halves[half][unused].fill(0) }
   }
 
   at

@@ -25,6 +25,13 @@ pub inline fn vector_of(value_at: fn(Int) -> i16) -> Vector {
   vector
 }
 
+// An assignment would send the tile through the stack, where this stores it from its registers.
+pub inline fn store_tile(tile: Tile, edit target: Tile) {
+  for i in 0..run {
+    for lane in 0..lanes { target[i][lane] = tile[i][lane] }
+  }
+}
+
 // Swaps a tile's channels with the frames of each run. Doing it twice changes nothing.
 pub inline fn transposed(tile: Tile) -> Tile { shuffled(shuffled(shuffled(tile))) }
 
