@@ -1,6 +1,9 @@
 import random
 
 import ../demo/glove { Hand }
+import ../tests/plain_training
+import ../tests/recordings { Session }
+import ./format
 
 fn encoded_size(sensor: Sensor, rotations: [Rotation], readings: [i32]) -> Size {
   model = Model.from_rotations(sensor, rotations) else panic("part of a model is a model")
@@ -62,6 +65,18 @@ test "every rotation pays for itself on a whole hand" {
   model = train(glove_sensor, lesson)
   expect model.rotations.size > glove.joints
   expect_each_rotation_pays(model, lesson)
+}
+
+test "the model is the one that a plain search finds" (session: Session) {
+  var rng = random.new(session.seed)
+  (model, readings) = Session { ..session, channels: session.channels % 5 + 1 }.record(edit rng)
+  expect train(model.sensor, readings).rotations == plain_training.train(model.sensor, readings)
+}
+
+test "a whole hand's model is the one that a plain search finds" {
+  var hand = Hand(4, independence: 40.0)
+  lesson = hand.record(7, 100)
+  expect train(glove_sensor, lesson).rotations == plain_training.train(glove_sensor, lesson)
 }
 
 test "what's learned from a hand shrinks its next recording by a fifth" {
