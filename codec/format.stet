@@ -176,20 +176,25 @@ pub fn channel_size(rows: [Row], frames: Size) -> Size {
   require rows.size == frames.ceil_div(block_frames)
 
   if frames == 0 { return 0 }
-  var first_value = List<u8>()
-  leb128.put_zigzag(edit first_value, rows[0][0])
-
-  var size = first_value.size
-  var before = [rows[0][0]; block_frames]
-  var residuals = [i32(0); block_frames]
+  var size = first_value_size(rows[0][0]), before = [rows[0][0]; block_frames]
   for index, row in rows {
-    count = min(block_frames, frames - index * block_frames)
-    _ = prediction.predict(before, row, count, edit residuals)
-    size += 1 + rice.plan(residuals, count).size
+    size += row_size(before, row, min(block_frames, frames - index * block_frames))
     before = row
   }
 
   size
+}
+
+pub fn first_value_size(value: i32) -> Size {
+  var bytes = List<u8>()
+  leb128.put_zigzag(edit bytes, value)
+  bytes.size
+}
+
+pub fn row_size(before: Row, row: Row, count: FrameCount) -> Size {
+  var residuals = [i32(0); block_frames]
+  _ = prediction.predict(before, row, count, edit residuals)
+  1 + rice.plan(residuals, count).size
 }
 
 fn write_row(before: Row, row: Row, count: FrameCount, edit output: List<u8>) {

@@ -23,6 +23,8 @@ const max_batch = 64
 // far. `trials` has the sizes that a rotation would give its two channels, until either of them
 // changes.
 type Search {
+  sensor: Sensor,
+  readings: [i32],
   tracks: Tracks,
   sizes: List<Size>,
   covariances: List<Covariance>,
@@ -49,7 +51,7 @@ pub fn train(sensor: Sensor, readings: [i32]) -> Model fails InvalidReadings {
 fn Search.new(sensor: Sensor, readings: [i32]) -> Search {
   tracks = Tracks(sensor, readings)
   covariances = parallel.map(lags, lag => Covariance.measure(readings, sensor.channels, lag))
-  Search { sizes: tracks.sizes(), tracks, covariances }
+  Search { sensor, readings, sizes: tracks.sizes(), tracks, covariances }
 }
 
 // Tries one covariance's suggestions, until every pair has been turned down.
@@ -118,6 +120,7 @@ fn Search.keep_if_it_pays(edit self, rotation: Rotation) -> Bool {
   @trials.retain((tried, _) => not share_a_channel(tried, rotation))
   for edit covariance in @covariances { covariance.rotate(rotation) }
   @rotations.push(rotation)
+  @tracks.make_room(@sensor, @readings, @rotations)
   true
 }
 

@@ -79,6 +79,17 @@ test "a whole hand's model is the one that a plain search finds" {
   expect train(glove_sensor, lesson).rotations == plain_training.train(glove_sensor, lesson)
 }
 
+test "a search that outgrows 16 bits carries on in 32" {
+  var hand = Hand(4)
+  lesson = hand.record(12, 25)
+  sensor = Sensor(glove.joints, -1250, 5350)
+  var search = Search(sensor, lesson)
+  expect search.tracks is :narrow(_)
+  search.sweep(0, 1000)
+  expect search.tracks is :wide(_, _)
+  expect train(sensor, lesson).rotations == plain_training.train(sensor, lesson)
+}
+
 test "what's learned from a hand shrinks its next recording by a fifth" {
   var hand = Hand(1)
   model = train(glove_sensor, hand.record(60, 25))

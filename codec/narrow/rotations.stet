@@ -1,6 +1,6 @@
 // Applies a model's rotations in 16 bits, for the models that are sure not to overflow them.
 
-import ../lifting { max_angle, sine_of }
+import ../lifting { Angle, max_angle, sine_of }
 import ../model { Model, Rotation }
 import ../sensor { Sensor, max_channels }
 import ./vectors { Vector, lanes, max_magnitude, zeros }
@@ -14,12 +14,13 @@ pub type BlockCount = Int where 0 <= it <= strip_blocks
 
 pub const empty_strip: Strip = [zeros; 2 * strip_blocks]
 
-// Whether any readings from the sensor stay within `max_magnitude`, all through these rotations.
+// Whether any readings from the sensor stay within `max_magnitude`, all through these rotations
+// and any `more` after them.
 //
 // This limits a frame's energy as headroom.stet does, but more tightly. A rotation only adds to the
 // energy of its own pair, so a whole layer of rotations that share no channel adds the fraction
 // once.
-pub fn fit_16_bits(sensor: Sensor, rotations: [Rotation]) -> Bool {
+pub fn fit_16_bits(sensor: Sensor, rotations: [Rotation], more: u8 = 0) -> Bool {
   var layers = [0; max_channels + 1], depth = 0
   for rotation in rotations {
     layer = max(layers[rotation.first], layers[rotation.second]) + 1
@@ -29,7 +30,9 @@ pub fn fit_16_bits(sensor: Sensor, rotations: [Rotation]) -> Bool {
   }
 
   limit = max_magnitude * max_magnitude
-  var energy = sensor.channels * (sensor.radius() * sensor.radius()) + 4096 * rotations.size
+  var energy =
+    sensor.channels * (sensor.radius() * sensor.radius()) + 4096 * (rotations.size + more)
+  depth += more
   while depth > 0 and energy <= limit {
     energy += energy / 128 + 1
     depth -= 1
@@ -43,7 +46,7 @@ pub simd fn separate(model: Model, edit strips: [Strip], blocks: BlockCount) {
   require strips.size >= model.sensor.channels
 
   for rotation in model.rotations {
-    turn = turns[rotation.angle + max_angle]
+    turn = turn_of(rotation.angle)
     strips.edit_two(rotation.first, rotation.second, (first, second) => {
       for block in 0..blocks {
         for half in 0..2 {
@@ -59,7 +62,7 @@ pub simd fn combine(model: Model, edit strips: [Strip], blocks: BlockCount) {
   require strips.size >= model.sensor.channels
 
   for rotation in reverse model.rotations {
-    turn = turns[rotation.angle + max_angle]
+    turn = turn_of(rotation.angle)
     strips.edit_two(rotation.first, rotation.second, (first, second) => {
       for block in 0..blocks {
         for half in 0..2 {
@@ -71,7 +74,9 @@ pub simd fn combine(model: Model, edit strips: [Strip], blocks: BlockCount) {
 }
 
 // An angle's two factors, in the 32,768ths that a processor's rounding multiply takes.
-data Turn { tangent: i16, sine: i16 }
+pub data Turn { tangent: i16, sine: i16 }
+
+pub fn turn_of(angle: Angle) -> Turn { turns[angle + max_angle] }
 
 const turns = list_turns()
 
@@ -92,7 +97,7 @@ inline fn scale(value: i16, factor: i16) -> i16 {
 }
 
 // As in lifting.stet, these wrap so that a forged recording can't cause a panic.
-inline fn rotate(edit first: Vector, edit second: Vector, turn: Turn) {
+pub inline fn rotate(edit first: Vector, edit second: Vector, turn: Turn) {
   for lane in 0..lanes {
     sheared = first[lane] +% scale(second[lane], turn.tangent)
     new_second = second[lane] -% scale(sheared, turn.sine)

@@ -1,13 +1,13 @@
-import ../lifting { Angle }
+import ../lifting
 import ./vectors { vector_of }
 
 type Value = i16 where -max_magnitude <= it <= max_magnitude
 
 test "a pair is rotated as it is in 32 bits, and comes back" (a: Value, b: Value, angle: Angle) {
   var first: Vector = [a; lanes], second: Vector = [b; lanes]
-  rotate(edit first, edit second, turns[angle + max_angle])
+  rotate(edit first, edit second, turn_of(angle))
   expect (i32(first[7]), i32(second[7])) == lifting.rotate(a, b, angle)
-  unrotate(edit first, edit second, turns[angle + max_angle])
+  unrotate(edit first, edit second, turn_of(angle))
   expect (first[7], second[7]) == (a, b)
 }
 
@@ -26,6 +26,7 @@ fn gathering() -> List<Rotation> {
 test "the widest range that fits comes close to the limit, and stays within it" {
   sensor = Sensor(16, -4032, 4032)
   expect fit_16_bits(sensor, gathering())
+  expect not fit_16_bits(sensor, gathering(), more: 1)
   expect not fit_16_bits(Sensor(16, -4033, 4033), gathering())
 
   model = Model.from_rotations(sensor, gathering()) else panic("there is room")
