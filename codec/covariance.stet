@@ -10,25 +10,75 @@ pub type Covariance { products: List<List<F64>> }
 // Measures valid readings, by comparing frames that are `lag` apart. It looks at accelerations
 // because prediction already removes a joint's position and any steady speed.
 pub simd fn Covariance.measure(readings: [i32], channels: Size, lag: Size) -> Covariance {
-  var products = List.filled(channels, List.filled(channels, 0.0))
-  var accelerations = List.filled(channels, 0.0)
-  for frame in 2 * lag..readings.size / channels {
-    now = readings[frame * channels..][..channels]
-    earlier = readings[(frame - lag) * channels..][..channels]
-    earliest = readings[(frame - 2 * lag) * channels..][..channels]
-    for channel in 0..channels {
-      accelerations[channel] =
-        F64(now[channel]) - 2.0 * F64(earlier[channel]) + F64(earliest[channel])
+  groups = channels.ceil_div(group_size)
+  var squares = List.filled(groups * groups, [[0.0; group_size]; group_size])
+  var accelerations = List.filled(batch_frames * groups * group_size, 0.0)
+  frames = readings.size / channels
+  for start in 2 * lag..frames by batch_frames {
+    count = min(batch_frames, frames - start)
+    for frame in start..start + count {
+      now = readings[frame * channels..][..channels]
+      earlier = readings[(frame - lag) * channels..][..channels]
+      earliest = readings[(frame - 2 * lag) * channels..][..channels]
+      edit row = accelerations[(frame - start) * groups * group_size..][..channels]
+      for channel in 0..channels {
+        row[channel] = F64(now[channel]) - 2.0 * F64(earlier[channel]) + F64(earliest[channel])
+      }
     }
 
-    for channel in 0..channels {
-      acceleration = accelerations[channel]
-      edit sums = products[channel][..channels]
-      for other in 0..channels { sums[other] += acceleration * accelerations[other] }
+    for first in 0..groups {
+      for second in first..groups {
+        add_products(
+          accelerations,
+          count,
+          groups,
+          first,
+          second,
+          edit squares[first * groups + second],
+        )
+      }
     }
   }
 
+  // The matrix is symmetric, so only one side of it was worked out.
+  products = List.filled_by(channels, one => List.filled_by(channels, other => {
+    (first, second) = (min(one, other), max(one, other))
+    squares[first / group_size * groups + second / group_size][first % group_size][second
+      % group_size]
+  }))
+
   Covariance { products }
+}
+
+// The sums for one pair of groups of channels stay in registers through a batch of frames.
+const group_size = 8
+const batch_frames = 96  // With 64 or fewer, the loop over them is unrolled and runs slower.
+type Square = [[F64; group_size]; group_size]
+
+inline fn add_products(
+  accelerations: [F64],
+  frames: Size,
+  groups: Size,
+  first: Size,
+  second: Size,
+  edit square: Square,
+) {
+  var sums = [[0.0; group_size]; group_size]
+  for i in 0..group_size {
+    for j in 0..group_size { sums[i][j] = square[i][j] }
+  }
+
+  for frame in 0..frames {
+    ones = accelerations[(frame * groups + first) * group_size..][..group_size]
+    others = accelerations[(frame * groups + second) * group_size..][..group_size]
+    for i in 0..group_size {
+      for j in 0..group_size { sums[i][j] += ones[i] * others[j] }
+    }
+  }
+
+  for i in 0..group_size {
+    for j in 0..group_size { square[i][j] = sums[i][j] }
+  }
 }
 
 // The square of the correlation: 0 for unrelated channels, and 1 if either determines the other.

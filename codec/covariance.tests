@@ -1,3 +1,5 @@
+import random
+
 // The second joint moves half as far as the first, the third mirrors the first, and the last is
 // still.
 fn coupled_joints() -> Covariance {
@@ -22,4 +24,25 @@ test "the suggested rotation moves the shared motion into one channel" {
 
 test "a recording that's shorter than the lag suggests nothing" {
   expect Covariance.measure([1, 2, 3, 4], 2, 8).coupling(0, 1) == 0.0
+}
+
+test "the sums are those of a plain loop" (width: u8, frames: u8, seed: u32) {
+  var rng = random.new(seed)
+  (channels, lag) = (Int(width) % 20 + 1, rng.between(1, 16))
+  readings = List.filled_by(Int(frames) * channels, _ => i32(rng.below(1 << 20)))
+  var products = List.filled(channels, List.filled(channels, 0.0))
+  for frame in 2 * lag..Int(frames) {
+    accelerations = List.filled_by(channels, channel => {
+      at = frame * channels + channel
+      F64(readings[at] - 2 * readings[at - lag * channels] + readings[at - 2 * lag * channels])
+    })
+
+    for one in 0..channels {
+      for other in 0..channels {
+        products[one][other] += accelerations[one] * accelerations[other]
+      }
+    }
+  }
+
+  expect Covariance.measure(readings, channels, lag).products == products
 }
