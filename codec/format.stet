@@ -21,14 +21,16 @@ import leb128
 import ./lifting { Angle }
 import ./model { Model, Rotation, combine, separate }
 import ./narrow/decoder
+import ./narrow/encoder
+import ./narrow/rotations { fit_16_bits }
 import ./prediction { Predictor }
 import ./rice { Coding }
 import ./rows { FrameCount, Row, block_frames }
-import ./sensor { InvalidReadings, Sensor, is_centered }
+import ./sensor { InvalidReadings, Sensor, are_valid, is_centered }
 
 const magic = "HMT1"
 const checksum_size = 4
-const all_zero_mark = 31
+pub const all_zero_mark = 31
 
 // The bytes that it takes to describe one rotation.
 pub const rotation_size = 3
@@ -49,15 +51,32 @@ Damaged is Shown {
 }
 
 pub fn encode(model: Model, readings: [i32]) -> List<u8> fails InvalidReadings {
-  // This is what `separate` needs to be free of overflow.
-  claim before separate(applied, joints) { is_centered(applied.sensor, joints) }
-
   sensor = model.sensor
   sensor.validate(readings)
   var output = copy magic.bytes
   write_model(model, edit output)
   leb128.put(edit output, u64(readings.size / sensor.channels))
 
+  if fit_16_bits(sensor, model.rotations) {
+    pieces = encoder.encode(model, readings)
+    output.reserve_exact(pieces.sum(piece => piece.size) + checksum_size)
+    for piece in pieces { output.extend(piece) }
+  } else {
+    write_blocks(model, readings, edit output)
+  }
+
+  output.put_le32(crc.crc32(0, output))
+  output
+}
+
+// Writes the first values and the blocks of any valid readings, in 32 bits.
+pub fn write_blocks(model: Model, readings: [i32], edit output: List<u8>) {
+  proved require are_valid(model.sensor, readings)
+
+  // This is what `separate` needs to be free of overflow.
+  claim before separate(applied, joints) { is_centered(applied.sensor, joints) }
+
+  sensor = model.sensor
   var block = sensor.empty_block(), before = sensor.empty_block()
   block_size = block_frames * sensor.channels
   for start in 0..readings.size by block_size {
@@ -77,9 +96,6 @@ pub fn encode(model: Model, readings: [i32]) -> List<u8> fails InvalidReadings {
     for channel, row in block { write_row(before[channel], row, count, edit output) }
     swap(edit block, edit before)
   }
-
-  output.put_le32(crc.crc32(0, output))
-  output
 }
 
 pub fn decode(input: [u8]) -> Recording fails Damaged {
@@ -197,7 +213,7 @@ pub fn row_size(before: Row, row: Row, count: FrameCount) -> Size {
   1 + rice.plan(residuals, count).size
 }
 
-fn write_row(before: Row, row: Row, count: FrameCount, edit output: List<u8>) {
+pub fn write_row(before: Row, row: Row, count: FrameCount, edit output: List<u8>) {
   proved require prediction.is_row_bounded(before) and prediction.is_row_bounded(row)
 
   var residuals = [i32(0); block_frames]

@@ -11,12 +11,9 @@ import ../model { Model }
 import ../rows { block_frames }
 import ../sensor { ChannelCount, Sensor }
 import ./restoring { State }
-import ./rotations { Strip, empty_strip, fit_16_bits, strip_blocks }
+import ./rotations { Strip, StripFrames, empty_strip, fit_16_bits, strip_blocks, strip_frames }
 import ./row_reader { Group, Scratch, read_group }
 import ./vectors { Tile, lanes, max_magnitude, run, store_tile, transposed, vector_of, zeros }
-
-const strip_frames = strip_blocks * block_frames
-type StripFrames = Int where 1 <= it <= strip_frames
 
 // A long recording is decoded in parts, on several cores. A smaller part isn't worth waking one
 // for.

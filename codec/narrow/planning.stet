@@ -4,6 +4,7 @@
 // The operators wrap, so that one row that's too wild for 16 bits can't stop the others. Its plan
 // says so, and is never used.
 
+import ../format { all_zero_mark }
 import ../rows { Row, block_frames }
 import ./vectors { Vector, lanes, vector_of, zeros }
 
@@ -16,10 +17,8 @@ pub const window_size = history + block_frames
 // least.
 const max_travel = 8000
 
-// A row of zeros has this in place of its low bits, as it does in its header.
-const all_zero_mark = 31
-
-// `sizes` includes each row's header. The rest is only valid where `fits` isn't 0.
+// A plan is only valid where `fits` isn't 0. Its low bits are as in the row's header, and its size
+// includes that.
 pub data Plans { fits: Vector, predictors: Vector, low_bits: Vector, sizes: Vector }
 
 pub type Codes = [[u16; lanes]; block_frames]

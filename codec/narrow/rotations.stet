@@ -2,14 +2,17 @@
 
 import ../lifting { Angle, max_angle, sine_of }
 import ../model { Model, Rotation }
+import ../rows { block_frames }
 import ../sensor { Sensor, max_channels }
 import ./vectors { Vector, lanes, max_magnitude, zeros }
 
 // Blocks are rotated several at a time, since each rotation has to wait for the one before it.
 pub const strip_blocks = 4
+pub const strip_frames = strip_blocks * block_frames
 
 // One channel's values in those blocks.
 pub type Strip = [Vector; 2 * strip_blocks]
+pub type StripFrames = Int where 1 <= it <= strip_frames
 pub type BlockCount = Int where 0 <= it <= strip_blocks
 
 pub const empty_strip: Strip = [zeros; 2 * strip_blocks]

@@ -47,3 +47,25 @@ inline fn shuffled(tile: Tile) -> Tile {
 
   result
 }
+
+// Run `r` of vector `i` becomes run `i` of vector `r`.
+pub inline fn runs_transposed(vectors: [Vector; 4]) -> [Vector; 4] {
+  runs_dealt(runs_dealt(vectors))
+}
+
+// Deals the even runs into the first two vectors, and the odd ones into the others.
+inline fn runs_dealt(vectors: [Vector; 4]) -> [Vector; 4] {
+  var result = [[i16(0); lanes]; 4]
+  for i in 0..4 {
+    for lane in 0..lanes {
+      from = (lane / run % 2 * 2 + i / 2) * run + lane % run
+      result[i][lane] = if lane < 2 * run {
+        vectors[i % 2 * 2][from]
+      } else {
+        vectors[i % 2 * 2 + 1][from]
+      }
+    }
+  }
+
+  result
+}

@@ -1,0 +1,200 @@
+// Encodes a recording's blocks in 16 bits, a strip at a time.
+
+import leb128
+import parallel
+
+import ../format { all_zero_mark, write_row }
+import ../model { Model }
+import ../rows { block_frames }
+import ../sensor { Sensor }
+import ./planning { Codes, Plans, history, plan, widened_rows, window_size }
+import ./rotations { Strip, StripFrames, empty_strip, strip_blocks, strip_frames }
+import ./row_writer { row_room, write_codes }
+import ./vectors { Vector, lanes, run, runs_transposed, transposed, vector_of, zeros }
+
+// A long recording is encoded in parts of about this many readings, on several cores.
+pub const part_readings = 1 << 17
+
+// Returns each channel's first value and then the blocks, in pieces that are to be joined. The
+// readings must be valid, and `fit_16_bits` must hold for the model.
+pub fn encode(model: Model, readings: [i32], part_size: Size = part_readings) -> List<List<u8>> {
+  strip_size = strip_frames * model.sensor.channels
+  size = part_size.round_up(strip_size)
+  parallel.filled_by(readings.size.ceil_div(size), part => {
+    var writer = Writer(model.sensor)
+    if part > 0 {
+      writer.load(model, readings[part * size - strip_size..][..strip_size])
+    }
+
+    for start in part * size..min(part * size + size, readings.size) by strip_size {
+      strip = readings[start..].first_items(strip_size)
+      writer.load(model, strip)
+      if start == 0 { writer.start_recording(model.sensor.channels) }
+      writer.write(model.sensor.channels, strip.size / model.sensor.channels)
+    }
+
+    take writer.output
+  })
+}
+
+// A strip of eight channels is planned at once. Run `r` of each vector in its window is block `r`.
+data Group { window: [Vector; window_size], plans: Plans }
+
+// The strips hold first joints, then motions, and then their codes.
+type Writer { strips: List<Strip>, groups: List<Group>, output: List<u8> = [] }
+
+fn Writer.new(sensor: Sensor) -> Writer {
+  plans = Plans { fits: zeros, predictors: zeros, low_bits: zeros, sizes: zeros }
+  Writer {
+    strips: List.filled(sensor.channels.round_up(run), empty_strip),
+    groups: List.filled(sensor.channels.ceil_div(run), Group {
+      window: [zeros; window_size],
+      plans,
+    }),
+  }
+}
+
+// Moves on to the next strip of readings.
+fn Writer.load(edit self, model: Model, readings: [i32]) {
+  frames = readings.size / model.sensor.channels
+  load_strips(model.sensor, readings, edit @strips)
+  rotations.separate(model, edit @strips, frames.ceil_div(block_frames))
+  for index, edit group in @groups { fill_window(@strips.chunk(index, run), edit group.window) }
+}
+
+// Writes the first values, and makes them the history of the first block.
+fn Writer.start_recording(edit self, channels: Size) {
+  for channel in 0..channels {
+    value = @strips[channel][0][0]
+    leb128.put_zigzag(edit @output, value)
+    for frame in 0..history { @groups[channel / run].window[frame][channel % run] = value }
+  }
+}
+
+simd fn Writer.write(edit self, channels: Size, frames: StripFrames) {
+  counts = vector_of(lane => (i16(frames) - i16(lane / run * block_frames)).clamp(0, block_frames))
+  var codes: Codes = [[0; lanes]; block_frames]
+  for index, edit group in @groups {
+    group.plans = plan(group.window, counts, edit codes)
+    spread_codes(codes, edit @strips.chunk(index, run))
+  }
+
+  // Rows are written over a margin of zeros, which is cut off at the end.
+  var at = @output.size
+  for block in 0..frames.ceil_div(block_frames) {
+    count = min(block_frames, frames - block * block_frames)
+    for channel in 0..channels {
+      group = @groups[channel / run]
+      lane = block * run + channel % run
+      if group.plans.fits[lane] == 0 {
+        (before, row) = widened_rows(group.window, lane)
+        @output.truncate(at)
+        write_row(before, row, count, edit @output)
+        at = @output.size
+        continue
+      }
+
+      if at + 1 + row_room > @output.size { @output.grow_to(at + 16 * row_room, 0) }
+      low_bits = group.plans.low_bits[lane]
+      @output[at] = u8(32 * group.plans.predictors[lane] + low_bits)
+      if low_bits != all_zero_mark {
+        strip = @strips[channel]
+        edit target = @output[at + 1..][..row_room]
+        write_codes(strip[2 * block], strip[2 * block + 1], count, low_bits, edit target)
+      }
+
+      at += group.plans.sizes[lane]
+    }
+  }
+
+  @output.truncate(at)
+}
+
+// Fills the strips with the readings, less their center. What follows them is unspecified.
+simd fn load_strips(sensor: Sensor, readings: [i32], edit strips: [Strip]) {
+  require strips.size >= sensor.channels, readings.size <= strip_frames * sensor.channels
+
+  (channels, center) = (sensor.channels, sensor.center())
+  frames = readings.size / channels
+  vectors = if channels < run { 0 } else { frames / lanes }
+  for index in 0..vectors {
+    source = readings[index * lanes * channels..][..lanes * channels]
+
+    // If the last group isn't full, it overlaps the one before.
+    for group in 0..(channels + 7) / run {
+      first = min(group * run, channels - run)
+      var tile = [zeros; run]
+      for i in 0..run {
+        var wide = [i32(0); lanes]
+        for r in 0..4 {
+          frame = source[(r * run + i) * channels + first..][..run]
+          for lane in 0..run { wide[r * run + lane] = frame[lane] }
+        }
+
+        tile[i] = vector_of(lane => i16.wrap(wide[lane]) -% i16.wrap(center))
+      }
+
+      rows = transposed(tile)
+      for channel in 0..run { strips[first + channel][index] = rows[channel] }
+    }
+  }
+
+  for frame in vectors * lanes..frames {
+    for channel, reading in readings[frame * channels..][..channels] {
+      strips[channel][frame / lanes][frame % lanes] = i16(reading - center)
+    }
+  }
+}
+
+// Lays eight strips out for planning. The window's old contents give the first block its history.
+simd fn fill_window(strips: [Strip], edit window: [Vector; window_size]) {
+  require strips.size == run
+
+  for frame in 0..history { window[frame] = window[block_frames + frame] }
+  for half in 0..2 {
+    var tiles = [[zeros; run]; 4]
+    for channel in 0..run {
+      var blocks = [zeros; 4]
+      for block in 0..strip_blocks { blocks[block] = strips[channel][2 * block + half] }
+      swapped = runs_transposed(blocks)
+      for r in 0..4 { tiles[r][channel] = swapped[r] }
+    }
+
+    for r in 0..4 {
+      frames = transposed(tiles[r])
+      for i in 0..run { window[history + half * lanes + r * run + i] = frames[i] }
+    }
+  }
+
+  for frame in 0..history {
+    earlier = vector_of(lane => window[frame][lane])
+    later = vector_of(lane => window[block_frames + frame][lane])
+    window[frame] =
+      vector_of(lane => if lane < run { earlier[3 * run + lane] } else { later[lane - run] })
+  }
+}
+
+// Lays codes out as `fill_window` found their values.
+inline fn spread_codes(codes: Codes, edit strips: [Strip]) {
+  require strips.size == run
+
+  for half in 0..2 {
+    var tiles = [[zeros; run]; 4]
+    for r in 0..4 {
+      var frames = [zeros; run]
+      for i in 0..run {
+        frames[i] = vector_of(lane => i16.wrap(codes[half * lanes + r * run + i][lane]))
+      }
+
+      rows = transposed(frames)
+      for channel in 0..run { tiles[r][channel] = rows[channel] }
+    }
+
+    for channel in 0..run {
+      var runs = [zeros; 4]
+      for r in 0..4 { runs[r] = tiles[r][channel] }
+      blocks = runs_transposed(runs)
+      for block in 0..strip_blocks { strips[channel][2 * block + half] = blocks[block] }
+    }
+  }
+}
