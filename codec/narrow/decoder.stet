@@ -5,15 +5,18 @@
 // `max_magnitude`. No step from one value to the next is large enough to wrap around to such a
 // value, so they're all the ones that 32 bits would give.
 
+import masks
 import parallel
 
 import ../model { Model }
-import ../rows { block_frames }
+import ../rows { FrameCount, block_frames }
 import ../sensor { ChannelCount, Sensor }
 import ./restoring { State }
 import ./rotations { Strip, StripFrames, empty_strip, fit_16_bits, strip_blocks, strip_frames }
 import ./row_reader { Group, Scratch, read_group }
-import ./vectors { Tile, lanes, max_magnitude, run, store_tile, transposed, vector_of, zeros }
+import ./vectors {
+  Tile, Vector, lanes, max_magnitude, run, store_tile, transposed, vector_of, zeros,
+}
 
 // A long recording is decoded in parts, on several cores. A smaller part isn't worth waking one
 // for.
@@ -26,16 +29,28 @@ type PartCount = Int where 1 <= it <= max_parts
 pub fn decode(input: [u8], model: Model, first_values: [i32], frames: Size) -> List<i32>? {
   require first_values.size == model.sensor.channels, frames <= 1 << 55
 
-  channels = model.sensor.channels
   if not fit_16_bits(model.sensor, model.rotations) { return none }
   if first_values.any(value => value.abs() > max_magnitude) { return none }
 
-  var readings = List.filled(frames.round_up(lanes) * channels, i32(0))
-  parts = (readings.size / min_part_readings).clamp(1, max_parts)
-  end = decode_parts(input, model, Reader(first_values), frames, parts, edit readings)
-  if end != input.size { return none }
-  readings.truncate(frames * channels)
-  readings
+  (size, center) = (frames * model.sensor.channels, model.sensor.center())
+  var readings = List<i32>()
+  end = if size < 2 * min_part_readings {
+    // A list that grows doesn't have to be cleared first.
+    readings.reserve_exact(size)
+    decode_frames(
+      input,
+      model,
+      Reader(first_values),
+      frames,
+      (_, joints) => append(joints, center, edit readings),
+    )
+  } else {
+    readings = List.filled(size, 0)
+    parts = min(size / min_part_readings, max_parts)
+    decode_parts(input, model, Reader(first_values), frames, parts, edit readings)
+  }
+
+  if end == input.size { readings } else { none }
 }
 
 // Leaves the first part to another core, and skims it to find the state that the next one starts
@@ -72,16 +87,37 @@ fn decode_parts(
 fn decode_part(
   input: [u8],
   model: Model,
-  take start: Reader,
+  take reader: Reader,
   frames: Size,
   edit readings: [i32],
 ) -> Size? {
+  center = model.sensor.center()
+  decode_frames(input, model, reader, frames, (frame, joints) => {
+    store(joints, center, edit readings[frame * model.sensor.channels..][..joints.size])
+  })
+}
+
+// Passes `emit` each block's first frame and its centered readings. Returns where the blocks end.
+inline fn decode_frames(
+  input: [u8],
+  model: Model,
+  take start: Reader,
+  frames: Size,
+  emit: fn(Size, [i16]),
+) -> Size? {
   channels = model.sensor.channels
   var reader = start, strips = List.filled(channels.round_up(run), empty_strip)
+  var joints = List.filled(block_frames * channels, i16(0))
   for done in 0..frames by strip_frames {
     count = min(strip_frames, frames - done)
+    blocks = (count + 63) / block_frames
     if not reader.read_strip(input, count, edit strips) { return none }
-    if not finish(model, count, edit strips, edit readings[done * channels..]) { return none }
+    rotations.combine(model, edit strips, blocks)
+    for block in 0..blocks {
+      used = min(block_frames, count - block * block_frames)
+      if not interleave(model.sensor, strips, block, used, edit joints) { return none }
+      emit(done + block * block_frames, joints[..used * channels])
+    }
   }
 
   reader.at
@@ -163,29 +199,27 @@ simd fn Reader.read_strip(
   true
 }
 
-// Turns strips of motions into readings, and returns whether those are all in the sensor's range.
-// It writes whole vectors, and the frames that pad the last one are in range.
-fn finish(model: Model, frames: StripFrames, edit strips: [Strip], edit readings: [i32]) -> Bool {
-  rotations.combine(model, edit strips, frames.ceil_div(block_frames))
-  store(model.sensor, strips, frames.ceil_div(lanes), edit readings)
-}
+// Puts one block of joints in the order of readings, and returns whether they're all in the
+// sensor's range. It works on whole vectors, and the zeros that pad the last one are in range.
+simd fn interleave(
+  sensor: Sensor,
+  strips: [Strip],
+  block: Int,
+  frames: FrameCount,
+  edit joints: [i16],
+) -> Bool {
+  require 0 <= block < strip_blocks, strips.size >= sensor.channels
+  require joints.size == block_frames * sensor.channels
 
-simd fn store(sensor: Sensor, strips: [Strip], vectors: Int, edit readings: [i32]) -> Bool {
-  require 0 <= vectors <= 2 * strip_blocks, strips.size >= sensor.channels
-  require readings.size >= vectors * lanes * sensor.channels
-
-  (channels, center) = (sensor.channels, sensor.center())
+  channels = sensor.channels
   var lowest = zeros, highest = zeros
-  for index in 0..vectors {
-    edit target = readings[index * lanes * channels..][..lanes * channels]
+  for half in 0..(frames + 31) / lanes {
+    edit target = joints[half * lanes * channels..][..lanes * channels]
     if channels < run {
       for channel in 0..channels {
-        values = strips[channel][index]
-        for lane in 0..lanes { lowest[lane] = min(lowest[lane], values[lane]) }
-        for lane in 0..lanes { highest[lane] = max(highest[lane], values[lane]) }
-        for frame in 0..lanes {
-          target[frame * channels + channel] = i32(values[frame]) +% center
-        }
+        values = strips[channel][2 * block + half]
+        widen_range(values, edit lowest, edit highest)
+        for frame in 0..lanes { target[frame * channels + channel] = values[frame] }
       }
 
       continue
@@ -196,29 +230,53 @@ simd fn store(sensor: Sensor, strips: [Strip], vectors: Int, edit readings: [i32
       first = min(group * run, channels - run)
       var tile = [zeros; run]
       for channel in 0..run {
-        tile[channel] = strips[first + channel][index]
-        for lane in 0..lanes { lowest[lane] = min(lowest[lane], tile[channel][lane]) }
-        for lane in 0..lanes { highest[lane] = max(highest[lane], tile[channel][lane]) }
+        tile[channel] = strips[first + channel][2 * block + half]
+        widen_range(tile[channel], edit lowest, edit highest)
       }
 
-      frames = transposed(tile)
-      for pair in 0..2 {
+      by_frame = transposed(tile)
+      for r in 0..4 {
         for i in 0..run {
-          var wide = [i32(0); 2 * run]
-          for lane in 0..2 * run { wide[lane] = i32(frames[i][2 * run * pair + lane]) +% center }
-          for side in 0..2 {
-            edit row = target[((2 * pair + side) * run + i) * channels + first..][..run]
-            for lane in 0..run { row[lane] = wide[side * run + lane] }
-          }
+          edit frame = target[(r * run + i) * channels + first..][..run]
+          for lane in 0..run { frame[lane] = by_frame[i][r * run + lane] }
         }
       }
     }
   }
 
-  var least = i16(0), most = i16(0)
-  for lane in 0..lanes {
-    (least, most) = (min(least, lowest[lane]), max(most, highest[lane]))
+  (low, high) = (i16(-sensor.radius()), i16(Int(sensor.high) - sensor.center()))
+  masks.bitmask_x32(lane => (lowest[lane] < low) | (highest[lane] > high)) == 0
+}
+
+inline fn widen_range(values: Vector, edit lowest: Vector, edit highest: Vector) {
+  for lane in 0..lanes { lowest[lane] = min(lowest[lane], values[lane]) }
+  for lane in 0..lanes { highest[lane] = max(highest[lane], values[lane]) }
+}
+
+// These two go a vector at a time, to get a version for AVX-512. The joints are in range, so the
+// sums don't wrap.
+simd fn append(joints: [i16], center: i32, edit readings: List<i32>) {
+  for index in 0..joints.size / lanes {
+    readings.extend(widened(joints.chunk(index, lanes), center))
   }
 
-  sensor.low <= Int(center) + least and Int(center) + most <= sensor.high
+  for joint in joints[joints.size.round_down(lanes)..] { readings.push(i32(joint) +% center) }
+}
+
+simd fn store(joints: [i16], center: i32, edit readings: [i32]) {
+  require readings.size == joints.size
+
+  for index in 0..joints.size / lanes {
+    readings.chunk(index, lanes).copy_from(widened(joints.chunk(index, lanes), center))
+  }
+
+  for at in joints.size.round_down(lanes)..joints.size { readings[at] = i32(joints[at]) +% center }
+}
+
+inline fn widened(joints: [i16], center: i32) -> [i32; lanes] {
+  require joints.size == lanes
+
+  var readings = [i32(0); lanes]
+  for lane in 0..lanes { readings[lane] = i32(joints[lane]) +% center }
+  readings
 }

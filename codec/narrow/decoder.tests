@@ -19,9 +19,9 @@ fn encode(model: Model, readings: [i32]) -> Encoded {
 fn Encoded.in_16_bits(self) -> List<i32>? { decode(@blocks, @model, @first_values, @frames) }
 
 fn Encoded.in_parts(self, parts: PartCount) -> List<i32>? {
-  var readings = List.filled(@frames.round_up(lanes) * @first_values.size, i32(0))
+  var readings = List.filled(@frames * @first_values.size, i32(0))
   end = decode_parts(@blocks, @model, Reader(@first_values), @frames, parts, edit readings)
-  if end == @blocks.size { copy readings[..@frames * @first_values.size] } else { none }
+  if end == @blocks.size { readings } else { none }
 }
 
 fn Encoded.in_32_bits(self) -> List<i32>? {
