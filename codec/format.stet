@@ -29,7 +29,7 @@ import ./rows { FrameCount, Row, block_frames }
 import ./sensor { InvalidReadings, Sensor, are_valid, is_centered }
 
 const magic = "HMT1"
-const checksum_size = 4
+pub const checksum_size = 4
 pub const all_zero_mark = 31
 
 // The bytes that it takes to describe one rotation.
@@ -57,15 +57,15 @@ pub fn encode(model: Model, readings: [i32]) -> List<u8> fails InvalidReadings {
   write_model(model, edit output)
   leb128.put(edit output, u64(readings.size / sensor.channels))
 
-  if fit_16_bits(sensor, model.rotations) {
-    pieces = encoder.encode(model, readings)
-    output.reserve_exact(pieces.sum(piece => piece.size) + checksum_size)
-    for piece in pieces { output.extend(piece) }
+  // The narrow code takes as long for one block as for four.
+  if readings.size > block_frames * sensor.channels and fit_16_bits(sensor, model.rotations) {
+    encoder.encode(model, readings, edit output)
   } else {
     write_blocks(model, readings, edit output)
   }
 
   output.put_le32(crc.crc32(0, output))
+  output.shrink_to_fit()
   output
 }
 

@@ -3,7 +3,7 @@
 import leb128
 import parallel
 
-import ../format { all_zero_mark, write_row }
+import ../format { all_zero_mark, checksum_size, write_row }
 import ../model { Model }
 import ../rows { block_frames }
 import ../sensor { Sensor }
@@ -12,29 +12,52 @@ import ./rotations { Strip, StripFrames, empty_strip, strip_blocks, strip_frames
 import ./row_writer { row_room, write_codes }
 import ./vectors { Vector, lanes, run, runs_transposed, transposed, vector_of, zeros }
 
-// A long recording is encoded in parts of about this many readings, on several cores.
-pub const part_readings = 1 << 17
+// A long recording is encoded in parts of about this many readings, on several cores. Only a batch
+// of them is held at a time.
+const part_readings = 1 << 16
+const batch_parts = 16
 
-// Returns each channel's first value and then the blocks, in pieces that are to be joined. The
-// readings must be valid, and `fit_16_bits` must hold for the model.
-pub fn encode(model: Model, readings: [i32], part_size: Size = part_readings) -> List<List<u8>> {
-  strip_size = strip_frames * model.sensor.channels
-  size = part_size.round_up(strip_size)
-  parallel.filled_by(readings.size.ceil_div(size), part => {
-    var writer = Writer(model.sensor)
-    if part > 0 {
-      writer.load(model, readings[part * size - strip_size..][..strip_size])
+// Writes each channel's first value and then the blocks. The readings must be valid, and
+// `fit_16_bits` must hold for the model.
+pub fn encode(
+  model: Model,
+  readings: [i32],
+  edit output: List<u8>,
+  part_size: Size = part_readings,
+) {
+  size = part_size.round_up(strip_frames * model.sensor.channels)
+  for done in 0..readings.size by batch_parts * size {
+    batch = min(batch_parts * size, readings.size - done)
+    pieces = parallel.filled_by(batch.ceil_div(size), part => {
+      start = done + part * size
+      encode_part(model, readings[..min(start + size, readings.size)], start)
+    })
+
+    // The rest will probably take about as many bytes a reading as the first batch.
+    if done == 0 {
+      bytes = pieces.sum(piece => piece.size)
+      output.reserve_exact(bytes * readings.size.ceil_div(batch) + checksum_size)
     }
 
-    for start in part * size..min(part * size + size, readings.size) by strip_size {
-      strip = readings[start..].first_items(strip_size)
-      writer.load(model, strip)
-      if start == 0 { writer.start_recording(model.sensor.channels) }
-      writer.write(model.sensor.channels, strip.size / model.sensor.channels)
-    }
+    for piece in pieces { output.extend(piece) }
+  }
+}
 
-    take writer.output
-  })
+// Encodes the readings from `start` on, which is the start of a strip.
+fn encode_part(model: Model, readings: [i32], start: Size) -> List<u8> {
+  channels = model.sensor.channels
+  strip_size = strip_frames * channels
+  var writer = Writer(model.sensor)
+  if start > 0 { writer.load(model, readings[start - strip_size..start]) }
+
+  for at in start..readings.size by strip_size {
+    strip = readings[at..].first_items(strip_size)
+    writer.load(model, strip)
+    if at == 0 { writer.start_recording(channels) }
+    writer.write(channels, strip.size / channels)
+  }
+
+  take writer.output
 }
 
 // A strip of eight channels is planned at once. Run `r` of each vector in its window is block `r`.

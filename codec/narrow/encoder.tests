@@ -9,8 +9,11 @@ import ./rotations { fit_16_bits }
 fn expect_same_bytes(model: Model, readings: [i32]) {
   var expected = List<u8>()
   format.write_blocks(model, readings, edit expected)
-  expect encode(model, readings).flatten() == expected
-  expect encode(model, readings, part_size: 1).flatten() == expected
+  for part_size in [part_readings, 1] {
+    var output = List<u8>()
+    encode(model, readings, edit output, part_size)
+    expect output == expected
+  }
 }
 
 test "the bytes are those of 32 bits, in one part or many" (session: Session) {
@@ -25,4 +28,10 @@ test "a hand's bytes are those of 32 bits" {
   model = training.train(Sensor(glove.joints, 0, glove.highest_reading), hand.record(3, rate))
   expect fit_16_bits(model.sensor, model.rotations)
   expect_same_bytes(model, hand.record(900 / rate, rate))
+}
+
+test "the bytes are the same over several batches of parts" {
+  model = Model.untrained(Sensor(2, 0, 4095))
+  frames = batch_parts * strip_frames + each(0, 1, 300)
+  expect_same_bytes(model, List.filled_by(2 * frames, at => i32(at / 3 + at * at % 11)))
 }
