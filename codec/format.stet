@@ -65,7 +65,6 @@ pub fn encode(model: Model, readings: [i32]) -> List<u8> fails InvalidReadings {
   }
 
   output.put_le32(crc.crc32(0, output))
-  output.shrink_to_fit()
   output
 }
 

@@ -33,10 +33,11 @@ pub fn encode(
       encode_part(model, readings[..min(start + size, readings.size)], start)
     })
 
-    // The rest will probably take about as many bytes a reading as the first batch.
+    // The rest will probably take no more bytes a reading than the first batch, and an eighth.
     if done == 0 {
       bytes = pieces.sum(piece => piece.size)
-      output.reserve_exact(bytes * readings.size.ceil_div(batch) + checksum_size)
+      rest = (readings.size - batch).ceil_div(batch) * (bytes + bytes / 8)
+      output.reserve_exact(bytes + rest + checksum_size)
     }
 
     for piece in pieces { output.extend(piece) }
