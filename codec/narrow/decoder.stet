@@ -10,7 +10,7 @@ import parallel
 
 import ../model { Model }
 import ../rows { FrameCount, block_frames }
-import ../sensor { ChannelCount, Sensor }
+import ../sensor { ChannelCount, Sensor, max_channels }
 import ./restoring { State }
 import ./rotations { Strip, StripFrames, empty_strip, fit_16_bits, strip_blocks, strip_frames }
 import ./row_reader { Group, Scratch, read_group }
@@ -64,6 +64,7 @@ fn decode_parts(
   parts: PartCount,
   edit readings: [i32],
 ) -> Size? {
+  require reader.channels == model.sensor.channels, readings.size == frames * reader.channels
   decreases parts
 
   first = (frames / parts).round_down(strip_frames)
@@ -91,6 +92,8 @@ fn decode_part(
   frames: Size,
   edit readings: [i32],
 ) -> Size? {
+  require reader.channels == model.sensor.channels, readings.size == frames * reader.channels
+
   center = model.sensor.center()
   decode_frames(input, model, reader, frames, (frame, joints) => {
     store(joints, center, edit readings[frame * model.sensor.channels..][..joints.size])
@@ -128,8 +131,12 @@ type Reader { at: Size = 0, channels: ChannelCount, latest: List<Tile> }
   where latest.size == (channels + 7) / run
 
 fn Reader.new(first_values: [i32]) -> Reader {
-  latest = first_values.chunks(run).map(values => {
-    [vector_of(lane => i16.wrap(values.get(lane % run) else 0)); run]
+  require 1 <= first_values.size <= max_channels
+
+  claim result.channels == first_values.size
+
+  latest = List.filled_by((first_values.size + 7) / run, group => {
+    [vector_of(lane => i16.wrap(first_values.get(group * run + lane % run) else 0)); run]
   })
 
   Reader { channels: first_values.size, latest }
@@ -137,6 +144,8 @@ fn Reader.new(first_values: [i32]) -> Reader {
 
 // The reader that some whole blocks would leave, if they can be decoded.
 simd fn Reader.skimmed(self, input: [u8], blocks: Size) -> Reader? {
+  claim if result is some(ahead) { ahead.channels == @channels }
+
   var scratch = Scratch(), group = Group {}, at = @at, latest = copy @latest
   for _ in 0..blocks {
     for index in 0..latest.size {
@@ -244,8 +253,8 @@ simd fn interleave(
     }
   }
 
-  (low, high) = (i16(-sensor.radius()), i16(Int(sensor.high) - sensor.center()))
-  masks.bitmask_x32(lane => (lowest[lane] < low) | (highest[lane] > high)) == 0
+  (low, high) = (i32(-sensor.radius()), sensor.high - sensor.center())
+  masks.bitmask_x32(lane => (i32(lowest[lane]) < low) | (i32(highest[lane]) > high)) == 0
 }
 
 inline fn widen_range(values: Vector, edit lowest: Vector, edit highest: Vector) {

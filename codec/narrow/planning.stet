@@ -4,8 +4,6 @@
 // The operators wrap, so that one row that's too wild for 16 bits can't stop the others. Its plan
 // says so, and is never used.
 
-import hint
-
 import ../format { all_zero_mark }
 import ../rows { Row, block_frames }
 import ./vectors { Vector, lanes, vector_of, zeros }
@@ -212,7 +210,6 @@ inline fn write_codes(
 pub fn widened_rows(window: [Vector], lane: Int) -> (Row, Row) {
   require window.size == window_size, 0 <= lane < lanes
 
-  hint.no_inline()
   var before = [i32(0); block_frames], row = [i32(0); block_frames]
   for frame in 0..history { before[block_frames - history + frame] = window[frame][lane] }
   for frame in 0..block_frames { row[frame] = window[history + frame][lane] }

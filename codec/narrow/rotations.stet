@@ -100,18 +100,31 @@ inline fn scale(value: i16, factor: i16) -> i16 {
 }
 
 // As in lifting.stet, these wrap so that a forged recording can't cause a panic.
+inline fn rotated(first: i16, second: i16, turn: Turn) -> (i16, i16) {
+  sheared = first +% scale(second, turn.tangent)
+  new_second = second -% scale(sheared, turn.sine)
+  (sheared +% scale(new_second, turn.tangent), new_second)
+}
+
+inline fn unrotated(first: i16, second: i16, turn: Turn) -> (i16, i16) {
+  sheared = first -% scale(second, turn.tangent)
+  old_second = second +% scale(sheared, turn.sine)
+  (sheared -% scale(old_second, turn.tangent), old_second)
+}
+
 pub inline fn rotate(edit first: Vector, edit second: Vector, turn: Turn) {
   for lane in 0..lanes {
-    sheared = first[lane] +% scale(second[lane], turn.tangent)
-    new_second = second[lane] -% scale(sheared, turn.sine)
-    (first[lane], second[lane]) = (sheared +% scale(new_second, turn.tangent), new_second)
+    (first[lane], second[lane]) = rotated(first[lane], second[lane], turn)
   }
 }
 
 inline fn unrotate(edit first: Vector, edit second: Vector, turn: Turn) {
   for lane in 0..lanes {
-    sheared = first[lane] -% scale(second[lane], turn.tangent)
-    old_second = second[lane] +% scale(sheared, turn.sine)
-    (first[lane], second[lane]) = (sheared -% scale(old_second, turn.tangent), old_second)
+    (first[lane], second[lane]) = unrotated(first[lane], second[lane], turn)
   }
+}
+
+pub proof fn rotation_is_reversible(first: i16, second: i16, turn: Turn) {
+  spec pair = rotated(first, second, turn)
+  claim unrotated(pair.0, pair.1, turn) == (first, second)
 }

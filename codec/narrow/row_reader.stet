@@ -1,7 +1,6 @@
 // Reads the rows of eight channels into 16-bit residuals. A usual row is read a byte to a lane,
 // with no branch that depends on its contents, and any other is left to rice.stet.
 
-import hint
 import masks
 
 import ../format { parse_row_header }
@@ -45,6 +44,10 @@ pub inline fn read_group(
 ) -> Size? {
   var at = start, starts = [Size(0); run], low_bits = [u8(0); run]
   for channel in 0..size + lag {
+    invariant every done in 0..min(channel, size) {
+      if low_bits[done] <= usual_low_bits { starts[done] + margin < input.size }
+    }
+
     if channel < size {
       if at >= input.size { return none }
       header = input[at]
@@ -89,8 +92,12 @@ inline fn find_ones(input: [u8], count: FrameCount, edit ones: Ones) -> Size? {
 
   var found = 0
   for word in 0..3 {
+    invariant 0 <= found <= 64 * word
+
     var next = found
     for at in 8 * word..min(8 * word + 8, usual_bytes) {
+      invariant 0 <= next <= 8 * at
+
       byte = input[at]
       ones.store_le64(1 + next, ones_in_byte[byte] +% u64(at) * 0x0808_0808_0808_0808)
       next += byte.count_ones()
@@ -185,7 +192,6 @@ simd fn read_unusual(row: [u8], count: FrameCount, channel: Int, edit group: Gro
 
   claim if result is some(size) { size <= row.size }
 
-  hint.no_inline()
   var residuals = [i32(0); block_frames]
   size = try rice.read(row[1..], count, parse_row_header(row[0]).1, edit residuals)
   if not totals_fit(residuals[..count]) { return none }

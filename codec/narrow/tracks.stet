@@ -1,6 +1,5 @@
 // Holds a training recording in 16 bits, cut into 32 stretches that lie side by side in the lanes.
 
-import hint
 import masks
 import parallel
 
@@ -96,7 +95,6 @@ pub simd fn Tracks.rotate(edit self, rotation: Rotation) {
 simd fn rows_size(window: [Vector], counts: Vector, edit codes: Codes) -> Size {
   require window.size == window_size
 
-  hint.no_inline()
   plans = plan(window, counts, edit codes)
   var size = 0, misfits = masks.bitmask_x32(lane => (counts[lane] > 0) & (plans.fits[lane] == 0))
   for lane in 0..lanes {
