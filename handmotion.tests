@@ -72,6 +72,12 @@ test "the limits of the widest sensor return, through the most rotations, at a b
   expect_round_trip(model, readings)
 }
 
+test "the most joints return, when their range is narrow" {
+  var rng = random.new(1)
+  sensor = Sensor(each(100, 255), 0, 1023)
+  expect_round_trip(random_model(sensor, 300, edit rng), record(sensor, 70, :wandering, edit rng))
+}
+
 test "every joint can jump between the limits at once" {
   sensor = Sensor(each(24, 100), 0, 1_048_575)
   period = each(1, 20)
