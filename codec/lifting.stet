@@ -86,6 +86,8 @@ pub proof fn rotation_is_exact(first: i32, second: i32, angle: Angle) {
   if not (is_bounded(first) and is_bounded(second)) { return }
   spec sheared = first + exact_scale(second, angle)
   spec new_second = second - exact_scale(sheared, sine_of(angle))
+
+  // The first and last steps multiply by the angle.
   product_is_within(second, 1 << 23, angle, max_angle)
   product_is_within(new_second, 1 << 24, angle, max_angle)
 

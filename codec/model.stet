@@ -34,7 +34,6 @@ pub simd fn separate(model: Model, edit block: [Row]) {
     is_exact(block, old block, model, model.rotations.size)
   }
 
-  proof stays_bounded(old block, model, 0)
   for done, rotation in model.rotations {
     proof stays_bounded(old block, model, done + 1)
     block.edit_two(rotation.first, rotation.second, (first, second) => {

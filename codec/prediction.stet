@@ -80,6 +80,7 @@ pub simd fn predict(before: Row, row: Row, count: FrameCount, edit residuals: Ro
         }
       }
 
+      // The other lanes are still at the frame before.
       invariant if is_in_bounds {
         every left in lane..predictor_count {
           sums[left] == exact_sum(before, row, Predictor.all[left], frame)

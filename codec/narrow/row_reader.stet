@@ -96,8 +96,6 @@ inline fn find_ones(input: [u8], count: FrameCount, edit ones: Ones) -> Size? {
 
     var next = found
     for at in 8 * word..min(8 * word + 8, usual_bytes) {
-      invariant 0 <= next <= 8 * at
-
       byte = input[at]
       ones.store_le64(1 + next, ones_in_byte[byte] +% u64(at) * 0x0808_0808_0808_0808)
       next += byte.count_ones()
