@@ -53,19 +53,39 @@ minute, and codes ten new ones. In bits a reading, of which the glove's noise al
 | 25 | 12 | 4.96 | 3.84 |
 | 100 | 12 | 3.70 | 3.49 |
 
-An hour at 100 frames a second is 8.6 million readings. On one core of a recent x86-64 server, it decodes
-in about 16 ms and encodes in 42 ms. Training on all of it takes 3 s, and on a minute of it 50 ms.
+## Speed
+
+Where a frame is sure to fit in 16 bits through all of a model's rotations, as with 24 joints of 12
+bits, the code in codec/narrow/ does the work. Anything else takes the 32-bit code in codec/, which
+encodes and decodes several times slower. Both give the same models, bytes and readings. Training,
+and a long recording in 16 bits, use several cores, and `STET_CORES` limits how many.
+
+The benchmark times a lab's archive of eight wearers at 100 frames a second. On four shared cores of
+an x86-64 server with AVX-512, it takes about 2.6 s in all, and 3.8 s with only AVX2:
+
+| For each wearer | Time |
+|-|-:|
+| Train on five minutes | 16 ms |
+| Encode an hour, which is 8.6 million readings | 11 ms |
+| Decode that hour | 8 ms |
+| Encode 300 trials of 3 to 10 seconds | 13 ms |
+| Decode those trials | 7 ms |
+
+To decode in parts, one core skims ahead of the others. With only one, the hour takes about 23 ms.
 
 ## What's proved
 
-- A rotation of a pair of values can always be undone exactly.
-- When readings in the declared range are encoded, no rotation and no prediction overflows, whatever
-  the model: each gives the number that unlimited integers would.
+- A rotation of a pair of values can always be undone exactly, in 16 bits or 32.
+- When the 32-bit code encodes readings in the declared range, no rotation and no prediction
+  overflows, whatever the model: each gives the number that unlimited integers would.
 - `train` and `encode` refuse readings just when one is out of range or the last frame is incomplete.
-- No bytes can make `decode` panic or run forever, short of running out of memory.
+- No bytes can make `decode` panic or run forever, short of running out of memory or stack. Its only
+  recursion is at most 16 calls deep.
 
 ## What's only tested
 
+- The 16-bit code gives the same answers as the 32-bit code, even for forged recordings. That's all
+  that checks it for overflow, and it's the code that a 12-bit glove uses.
 - A whole recording returns exactly, including at the limits of the widest range. That's tested with
   the real decoder, and with a plain one whose numbers can't wrap. Those tests are also all that checks
   for overflow in the Rice codes and in decoding.
