@@ -7,13 +7,12 @@
 - **How wide may the declared range be?** The spec doesn't say. We allow any range of 32-bit readings
   with up to 2^20 values (a full turn in thousandths of a degree fits), on 1 to 255 channels. That is
   what 32-bit arithmetic can rotate without overflow. A wider one is refused when it's declared.
-- **May a result that's thrown away overflow?** We take it that it may. The encoder plans 32 rows at
-  once in 16 bits. A row that moves too far for that can wrap there, so its plan is dropped, and it's
-  coded in 32 bits instead. No value that reaches a recording or a model has overflowed.
+- **Does padding count as an intermediate value?** We take it that it doesn't. In a recording's last
+  block, the vector lanes past the last frame hold leftovers, which may wrap and are never used.
 
 ## Rules that must always hold
 1. Every reading that I encode comes back exactly, even at the sensor's limits.
-2. No intermediate value that's used overflows while my readings are in the range that I declared.
+2. No intermediate value overflows while my readings are in the range that I declared.
 3. A rotation is kept only if it saves more bytes on my training recording than it takes to describe.
 4. A reading outside the declared range is refused, and never quietly changed.
 5. A damaged recording is refused, and no bytes can crash the decoder.

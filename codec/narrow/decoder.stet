@@ -152,6 +152,7 @@ simd fn Reader.skimmed(self, input: [u8], blocks: Size) -> Reader? {
       size = min(run, @channels - index * run)
       at = try read_group(input, at, size, block_frames, edit scratch, edit group)
       var state = State(group, latest[index])
+      if not state.has_room() { return none }
       _ = state.restore(transposed(group.halves[0]))
       store_tile(state.restore(transposed(group.halves[1])), edit latest[index])
     }

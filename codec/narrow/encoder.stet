@@ -155,7 +155,7 @@ simd fn load_strips(sensor: Sensor, readings: [i32], edit strips: [Strip]) {
           for lane in 0..run { wide[r * run + lane] = frame[lane] }
         }
 
-        tile[i] = vector_of(lane => i16.wrap(wide[lane]) -% i16.wrap(center))
+        tile[i] = vector_of(lane => i16.wrap(wide[lane] -% center))
       }
 
       rows = transposed(tile)

@@ -1,8 +1,8 @@
 // Chooses the predictors and codings of 32 rows at once, one in each lane, just as prediction.stet
 // and rice.stet would. Here a vector holds one frame of every row.
 //
-// The operators wrap, so that one row that's too wild for 16 bits can't stop the others. Its plan
-// says so, and is never used.
+// A row that's too wild for 16 bits is found first, and its lane is given zeros. So no row's values
+// overflow, and the operators wrap only to keep guards out of the loops.
 
 import ../format { all_zero_mark }
 import ../rows { Row, block_frames }
@@ -29,8 +29,9 @@ type Totals = [u16; lanes]
 pub inline fn plan(window: [Vector], counts: Vector, edit codes: Codes) -> Plans {
   require window.size == window_size
 
-  start = Start(window)
-  (predictors, travel) = best_predictors(window, counts, start)
+  (travel, step_errors) = measure_travel(window, counts)
+  start = Start(window, vector_of(lane => if travel[lane] <= max_travel { -1 } else { 0 }))
+  predictors = best_predictors(window, counts, start, step_errors)
   totals = write_codes(window, counts, start, predictors, edit codes)
 
   // As in rice.stet, this starts where the quotients average at most 3.
@@ -70,56 +71,96 @@ pub inline fn plan(window: [Vector], counts: Vector, edit codes: Codes) -> Plans
   Plans { fits, predictors, low_bits, sizes }
 }
 
+// How far each row travels with the eight frames before it, and without them.
+inline fn measure_travel(window: [Vector], counts: Vector) -> (Totals, Totals) {
+  require window.size == window_size
+
+  var before = [u16(0); lanes], within = [u16(0); lanes], left = counts
+  for frame in history - 8..history {
+    for lane in 0..lanes {
+      before[lane] = add_error(before[lane], window[frame][lane] -% window[frame - 1][lane], 1)
+    }
+  }
+
+  for frame in history..window_size {
+    for lane in 0..lanes {
+      step = window[frame][lane] -% window[frame - 1][lane]
+      within[lane] = add_error(within[lane], step, left[lane])
+      left[lane] -%= 1
+    }
+  }
+
+  for lane in 0..lanes { before[lane] = before[lane].saturating_add(within[lane]) }
+  (before, within)
+}
+
 inline fn coded_size(count: i16, low_bits: i16, zero_bits: u16) -> i16 {
   low_bits *% ((count +% 7) >> 3) +% ((count +% i16.wrap(zero_bits) +% 7) >> 3)
 }
 
 // Each predictor's starting sum, in the order of their table. Those of values are measured from
-// `last`, to keep them small, except that `level_16` is measured from `average`.
-data Start { last: Vector, average: Vector, sums: [Vector; 8] }
+// `last`, to keep them small, except that `level_16` is measured from `average`. `mask` clears the
+// lanes of rows that are too wild.
+data Start { mask: Vector, last: Vector, average: Vector, sums: [Vector; 8] }
 
-inline fn Start.new(window: [Vector]) -> Start {
+inline fn Start.new(window: [Vector], mask: Vector) -> Start {
   require window.size == window_size
+
+  var before = [zeros; history]
+  for frame in 0..history { before[frame] = masked(window[frame], mask) }
 
   var sixteenths = zeros, remainders = vector_of(_ => 8)
   for frame in 0..history {
-    for lane in 0..lanes { sixteenths[lane] +%= window[frame][lane] >> 4 }
-    for lane in 0..lanes { remainders[lane] +%= window[frame][lane] & 15 }
+    for lane in 0..lanes { sixteenths[lane] +%= before[frame][lane] >> 4 }
+    for lane in 0..lanes { remainders[lane] +%= before[frame][lane] & 15 }
   }
 
-  last = vector_of(lane => window[history - 1][lane])
+  last = vector_of(lane => before[history - 1][lane])
   var sums = [zeros; 8]
   for lane in 0..lanes {
-    sums[1][lane] = 1 +% window[history - 2][lane] -% last[lane]
-    earlier = (window[history - 3][lane] -% last[lane]) +% (window[history - 4][lane] -% last[lane])
+    sums[1][lane] = 1 +% before[history - 2][lane] -% last[lane]
+    earlier = (before[history - 3][lane] -% last[lane]) +% (before[history - 4][lane] -% last[lane])
     sums[2][lane] = 1 +% sums[1][lane] +% earlier
     sums[3][lane] = remainders[lane] & 15
   }
 
   for shift in 0..4 {
     for lane in 0..lanes {
-      steps = last[lane] -% window[history - 1 - (1 << shift)][lane]
+      steps = last[lane] -% before[history - 1 - (1 << shift)][lane]
       sums[4 + shift][lane] = steps +% i16((1 << shift) / 2)
     }
   }
 
-  Start { last, average: vector_of(lane => sixteenths[lane] +% (remainders[lane] >> 4)), sums }
+  Start {
+    mask,
+    last,
+    average: vector_of(lane => sixteenths[lane] +% (remainders[lane] >> 4)),
+    sums,
+  }
+}
+
+inline fn masked(values: Vector, mask: Vector) -> Vector {
+  vector_of(lane => values[lane] & mask[lane])
 }
 
 const shifts = [0, 1, 2, 4, 0, 1, 2, 3]
 
-// Returns the predictor with the smallest total error, and how far the values travel.
-inline fn best_predictors(window: [Vector], counts: Vector, start: Start) -> (Vector, Totals) {
+// Returns the predictor with the smallest total error. That of `level_1` is already known.
+inline fn best_predictors(
+  window: [Vector],
+  counts: Vector,
+  start: Start,
+  step_errors: Totals,
+) -> Vector {
   require window.size == window_size
 
   var errors = [[u16(0); lanes]; 8], sums = start.sums, average = start.average
   var previous = start.last, left = counts
   for frame in history..window_size {
-    values = vector_of(lane => window[frame][lane])
+    values = masked(window[frame], start.mask)
     steps = vector_of(lane => values[lane] -% previous[lane])
     levels = vector_of(lane => values[lane] -% start.last[lane])
     for lane in 0..lanes {
-      errors[0][lane] = add_error(errors[0][lane], steps[lane], left[lane])
       errors[4][lane] = add_small_error(errors[4][lane], steps[lane] -% sums[4][lane], left[lane])
       sums[4][lane] = steps[lane]
 
@@ -144,7 +185,7 @@ inline fn best_predictors(window: [Vector], counts: Vector, start: Start) -> (Ve
     for lane in 0..lanes { left[lane] -%= 1 }
   }
 
-  var best = zeros, least = copy errors[0], travel = copy errors[0]
+  var best = zeros, least = copy step_errors
   for index in 1..8 {
     for lane in 0..lanes {
       best[lane] = if errors[index][lane] < least[lane] { i16(index) } else { best[lane] }
@@ -152,13 +193,7 @@ inline fn best_predictors(window: [Vector], counts: Vector, start: Start) -> (Ve
     }
   }
 
-  for frame in history - 8..history {
-    for lane in 0..lanes {
-      travel[lane] = add_error(travel[lane], window[frame][lane] -% window[frame - 1][lane], 1)
-    }
-  }
-
-  (best, travel)
+  best
 }
 
 // A total that's stuck at the top is too large for its exact size to matter.
@@ -192,7 +227,7 @@ inline fn write_codes(
     vector_of(lane => if predictors[lane] == 3 { start.average[lane] } else { start.last[lane] })
   for frame in 0..block_frames {
     for lane in 0..lanes {
-      value = window[history + frame][lane]
+      value = window[history + frame][lane] & start.mask[lane]
       miss = value -% bases[lane] -% (sums[lane] >> Int(own_shifts[lane] & 15))
       sums[lane] +%= miss
       bases[lane] = if predictors[lane] >= 4 { value } else { bases[lane] }

@@ -41,7 +41,8 @@ pub inline fn State.new(group: Group, before: Tile) -> State {
     steps = before[7][lane] -% if shift < 2 { near } else { far }
     half_window = (i16(1) <<% Int(shift & 7)) >> 1
     average = sixteenths[lane] <<% Int((4 -% shift) & 7)
-    sums[lane] = half_window +% if follows_steps[lane] != 0 { steps } else { remainders[lane] }
+    sum = if follows_steps[lane] != 0 { steps } else { remainders[lane] }
+    sums[lane] = sum.saturating_add(half_window)  // One that's stuck at the top has no room.
     bases[lane] = if follows_steps[lane] != 0 { before[7][lane] } else { average }
   }
 
@@ -85,8 +86,8 @@ pub inline fn State.restore(edit self, residuals: Tile) -> Tile {
 
   for i in 1..run {
     for lane in 0..lanes {
-      moved = values[i][lane] +% values[i - 1][lane]
-      values[i][lane] = if @follows_steps[lane] != 0 { moved } else { values[i][lane] }
+      (value, earlier) = (values[i][lane], values[i - 1][lane])
+      values[i][lane] = if @follows_steps[lane] != 0 { value +% earlier } else { value }
     }
   }
 
