@@ -19,13 +19,13 @@ import cursor { Cursor }
 import leb128
 
 import ./lifting { Angle }
-import ./model { Model, Rotation, combine, separate }
+import ./model { Model, Rotation, combine, separate, stays_bounded }
 import ./narrow/decoder
 import ./narrow/encoder
 import ./narrow/rotations { fit_16_bits }
 import ./prediction { Predictor }
 import ./rice { Coding }
-import ./rows { FrameCount, Row, block_frames }
+import ./rows { FrameCount, Row, block_frames, frame_of, is_bounded }
 import ./sensor { InvalidReadings, Sensor, are_valid, is_centered }
 
 const magic = "HMT1"
@@ -72,9 +72,6 @@ pub fn encode(model: Model, readings: [i32]) -> List<u8> fails InvalidReadings {
 pub fn write_blocks(model: Model, readings: [i32], edit output: List<u8>) {
   proved require are_valid(model.sensor, readings)
 
-  // This is what `separate` needs to be free of overflow.
-  claim before separate(applied, joints) { is_centered(applied.sensor, joints) }
-
   sensor = model.sensor
   var block = sensor.empty_block(), before = sensor.empty_block()
   block_size = block_frames * sensor.channels
@@ -83,7 +80,18 @@ pub fn write_blocks(model: Model, readings: [i32], edit output: List<u8>) {
 
     frames = readings[start..].first_items(block_size)
     sensor.load_block(frames, edit block)
+    spec joints = block
+
+    // This is what `separate` needs to be free of overflow.
+    prove every frame in 0..block_frames { is_centered(sensor, frame_of(joints, frame)) }
     separate(model, edit block)
+    prove every channel in 0..block.size {
+      every frame in 0..block_frames { is_bounded(block[channel][frame]) }
+    } by {
+      stays_bounded(sensor, model.rotations, frame_of(joints, frame))
+      prove is_bounded(frame_of(block, frame)[channel])
+    }
+
     if start == 0 {
       for channel, row in block {
         leb128.put_zigzag(edit output, row[0])

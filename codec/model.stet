@@ -5,7 +5,7 @@ part model_bounds
 import ./energy { rotation_adds_little }
 import ./headroom { energy_limit, has_room, max_energy, max_rotations }
 import ./lifting { Angle, exact_rotation, product_is_within }
-import ./rows { Row, block_frames, is_bounded, max_magnitude }
+import ./rows { Row, block_frames, frame_of, is_bounded }
 import ./sensor { Sensor, is_centered }
 
 pub data Rotation { first: u8, second: u8, angle: Angle } where first < second
@@ -30,15 +30,31 @@ pub simd fn separate(model: Model, edit block: [Row]) {
   require block.size == model.sensor.channels
 
   // With readings in range, nothing overflows: each value is the one that unlimited integers give.
-  claim if is_centered(model.sensor, old block) {
-    is_exact(block, old block, model, model.rotations.size)
+  claim every frame in 0..block_frames {
+    if is_centered(model.sensor, frame_of(old block, frame)) {
+      frame_of(block, frame) == separated(frame_of(old block, frame), model.rotations)
+    }
   }
 
   for done, rotation in model.rotations {
-    proof stays_bounded(old block, model, done + 1)
+    invariant every frame in 0..block_frames {
+      if is_centered(model.sensor, frame_of(old block, frame)) {
+        frame_of(block, frame) == separated(frame_of(old block, frame), model.rotations[..done])
+      }
+    }
+
+    spec before = block
     block.edit_two(rotation.first, rotation.second, (first, second) => {
       lifting.rotate_rows(edit first, edit second, rotation.angle)
     })
+
+    prove every frame in 0..block_frames {
+      if is_centered(model.sensor, frame_of(old block, frame)) {
+        frame_of(block, frame) == separated(frame_of(old block, frame), model.rotations[..done + 1])
+      }
+    } by {
+      step_is_exact(model, frame_of(old block, frame), done, before, block, frame)
+    }
   }
 }
 
@@ -46,35 +62,54 @@ pub simd fn separate(model: Model, edit block: [Row]) {
 pub simd fn combine(model: Model, edit block: [Row]) {
   require block.size == model.sensor.channels
 
-  for rotation in reverse model.rotations {
+  // The motions of any joints in range give those joints back, and no other values do.
+  claim every frame in 0..block_frames {
+    every joints: List<Int> {
+      if is_centered(model.sensor, joints) {
+        (frame_of(block, frame) == joints)
+          == (frame_of(old block, frame) == separated(joints, model.rotations))
+      }
+    }
+  }
+
+  for left, rotation in reverse model.rotations {
+    invariant every frame in 0..block_frames {
+      every joints: List<Int> {
+        if is_centered(model.sensor, joints) {
+          (frame_of(block, frame) == separated(joints, model.rotations[..left]))
+            == (frame_of(old block, frame) == separated(joints, model.rotations))
+        }
+      }
+    }
+
+    spec after = block
     block.edit_two(rotation.first, rotation.second, (first, second) => {
       lifting.unrotate_rows(edit first, edit second, rotation.angle)
     })
-  }
-}
 
-// Whether a block is exactly the joints after `done` rotations, and is within `max_magnitude`.
-pub spec fn is_exact(block: [Row], joints: [Row], model: Model, done: Int) -> Bool {
-  every channel in 0..block.size {
-    every frame in 0..block_frames {
-      block[channel][frame] == exact_value(joints, model, done, channel, frame)
-        and is_bounded(block[channel][frame])
+    prove every frame in 0..block_frames {
+      every joints: List<Int> {
+        if is_centered(model.sensor, joints) {
+          (frame_of(block, frame) == separated(joints, model.rotations[..left]))
+            == (frame_of(after, frame) == separated(joints, model.rotations[..left + 1]))
+        }
+      }
+    } by {
+      step_is_exact(model, joints, left, block, after, frame)
     }
   }
 }
 
-// One value after a model's first `done` rotations, worked out with unlimited integers.
-pub spec fn exact_value(joints: [Row], model: Model, done: Int, channel: Int, frame: Int) -> Int {
-  if not (0 <= channel < joints.size and 0 <= frame < block_frames) { return 0 }
-  if done <= 0 or done > model.rotations.size { return joints[channel][frame] }
-  rotation = model.rotations[done - 1]
-  pair = exact_rotation(
-    exact_value(joints, model, done - 1, rotation.first, frame),
-    exact_value(joints, model, done - 1, rotation.second, frame),
-    rotation.angle,
-  )
+// A frame's values after some rotations, worked out with unlimited integers.
+pub spec fn separated(joints: [Int], rotations: [Rotation]) -> [Int] {
+  claim result.size == joints.size
 
-  if channel == rotation.first { return pair.0 }
-  if channel == rotation.second { return pair.1 }
-  exact_value(joints, model, done - 1, channel, frame)
+  last = rotations.last() else return joints
+  turned(separated(joints, rotations[..rotations.size - 1]), last)
+}
+
+pub spec fn turned(values: [Int], rotation: Rotation) -> [Int] {
+  if rotation.second >= values.size { return values }
+  pair = exact_rotation(values[rotation.first], values[rotation.second], rotation.angle)
+  values.with_item_at(rotation.first, pair.0).with_item_at(rotation.second, pair.1)
 }

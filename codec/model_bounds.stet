@@ -2,113 +2,102 @@
 
 part of model
 
-proof fn stays_bounded(joints: [Row], model: Model, done: Int) {
-  require joints.size == model.sensor.channels, 0 <= done <= model.rotations.size
+// If `after` is `before` with the model's next rotation, then either is exact if the other is.
+proof fn step_is_exact(
+  model: Model,
+  joints: [Int],
+  done: Int,
+  before: [Row],
+  after: [Row],
+  frame: Int,
+) {
+  require is_centered(model.sensor, joints), 0 <= done < model.rotations.size
+  require before.size == joints.size, after.size == joints.size, 0 <= frame < block_frames
+  require is_one_step(before, after, model.rotations[done], frame)
 
-  claim if is_centered(model.sensor, joints) {
-    every channel in 0..joints.size {
-      every frame in 0..block_frames {
-        is_bounded(exact_value(joints, model, done, channel, frame))
-      }
+  spec was = separated(joints, model.rotations[..done])
+  spec now = separated(joints, model.rotations[..done + 1])
+
+  claim (frame_of(before, frame) == was) == (frame_of(after, frame) == now)
+
+  spec rotation = model.rotations[done]
+  stays_bounded(model.sensor, model.rotations[..done], joints)
+  prove now == turned(was, rotation)
+  spec first = i32(was[rotation.first])
+  spec second = i32(was[rotation.second])
+  lifting.rotation_is_exact(first, second, rotation.angle)
+  lifting.rotation_is_reversible(first, second, rotation.angle)
+  lifting.rotation_is_reversible(
+    before[rotation.first][frame],
+    before[rotation.second][frame],
+    rotation.angle,
+  )
+}
+
+spec fn is_one_step(before: [Row], after: [Row], rotation: Rotation, frame: Int) -> Bool {
+  Rotation { first, second, angle } = rotation
+  second < before.size
+    and after.size == before.size
+    and 0 <= frame < block_frames
+    and (after[first][frame], after[second][frame])
+      == lifting.rotate(before[first][frame], before[second][frame], angle)
+    and every other in 0..before.size {
+      other == first or other == second or after[other][frame] == before[other][frame]
     }
-  }
+}
 
-  if not is_centered(model.sensor, joints) { return }
-  prove every channel in 0..joints.size {
-    every frame in 0..block_frames { is_bounded(exact_value(joints, model, done, channel, frame)) }
-  } by {
-    energy_is_limited(joints, model, done, frame)
-    energy_includes(joints, model, done, joints.size, frame, channel)
+pub proof fn stays_bounded(sensor: Sensor, rotations: [Rotation], joints: [Int]) {
+  require is_centered(sensor, joints), has_room(sensor, rotations.size)
+
+  spec motions = separated(joints, rotations)
+
+  claim every channel in 0..joints.size { is_bounded(motions[channel]) }
+
+  energy_is_limited(sensor, rotations, joints)
+  prove every channel in 0..joints.size { is_bounded(motions[channel]) } by {
+    prove square(motions[channel]) <= energy_of(motions)
   }
 }
 
-spec fn square(value: Int) -> Int {
+pub spec fn square(value: Int) -> Int {
   claim result >= 0
 
   value * value
 }
 
-// The sum of the squares of a frame's first few channels, after `done` rotations.
-spec fn frame_energy(joints: [Row], model: Model, done: Int, channels: Int, frame: Int) -> Int {
-  claim result >= 0
+spec fn energy_of(values: [Int]) -> Int { values.sum(value => square(value)) }
 
-  if channels <= 0 { return 0 }
-  frame_energy(joints, model, done, channels - 1, frame)
-    + square(exact_value(joints, model, done, channels - 1, frame))
-}
+proof fn energy_is_limited(sensor: Sensor, rotations: [Rotation], joints: [Int]) {
+  require is_centered(sensor, joints)
 
-proof fn energy_is_limited(joints: [Row], model: Model, done: Int, frame: Int) {
-  require joints.size == model.sensor.channels, is_centered(model.sensor, joints)
-  require 0 <= done <= model.rotations.size, 0 <= frame < block_frames
+  claim energy_of(separated(joints, rotations)) <= energy_limit(sensor, rotations.size)
+  decreases rotations.size
 
-  claim frame_energy(joints, model, done, joints.size, frame) <= energy_limit(model.sensor, done)
-  decreases done
-
-  if done == 0 {
-    starting_energy(joints, model, joints.size, frame)
+  if rotations.last() is some(last) {
+    spec earlier = rotations[..rotations.size - 1]
+    energy_is_limited(sensor, earlier, joints)
+    turning_adds_little(separated(joints, earlier), last)
   } else {
-    spec rotation = model.rotations[done - 1]
-    energy_is_limited(joints, model, done - 1, frame)
-    only_the_pair_changes(joints, model, done, joints.size, frame)
-    rotation_adds_little(
-      exact_value(joints, model, done - 1, rotation.first, frame),
-      exact_value(joints, model, done - 1, rotation.second, frame),
-      rotation.angle,
-    )
+    starting_energy(joints, sensor.radius())
   }
 }
 
-proof fn starting_energy(joints: [Row], model: Model, channels: Int, frame: Int) {
-  require is_centered(model.sensor, joints), 0 <= channels <= joints.size, 0 <= frame < block_frames
+proof fn starting_energy(joints: [Int], radius: Int) {
+  require every joint in joints { -radius <= joint <= radius }
 
-  spec radius = model.sensor.radius()
+  claim energy_of(joints) <= joints.size * (radius * radius)
+  decreases joints.size
 
-  claim frame_energy(joints, model, 0, channels, frame) <= channels * (radius * radius)
-
-  decreases channels
-
-  if channels > 0 { starting_energy(joints, model, channels - 1, frame) }
-}
-
-// What the last of `done` rotations added to a channel's square.
-spec fn gain(joints: [Row], model: Model, done: Int, channel: Int, frame: Int) -> Int {
-  square(exact_value(joints, model, done, channel, frame))
-    - square(exact_value(joints, model, done - 1, channel, frame))
-}
-
-proof fn only_the_pair_changes(joints: [Row], model: Model, done: Int, channels: Int, frame: Int) {
-  require 1 <= done <= model.rotations.size, 0 <= channels
-
-  spec first = model.rotations[done - 1].first
-  spec second = model.rotations[done - 1].second
-
-  claim frame_energy(joints, model, done, channels, frame)
-    == frame_energy(joints, model, done - 1, channels, frame)
-      + (if first < channels { gain(joints, model, done, first, frame) } else { 0 })
-      + (if second < channels { gain(joints, model, done, second, frame) } else { 0 })
-
-  decreases channels
-
-  if channels > 0 {
-    only_the_pair_changes(joints, model, done, channels - 1, frame)
+  if joints.last() is some(last) {
+    starting_energy(joints[..joints.size - 1], radius)
+    product_is_within(last, radius, last, radius)
   }
 }
 
-proof fn energy_includes(
-  joints: [Row],
-  model: Model,
-  done: Int,
-  channels: Int,
-  frame: Int,
-  channel: Int,
-) {
-  require 0 <= channel < channels
+proof fn turning_adds_little(values: [Int], rotation: Rotation) {
+  claim energy_of(turned(values, rotation)) <= energy_of(values) + energy_of(values) / 128 + 4096
 
-  claim square(exact_value(joints, model, done, channel, frame))
-    <= frame_energy(joints, model, done, channels, frame)
-  decreases channels
-
-  if channel < channels - 1 {
-    energy_includes(joints, model, done, channels - 1, frame, channel)
-  }
+  if rotation.second >= values.size { return }
+  rotation_adds_little(values[rotation.first], values[rotation.second], rotation.angle)
+  prove energy_of(values.with_item_at(rotation.first, 0).with_item_at(rotation.second, 0)) >= 0
 }

@@ -13,3 +13,15 @@ pub type FrameCount = Int where 1 <= it <= block_frames
 pub const max_magnitude = 1 << 23
 
 pub spec fn is_bounded(value: Int) -> Bool { -max_magnitude <= value <= max_magnitude }
+
+// Each channel's value in one frame of a block.
+pub spec fn frame_of(block: [Row], frame: Int) -> [Int] {
+  opaque
+
+  require 0 <= frame < block_frames
+
+  claim result.size == block.size
+  claim every channel in 0..block.size { result[channel] == block[channel][frame] }
+
+  block.map(row => Int(row[frame]))
+}

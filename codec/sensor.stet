@@ -80,11 +80,10 @@ pub fn Sensor.validate(self, readings: [i32]) fails InvalidReadings {
 
 pub fn Sensor.empty_block(self) -> List<Row> { List.filled(@channels, [i32(0); block_frames]) }
 
-// Whether a block could hold readings from the sensor, less its center.
-pub spec fn is_centered(sensor: Sensor, block: [Row]) -> Bool {
-  every channel in 0..block.size {
-    every frame in 0..block_frames { -sensor.radius() <= block[channel][frame] <= sensor.radius() }
-  }
+// Whether these could be a frame of readings from the sensor, less its center.
+pub spec fn is_centered(sensor: Sensor, joints: [Int]) -> Bool {
+  joints.size == sensor.channels
+    and every joint in joints { -sensor.radius() <= joint <= sensor.radius() }
 }
 
 // Fills a block from up to 64 frames of valid readings. The rest of each row is set to 0.
@@ -93,7 +92,11 @@ pub fn Sensor.load_block(self, readings: [i32], edit block: [Row]) {
 
   spec is_in_range = every reading in readings { @low <= reading <= @high }
 
-  claim if is_in_range { is_centered(self, block) }
+  claim if is_in_range {
+    every channel in 0..block.size {
+      every frame in 0..block_frames { -@radius() <= block[channel][frame] <= @radius() }
+    }
+  }
 
   center = @center()
   frames = readings.size / @channels
