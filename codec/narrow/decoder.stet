@@ -12,7 +12,9 @@ import ../model { Model }
 import ../rows { FrameCount, block_frames }
 import ../sensor { ChannelCount, Sensor, max_channels }
 import ./restoring { State }
-import ./rotations { Strip, StripFrames, empty_strip, fit_16_bits, strip_blocks, strip_frames }
+import ./rotations {
+  Strip, StripFrames, empty_strip, fit_16_bits, is_sure_to_fit, strip_blocks, strip_frames,
+}
 import ./row_reader { Group, Scratch, read_group }
 import ./vectors {
   Tile, Vector, lanes, max_magnitude, run, store_tile, transposed, vector_of, zeros,
@@ -28,6 +30,9 @@ type PartCount = Int where 1 <= it <= max_parts
 // they're malformed, or might not fit in 16 bits.
 pub fn decode(input: [u8], model: Model, first_values: [i32], frames: Size) -> List<i32>? {
   require first_values.size == model.sensor.channels, frames <= 1 << 55
+
+  claim never panics except ["deep recursion"]
+  claim terminates
 
   if not fit_16_bits(model.sensor, model.rotations) { return none }
   if first_values.any(value => value.abs() > max_magnitude) { return none }
@@ -65,6 +70,7 @@ fn decode_parts(
   edit readings: [i32],
 ) -> Size? {
   require reader.channels == model.sensor.channels, readings.size == frames * reader.channels
+  proved require is_sure_to_fit(model.sensor, model.rotations)
   decreases parts
 
   first = (frames / parts).round_down(strip_frames)
@@ -93,6 +99,10 @@ fn decode_part(
   edit readings: [i32],
 ) -> Size? {
   require reader.channels == model.sensor.channels, readings.size == frames * reader.channels
+  proved require is_sure_to_fit(model.sensor, model.rotations)
+
+  claim never panics
+  claim terminates
 
   center = model.sensor.center()
   decode_frames(input, model, reader, frames, (frame, joints) => {
@@ -108,6 +118,8 @@ inline fn decode_frames(
   frames: Size,
   emit: fn(Size, [i16]),
 ) -> Size? {
+  proved require is_sure_to_fit(model.sensor, model.rotations)
+
   channels = model.sensor.channels
   var reader = start, strips = List.filled(channels.round_up(run), empty_strip)
   var joints = List.filled(block_frames * channels, i16(0))

@@ -6,9 +6,9 @@ import parallel
 import ../format { all_zero_mark, checksum_size, write_row }
 import ../model { Model }
 import ../rows { block_frames }
-import ../sensor { Sensor }
+import ../sensor { Sensor, are_valid }
 import ./planning { Codes, Plans, history, plan, widened_rows, window_size }
-import ./rotations { Strip, StripFrames, empty_strip, strip_blocks, strip_frames }
+import ./rotations { Strip, StripFrames, empty_strip, is_sure_to_fit, strip_blocks, strip_frames }
 import ./row_writer { row_room, write_codes }
 import ./vectors { Vector, lanes, run, runs_transposed, transposed, vector_of, zeros }
 
@@ -17,14 +17,16 @@ import ./vectors { Vector, lanes, run, runs_transposed, transposed, vector_of, z
 const part_readings = 1 << 16
 const batch_parts = 16
 
-// Writes each channel's first value and then the blocks. The readings must be valid, and
-// `fit_16_bits` must hold for the model.
+// Writes each channel's first value and then the blocks.
 pub fn encode(
   model: Model,
   readings: [i32],
   edit output: List<u8>,
   part_size: Size = part_readings,
 ) {
+  proved require are_valid(model.sensor, readings)
+  proved require is_sure_to_fit(model.sensor, model.rotations)
+
   size = part_size.round_up(strip_frames * model.sensor.channels)
   for done in 0..readings.size by batch_parts * size {
     batch = min(batch_parts * size, readings.size - done)
@@ -46,6 +48,8 @@ pub fn encode(
 
 // Encodes the readings from `start` on, which is the start of a strip.
 fn encode_part(model: Model, readings: [i32], start: Size) -> List<u8> {
+  proved require is_sure_to_fit(model.sensor, model.rotations)
+
   channels = model.sensor.channels
   strip_size = strip_frames * channels
   var writer = Writer(model.sensor)
@@ -80,6 +84,8 @@ fn Writer.new(sensor: Sensor) -> Writer {
 
 // Moves on to the next strip of readings.
 fn Writer.load(edit self, model: Model, readings: [i32]) {
+  proved require is_sure_to_fit(model.sensor, model.rotations)
+
   frames = readings.size / model.sensor.channels
   load_strips(model.sensor, readings, edit @strips)
   rotations.separate(model, edit @strips, frames.ceil_div(block_frames))
