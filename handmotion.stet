@@ -44,7 +44,7 @@ pub fn encode(model: Model, readings: [i32]) -> List<u8> fails InvalidReadings {
 
 // Returns exactly what was encoded. One byte can stand for at most 64 readings.
 pub fn decode(encoded: [u8]) -> Recording fails Damaged {
-  claim never panics except ["deep recursion"]  // The only recursion is over at most 16 parts.
+  claim never panics
   claim terminates
 
   format.decode(encoded)

@@ -31,7 +31,7 @@ type PartCount = Int where 1 <= it <= max_parts
 pub fn decode(input: [u8], model: Model, first_values: [i32], frames: Size) -> List<i32>? {
   require first_values.size == model.sensor.channels, frames <= 1 << 55
 
-  claim never panics except ["deep recursion"]
+  claim never panics
   claim terminates
 
   if not fit_16_bits(model.sensor, model.rotations) { return none }
@@ -52,43 +52,75 @@ pub fn decode(input: [u8], model: Model, first_values: [i32], frames: Size) -> L
   } else {
     readings = List.filled(size, 0)
     parts = min(size / min_part_readings, max_parts)
-    decode_parts(input, model, Reader(first_values), frames, parts, edit readings)
+    Parts.decode(input, model, Reader(first_values), frames, parts, edit readings)
   }
 
   if end == input.size { readings } else { none }
 }
 
-// Leaves the first part to another core, and skims it to find the state that the next one starts
-// in. Handing over the values themselves was slower than restoring them twice. Returns where the
-// last part ends.
-fn decode_parts(
-  input: [u8],
-  model: Model,
-  take reader: Reader,
-  frames: Size,
-  parts: PartCount,
-  edit readings: [i32],
-) -> Size? {
-  require reader.channels == model.sensor.channels, readings.size == frames * reader.channels
-  proved require is_sure_to_fit(model.sensor, model.rotations)
-  decreases parts
+// Decodes some frames in up to `parts` parts, and returns where the last one ends. Each part starts
+// the ones after it. They nest by their types and not by recursion, so the stack has a fixed size.
+trait InParts {
+  decode(
+    input: [u8],
+    model: Model,
+    reader: Reader,
+    frames: Size,
+    parts: PartCount,
+    edit readings: [i32],
+  ) -> Size? uses nothing
+    require reader.channels == model.sensor.channels, readings.size == frames * reader.channels
+    proved require is_sure_to_fit(model.sensor, model.rotations)
+    claim never panics
+    claim terminates
+}
 
-  first = (frames / parts).round_down(strip_frames)
-  if parts == 1 or first == 0 {
-    return decode_part(input, model, reader, frames, edit readings)
+type LastPart {}
+type OnePartAnd<Later: InParts> {}
+type FourPartsAnd<Later: InParts> = OnePartAnd<OnePartAnd<OnePartAnd<OnePartAnd<Later>>>>
+type Parts = FourPartsAnd<FourPartsAnd<FourPartsAnd<FourPartsAnd<LastPart>>>>
+
+LastPart is InParts {
+  fn decode(
+    input: [u8],
+    model: Model,
+    reader: Reader,
+    frames: Size,
+    _parts: PartCount,
+    edit readings: [i32],
+  ) -> Size? {
+    decode_part(input, model, reader, frames, edit readings)
   }
+}
 
-  (end, middle) = readings.edit_split(first * model.sensor.channels, (early, late) => {
-    parallel.both_complete(
-      () => {
-        ahead = try reader.skimmed(input, first / block_frames)
-        decode_parts(input, model, ahead, frames - first, parts - 1, edit late)
-      },
-      () => decode_part(input, model, reader, first, edit early),
-    )
-  })
+OnePartAnd<Later: InParts> is InParts {
+  // Leaves the first part to another core, and skims it to find the state that the next one starts
+  // in. Handing over the values themselves was slower than restoring them twice.
+  fn decode(
+    input: [u8],
+    model: Model,
+    reader: Reader,
+    frames: Size,
+    parts: PartCount,
+    edit readings: [i32],
+  ) -> Size? {
+    first = (frames / parts).round_down(strip_frames)
+    if parts == 1 or first == 0 {
+      return decode_part(input, model, reader, frames, edit readings)
+    }
 
-  if middle is none { none } else { end }
+    (end, middle) = readings.edit_split(first * model.sensor.channels, (early, late) => {
+      parallel.both_complete(
+        () => {
+          ahead = try reader.skimmed(input, first / block_frames)
+          Later.decode(input, model, ahead, frames - first, parts - 1, edit late)
+        },
+        () => decode_part(input, model, reader, first, edit early),
+      )
+    })
+
+    if middle is none { none } else { end }
+  }
 }
 
 fn decode_part(
@@ -157,6 +189,8 @@ fn Reader.new(first_values: [i32]) -> Reader {
 // The reader that some whole blocks would leave, if they can be decoded.
 simd fn Reader.skimmed(self, input: [u8], blocks: Size) -> Reader? {
   claim if result is some(ahead) { ahead.channels == @channels }
+  claim never panics
+  claim terminates
 
   var scratch = Scratch(), group = Group {}, at = @at, latest = copy @latest
   for _ in 0..blocks {

@@ -20,7 +20,7 @@ fn Encoded.in_16_bits(self) -> List<i32>? { decode(@blocks, @model, @first_value
 
 fn Encoded.in_parts(self, parts: PartCount) -> List<i32>? {
   var readings = List.filled(@frames * @first_values.size, i32(0))
-  end = decode_parts(@blocks, @model, Reader(@first_values), @frames, parts, edit readings)
+  end = Parts.decode(@blocks, @model, Reader(@first_values), @frames, parts, edit readings)
   if end == @blocks.size { readings } else { none }
 }
 
@@ -84,4 +84,9 @@ test "a reading just outside the range is refused, in any channel" {
       expect (encoded.in_16_bits() is none) == (value == -6 or value == 5)
     }
   }
+}
+
+test "a recording is decoded in the most parts" {
+  readings = List.filled_by(max_parts * strip_frames + 70, at => i32(at / 3 + at * at % 7))
+  expect encode(Model.untrained(Sensor(1, 0, 4095)), readings).in_parts(max_parts) == readings
 }
