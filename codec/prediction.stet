@@ -4,7 +4,11 @@
 // Every predictor follows a running average. One that averages the values suits a channel that
 // holds little but noise. One that averages the steps between values suits a moving one.
 
-import ./rows { FrameCount, Row, block_frames, is_bounded, max_magnitude }
+import ./exact/windows {
+  Predicted, Window, are_within, average, average_is_limited, first_sum, total_is_limited,
+  total_of_last,
+}
+import ./rows { FrameCount, Row, block_frames, history, is_bounded, max_magnitude, numbers }
 
 // The average has a window of 2^shift frames. A recording names a predictor by its position here.
 pub table Predictor | follows_steps: Bool | shift: Shift {
@@ -20,7 +24,7 @@ pub table Predictor | follows_steps: Bool | shift: Shift {
 
 pub type Shift = i32 where 0 <= it <= 4
 
-const predictor_count = 8
+pub const predictor_count = 8
 
 // The table's columns, laid out to be loaded as vectors.
 data Lanes { follows_steps: [Bool; predictor_count], shifts: [Shift; predictor_count] }
@@ -40,14 +44,14 @@ fn lay_out_lanes() -> Lanes {
 // Finds the predictor with the smallest total error on a row's first `count` values, and writes its
 // residuals, followed by zeros. `before` is the same channel's row in the block before.
 pub simd fn predict(before: Row, row: Row, count: FrameCount, edit residuals: Row) -> Predictor {
-  spec is_in_bounds = is_row_bounded(before) and is_row_bounded(row)
+  spec window = window_of(before, row, count)
 
-  // The operators wrap for speed, but the residuals are those that unlimited integers give.
-  claim if is_in_bounds {
-    every frame in 0..count {
-      residuals[frame] == exact_residual(before, row, result, frame)
-    }
-  }
+  proved require window.is_within(max_magnitude)
+
+  // The operators wrap for speed, but the answers are those that unlimited integers give.
+  claim result == window.best()
+  claim numbers(residuals[..count]) == window.residuals(result)
+  claim every frame in count..block_frames { residuals[frame] == 0 }
 
   // The predictors run side by side, one in each lane.
   var sums = [i32(0); predictor_count], errors = [u32(0); predictor_count]
@@ -55,43 +59,37 @@ pub simd fn predict(before: Row, row: Row, count: FrameCount, edit residuals: Ro
 
   var trials = [[i32(0); predictor_count]; block_frames], previous = before[block_frames - 1]
   for frame in 0..count {
-    invariant previous == previous_value(before, row, frame)
-    invariant if is_in_bounds {
-      every lane in 0..predictor_count {
-        sums[lane] == exact_sum(before, row, Predictor.all[lane], frame)
-      }
+    invariant previous == window.value(frame - 1)
+    invariant every lane in 0..predictor_count {
+      has_reached(window, lane, frame, sums[lane], errors[lane])
     }
 
-    invariant if is_in_bounds {
-      every done in 0..frame {
-        every lane in 0..predictor_count {
-          trials[done][lane] == exact_residual(before, row, Predictor.all[lane], done)
-        }
+    invariant every at in 0..block_frames {
+      every lane in 0..predictor_count {
+        trials[at][lane] == if at < frame { window.residual(Predictor.all[lane], at) } else { 0 }
       }
     }
 
     value = row[frame]
     var misses = [i32(0); predictor_count]
     for lane in 0..predictor_count {
-      invariant if is_in_bounds {
-        every done in 0..lane {
-          sums[done] == exact_sum(before, row, Predictor.all[done], frame + 1)
-            and misses[done] == exact_residual(before, row, Predictor.all[done], frame)
-        }
+      invariant every done in 0..lane {
+        has_reached(window, done, frame + 1, sums[done], errors[done])
+          and misses[done] == window.residual(Predictor.all[done], frame)
       }
 
-      // The other lanes are still at the frame before.
-      invariant if is_in_bounds {
-        every left in lane..predictor_count {
-          sums[left] == exact_sum(before, row, Predictor.all[left], frame)
-        }
+      invariant every left in lane..predictor_count {
+        has_reached(window, left, frame, sums[left], errors[left])
       }
 
-      proof sum_is_bounded(before, row, Predictor.all[lane], frame)
+      proof step_fits(window, Predictor.all[lane], frame)
       target = if lanes.follows_steps[lane] { value -% previous } else { value }
+      prove target == window.target(Predictor.all[lane], frame)
+      prove sums[lane] >> lanes.shifts[lane] == average(sums[lane], Predictor.all[lane])
       misses[lane] = target -% (sums[lane] >> lanes.shifts[lane])
+      prove misses[lane] == window.residual(Predictor.all[lane], frame)
       sums[lane] +%= misses[lane]
-      errors[lane] +%= misses[lane].abs()  // A miss is at most 2^25, so 64 of them fit.
+      errors[lane] +%= misses[lane].abs()
     }
 
     trials[frame] = misses
@@ -100,6 +98,8 @@ pub simd fn predict(before: Row, row: Row, count: FrameCount, edit residuals: Ro
 
   var best = 0
   for lane in 1..predictor_count {
+    invariant best == window.best_of(lane)
+
     if errors[lane] < errors[best] { best = lane }
   }
 
@@ -110,17 +110,40 @@ pub simd fn predict(before: Row, row: Row, count: FrameCount, edit residuals: Ro
 // Undoes `predict`. On entry `row` is the row before, and it becomes the new one, followed by
 // zeros. The sums wrap so that forged residuals can't cause a panic.
 pub simd fn restore(edit row: Row, predictor: Predictor, residuals: Row, count: FrameCount) {
+  spec exact = Predicted {
+    before: history_of(old row),
+    predictor,
+    residuals: numbers(residuals[..count]),
+  }
+
+  spec is_in_bounds =
+    are_within(exact.before, max_magnitude) and are_within(exact.values(), max_magnitude)
+
+  claim if is_in_bounds { numbers(row[..count]) == exact.values() }
+
   shift = predictor.shift
   var sum = starting_sum(row, predictor)
   if predictor.follows_steps {
     var value = row[block_frames - 1]
     for frame in 0..count {
+      invariant if is_in_bounds { sum == exact.sum(frame) and value == exact.value(frame - 1) }
+      invariant if is_in_bounds {
+        every done in 0..frame { row[done] == exact.value(done) }
+      }
+
+      proof if is_in_bounds { restoring_fits(exact, frame) }
       value +%= (sum >> shift) +% residuals[frame]
       sum +%= residuals[frame]
       row[frame] = value
     }
   } else {
     for frame in 0..count {
+      invariant if is_in_bounds { sum == exact.sum(frame) }
+      invariant if is_in_bounds {
+        every done in 0..frame { row[done] == exact.value(done) }
+      }
+
+      proof if is_in_bounds { restoring_fits(exact, frame) }
       row[frame] = (sum >> shift) +% residuals[frame]
       sum +%= residuals[frame]
     }
@@ -132,58 +155,75 @@ pub simd fn restore(edit row: Row, predictor: Predictor, residuals: Row, count: 
 // An average is kept as a sum over its window, with half a window added to round it. It starts from
 // the end of the row before, so that any predictor can follow any other.
 inline fn starting_sum(before: Row, predictor: Predictor) -> i32 {
-  claim if is_row_bounded(before) { is_sum_bounded(result, predictor) }
+  spec values = history_of(before)
+
+  claim if are_within(values, max_magnitude) { result == first_sum(values, predictor) }
 
   window = 1 << Int(predictor.shift)
   var sum = i32(window / 2)
   if predictor.follows_steps {
+    prove window <= 8
     return sum +% before[block_frames - 1] -% before[block_frames - 1 - window]
   }
 
-  for added, value in before[block_frames - window..] {
-    invariant if is_row_bounded(before) {
-      -added * max_magnitude <= sum - window / 2 <= added * max_magnitude
+  for added in 0..window {
+    invariant if are_within(values, max_magnitude) {
+      sum == window / 2 + total_of_last(values, added)
     }
 
-    sum +%= value
+    proof if are_within(values, max_magnitude) {
+      total_is_limited(values, max_magnitude, added + 1)
+    }
+
+    sum +%= before[block_frames - 1 - added]
   }
 
   sum
 }
 
+pub spec fn history_of(row: Row) -> [Int] { numbers(row[block_frames - history..]) }
+
+pub spec fn window_of(before: Row, row: Row, count: FrameCount) -> Window {
+  Window { before: history_of(before), values: numbers(row[..count]) }
+}
+
+// Whether a lane has its predictor's exact sum and error after some frames.
+spec fn has_reached(window: Window, lane: Int, frames: Int, sum: Int, error: Int) -> Bool {
+  require 0 <= lane < predictor_count
+
+  sum == window.sum(Predictor.all[lane], frames)
+    and error == window.error(Predictor.all[lane], frames)
+    and error <= frames * max_residual
+}
+
+pub const max_residual = 4 * max_magnitude
+
+pub proof fn step_fits(window: Window, predictor: Predictor, frame: Int) {
+  require window.is_within(max_magnitude), frame >= 0
+
+  claim -max_residual <= window.residual(predictor, frame) <= max_residual
+  claim -(1 << 29) <= window.sum(predictor, frame + 1) <= 1 << 29
+
+  average_is_limited(window, max_magnitude, predictor, frame)
+  average_is_limited(window, max_magnitude, predictor, frame + 1)
+}
+
+proof fn restoring_fits(row: Predicted, frame: Int) {
+  require row.before.size == history, 0 <= frame < row.residuals.size <= block_frames
+  require are_within(row.before, max_magnitude), are_within(row.values(), max_magnitude)
+
+  spec window = Window { before: row.before, values: row.values() }
+
+  claim row.sum(frame + 1) == window.sum(row.predictor, frame + 1)
+  claim -(1 << 29) <= row.sum(frame + 1) <= 1 << 29 and is_bounded(row.value(frame))
+
+  decreases frame
+
+  if frame > 0 { restoring_fits(row, frame - 1) }
+  prove window.value(frame) == row.value(frame) and window.value(frame - 1) == row.value(frame - 1)
+  step_fits(window, row.predictor, frame)
+}
+
 pub spec fn is_row_bounded(row: Row) -> Bool {
   every frame in 0..block_frames { is_bounded(row[frame]) }
-}
-
-// A step between two values can be twice as large as either, and so can the average of the steps.
-spec fn is_sum_bounded(sum: Int, predictor: Predictor) -> Bool {
-  -2 * max_magnitude <= sum >> Int(predictor.shift) <= 2 * max_magnitude
-}
-
-pub spec fn exact_residual(before: Row, row: Row, predictor: Predictor, frame: Int) -> Int {
-  exact_sum(before, row, predictor, frame + 1) - exact_sum(before, row, predictor, frame)
-}
-
-// A predictor's sum after some frames, worked out with unlimited integers.
-spec fn exact_sum(before: Row, row: Row, predictor: Predictor, frames: Int) -> Int {
-  if not (1 <= frames <= block_frames) { return starting_sum(before, predictor) }
-  sum = exact_sum(before, row, predictor, frames - 1)
-  base = if predictor.follows_steps { previous_value(before, row, frames - 1) } else { 0 }
-  sum + (row[frames - 1] - base) - (sum >> Int(predictor.shift))
-}
-
-spec fn previous_value(before: Row, row: Row, frame: Int) -> Int {
-  if 1 <= frame <= block_frames { row[frame - 1] } else { before[block_frames - 1] }
-}
-
-proof fn sum_is_bounded(before: Row, row: Row, predictor: Predictor, frames: Int) {
-  spec sum = exact_sum(before, row, predictor, frames)
-
-  claim if is_row_bounded(before) and is_row_bounded(row) {
-    is_sum_bounded(sum, predictor) and -(1 << 29) <= sum <= 1 << 29
-  }
-
-  decreases frames
-
-  if frames > 0 { sum_is_bounded(before, row, predictor, frames - 1) }
 }

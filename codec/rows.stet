@@ -3,6 +3,9 @@
 
 pub const block_frames = 64
 
+// The frames before a row that its predictors start from.
+pub const history = 16
+
 // One channel's values in one block.
 pub type Row = [i32; block_frames]
 
@@ -24,4 +27,14 @@ pub spec fn frame_of(block: [Row], frame: Int) -> [Int] {
   claim every channel in 0..block.size { result[channel] == block[channel][frame] }
 
   block.map(row => Int(row[frame]))
+}
+
+// The same values, as unlimited integers.
+pub spec fn numbers(values: [i32]) -> [Int] {
+  opaque
+
+  claim result.size == values.size
+  claim every at in 0..values.size { result[at] == values[at] }
+
+  values.map(value => Int(value))
 }

@@ -2,7 +2,7 @@
 set -e
 
 # Only training may use floats. The rest of the codec names none, and doesn't import what does.
-for file in codec/*.stet codec/narrow/*.stet; do
+for file in codec/*.stet codec/*/*.stet; do
   case $file in codec/covariance.stet | codec/training.stet) continue ;; esac
   test -f "$file"
   if sed 's|//.*||' "$file" | grep -E 'F32|F64|[0-9]\.[0-9]|import \.\.?/(covariance|training)'; then

@@ -5,9 +5,9 @@ import parallel
 
 import ../format { all_zero_mark, checksum_size, write_row }
 import ../model { Model }
-import ../rows { block_frames }
+import ../rows { block_frames, history }
 import ../sensor { Sensor, are_valid }
-import ./planning { Codes, Plans, history, plan, widened_rows, window_size }
+import ./planning { Codes, Plans, plan, widened_rows, window_size }
 import ./rotations { Strip, StripFrames, empty_strip, is_sure_to_fit, strip_blocks, strip_frames }
 import ./row_writer { row_room, write_codes }
 import ./vectors { Vector, lanes, run, runs_transposed, transposed, vector_of, zeros }

@@ -5,11 +5,9 @@
 // overflow, and the operators wrap only to keep guards out of the loops.
 
 import ../format { all_zero_mark }
-import ../rows { Row, block_frames }
+import ../rows { Row, block_frames, history }
 import ./vectors { Vector, lanes, vector_of, zeros }
 
-// The frames before a row that its predictors start from.
-pub const history = 16
 pub const window_size = history + block_frames
 
 // If a row and the eight frames before it travel no further than this, up and down, then each of

@@ -5,9 +5,9 @@ import parallel
 
 import ../format { first_value_size, row_size }
 import ../model { Rotation }
-import ../rows { block_frames }
+import ../rows { block_frames, history }
 import ../sensor { Sensor }
-import ./planning { Codes, history, plan, widened_rows, window_size }
+import ./planning { Codes, plan, widened_rows, window_size }
 import ./rotations { rotate, turn_of }
 import ./vectors { Vector, lanes, vector_of, zeros }
 
