@@ -18,14 +18,15 @@ import crc
 import cursor { Cursor }
 import leb128
 
+import ./exact/encoding { max_row_cost, row_can_be_coded, row_cost }
 import ./lifting { Angle }
 import ./model { Model, Rotation, combine, separate, stays_bounded }
 import ./narrow/decoder
 import ./narrow/encoder
 import ./narrow/rotations { fit_16_bits }
-import ./prediction { Predictor }
+import ./prediction { Predictor, window_of }
 import ./rice { Coding }
-import ./rows { FrameCount, Row, block_frames, frame_of, is_bounded }
+import ./rows { FrameCount, Row, block_frames, frame_of, is_bounded, max_magnitude }
 import ./sensor { InvalidReadings, Sensor, are_valid, is_centered }
 
 const magic = "HMT1"
@@ -215,6 +216,14 @@ pub fn first_value_size(value: i32) -> Size {
 }
 
 pub fn row_size(before: Row, row: Row, count: FrameCount) -> Size {
+  spec window = window_of(before, row, count)
+
+  proved require window.is_within(max_magnitude)
+
+  claim result == row_cost(window) and result <= max_row_cost
+  claim never panics
+
+  proof row_can_be_coded(window)
   var residuals = [i32(0); block_frames]
   _ = prediction.predict(before, row, count, edit residuals)
   1 + rice.plan(residuals, count).size

@@ -10,7 +10,12 @@
 
 import masks
 
-import ./rows { FrameCount, Row, block_frames }
+import ./exact/codes as exact {
+  all_zero_bits, best_coding, best_low_bits, code_of, codes_size, fewest_low_bits, residual_limit,
+  rice_size, zero_bits,
+}
+import ./exact/windows { are_within, item }
+import ./rows { FrameCount, Row, block_frames, numbers }
 
 pub const max_low_bits = 30
 pub type LowBits = Int where 0 <= it <= max_low_bits
@@ -21,20 +26,49 @@ pub type Coding = all_zero | rice(LowBits)
 pub data Plan { coding: Coding, size: Size }
 
 // With this limit, the position of any bit among a row's quotients fits in a byte.
-const max_quotient_bytes = 32
+pub const max_quotient_bytes = 32
 
-// Chooses how to code a row, and says how many bytes that takes. Past `count`, it must hold zeros.
+// Whether a row holds these residuals, followed by zeros.
+pub spec fn holds(row: Row, residuals: [Int]) -> Bool {
+  are_within(residuals, residual_limit)
+    and every frame in 0..block_frames { row[frame] == item(residuals, frame) }
+}
+
+// Chooses how to code a row, and says how many bytes that takes.
 pub simd fn plan(residuals: Row, count: FrameCount) -> Plan {
+  spec row = numbers(residuals[..count])
+
+  proved require holds(residuals, row)
+
+  claim result.coding == best_coding(row) and result.size == codes_size(row, result.coding)
+  claim never panics
+
   var total = 0
-  for residual in residuals { total += to_code(residual) }
+  for frame, residual in residuals {
+    invariant total == zero_bits(row, 0, frame)
+
+    total += to_code(residual)
+  }
+
+  proof exact.zero_bits_are_limited(row, 0, block_frames)
   if total == 0 { return Plan { coding: :all_zero, size: 0 } }
 
   // With this many low bits the quotients average at most 3, which keeps them within their limit.
+  spec fewest = fewest_low_bits(total, count, 0)
   var low_bits = 0
-  while low_bits < max_low_bits and total >> low_bits > 3 * count { low_bits += 1 }
+  while low_bits < max_low_bits and total >> low_bits > 3 * count {
+    invariant 0 <= low_bits <= max_low_bits and fewest_low_bits(total, count, low_bits) == fewest
 
+    low_bits += 1
+  }
+
+  proof exact.quotients_are_short(row, low_bits)
   var size = coded_size(residuals, count, low_bits)
   while low_bits < max_low_bits {
+    invariant fewest <= low_bits <= max_low_bits and size == rice_size(row, low_bits)
+    invariant best_low_bits(row, low_bits) == best_low_bits(row, fewest)
+
+    proof exact.quotients_are_short(row, low_bits + 1)
     next_size = coded_size(residuals, count, low_bits + 1)
     if next_size > size { break }
     low_bits += 1
@@ -45,8 +79,20 @@ pub simd fn plan(residuals: Row, count: FrameCount) -> Plan {
 }
 
 inline fn coded_size(residuals: Row, count: FrameCount, low_bits: LowBits) -> Size {
-  var zeros = u32(0)  // `plan` only asks where this comes to at most 192.
-  for residual in residuals { zeros +%= to_code(residual) >> low_bits }
+  spec row = numbers(residuals[..count])
+
+  proved require holds(residuals, row) and all_zero_bits(row, low_bits) <= 3 * count
+
+  claim result == rice_size(row, low_bits)
+
+  var zeros = u32(0)
+  for frame, residual in residuals {
+    invariant zeros == zero_bits(row, low_bits, frame)
+
+    proof exact.zero_bits_are_limited(row, low_bits, frame + 1)
+    zeros +%= to_code(residual) >> low_bits
+  }
+
   low_bits * plane_size(count) + (count + zeros).ceil_div(8)
 }
 
@@ -146,6 +192,7 @@ pub fn plane_size(count: FrameCount) -> Size { (count + 7) / 8 }
 
 inline fn to_code(residual: i32) -> u32 {
   claim from_code(result) == residual by bits
+  claim result == code_of(residual)
 
   (u32.wrap(residual) <<% 1) ^ u32.wrap(residual >> 31)
 }
