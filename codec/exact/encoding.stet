@@ -36,3 +36,8 @@ pub proof fn row_can_be_coded(window: Window) {
 
   best_coding_fits(residuals)
 }
+
+// The part of a row's header that names its coding.
+pub spec fn mark_of(coding: Coding) -> Int {
+  if coding is :rice(low_bits) { low_bits } else { 31 }
+}

@@ -4,9 +4,17 @@
 // A row that's too wild for 16 bits is found first, and its lane is given zeros. So no row's values
 // overflow, and the operators wrap only to keep guards out of the loops.
 
+part planning_bounds
+
+import ../exact/codes as exact {
+  all_zero_bits, best_coding, best_low_bits, code_of, fewest_low_bits, rice_size,
+}
+import ../exact/encoding { best_residuals, coding_of, mark_of, row_cost }
+import ../exact/windows { Window, item, total_of_last }
 import ../format { all_zero_mark }
+import ../prediction { Predictor, window_of }
 import ../rows { Row, block_frames, history }
-import ./vectors { Vector, lanes, vector_of, zeros }
+import ./vectors { Vector, lanes, max_magnitude, vector_of, zeros }
 
 pub const window_size = history + block_frames
 
@@ -22,41 +30,178 @@ pub data Plans { fits: Vector, predictors: Vector, low_bits: Vector, sizes: Vect
 pub type Codes = [[u16; lanes]; block_frames]
 type Totals = [u16; lanes]
 
-// Plans the first `counts` frames of each row, and writes their Rice codes, followed by zeros. The
-// values must be within `max_magnitude`.
+// The first `count` frames of one lane's row.
+pub spec fn lane_of(window: [Vector], lane: Int, count: Int) -> Window {
+  opaque
+
+  require window.size == window_size, 0 <= lane < lanes
+
+  claim result.before.size == history and result.values.size == count.clamp(0, block_frames)
+  claim every at in 0..history { result.before[at] == window[at][lane] }
+  claim every at in 0..result.values.size { result.values[at] == window[history + at][lane] }
+
+  values = window.map(vector => Int(vector[lane]))
+  Window {
+    before: values[..history],
+    values: values[history..history + count.clamp(0, block_frames)],
+  }
+}
+
+spec fn row_in(window: [Vector], counts: Vector, lane: Int) -> Window {
+  require window.size == window_size, 0 <= lane < lanes
+
+  lane_of(window, lane, counts[lane])
+}
+
+// Whether each lane has no frames, or a row that's within `max_magnitude`.
+pub spec fn are_narrow(window: [Vector], counts: Vector) -> Bool {
+  window.size == window_size and every lane in 0..lanes {
+    0 <= counts[lane] <= block_frames
+      and (counts[lane] == 0 or row_in(window, counts, lane).is_within(max_magnitude))
+  }
+}
+
+// Whether a lane has the plan that unlimited integers give for this row.
+pub spec fn is_plan_of(plans: Plans, lane: Int, row: Window) -> Bool {
+  require 0 <= lane < lanes
+
+  plans.predictors[lane] == Int(row.best())
+    and plans.low_bits[lane] == mark_of(coding_of(row))
+    and (plans.low_bits[lane] <= 15 or plans.low_bits[lane] == all_zero_mark)
+    and plans.sizes[lane] == row_cost(row)
+}
+
+// Whether a lane has this row's codes, followed by zeros.
+pub spec fn has_codes_of(codes: Codes, lane: Int, row: Window) -> Bool {
+  require 0 <= lane < lanes
+
+  every frame in 0..block_frames {
+    codes[frame][lane] == code_of(item(best_residuals(row), frame))
+  }
+}
+
+// Plans the first `counts` frames of each row, and writes their Rice codes.
 pub inline fn plan(window: [Vector], counts: Vector, edit codes: Codes) -> Plans {
   require window.size == window_size
+  proved require are_narrow(window, counts)
+
+  claim every lane in 0..lanes {
+    if counts[lane] > 0 and result.fits[lane] != 0 {
+      is_plan_of(result, lane, row_in(window, counts, lane))
+        and has_codes_of(codes, lane, row_in(window, counts, lane))
+    }
+  }
 
   (travel, step_errors) = measure_travel(window, counts)
   start = Start(window, vector_of(lane => if travel[lane] <= max_travel { -1 } else { 0 }))
   predictors = best_predictors(window, counts, start, step_errors)
   totals = write_codes(window, counts, start, predictors, edit codes)
+  low_bits = least_low_bits(totals, counts)
+  zero_bits = count_zero_bits(codes, low_bits)
+  plans = choose_codings(counts, travel, predictors, totals, low_bits, zero_bits)
+  prove every lane in 0..lanes {
+    if counts[lane] > 0 and plans.fits[lane] != 0 {
+      is_plan_of(plans, lane, row_in(window, counts, lane))
+    }
+  } by {
+    prove is_tame(row_in(window, counts, lane))
+    coding_is_exact(row_in(window, counts, lane), codes, lane, low_bits[lane])
+  }
 
-  // As in rice.stet, this starts where the quotients average at most 3.
+  plans
+}
+
+// As in rice.stet, this starts where the quotients average at most 3.
+inline fn least_low_bits(totals: Totals, counts: Vector) -> Vector {
+  claim every lane in 0..lanes {
+    if 1 <= counts[lane] <= block_frames {
+      result[lane] == min(14, fewest_low_bits(totals[lane], counts[lane], 0))
+    }
+  }
+
   var low_bits = zeros
   for bits in 0..14 {
+    invariant every lane in 0..lanes {
+      if 1 <= counts[lane] <= block_frames {
+        low_bits[lane] == min(bits, fewest_low_bits(totals[lane], counts[lane], 0))
+      }
+    }
+
+    prove every lane in 0..lanes {
+      (bits < fewest_low_bits(totals[lane], counts[lane], 0))
+        == (Int(totals[lane]) >> bits > 3 * counts[lane])
+    } by {
+      too_few_low_bits(totals[lane], counts[lane], 0, bits)
+    }
+
     for lane in 0..lanes {
       low_bits[lane] +%= if totals[lane] >> bits > 3 *% u16.wrap(counts[lane]) { 1 } else { 0 }
     }
   }
 
+  low_bits
+}
+
+// The 0 bits in each row's quotients, with these low bits and with one or two more.
+inline fn count_zero_bits(codes: Codes, low_bits: Vector) -> [Totals; 3] {
+  claim every lane in 0..lanes {
+    every more in 0..3 {
+      result[more][lane] == lane_zero_bits(codes, lane, low_bits[lane], more, block_frames)
+    }
+  }
+
   var zero_bits = [[u16(0); lanes]; 3]
   for frame in 0..block_frames {
+    invariant every lane in 0..lanes {
+      every more in 0..3 {
+        zero_bits[more][lane] == lane_zero_bits(codes, lane, low_bits[lane], more, frame)
+      }
+    }
+
     for lane in 0..lanes {
+      invariant every other in 0..lanes {
+        every more in 0..3 {
+          zero_bits[more][other] == lane_zero_bits(
+            codes,
+            other,
+            low_bits[other],
+            more,
+            if other < lane { frame + 1 } else { frame },
+          )
+        }
+      }
+
       quotient = codes[frame][lane] >> Int(low_bits[lane] & 15)
       for more in 0..3 { zero_bits[more][lane] +%= quotient >> more }
     }
   }
 
-  // A full row never gains by a third extra bit. A short one may, since its planes are padded.
-  var fits = zeros, sizes = zeros
+  zero_bits
+}
+
+// A full row never gains by a third extra bit. A short one may, since its planes are padded.
+inline fn choose_codings(
+  counts: Vector,
+  travel: Totals,
+  predictors: Vector,
+  totals: Totals,
+  fewest: Vector,
+  zero_bits: [Totals; 3],
+) -> Plans {
+  claim result.predictors == predictors
+  claim every lane in 0..lanes {
+    is_chosen(result, lane, counts[lane], totals[lane], fewest[lane], [
+      zero_bits[0][lane],
+      zero_bits[1][lane],
+      zero_bits[2][lane],
+    ]) and if result.fits[lane] != 0 { travel[lane] <= max_travel }
+  }
+
+  var fits = zeros, sizes = zeros, low_bits = zeros
   for lane in 0..lanes {
-    (count, bits) = (counts[lane], low_bits[lane])
-    first = coded_size(count, bits, zero_bits[0][lane])
-    second = coded_size(count, bits +% 1, zero_bits[1][lane])
-    third = coded_size(count, bits +% 2, zero_bits[2][lane])
-    more: i16 = if second > first { 0 } else if third > second { 1 } else { 2 }
-    size = if second > first { first } else { min(second, third) }
+    (count, bits) = (counts[lane], fewest[lane])
+    (more, size) =
+      extra_bits(count, bits, [zero_bits[0][lane], zero_bits[1][lane], zero_bits[2][lane]])
     sizes[lane] = 1 +% if totals[lane] == 0 { 0 } else { size }
     low_bits[lane] = if totals[lane] == 0 { all_zero_mark } else { bits +% more }
     fits[lane] = if (travel[lane] > max_travel) | ((more == 2) & (count < block_frames)) {
@@ -69,18 +214,42 @@ pub inline fn plan(window: [Vector], counts: Vector, edit codes: Codes) -> Plans
   Plans { fits, predictors, low_bits, sizes }
 }
 
+// How many more low bits a row should have, up to two, and its size with them.
+inline fn extra_bits(count: i16, bits: i16, zero_bits: [u16; 3]) -> (i16, i16) {
+  first = coded_size(count, bits, zero_bits[0])
+  second = coded_size(count, bits +% 1, zero_bits[1])
+  third = coded_size(count, bits +% 2, zero_bits[2])
+  more: i16 = if second > first { 0 } else if third > second { 1 } else { 2 }
+  (more, if second > first { first } else { min(second, third) })
+}
+
 // How far each row travels with the eight frames before it, and without them.
 inline fn measure_travel(window: [Vector], counts: Vector) -> (Totals, Totals) {
   require window.size == window_size
+  proved require are_narrow(window, counts)
+
+  claim every lane in 0..lanes {
+    has_traveled(row_in(window, counts, lane), -8, block_frames, result.0[lane])
+      and has_traveled(row_in(window, counts, lane), 0, block_frames, result.1[lane])
+  }
 
   var before = [u16(0); lanes], within = [u16(0); lanes], left = counts
   for frame in history - 8..history {
+    invariant every lane in 0..lanes {
+      has_traveled(row_in(window, counts, lane), -8, frame - history, before[lane])
+    }
+
     for lane in 0..lanes {
       before[lane] = add_error(before[lane], window[frame][lane] -% window[frame - 1][lane], 1)
     }
   }
 
   for frame in history..window_size {
+    invariant every lane in 0..lanes { left[lane] == counts[lane] - (frame - history) }
+    invariant every lane in 0..lanes {
+      has_traveled(row_in(window, counts, lane), 0, frame - history, within[lane])
+    }
+
     for lane in 0..lanes {
       step = window[frame][lane] -% window[frame - 1][lane]
       within[lane] = add_error(within[lane], step, left[lane])
@@ -104,11 +273,23 @@ data Start { mask: Vector, last: Vector, average: Vector, sums: [Vector; 8] }
 inline fn Start.new(window: [Vector], mask: Vector) -> Start {
   require window.size == window_size
 
+  claim every lane in 0..lanes {
+    every count in 0..block_frames + 1 {
+      if mask[lane] == -1 { result.is_start_of(lane_of(window, lane, count), lane) }
+    }
+  }
+
   var before = [zeros; history]
   for frame in 0..history { before[frame] = masked(window[frame], mask) }
 
   var sixteenths = zeros, remainders = vector_of(_ => 8)
   for frame in 0..history {
+    invariant every lane in 0..lanes {
+      -2048 * frame <= sixteenths[lane] <= 2047 * frame
+        and 8 <= remainders[lane] <= 8 + 15 * frame
+        and 16 * sixteenths[lane] + remainders[lane] == 8 + lane_total(before, lane, frame)
+    }
+
     for lane in 0..lanes { sixteenths[lane] +%= before[frame][lane] >> 4 }
     for lane in 0..lanes { remainders[lane] +%= before[frame][lane] & 15 }
   }
@@ -122,22 +303,58 @@ inline fn Start.new(window: [Vector], mask: Vector) -> Start {
     sums[3][lane] = remainders[lane] & 15
   }
 
+  spec level_sums = sums
   for shift in 0..4 {
-    for lane in 0..lanes {
-      steps = last[lane] -% before[history - 1 - (1 << shift)][lane]
-      sums[4 + shift][lane] = steps +% i16((1 << shift) / 2)
+    invariant every index in 0..4 { sums[index] == level_sums[index] }
+    invariant every done in 0..shift {
+      every lane in 0..lanes { sums[4 + done][lane] == trend_sum(before, done, lane) }
+    }
+
+    for lane in 0..lanes { sums[4 + shift][lane] = trend_sum(before, shift, lane) }
+  }
+
+  average = vector_of(lane => sixteenths[lane] +% (remainders[lane] >> 4))
+  start = Start { mask, last, average, sums }
+  prove every lane in 0..lanes {
+    every count in 0..block_frames + 1 {
+      if mask[lane] == -1 { start.is_start_of(lane_of(window, lane, count), lane) }
+    }
+  } by {
+    spec row = lane_of(window, lane, count)
+    prove is_tame(row)
+    prove every frame in 0..history { before[frame][lane] == row.before[frame] }
+    start_fits(row)
+    totals_agree(before, lane, row, history)
+    prove 16 * average[lane] + sums[3][lane] == row.sum(:level_16, 0)
+    prove sums[0][lane] == narrow_sum(row, :level_1, 0)
+    prove sums[1][lane] == narrow_sum(row, :level_2, 0)
+    prove sums[2][lane] == narrow_sum(row, :level_4, 0) by { unfold total_of_last(row.before, 4) 5 }
+    prove every shift in 0..4 {
+      trend_sum(before, shift, lane) == narrow_sum(row, Predictor.all[4 + shift], 0)
+    } by {
+      cases shift
+    }
+
+    prove every index in 0..8 {
+      sums[index][lane] == narrow_sum(row, Predictor.all[index], 0)
+    } by {
+      cases index
     }
   }
 
-  Start {
-    mask,
-    last,
-    average: vector_of(lane => sixteenths[lane] +% (remainders[lane] >> 4)),
-    sums,
-  }
+  start
+}
+
+inline fn trend_sum(before: [Vector; history], shift: Int, lane: Int) -> i16 {
+  require 0 <= shift < 4, 0 <= lane < lanes
+
+  steps = before[history - 1][lane] -% before[history - 1 - (1 << shift)][lane]
+  steps +% i16((1 << shift) / 2)
 }
 
 inline fn masked(values: Vector, mask: Vector) -> Vector {
+  claim every lane in 0..lanes { mask[lane] != -1 or result[lane] == values[lane] }
+
   vector_of(lane => values[lane] & mask[lane])
 }
 
@@ -151,31 +368,114 @@ inline fn best_predictors(
   step_errors: Totals,
 ) -> Vector {
   require window.size == window_size
+  proved require are_narrow(window, counts)
+  proved require every lane in 0..lanes {
+    start.is_start_of(row_in(window, counts, lane), lane)
+      and has_traveled(row_in(window, counts, lane), 0, block_frames, step_errors[lane])
+  }
+
+  claim every lane in 0..lanes {
+    if is_tame(row_in(window, counts, lane)) {
+      result[lane] == Int(row_in(window, counts, lane).best())
+    }
+  }
 
   var errors = [[u16(0); lanes]; 8], sums = start.sums, average = start.average
   var previous = start.last, left = counts
   for frame in history..window_size {
-    values = masked(window[frame], start.mask)
-    steps = vector_of(lane => values[lane] -% previous[lane])
-    levels = vector_of(lane => values[lane] -% start.last[lane])
-    for lane in 0..lanes {
-      errors[4][lane] = add_small_error(errors[4][lane], steps[lane] -% sums[4][lane], left[lane])
-      sums[4][lane] = steps[lane]
+    spec done = frame - history
 
-      // The whole sum of 16 values may not fit, so this keeps their average and its remainder.
-      miss = values[lane] -% average[lane]
-      average[lane] +%= (sums[3][lane] +% miss) >> 4
-      sums[3][lane] = (sums[3][lane] +% miss) & 15
-      errors[3][lane] = add_error(errors[3][lane], miss, left[lane])
+    invariant every lane in 0..lanes { left[lane] == counts[lane] - done }
+    invariant every lane in 0..lanes {
+      has_average(row_in(window, counts, lane), done, average[lane], sums[3][lane], errors[3][lane])
+        and has_value(row_in(window, counts, lane), done - 1, previous[lane])
+    }
+
+    invariant every index in 1..8 {
+      every lane in 0..lanes {
+        index == 3
+          or has_reached(
+            row_in(window, counts, lane),
+            index,
+            done,
+            sums[index][lane],
+            errors[index][lane],
+          )
+      }
+    }
+
+    values = masked(window[frame], start.mask)
+    prove every lane in 0..lanes { has_value(row_in(window, counts, lane), done, values[lane]) }
+    spec (old_average, old_remainders, old_errors) = (average, sums[3], errors[3])
+    try_level_16(values, left, edit average, edit sums[3], edit errors[3])
+    prove every lane in 0..lanes {
+      has_average(
+        row_in(window, counts, lane),
+        done + 1,
+        average[lane],
+        sums[3][lane],
+        errors[3][lane],
+      )
+    } by {
+      average_step(
+        row_in(window, counts, lane),
+        done,
+        values[lane],
+        old_average[lane],
+        old_remainders[lane],
+        old_errors[lane],
+        left[lane],
+      )
     }
 
     for index in 0..8 {
-      if index == 0 or index == 3 or index == 4 { continue }
-      for lane in 0..lanes {
-        target = if index < 4 { levels[lane] } else { steps[lane] }
-        miss = target -% (sums[index][lane] >> shifts[index])
-        sums[index][lane] +%= miss
-        errors[index][lane] = add_small_error(errors[index][lane], miss, left[lane])
+      invariant every lane in 0..lanes {
+        has_average(
+          row_in(window, counts, lane),
+          done + 1,
+          average[lane],
+          sums[3][lane],
+          errors[3][lane],
+        )
+      }
+
+      invariant every other in 1..8 {
+        every lane in 0..lanes {
+          other == 3
+            or has_reached(
+              row_in(window, counts, lane),
+              other,
+              if other < index { done + 1 } else { done },
+              sums[other][lane],
+              errors[other][lane],
+            )
+        }
+      }
+
+      if index == 0 or index == 3 { continue }
+      spec own_sums = sums[index]
+      spec own_errors = errors[index]
+      bases = vector_of(lane => if index < 4 { start.last[lane] } else { previous[lane] })
+      try_predictor(values, bases, shifts[index], left, edit sums[index], edit errors[index])
+      prove every lane in 0..lanes {
+        has_reached(
+          row_in(window, counts, lane),
+          index,
+          done + 1,
+          sums[index][lane],
+          errors[index][lane],
+        )
+      } by {
+        trial_step(
+          row_in(window, counts, lane),
+          index,
+          done,
+          values[lane],
+          bases[lane],
+          own_sums[lane],
+          own_errors[lane],
+          left[lane],
+        )
       }
     }
 
@@ -184,14 +484,84 @@ inline fn best_predictors(
   }
 
   var best = zeros, least = copy step_errors
-  for index in 1..8 {
-    for lane in 0..lanes {
-      best[lane] = if errors[index][lane] < least[lane] { i16(index) } else { best[lane] }
-      least[lane] = min(least[lane], errors[index][lane])
+  prove every lane in 0..lanes {
+    if is_tame(row_in(window, counts, lane)) {
+      least[lane] == row_in(window, counts, lane).total_error(0) and least[lane] <= max_travel
+    }
+  } by {
+    step_errors_are_travel(row_in(window, counts, lane), counts[lane])
+  }
+
+  prove every index in 1..8 {
+    every lane in 0..lanes {
+      if is_tame(row_in(window, counts, lane)) {
+        errors[index][lane] == min(65_535, row_in(window, counts, lane).total_error(index))
+      }
     }
   }
 
+  for index in 1..8 {
+    invariant every lane in 0..lanes {
+      if is_tame(row_in(window, counts, lane)) {
+        best[lane] == row_in(window, counts, lane).best_of(index)
+          and least[lane] == row_in(window, counts, lane).total_error(best[lane])
+          and least[lane] <= max_travel
+      }
+    }
+
+    best =
+      vector_of(lane => if errors[index][lane] < least[lane] { i16(index) } else { best[lane] })
+    for lane in 0..lanes { least[lane] = min(least[lane], errors[index][lane]) }
+  }
+
   best
+}
+
+// Moves one predictor on by a frame.
+inline fn try_predictor(
+  values: Vector,
+  bases: Vector,
+  shift: Int,
+  left: Vector,
+  edit sums: Vector,
+  edit errors: Totals,
+) {
+  require 0 <= shift <= 4
+
+  claim every lane in 0..lanes {
+    miss = values[lane] -% bases[lane] -% (old sums[lane] >> shift)
+    sums[lane] == old sums[lane] +% miss
+      and errors[lane] == add_small_error(old errors[lane], miss, left[lane])
+  }
+
+  for lane in 0..lanes {
+    miss = values[lane] -% bases[lane] -% (sums[lane] >> shift)
+    sums[lane] +%= miss
+    errors[lane] = add_small_error(errors[lane], miss, left[lane])
+  }
+}
+
+// The whole sum of 16 values may not fit, so this keeps their average and its remainder.
+inline fn try_level_16(
+  values: Vector,
+  left: Vector,
+  edit average: Vector,
+  edit remainders: Vector,
+  edit errors: Totals,
+) {
+  claim every lane in 0..lanes {
+    miss = values[lane] -% old average[lane]
+    average[lane] == old average[lane] +% ((old remainders[lane] +% miss) >> 4)
+      and remainders[lane] == (old remainders[lane] +% miss) & 15
+      and errors[lane] == add_error(old errors[lane], miss, left[lane])
+  }
+
+  misses = vector_of(lane => values[lane] -% average[lane])
+  for lane in 0..lanes { average[lane] +%= (remainders[lane] +% misses[lane]) >> 4 }
+  for lane in 0..lanes { remainders[lane] = (remainders[lane] +% misses[lane]) & 15 }
+  for lane in 0..lanes {
+    errors[lane] = add_error(errors[lane], misses[lane], left[lane])
+  }
 }
 
 // A total that's stuck at the top is too large for its exact size to matter.
@@ -212,9 +582,29 @@ inline fn write_codes(
   edit codes: Codes,
 ) -> Totals {
   require window.size == window_size
+  proved require are_narrow(window, counts)
+  proved require every lane in 0..lanes {
+    start.is_start_of(row_in(window, counts, lane), lane)
+      and if is_tame(row_in(window, counts, lane)) {
+        predictors[lane] == Int(row_in(window, counts, lane).best())
+      }
+  }
+
+  claim every lane in 0..lanes {
+    if is_tame(row_in(window, counts, lane)) {
+      has_codes_of(codes, lane, row_in(window, counts, lane))
+        and result[lane]
+          == exact.zero_bits(best_residuals(row_in(window, counts, lane)), 0, block_frames)
+    }
+  }
 
   var sums = zeros, totals = [u16(0); lanes], left = counts
   for index in 1..8 {
+    invariant every lane in 0..lanes {
+      sums[lane]
+        == if 1 <= predictors[lane] < index { start.sums[predictors[lane]][lane] } else { 0 }
+    }
+
     for lane in 0..lanes {
       sums[lane] = if predictors[lane] == i16(index) { start.sums[index][lane] } else { sums[lane] }
     }
@@ -223,13 +613,52 @@ inline fn write_codes(
   own_shifts = vector_of(lane => if predictors[lane] == 3 { 4 } else { predictors[lane] & 3 })
   var bases =
     vector_of(lane => if predictors[lane] == 3 { start.average[lane] } else { start.last[lane] })
+  prove every lane in 0..lanes {
+    is_coding(row_in(window, counts, lane), 0, bases[lane], sums[lane], 0)
+  }
+
   for frame in 0..block_frames {
+    invariant every lane in 0..lanes { left[lane] == counts[lane] - frame }
+    invariant every lane in 0..lanes {
+      is_coding(row_in(window, counts, lane), frame, bases[lane], sums[lane], totals[lane])
+    }
+
+    invariant every done in 0..frame {
+      every lane in 0..lanes {
+        is_code(row_in(window, counts, lane), done, codes[done][lane])
+      }
+    }
+
+    spec earlier_codes = codes
     for lane in 0..lanes {
+      invariant every other in 0..lanes {
+        done = if other < lane { frame + 1 } else { frame }
+        left[other] == counts[other] - done
+          and is_coding(
+            row_in(window, counts, other),
+            done,
+            bases[other],
+            sums[other],
+            totals[other],
+          )
+      }
+
+      invariant every other in 0..lane {
+        is_code(row_in(window, counts, other), frame, codes[frame][other])
+      }
+
+      invariant every done in 0..frame { codes[done] == earlier_codes[done] }
+
       value = window[history + frame][lane] & start.mask[lane]
-      miss = value -% bases[lane] -% (sums[lane] >> Int(own_shifts[lane] & 15))
+      spec row = row_in(window, counts, lane)
+      proof if is_tame(row) {
+        coding_step(row, frame, value, bases[lane], sums[lane], totals[lane], own_shifts[lane])
+      }
+
+      miss = miss_of(value, bases[lane], sums[lane], own_shifts[lane])
       sums[lane] +%= miss
       bases[lane] = if predictors[lane] >= 4 { value } else { bases[lane] }
-      code = if left[lane] > 0 { u16.wrap((miss +% miss) ^ (miss >> 15)) } else { 0 }
+      code = if left[lane] > 0 { to_code(miss) } else { 0 }
       codes[frame][lane] = code
       totals[lane] +%= code
       left[lane] -%= 1
@@ -239,9 +668,23 @@ inline fn write_codes(
   totals
 }
 
+inline fn miss_of(value: i16, base: i16, sum: i16, shift: i16) -> i16 {
+  value -% base -% (sum >> Int(shift & 15))
+}
+
+inline fn to_code(miss: i16) -> u16 {
+  claim result == code_of(miss)
+
+  u16.wrap((miss +% miss) ^ (miss >> 15))
+}
+
 // One lane's row and the end of the one before it, for the 32-bit code.
 pub fn widened_rows(window: [Vector], lane: Int) -> (Row, Row) {
   require window.size == window_size, 0 <= lane < lanes
+
+  claim every count in 1..block_frames + 1 {
+    window_of(result.0, result.1, count) == lane_of(window, lane, count)
+  }
 
   var before = [i32(0); block_frames], row = [i32(0); block_frames]
   for frame in 0..history { before[block_frames - history + frame] = window[frame][lane] }

@@ -22,6 +22,8 @@ pub type Tile = [Vector; run]
 pub const zeros: Vector = [0; lanes]
 
 pub inline fn vector_of(value_at: fn(Int) -> i16) -> Vector {
+  claim every lane in 0..lanes { result[lane] == value_at(lane) }
+
   var vector = [i16(0); lanes]
   for lane in 0..lanes { vector[lane] = value_at(lane) }
   vector
