@@ -18,7 +18,11 @@ import crc
 import cursor { Cursor }
 import leb128
 
+import ./exact/costs { blocks_cost, channel_cost, first_value_cost }
+import ./exact/sources { Source, blocks_for, frames_in, window_is_bounded }
 import ./exact/encoding { max_row_cost, row_can_be_coded, row_cost }
+import ./exact/codes { code_of }
+import ./exact/windows { Window }
 import ./lifting { Angle }
 import ./model { Model, Rotation, combine, separate, stays_bounded }
 import ./narrow/decoder
@@ -197,11 +201,26 @@ pub fn read_blocks(blocks: [u8], model: Model, first_values: [i32], frames: Size
 
 // The bytes that `encode` spends on one channel, given its row from each block.
 pub fn channel_size(rows: [Row], frames: Size) -> Size {
-  require rows.size == frames.ceil_div(block_frames)
+  require rows.size == frames.ceil_div(block_frames), frames <= 1 << 48
+  proved require every block in 0..rows.size {
+    window_in(rows, frames, block).is_within(max_magnitude)
+  }
+
+  claim result
+    == if frames == 0 {
+      0
+    } else {
+      first_value_cost(rows[0][0]) + rows_cost(rows, frames, rows.size)
+    }
+
+  claim never panics
 
   if frames == 0 { return 0 }
   var size = first_value_size(rows[0][0]), before = [rows[0][0]; block_frames]
   for index, row in rows {
+    invariant size == first_value_cost(rows[0][0]) + rows_cost(rows, frames, index)
+    invariant size <= leb128.max_size + index * max_row_cost and before == row_before(rows, index)
+
     size += row_size(before, row, min(block_frames, frames - index * block_frames))
     before = row
   }
@@ -209,9 +228,32 @@ pub fn channel_size(rows: [Row], frames: Size) -> Size {
   size
 }
 
+spec fn row_before(rows: [Row], block: Int) -> Row {
+  require rows.size > 0, 0 <= block <= rows.size
+
+  if block == 0 { [rows[0][0]; block_frames] } else { rows[block - 1] }
+}
+
+pub spec fn window_in(rows: [Row], frames: Int, block: Int) -> Window {
+  require 0 <= block < rows.size, rows.size == blocks_for(frames)
+
+  window_of(row_before(rows, block), rows[block], frames_in(block, frames))
+}
+
+pub spec fn rows_cost(rows: [Row], frames: Int, blocks: Int) -> Int {
+  require blocks <= rows.size, rows.size == blocks_for(frames)
+
+  if blocks <= 0 { return 0 }
+  rows_cost(rows, frames, blocks - 1) + row_cost(window_in(rows, frames, blocks - 1))
+}
+
 pub fn first_value_size(value: i32) -> Size {
+  claim result == first_value_cost(value) and result <= leb128.max_size
+  claim never panics
+
   var bytes = List<u8>()
   leb128.put_zigzag(edit bytes, value)
+  proof unfold leb128.encoding(code_of(value)) 6
   bytes.size
 }
 

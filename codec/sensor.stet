@@ -80,6 +80,29 @@ pub fn Sensor.validate(self, readings: [i32]) fails InvalidReadings {
 
 pub fn Sensor.empty_block(self) -> List<Row> { List.filled(@channels, [i32(0); block_frames]) }
 
+pub spec fn Sensor.reading_in(self, readings: [i32], channel: Int, frame: Int) -> Int {
+  opaque
+  readings.get(frame * @channels + channel) else @center()
+}
+
+// The readings of `count` frames, starting with `first`.
+pub inline fn Sensor.some_frames(self, readings: [i32], first: Size, count: Size) -> [i32] {
+  from readings
+  proved require first + count <= readings.size / @channels
+
+  claim result.size == count * @channels and result.size / @channels == count
+  claim if are_valid(self, readings) { are_valid(self, result) }
+  claim every channel in 0..@channels {
+    every frame in 0..count {
+      @reading_in(result, channel, frame) == @reading_in(readings, channel, first + frame)
+    }
+  }
+
+  claim never panics
+
+  readings[first * @channels..][..count * @channels]
+}
+
 // Whether these could be a frame of readings from the sensor, less its center.
 pub spec fn is_centered(sensor: Sensor, joints: [Int]) -> Bool {
   joints.size == sensor.channels
@@ -89,14 +112,20 @@ pub spec fn is_centered(sensor: Sensor, joints: [Int]) -> Bool {
 // Fills a block from up to 64 frames of valid readings. The rest of each row is set to 0.
 pub fn Sensor.load_block(self, readings: [i32], edit block: [Row]) {
   require block.size == @channels, readings.size <= block_frames * @channels
+  proved require every reading in readings { @low <= reading <= @high }
 
-  spec is_in_range = every reading in readings { @low <= reading <= @high }
-
-  claim if is_in_range {
-    every channel in 0..block.size {
-      every frame in 0..block_frames { -@radius() <= block[channel][frame] <= @radius() }
+  claim every channel in 0..block.size {
+    every frame in 0..block_frames {
+      block[channel][frame]
+        == if frame < readings.size / @channels {
+          @reading_in(readings, channel, frame) - @center()
+        } else {
+          0
+        }
     }
   }
+
+  claim never panics
 
   center = @center()
   frames = readings.size / @channels

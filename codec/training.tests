@@ -86,7 +86,7 @@ test "a search that outgrows 16 bits carries on in 32" {
   var search = Search(sensor, lesson)
   expect search.tracks is :narrow(_)
   search.sweep(0, 1000)
-  expect search.tracks is :wide(_, _)
+  expect search.tracks is :wide(_)
   expect train(sensor, lesson).rotations == plain_training.train(sensor, lesson)
 }
 

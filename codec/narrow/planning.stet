@@ -296,12 +296,12 @@ inline fn Start.new(window: [Vector], mask: Vector) -> Start {
 
   last = vector_of(lane => before[history - 1][lane])
   var sums = [zeros; 8]
-  for lane in 0..lanes {
-    sums[1][lane] = 1 +% before[history - 2][lane] -% last[lane]
-    earlier = (before[history - 3][lane] -% last[lane]) +% (before[history - 4][lane] -% last[lane])
-    sums[2][lane] = 1 +% sums[1][lane] +% earlier
-    sums[3][lane] = remainders[lane] & 15
-  }
+  sums[1] = vector_of(lane => 1 +% before[history - 2][lane] -% last[lane])
+  earlier = vector_of(
+    lane => (before[history - 3][lane] -% last[lane]) +% (before[history - 4][lane] -% last[lane])
+  )
+  sums[2] = vector_of(lane => 1 +% sums[1][lane] +% earlier[lane])
+  sums[3] = vector_of(lane => remainders[lane] & 15)
 
   spec level_sums = sums
   for shift in 0..4 {

@@ -57,6 +57,20 @@ pub proof fn one_more_fits(sensor: Sensor, rotations: [Rotation], next: Rotation
   )
 }
 
+pub proof fn less_room_fits(sensor: Sensor, rotations: [Rotation]) {
+  require fits_with_more(sensor, rotations, 1)
+
+  claim is_sure_to_fit(sensor, rotations)
+
+  spec (count, depth) = (rotations.size, depth_of(rotations))
+  growth_is_monotonic(
+    rounded_energy(sensor, count),
+    depth,
+    rounded_energy(sensor, count + 1),
+    depth + 1,
+  )
+}
+
 pub proof fn fewer_fit(sensor: Sensor, rotations: [Rotation], count: Int) {
   require is_sure_to_fit(sensor, rotations), 0 <= count <= rotations.size
 
