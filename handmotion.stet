@@ -31,6 +31,7 @@ pub type Damaged = format.Damaged
 // Learns rotations from a recording. Each one saves more bytes there than it takes to describe.
 pub fn train(sensor: Sensor, readings: [i32]) -> Model fails InvalidReadings {
   claim succeeds == sensors.are_valid(sensor, readings)
+  claim never panics
 
   training.train(sensor, readings)
 }

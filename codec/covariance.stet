@@ -3,13 +3,20 @@
 
 import ./lifting { Angle, max_angle }
 import ./model { Rotation }
+import ./sensor { ChannelCount }
 
 // For each pair of channels, the sum of the products of their accelerations.
 pub type Covariance { products: List<List<F64>> }
+  claim every sums in @products { sums.size == @products.size }
+
+pub spec fn Covariance.channels(self) -> Int { @products.size }
 
 // Measures valid readings, by comparing frames that are `lag` apart. It looks at accelerations
 // because prediction already removes a joint's position and any steady speed.
-pub simd fn Covariance.measure(readings: [i32], channels: Size, lag: Size) -> Covariance {
+pub simd fn Covariance.measure(readings: [i32], channels: ChannelCount, lag: Size) -> Covariance {
+  claim result.channels() == channels
+  claim never panics
+
   groups = channels.ceil_div(group_size)
   var squares = List.filled(groups * groups, [[0.0; group_size]; group_size])
   var accelerations = List.filled(batch_frames * groups * group_size, 0.0)
@@ -83,23 +90,37 @@ inline fn add_products(
 
 // The square of the correlation: 0 for unrelated channels, and 1 if either determines the other.
 pub fn Covariance.coupling(self, first: u8, second: u8) -> F64 {
+  proved require first < @channels() and second < @channels()
+
+  claim never panics
+
   variances = @products[first][first] * @products[second][second]
   if variances > 0.0 { @products[first][second].powi(2) / variances } else { 0.0 }
 }
 
 // The smallest rotation that leaves two channels uncorrelated.
 pub fn Covariance.separating_angle(self, first: u8, second: u8) -> Angle {
+  proved require first < @channels() and second < @channels()
+
+  claim never panics
+
   shared = @products[first][second]
   if shared == 0.0 { return 0 }
 
   // Equal variances make the quotient infinite, which gives 45 degrees.
   radians = (2.0 * shared / (@products[first][first] - @products[second][second])).atan() / 2.0
-  angle = (256.0 * (radians / 2.0).tan()).round().to_int(-max_angle, max_angle)
-  i32(angle else panic("half an arctangent is at most 45 degrees"))
+
+  // That's always in range, and any angle would be safe to suggest.
+  i32((256.0 * (radians / 2.0).tan()).round().to_int_clamped(-max_angle, max_angle))
 }
 
 // Follows a rotation of the channels, without measuring them again.
 pub fn Covariance.rotate(edit self, rotation: Rotation) {
+  proved require rotation.second < @channels()
+
+  claim @channels() == (old self).channels()
+  claim never panics
+
   Rotation { first, second, angle } = rotation
   radians = 2.0 * (F64(angle) / 256.0).atan()
   (sine, cosine) = (radians.sin(), radians.cos())

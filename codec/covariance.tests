@@ -46,3 +46,10 @@ test "the sums are those of a plain loop" (width: u8, frames: u8, seed: u32) {
 
   expect Covariance.measure(readings, channels, lag).products == products
 }
+
+test "the suggested angle separates any pair, to within its rounding" (readings: [i16; 10]) {
+  var covariance = Covariance.measure(readings.map(reading => i32(reading)), 2, 1)
+  covariance.rotate(Rotation { first: 0, second: 1, angle: covariance.separating_angle(0, 1) })
+  products = covariance.products
+  expect products[0][1].abs() <= (products[0][0] + products[1][1]) / 256.0
+}

@@ -25,6 +25,7 @@ pub spec fn has_room(sensor: Sensor, rotations: Int) -> Bool {
 // The most rotations that there's room for. Counting stops early if it reaches `enough`.
 pub fn max_rotations(sensor: Sensor, enough: Size? = none) -> Size {
   claim has_room(sensor, result)
+  claim result == enough or energy_limit(sensor, result + 1) > max_energy
 
   var energy = sensor.channels * (sensor.radius() * sensor.radius()), count = 0
   loop {

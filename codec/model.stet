@@ -22,6 +22,11 @@ pub fn Model.untrained(sensor: Sensor) -> Model { Model { sensor, rotations: [] 
 // Returns none if a rotation names a channel that the sensor lacks, or if there are so many
 // rotations that a value might overflow.
 pub fn Model.from_rotations(sensor: Sensor, take rotations: List<Rotation>) -> Model? {
+  claim (result is not none)
+    == (has_room(sensor, rotations.size)
+      and every rotation in rotations { rotation.second < sensor.channels })
+  claim if result is some(model) { model.sensor == sensor and model.rotations == rotations }
+
   if rotations.size > max_rotations(sensor, enough: rotations.size) { return none }
   if not rotations.all(rotation => rotation.second < sensor.channels) { return none }
   Model { sensor, rotations }

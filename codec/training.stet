@@ -4,10 +4,15 @@
 import parallel
 
 import ./covariance { Covariance }
+import ./exact/costs {
+  are_costs_after, channel_cost, frames_cost, only_the_pair_saves, other_channels_cost_alike,
+  trial_stays_true,
+}
+import ./exact/sources { Source, source_of }
 import ./format { rotation_size }
-import ./headroom { max_rotations }
+import ./headroom { has_room, max_rotations }
 import ./model { Model, Rotation }
-import ./sensor { InvalidReadings, Sensor }
+import ./sensor { ChannelCount, InvalidReadings, Sensor, are_valid }
 import ./tracks { Tracks }
 
 // Each of these gives a covariance. The long lag sees whole grasps above the sensor's noise, and
@@ -31,24 +36,61 @@ type Search {
   trials: Map<Rotation, (Size, Size)> = Map(),
   rotations: List<Rotation> = [],
 }
+  claim @tracks.source() == Source { sensor: @sensor, rotations: @rotations, readings: @readings }
+  claim @tracks.source().is_valid() and @tracks.has_room()
+  claim every rotation in @rotations { rotation.second < @sensor.channels }
+  claim each_rotation_pays(@tracks.source())
+  claim @sizes.size == @sensor.channels and @covariances.size == lags.size
+  claim every covariance in @covariances { covariance.channels() == @sensor.channels }
+  // No size is out of date, and nor is any trial.
+  claim every channel in 0..@sizes.size {
+    @sizes[channel] == channel_cost(@tracks.source(), channel)
+  }
+  claim every tried, sizes in @trials {
+    tried.second < @sensor.channels and are_costs_after(@tracks.source(), tried, sizes)
+  }
+
+// Whether each rotation saves more than it takes to describe, given the ones before it.
+pub spec fn each_rotation_pays(source: Source) -> Bool {
+  every count in 0..source.rotations.size {
+    frames_cost(source.after(count + 1)) + rotation_size < frames_cost(source.after(count))
+  }
+}
 
 data Pair { first: u8, second: u8, coupling: F64 = 0.0 }
 
+spec fn are_pairs_of(pairs: [Pair], channels: Int) -> Bool {
+  every pair in pairs { pair.first < pair.second < channels }
+}
+
 pub fn train(sensor: Sensor, readings: [i32]) -> Model fails InvalidReadings {
+  claim succeeds == are_valid(sensor, readings)
+  claim if succeeds {
+    result.sensor == sensor and each_rotation_pays(source_of(result, readings))
+  }
+
+  claim never panics
+
   sensor.validate(readings)
   var search = Search(sensor, readings)
   room = max_rotations(sensor)
   loop {
+    invariant search.sensor == sensor and search.readings == readings
+
     kept = search.rotations.size
     for guide in 0..lags.size { search.sweep(guide, room) }
     if search.rotations.size == kept { break }
   }
 
-  Model.from_rotations(sensor, search.rotations)
-    else panic("the search keeps to the sensor's limits")
+  Model.from_rotations(sensor, search.rotations) else never
 }
 
 fn Search.new(sensor: Sensor, readings: [i32]) -> Search {
+  proved require are_valid(sensor, readings)
+
+  claim result.sensor == sensor and result.readings == readings
+  claim never panics
+
   tracks = Tracks(sensor, readings)
   covariances = parallel.map(lags, lag => Covariance.measure(readings, sensor.channels, lag))
   Search { sensor, readings, sizes: tracks.sizes(), tracks, covariances }
@@ -56,15 +98,17 @@ fn Search.new(sensor: Sensor, readings: [i32]) -> Search {
 
 // Tries one covariance's suggestions, until every pair has been turned down.
 fn Search.sweep(edit self, guide: Size, room: Size) {
-  var pairs = List<Pair>(), batch = min_batch
-  for first in 0..@sizes.size {
-    for second in first + 1..@sizes.size {
-      pairs.push(Pair { first: u8(first), second: u8(second) })
-    }
-  }
+  proved require guide < lags.size and has_room(@sensor, room)
 
+  claim @sensor == old @sensor and @readings == old @readings
+  claim never panics
+
+  var pairs = all_pairs(@sensor.channels), batch = min_batch
   sort_weakest_first(edit pairs, @covariances[guide])
   while @rotations.size < room {
+    invariant @sensor == old @sensor and @readings == old @readings
+    invariant are_pairs_of(pairs, @sensor.channels) and min_batch <= batch <= max_batch
+
     rotation = suggestion(pairs.last() else return, @covariances[guide])
     if @needs_trial(rotation) {
       @try_strongest(pairs, guide, batch)
@@ -80,12 +124,34 @@ fn Search.sweep(edit self, guide: Size, room: Size) {
   }
 }
 
+fn all_pairs(channels: ChannelCount) -> List<Pair> {
+  claim are_pairs_of(result, channels)
+  claim never panics
+
+  var pairs = List<Pair>()
+  for first in 0..channels {
+    for second in first + 1..channels { pairs.push(Pair { first: u8(first), second: u8(second) }) }
+  }
+
+  pairs
+}
+
 fn sort_weakest_first(edit pairs: [Pair], covariance: Covariance) {
+  proved require are_pairs_of(pairs, covariance.channels())
+
+  claim are_pairs_of(pairs, covariance.channels())
+  claim never panics
+
   for edit pair in pairs { pair.coupling = covariance.coupling(pair.first, pair.second) }
   pairs.sort_by(pair => pair.coupling)
 }
 
 fn suggestion(pair: Pair, covariance: Covariance) -> Rotation {
+  proved require pair.first < pair.second < covariance.channels()
+
+  claim result.second == pair.second
+  claim never panics
+
   Pair { first, second, .. } = pair
   Rotation { first, second, angle: covariance.separating_angle(first, second) }
 }
@@ -96,32 +162,73 @@ fn Search.needs_trial(self, rotation: Rotation) -> Bool {
 
 // Measures the next few suggestions that need it.
 fn Search.try_strongest(edit self, pairs: [Pair], guide: Size, count: Size) {
+  proved require are_pairs_of(pairs, @sensor.channels) and guide < lags.size
+  proved require has_room(@sensor, @rotations.size + 1)
+
+  claim @sensor == old @sensor and @readings == old @readings and @rotations == old @rotations
+  claim never panics
+
   var batch = List<Rotation>()
   for pair in reverse pairs {
+    invariant every rotation in batch { rotation.second < @sensor.channels }
+
     rotation = suggestion(pair, @covariances[guide])
     if @needs_trial(rotation) { batch.push(rotation) }
     if batch.size == count { break }
   }
 
   results = parallel.map(batch, rotation => @tracks.sizes_after(rotation))
+  prove every index in 0..batch.size {
+    are_costs_after(@tracks.source(), batch[index], results[index])
+  }
+
   for index, rotation in batch { @trials[rotation] = results[index] }
 }
 
 fn Search.keep_if_it_pays(edit self, rotation: Rotation) -> Bool {
+  proved require rotation.second < @sensor.channels and has_room(@sensor, @rotations.size + 1)
+
+  claim @sensor == old @sensor and @readings == old @readings
+  claim never panics
+
   if rotation.angle == 0 { return false }
   Rotation { first, second, .. } = rotation
   (first_size, second_size) = @trials.get(rotation) else @tracks.sizes_after(rotation)
   saving = @sizes[first] + @sizes[second] - (first_size + second_size)
   if saving <= rotation_size { return false }
 
+  spec source = @tracks.source()
+  proof only_the_pair_saves(source, rotation, @sensor.channels)
+  proof one_more_pays(source, rotation)
   @tracks.rotate(rotation)
   @sizes[first] = first_size
   @sizes[second] = second_size
+  prove every channel in 0..@sizes.size {
+    @sizes[channel] == channel_cost(source.then(rotation), channel)
+  } by {
+    other_channels_cost_alike(source, rotation, channel)
+  }
+
   @trials.retain((tried, _) => not share_a_channel(tried, rotation))
+  prove every tried, sizes in @trials { are_costs_after(source.then(rotation), tried, sizes) } by {
+    trial_stays_true(source, rotation, tried, sizes)
+  }
+
   for edit covariance in @covariances { covariance.rotate(rotation) }
   @rotations.push(rotation)
   @tracks.make_room(@sensor, @readings, @rotations)
   true
+}
+
+proof fn one_more_pays(source: Source, rotation: Rotation) {
+  require each_rotation_pays(source)
+  require frames_cost(source.then(rotation)) + rotation_size < frames_cost(source)
+
+  claim each_rotation_pays(source.then(rotation))
+
+  prove every count in 0..source.rotations.size + 1 {
+    source.then(rotation).after(count) == source.after(count)
+  }
 }
 
 fn share_a_channel(a: Rotation, b: Rotation) -> Bool {

@@ -20,6 +20,13 @@ pub spec fn Source.then(self, rotation: Rotation) -> Source {
   Source { ..self, rotations: @rotations + [rotation] }
 }
 
+// The same recording with only its first few rotations.
+pub spec fn Source.after(self, count: Int) -> Source {
+  require 0 <= count <= @rotations.size
+
+  Source { ..self, rotations: @rotations[..count] }
+}
+
 pub spec fn Source.is_valid(self) -> Bool {
   are_valid(@sensor, @readings) and has_room(@sensor, @rotations.size)
 }
