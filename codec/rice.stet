@@ -14,6 +14,11 @@ import ./exact/codes as exact {
   all_zero_bits, best_coding, best_low_bits, code_of, codes_size, fewest_low_bits, residual_limit,
   rice_size, zero_bits,
 }
+import ./exact/bits { bit_at, has_bit, setting_a_bit, stored_bits_are_bytes }
+import ./exact/layout {
+  code_has_bit, codes_bytes, plane_bytes, planes_bytes, quotient_has_one_bit, quotients_bytes,
+  quotients_end,
+}
 import ./exact/windows { are_within, item }
 import ./rows { FrameCount, Row, block_frames, numbers }
 
@@ -98,29 +103,83 @@ inline fn coded_size(residuals: Row, count: FrameCount, low_bits: LowBits) -> Si
 
 // Writes a row with the coding that `plan` chose for it.
 pub simd fn write(residuals: Row, count: FrameCount, coding: Coding, edit output: List<u8>) {
+  spec row = numbers(residuals[..count])
+
+  proved require holds(residuals, row)
+
+  claim output == old output + codes_bytes(row, coding)
+  claim never panics
+
   :rice(low_bits) = coding else return
   var codes = [u32(0); block_frames]
   for frame in 0..block_frames { codes[frame] = to_code(residuals[frame]) }
 
   for bit in reverse 0..low_bits {
+    invariant output == old output + planes_bytes(row, low_bits, low_bits - bit)
+
     plane = masks.bitmask_x64(frame => (codes[frame] >> bit) & 1 == 1)
+    prove every frame in 0..block_frames { has_bit(plane, frame) == code_has_bit(row, frame, bit) }
+    proof stored_bits_are_bytes(plane, plane_bytes(row, bit), 0, plane_size(count))
+    prove plane.le_bytes()[..plane_size(count)] == plane_bytes(row, bit)
     output.extend(plane.le_bytes()[..plane_size(count)])
   }
 
+  write_quotients(codes[..count], low_bits, proof_only(row), edit output)
+}
+
+inline fn write_quotients(
+  codes: [u32],
+  low_bits: LowBits,
+  row: ProofOnly<List<Int>>,
+  edit output: List<u8>,
+) {
+  require codes.size <= block_frames
+  proved require codes.size == row.size
+    and every frame in 0..codes.size { codes[frame] == code_of(row[frame]) }
+
+  spec bytes = quotients_bytes(row, low_bits)
+
+  claim output == old output + bytes
+  claim never panics
+
   var word = u64(0), used = 0
-  for code in codes[..count] {
+  spec var written = 0
+  for frame, code in codes {
+    invariant 0 <= used <= 64 and 8 * written + used == quotients_end(row, low_bits, frame)
+    invariant 0 <= written <= bytes.size and output == old output + bytes[..written]
+    invariant has_first_bits(word, bytes, written, used)
+
+    proof quotient_has_one_bit(row, low_bits, frame)
     used += code >> low_bits
     while used >= 64 {
-      output.put_le64(word)
+      invariant used >= 0 and 8 * written + used + 1 == quotients_end(row, low_bits, frame + 1)
+      invariant quotients_end(row, low_bits, frame) <= 8 * written + 64
+      invariant 0 <= written <= bytes.size and output == old output + bytes[..written]
+      invariant has_first_bits(word, bytes, written, used)
+
+      proof stored_bits_are_bytes(word, bytes, written, 8)
+      prove word.le_bytes()[..] == bytes[written..written + 8]
+      output.extend(word.le_bytes())
       word = 0
       used -= 64
+      spec written += 8
     }
 
+    proof setting_a_bit(word, used)
     word |= u64(1) << used
     used += 1
   }
 
+  proof stored_bits_are_bytes(word, bytes, written, used.ceil_div(8))
+  prove word.le_bytes()[..used.ceil_div(8)] == bytes[written..]
   output.extend(word.le_bytes()[..used.ceil_div(8)])
+}
+
+// Whether a word has the first few bits of the bytes from `at` on, and no others.
+spec fn has_first_bits(word: u64, bytes: [u8], at: Int, count: Int) -> Bool {
+  every bit in 0..64 {
+    has_bit(word, bit) == (bit < count and bit_at(bytes, 8 * at + bit))
+  }
 }
 
 // Reads `count` residuals from the start of the input, and returns how many bytes they took.
