@@ -18,9 +18,10 @@ import crc
 import cursor { Cursor }
 import leb128
 
+import ./exact/blocks as exact { blocks_bytes, first_values_bytes, frames_bytes, rows_bytes }
 import ./exact/costs { blocks_cost, channel_cost, first_value_cost }
-import ./exact/sources { Source, blocks_for, frames_in, window_is_bounded }
-import ./exact/encoding { max_row_cost, row_can_be_coded, row_cost }
+import ./exact/sources { Source, blocks_for, frames_in, source_of, window_is_bounded }
+import ./exact/encoding { max_row_cost, row_bytes, row_can_be_coded, row_cost }
 import ./exact/codes { code_of }
 import ./exact/windows { Window }
 import ./lifting { Angle }
@@ -77,37 +78,97 @@ pub fn encode(model: Model, readings: [i32]) -> List<u8> fails InvalidReadings {
 pub fn write_blocks(model: Model, readings: [i32], edit output: List<u8>) {
   proved require are_valid(model.sensor, readings)
 
+  spec source = source_of(model, readings)
+
+  claim output == old output + frames_bytes(source)
+  claim never panics
+
   sensor = model.sensor
   var block = sensor.empty_block(), before = sensor.empty_block()
-  block_size = block_frames * sensor.channels
-  for start in 0..readings.size by block_size {
-    invariant every row in before { prediction.is_row_bounded(row) }
+  frames = readings.size / sensor.channels
+  for index in 0..frames.ceil_div(block_frames) {
+    invariant block.size == sensor.channels and before.size == sensor.channels
+    invariant output == old output + blocks_bytes(source, 0, index)
+    invariant index == 0 or holds_block(before, source, index - 1)
 
-    frames = readings[start..].first_items(block_size)
-    sensor.load_block(frames, edit block)
-    spec joints = block
-
-    // This is what `separate` needs to be free of overflow.
-    prove every frame in 0..block_frames { is_centered(sensor, frame_of(joints, frame)) }
-    separate(model, edit block)
-    prove every channel in 0..block.size {
-      every frame in 0..block_frames { is_bounded(block[channel][frame]) }
-    } by {
-      stays_bounded(sensor, model.rotations, frame_of(joints, frame))
-      prove is_bounded(frame_of(block, frame)[channel])
+    count = min(block_frames, frames - index * block_frames)
+    load_motions(model, readings, index, count, edit block)
+    if index == 0 {
+      start_recording(block, proof_only(source), edit before, edit output)
     }
 
-    if start == 0 {
-      for channel, row in block {
-        leb128.put_zigzag(edit output, row[0])
-        before[channel].fill(row[0])
-      }
+    spec start = output
+    for channel, row in block {
+      invariant output == start + rows_bytes(source, index, channel)
+
+      prove window_of(before[channel], row, count) == source.window(channel, index)
+      proof window_is_bounded(source, channel, index)
+      write_row(before[channel], row, count, edit output)
     }
 
-    count = frames.size / sensor.channels
-    for channel, row in block { write_row(before[channel], row, count, edit output) }
     swap(edit block, edit before)
   }
+}
+
+// Whether the rows have exactly the motions in one of a recording's blocks.
+spec fn holds_block(block: [Row], source: Source, index: Int) -> Bool {
+  every channel in 0..block.size {
+    every frame in 0..frames_in(index, source.frames()) {
+      block[channel][frame] == source.motion(channel, index * block_frames + frame)
+    }
+  }
+}
+
+fn load_motions(model: Model, readings: [i32], index: Size, count: FrameCount, edit block: [Row]) {
+  spec source = source_of(model, readings)
+
+  require block.size == model.sensor.channels
+  proved require source.is_valid() and count == frames_in(index, source.frames())
+
+  claim holds_block(block, source, index)
+  claim never panics
+
+  first = index * block_frames
+  model.sensor.load_block(model.sensor.some_frames(readings, first, count), edit block)
+  prove every frame in 0..count { frame_of(block, frame) == source.joints(first + frame) }
+  separate(model, edit block)
+  prove every channel in 0..block.size {
+    every frame in 0..count {
+      block[channel][frame] == source.motion(channel, first + frame)
+    }
+  } by {
+    prove frame_of(block, frame)[channel] == source.motion(channel, first + frame)
+  }
+}
+
+// Writes the first values, and makes them the history of the first block.
+fn start_recording(
+  block: [Row],
+  source: ProofOnly<Source>,
+  edit before: [Row],
+  edit output: List<u8>,
+) {
+  require before.size == block.size
+  proved require source.frames() > 0 and holds_block(block, source, 0)
+
+  claim output == old output + first_values_bytes(source, block.size)
+    and holds_block(before, source, -1)
+  claim never panics
+
+  for channel, row in block {
+    invariant output == old output + first_values_bytes(source, channel)
+    invariant holds_block(before[..channel], source, -1)
+
+    write_first_value(row[0], edit output)
+    before[channel].fill(row[0])
+  }
+}
+
+pub fn write_first_value(value: i32, edit output: List<u8>) {
+  claim output == old output + leb128.encoding(code_of(value))
+  claim never panics
+
+  leb128.put_zigzag(edit output, value)
 }
 
 pub fn decode(input: [u8]) -> Recording fails Damaged {
@@ -252,7 +313,7 @@ pub fn first_value_size(value: i32) -> Size {
   claim never panics
 
   var bytes = List<u8>()
-  leb128.put_zigzag(edit bytes, value)
+  write_first_value(value, edit bytes)
   proof unfold leb128.encoding(code_of(value)) 6
   bytes.size
 }
@@ -272,8 +333,14 @@ pub fn row_size(before: Row, row: Row, count: FrameCount) -> Size {
 }
 
 pub fn write_row(before: Row, row: Row, count: FrameCount, edit output: List<u8>) {
-  proved require prediction.is_row_bounded(before) and prediction.is_row_bounded(row)
+  spec window = window_of(before, row, count)
 
+  proved require window.is_within(max_magnitude)
+
+  claim output == old output + row_bytes(window)
+  claim never panics
+
+  proof row_can_be_coded(window)
   var residuals = [i32(0); block_frames]
   predictor = prediction.predict(before, row, count, edit residuals)
   coding = rice.plan(residuals, count).coding

@@ -223,7 +223,3 @@ proof fn restoring_fits(row: Predicted, frame: Int) {
   prove window.value(frame) == row.value(frame) and window.value(frame - 1) == row.value(frame - 1)
   step_fits(window, row.predictor, frame)
 }
-
-pub spec fn is_row_bounded(row: Row) -> Bool {
-  every frame in 0..block_frames { is_bounded(row[frame]) }
-}

@@ -1,9 +1,10 @@
-// Defines what the encoder writes for a recording.
+// Defines what the encoder writes for a row.
 
 import ../prediction { step_fits }
 import ../rice { Coding }
 import ../rows { max_magnitude }
 import ./codes { best_coding, best_coding_fits, can_code, codes_size, residual_limit }
+import ./layout { codes_bytes }
 import ./windows { Window, are_within }
 
 pub spec fn best_residuals(window: Window) -> [Int] { window.residuals(window.best()) }
@@ -40,4 +41,16 @@ pub proof fn row_can_be_coded(window: Window) {
 // The part of a row's header that names its coding.
 pub spec fn mark_of(coding: Coding) -> Int {
   if coding is :rice(low_bits) { low_bits } else { 31 }
+}
+
+pub spec fn header_of(window: Window) -> u8 {
+  u8(32 * Int(window.best()) + mark_of(coding_of(window)))
+}
+
+pub spec fn row_bytes(window: Window) -> [u8] {
+  opaque
+
+  claim result.size == row_cost(window)
+
+  [header_of(window)] + codes_bytes(best_residuals(window), coding_of(window))
 }
