@@ -41,6 +41,14 @@ pub proof fn stays_narrow(sensor: Sensor, rotations: [Rotation], joints: [Int]) 
   }
 }
 
+pub proof fn radius_fits(sensor: Sensor, rotations: [Rotation]) {
+  require is_sure_to_fit(sensor, rotations)
+
+  claim sensor.radius() <= max_magnitude
+
+  scaling_keeps_order(1, sensor.channels, square(sensor.radius()))
+}
+
 // The room that was left for one more rotation is enough for any.
 pub proof fn one_more_fits(sensor: Sensor, rotations: [Rotation], next: Rotation) {
   require fits_with_more(sensor, rotations, 1)

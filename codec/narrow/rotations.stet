@@ -7,7 +7,7 @@ import ../lifting { Angle, exact_rotation, exact_scale, max_angle, product_is_wi
 import ../model { Model, Rotation, separated, square, turned }
 import ../rows { block_frames }
 import ../sensor { Sensor, is_centered, max_channels }
-import ./vectors { Vector, is_narrow, lanes, max_magnitude, zeros }
+import ./vectors { Tile, Vector, is_narrow, lanes, max_magnitude, zeros }
 
 // Blocks are rotated several at a time, since each rotation has to wait for the one before it.
 pub const strip_blocks = 4
@@ -36,6 +36,19 @@ pub spec fn value_of(strip: Strip, frame: Int) -> i16 {
   require 0 <= frame < strip_frames
 
   strip[frame / lanes][frame % lanes]
+}
+
+// Puts each row of a tile at the same place in its own strip.
+pub inline fn store_rows(rows: Tile, index: Int, edit strips: [Strip]) {
+  require strips.size == vectors.run, 0 <= index < 2 * strip_blocks
+
+  claim every channel in 0..strips.size {
+    every at in 0..2 * strip_blocks {
+      strips[channel][at] == if at == index { rows[channel] } else { old strips[channel][at] }
+    }
+  }
+
+  for channel in 0..vectors.run { strips[channel][index] = rows[channel] }
 }
 
 // Whether any readings from the sensor stay within `max_magnitude`, all through these rotations

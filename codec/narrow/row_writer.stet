@@ -2,6 +2,13 @@
 
 import masks
 
+import ../exact/bits { bit_at, has_bit, setting_a_bit, stored_bits_are_bytes }
+import ../exact/codes { can_code, code_of, quotient, zero_bits, zero_bits_are_limited }
+import ../exact/layout {
+  code_has_bit, codes_bytes, ends_a_quotient, plane_bytes, planes_bytes, quotient_has_one_bit,
+  quotients_bytes, quotients_end,
+}
+import ../exact/windows { item }
 import ../rice { plane_size }
 import ../rows { FrameCount, block_frames }
 import ./vectors { Vector, lanes }
@@ -14,32 +21,121 @@ pub const row_room = 8 * 16 + 32
 // This many planes are written whatever the row needs, and those that it doesn't are written over.
 const usual_low_bits = 3
 
-// The codes past `count` must be 0, and the quotients must take at most 256 bits.
+// Whether two vectors hold the codes of these residuals, followed by zeros.
+pub spec fn are_codes_of(early: Vector, late: Vector, row: [Int]) -> Bool {
+  every lane in 0..lanes {
+    u16.wrap(early[lane]) == code_of(item(row, lane))
+      and u16.wrap(late[lane]) == code_of(item(row, lanes + lane))
+  }
+}
+
 pub inline fn write_codes(
   early: Vector,
   late: Vector,
   count: FrameCount,
   low_bits: LowBits,
+  row: ProofOnly<List<Int>>,
   edit output: [u8],
 ) {
   require output.size == row_room
+  proved require row.size == count
+    and are_codes_of(early, late, row)
+    and can_code(row, :rice(low_bits))
+
+  claim codes_bytes(row, :rice(low_bits)).is_prefix_of(output)
+  claim never panics
 
   for index in 0..usual_low_bits {
-    output.store_le64(index * plane_size(count), plane(early, late, (low_bits - 1 - index) & 15))
+    invariant planes_bytes(row, low_bits, min(index, low_bits)).is_prefix_of(output)
+
+    write_plane(
+      early,
+      late,
+      (low_bits - 1 - index) & 15,
+      row,
+      index * plane_size(count),
+      edit output,
+    )
   }
 
   for index in usual_low_bits..low_bits {
-    output.store_le64(index * plane_size(count), plane(early, late, low_bits - 1 - index))
+    invariant planes_bytes(row, low_bits, min(index, low_bits)).is_prefix_of(output)
+
+    write_plane(early, late, low_bits - 1 - index, row, index * plane_size(count), edit output)
   }
 
-  // Each quotient's 1 bit is placed by a running total of their lengths.
+  places = places_of_ones(early, late, count, low_bits, row)
+  write_ones(
+    places,
+    proof_only(quotients_bytes(row, low_bits)),
+    edit output[low_bits * plane_size(count)..][..32],
+  )
+}
+
+inline fn write_plane(
+  early: Vector,
+  late: Vector,
+  bit: LowBits,
+  row: ProofOnly<List<Int>>,
+  at: Size,
+  edit output: [u8],
+) {
+  require at + 8 <= output.size
+  proved require row.size <= block_frames and are_codes_of(early, late, row)
+
+  spec bytes = plane_bytes(row, bit)
+
+  claim output[..at + bytes.size] == old output[..at] + bytes
+
+  mask = i16.wrap(1 << bit)
+  low = masks.bitmask_x32(lane => early[lane] & mask != 0)
+  high = masks.bitmask_x32(lane => late[lane] & mask != 0)
+  plane = u64(low) | (u64(high) << 32)
+  prove every frame in 0..block_frames {
+    has_bit(plane, frame) == code_has_bit(row, frame, bit)
+  } by {
+    mask_tests_a_bit(if frame < lanes { early[frame] } else { late[frame - lanes] }, bit)
+    halves_join(low, high, frame)
+  }
+
+  proof stored_bits_are_bytes(plane, bytes, 0, bytes.size)
+  output[at..at + 8].copy_from(plane.le_bytes())
+}
+
+// Each quotient's 1 bit is placed by a running total of their lengths.
+inline fn places_of_ones(
+  early: Vector,
+  late: Vector,
+  count: FrameCount,
+  low_bits: LowBits,
+  row: ProofOnly<List<Int>>,
+) -> Places {
+  proved require row.size == count
+    and are_codes_of(early, late, row)
+    and can_code(row, :rice(low_bits))
+
+  claim are_ones_of(result, quotients_bytes(row, low_bits))
+
+  prove every frames in 0..block_frames + 1 { zero_bits(row, low_bits, frames) <= 256 - count } by {
+    zero_bits_are_limited(row, low_bits, frames)
+  }
+
   var ends = [u8(0); block_frames]
   for lane in 0..lanes { ends[lane] = u8.wrap(u16.wrap(early[lane]) >> low_bits) }
   for lane in 0..lanes {
     ends[lanes + lane] = u8.wrap(u16.wrap(late[lane]) >> low_bits)
   }
 
+  prove every frame in 0..block_frames { ends[frame] == quotient(row, low_bits, frame) } by {
+    prove zero_bits(row, low_bits, frame + 1) < 256
+    cases frame < lanes
+  }
+
   for step in 0..6 {
+    invariant every frame in 0..block_frames {
+      ends[frame] == latest_zeros(row, low_bits, frame, 1 << step)
+    }
+
     var earlier = [u8(0); block_frames]
     for frame in 0..block_frames {
       earlier[frame] = if frame >= 1 << step { ends[frame - (1 << step)] } else { 0 }
@@ -54,26 +150,138 @@ pub inline fn write_codes(
     places[frame] = if u8(frame) < u8(count) { ends[frame] +% u8(frame) } else { ends[0] }
   }
 
+  proof places_are_the_ones(places, row, low_bits)
+  places
+}
+
+type Places = [u8; block_frames]
+
+// Sets the bits at these places, and clears the rest.
+inline fn write_ones(places: Places, bytes: ProofOnly<List<u8>>, edit output: [u8]) {
+  require output.size == 32
+  proved require bytes.size <= 32 and are_ones_of(places, bytes)
+
+  claim output[..bytes.size] == bytes
+
   var words = [[u64(0); 8]; 4]
   for eighth in 0..8 {
+    invariant have_ones(words, places, 8 * eighth, bytes)
+
     for lane in 0..8 {
+      invariant have_ones(words, places, 8 * eighth + lane, bytes)
+
+      spec before = words
       place = u64(places[8 * eighth + lane])
       bit = u64(1) << Int(place & 63)
       for word in 0..4 {
         words[word][lane] |= if place >> 6 == u64(word) { bit } else { 0 }
       }
+
+      proof setting_a_bit(before[place / 64][lane], place % 64)
+      prove every word in 0..4 {
+        every other in 0..8 {
+          every at in 0..64 {
+            has_bit(words[word][other], at)
+              == (has_bit(before[word][other], at) or (other == lane and 64 * word + at == place))
+          }
+        }
+      }
     }
   }
 
   for word in 0..4 {
-    var bits = u64(0)
-    for lane in 0..8 { bits |= words[word][lane] }
-    output.store_le64(low_bits * plane_size(count) + 8 * word, bits)
+    invariant every at in 0..min(8 * word, bytes.size) { output[at] == bytes[at] }
+
+    var ones = u64(0)
+    for lane in 0..8 {
+      invariant every bit in 0..64 {
+        if has_bit(ones, bit) { bit_at(bytes, 64 * word + bit) }
+      }
+
+      invariant every done in 0..lane {
+        every bit in 0..64 {
+          if has_bit(words[word][done], bit) { has_bit(ones, bit) }
+        }
+      }
+
+      proof words_join(ones, words[word][lane])
+      ones |= words[word][lane]
+    }
+
+    prove every bit in 0..64 {
+      if bit_at(bytes, 64 * word + bit) { has_bit(ones, bit) }
+    } by {
+      if places.find(u8(64 * word + bit)) is some(frame) {
+        prove has_bit(words[word][frame % 8], bit)
+      }
+    }
+
+    proof stored_bits_are_bytes(ones, bytes, 8 * word, 8)
+    output[8 * word..8 * word + 8].copy_from(ones.le_bytes())
   }
 }
 
-inline fn plane(early: Vector, late: Vector, bit: LowBits) -> u64 {
-  mask = i16.wrap(1 << bit)
-  low = masks.bitmask_x32(lane => early[lane] & mask != 0)
-  u64(low) | (u64(masks.bitmask_x32(lane => late[lane] & mask != 0)) << 32)
+spec fn are_ones_of(places: Places, bytes: [u8]) -> Bool {
+  (every frame in 0..block_frames { bit_at(bytes, places[frame]) }) and every place in 0..256 {
+    if bit_at(bytes, place) { places.has(u8(place)) }
+  }
+}
+
+// Whether the words have the bits of the first few places, and none that the bytes lack.
+spec fn have_ones(words: [[u64; 8]; 4], places: Places, count: Int, bytes: [u8]) -> Bool {
+  (every frame in 0..min(count, block_frames) {
+    has_bit(words[places[frame] / 64][frame % 8], places[frame] % 64)
+  })
+    and every word in 0..4 {
+      every lane in 0..8 {
+        every bit in 0..64 {
+          if has_bit(words[word][lane], bit) { bit_at(bytes, 64 * word + bit) }
+        }
+      }
+    }
+}
+
+// The 0 bits in `count` quotients, ending with this frame's.
+spec fn latest_zeros(row: [Int], low_bits: LowBits, frame: Int, count: Int) -> Int {
+  zero_bits(row, low_bits, frame + 1) - zero_bits(row, low_bits, frame + 1 - count)
+}
+
+proof fn places_are_the_ones(places: Places, row: [Int], low_bits: LowBits) {
+  require 1 <= row.size <= block_frames
+  require every frame in 0..block_frames {
+    places[frame] + 1 == quotients_end(row, low_bits, if frame < row.size { frame + 1 } else { 1 })
+  }
+
+  spec bytes = quotients_bytes(row, low_bits)
+
+  claim are_ones_of(places, bytes)
+
+  prove every frame in 0..block_frames { bit_at(bytes, places[frame]) } by {
+    quotient_has_one_bit(row, low_bits, if frame < row.size { frame } else { 0 })
+  }
+
+  prove every place in 0..256 {
+    if bit_at(bytes, place) { places.has(u8(place)) }
+  } by {
+    prove every frames in 0..row.size + 1 { not ends_a_quotient(row, low_bits, frames, place) } by {
+      prove frames == 0 or places[frames - 1] != place
+    }
+  }
+}
+
+proof fn mask_tests_a_bit(code: i16, bit: LowBits) {
+  claim (code & i16.wrap(1 << bit) != 0) == has_bit(u16.wrap(code), bit)
+}
+
+proof fn halves_join(low: u32, high: u32, bit: Int) {
+  require 0 <= bit < 64
+
+  claim has_bit(u64(low) | (u64(high) << 32), bit)
+    == if bit < 32 { has_bit(low, bit) } else { has_bit(high, bit - 32) }
+}
+
+proof fn words_join(one: u64, other: u64) {
+  claim every bit in 0..64 {
+    has_bit(one | other, bit) == (has_bit(one, bit) or has_bit(other, bit))
+  }
 }

@@ -13,7 +13,7 @@ fn expect_same_bytes(codes: [Int], low_bits: LowBits) {
 
   early = vector_of(lane => i16.wrap(codes.get(lane) else 0))
   late = vector_of(lane => i16.wrap(codes.get(lanes + lane) else 0))
-  write_codes(early, late, codes.size, low_bits, edit output)
+  write_codes(early, late, codes.size, low_bits, proof_only([]), edit output)
   expect output[..expected.size] == expected
 }
 

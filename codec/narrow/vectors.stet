@@ -37,33 +37,56 @@ pub inline fn store_tile(tile: Tile, edit target: Tile) {
 }
 
 // Swaps a tile's channels with the frames of each run. Doing it twice changes nothing.
-pub inline fn transposed(tile: Tile) -> Tile { shuffled(shuffled(shuffled(tile))) }
+pub inline fn transposed(tile: Tile) -> Tile {
+  claim every i in 0..run {
+    every lane in 0..lanes { result[i][lane] == tile[lane % run][lane / run * run + i] }
+  }
+
+  shuffled(shuffled(shuffled(tile)))
+}
 
 // Interleaves the first four vectors with the last four, within each run.
 inline fn shuffled(tile: Tile) -> Tile {
-  var result = [[i16(0); lanes]; run]
-  for i in 0..run {
-    for lane in 0..lanes {
-      from = lane / run * run + i % 2 * 4 + lane % run / 2
-      result[i][lane] = if lane % 2 == 0 { tile[i / 2][from] } else { tile[i / 2 + 4][from] }
+  claim every i in 0..run {
+    every lane in 0..lanes {
+      result[i][lane] == tile[i / 2 + lane % 2 * 4][lane / run * run + i % 2 * 4 + lane % run / 2]
     }
   }
 
-  result
+  var moved = [[i16(0); lanes]; run]
+  for i in 0..run {
+    for lane in 0..lanes {
+      from = lane / run * run + i % 2 * 4 + lane % run / 2
+      moved[i][lane] = if lane % 2 == 0 { tile[i / 2][from] } else { tile[i / 2 + 4][from] }
+    }
+  }
+
+  moved
 }
 
 // Run `r` of vector `i` becomes run `i` of vector `r`.
 pub inline fn runs_transposed(vectors: [Vector; 4]) -> [Vector; 4] {
+  claim every i in 0..4 {
+    every lane in 0..lanes { result[i][lane] == vectors[lane / run][i * run + lane % run] }
+  }
+
   runs_dealt(runs_dealt(vectors))
 }
 
 // Deals the even runs into the first two vectors, and the odd ones into the others.
 inline fn runs_dealt(vectors: [Vector; 4]) -> [Vector; 4] {
-  var result = [[i16(0); lanes]; 4]
+  claim every i in 0..4 {
+    every lane in 0..lanes {
+      result[i][lane]
+        == vectors[i % 2 * 2 + lane / 16][(lane / run % 2 * 2 + i / 2) * run + lane % run]
+    }
+  }
+
+  var moved = [[i16(0); lanes]; 4]
   for i in 0..4 {
     for lane in 0..lanes {
       from = (lane / run % 2 * 2 + i / 2) * run + lane % run
-      result[i][lane] = if lane < 2 * run {
+      moved[i][lane] = if lane < 2 * run {
         vectors[i % 2 * 2][from]
       } else {
         vectors[i % 2 * 2 + 1][from]
@@ -71,5 +94,5 @@ inline fn runs_dealt(vectors: [Vector; 4]) -> [Vector; 4] {
     }
   }
 
-  result
+  moved
 }
