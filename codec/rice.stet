@@ -14,12 +14,17 @@ import ./exact/codes as exact {
   all_zero_bits, best_coding, best_low_bits, code_of, codes_size, fewest_low_bits, residual_limit,
   rice_size, zero_bits,
 }
-import ./exact/bits { bit_at, has_bit, setting_a_bit, stored_bits_are_bytes }
+import ./exact/bits {
+  bit_at, has_bit, loaded_bytes_are_bits, one_if, ones_add_up, ones_are_in_order, ones_before,
+  place_of_one, setting_a_bit, stored_bits_are_bytes,
+}
 import ./exact/layout {
   code_has_bit, codes_bytes, plane_bytes, planes_bytes, quotient_has_one_bit, quotients_bytes,
   quotients_end,
 }
+import ./exact/reading { Coded, has_quotients, quotient_in, quotients_size }
 import ./exact/windows { are_within, item }
+import ./ones as listing { add_ones, lists_ones }
 import ./rows { FrameCount, Row, block_frames, numbers }
 
 pub const max_low_bits = 30
@@ -186,7 +191,16 @@ spec fn has_first_bits(word: u64, bytes: [u8], at: Int, count: Int) -> Bool {
 // Returns none if the input is too short or isn't in this format. The rest of the row is
 // unspecified.
 pub simd fn read(input: [u8], count: FrameCount, coding: Coding, edit residuals: Row) -> Size? {
+  spec coded = Coded { bytes: input, count, coding }
+
   claim if result is some(size) { size <= input.size }
+  claim (result is not none) == coded.is_valid()
+  claim if result is some(size) {
+    size == coded.size() and numbers(residuals[..count]) == coded.residuals()
+  }
+
+  claim never panics
+  claim terminates
 
   :rice(low_bits) = coding else {
     residuals.fill(0)
@@ -196,55 +210,87 @@ pub simd fn read(input: [u8], count: FrameCount, coding: Coding, edit residuals:
   planes_size = low_bits * plane_size(count)
   if planes_size > input.size { return none }
   var codes = [u32(0); block_frames]
-  quotients_size = try read_quotients(input[planes_size..], count, edit codes)
+  quotients = input[planes_size..].first_items(max_quotient_bytes)
+  prove quotients == coded.quotients()
+  size = try read_quotients(quotients, count, edit codes)
   for index in 0..low_bits {
+    invariant every frame in 0..count { codes[frame] == coded.code(frame, index) }
+
     plane = input[index * plane_size(count)..].load_le64_padded()
-    (early, late) = (u32.wrap(plane), u32(plane >> 32))
-    for frame in 0..32 { codes[frame] = (codes[frame] <<% 1) | ((early >> frame) & 1) }
-    for frame in 0..32 {
-      codes[32 + frame] = (codes[32 + frame] <<% 1) | ((late >> frame) & 1)
-    }
+    proof loaded_bytes_are_bits(plane, input, index * plane_size(count))
+    prove every frame in 0..count { has_bit(plane, frame) == coded.plane_has(index, frame) }
+    add_plane(plane, edit codes)
   }
 
   for frame in 0..block_frames { residuals[frame] = from_code(codes[frame]) }
-  planes_size + quotients_size
+  planes_size + size
 }
 
-// Lists where the 1 bits are, a byte at a time. The quotients are the gaps between them.
+inline fn add_plane(plane: u64, edit codes: [u32; block_frames]) {
+  claim every frame in 0..block_frames {
+    codes[frame] == (2 * Int(old codes[frame]) + one_if(has_bit(plane, frame))).floor_mod(1 << 32)
+  }
+
+  (early, late) = (u32.wrap(plane), u32(plane >> 32))
+  for frame in 0..32 { codes[frame] = with_bit(codes[frame], early, frame) }
+  for frame in 0..32 { codes[32 + frame] = with_bit(codes[32 + frame], late, frame) }
+  prove every frame in 0..32 { has_bit(early, frame) == has_bit(plane, frame) }
+  prove every frame in 32..64 { has_bit(late, frame - 32) == has_bit(plane, frame) }
+}
+
+inline fn with_bit(code: u32, plane: u32, frame: Int) -> u32 {
+  require 0 <= frame < 32
+
+  claim result == (2 * Int(code) + one_if(has_bit(plane, frame))).floor_mod(1 << 32)
+
+  (code <<% 1) | ((plane >> frame) & 1)
+}
+
+// The quotients are the gaps between the 1 bits.
 inline fn read_quotients(
   input: [u8],
   count: FrameCount,
   edit quotients: [u32; block_frames],
 ) -> Size? {
-  // The first stands for a 1 bit at position -1, and the last eight are room for a whole store.
+  require input.size <= max_quotient_bytes
+
+  claim (result is not none) == has_quotients(input, count)
+  claim if result is some(size) {
+    size == quotients_size(input, count)
+      and every frame in 0..count { quotients[frame] == quotient_in(input, frame) }
+  }
+
   var ones = [u8(255); 1 + block_frames + 8]
   var found = 0, size = 0
-  available = min(input.size, max_quotient_bytes)
   while found < count {
-    if size >= available { return none }
-    byte = input[size]
-    ones.store_le64(1 + found, ones_in_byte[byte] + u64(size) * 0x0808_0808_0808_0808)
-    found += byte.count_ones()
+    invariant 0 <= size <= input.size and found == ones_before(input, 8 * size)
+    invariant lists_ones(ones, input, found) and ones_before(input, 8 * (size - 1)) < count
+
+    if size >= input.size { return none }
+    add_ones(input, size, found, edit ones)
+    found += input[size].count_ones()
     size += 1
   }
 
+  proof last_one_is_in_the_last_byte(input, count, size)
   if found > count { return none }
   for frame in 0..block_frames { quotients[frame] = u32(ones[frame + 1] -% ones[frame] -% 1) }
+  prove every frame in 0..count { quotients[frame] == quotient_in(input, frame) } by {
+    ones_are_in_order(input, frame, 8 * size)
+  }
+
   size
 }
 
-// For each byte, the positions of its 1 bits, one in each byte of a word and lowest first.
-pub const ones_in_byte = list_ones_in_bytes()
+proof fn last_one_is_in_the_last_byte(bytes: [u8], count: Int, size: Int) {
+  require 1 <= size <= bytes.size,
+    ones_before(bytes, 8 * (size - 1)) < count <= ones_before(bytes, 8 * size)
 
-fn list_ones_in_bytes() -> [u64; 256] {
-  var words = [u64(0); 256]
-  for byte in 0..256 {
-    for bit in reverse 0..8 {
-      if (byte >> bit) & 1 == 1 { words[byte] = (words[byte] <<% 8) | u64(bit) }
-    }
-  }
+  claim quotients_size(bytes, count) == size
 
-  words
+  spec last = place_of_one(bytes, count - 1)
+  ones_are_in_order(bytes, count - 1, 8 * size)
+  if last < 8 * (size - 1) { ones_add_up(bytes, last + 1, 8 * (size - 1)) }
 }
 
 pub fn plane_size(count: FrameCount) -> Size { (count + 7) / 8 }
@@ -256,4 +302,8 @@ inline fn to_code(residual: i32) -> u32 {
   (u32.wrap(residual) <<% 1) ^ u32.wrap(residual >> 31)
 }
 
-inline fn from_code(code: u32) -> i32 { i32.wrap((code >> 1) ^ (u32(0) -% (code & 1))) }
+inline fn from_code(code: u32) -> i32 {
+  claim result == exact.residual_of(code)
+
+  i32.wrap((code >> 1) ^ (u32(0) -% (code & 1)))
+}
