@@ -31,6 +31,17 @@ pub spec fn item(values: [Int], at: Int) -> Int {
 
 pub spec fn average(sum: Int, predictor: Predictor) -> Int { sum >> Int(predictor.shift) }
 
+// The sum whose average is exactly this value.
+pub spec fn times_window(value: Int, predictor: Predictor) -> Int {
+  match predictor.shift {
+    0 => value
+    1 => 2 * value
+    2 => 4 * value
+    3 => 8 * value
+    else => 16 * value
+  }
+}
+
 pub spec fn first_sum(before: [Int], predictor: Predictor) -> Int {
   size = 1 << Int(predictor.shift)
   steps = item(before, history - 1) - item(before, history - 1 - size)

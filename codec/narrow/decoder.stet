@@ -199,8 +199,8 @@ simd fn Reader.skimmed(self, input: [u8], blocks: Size) -> Reader? {
       at = try read_group(input, at, size, block_frames, edit scratch, edit group)
       var state = State(group, latest[index])
       if not state.has_room() { return none }
-      _ = state.restore(transposed(group.halves[0]))
-      store_tile(state.restore(transposed(group.halves[1])), edit latest[index])
+      _ = state.restore(group, 0, proof_only([]))
+      store_tile(state.restore(group, 1, proof_only([])), edit latest[index])
     }
   }
 
@@ -233,7 +233,7 @@ simd fn Reader.read_strip(
       var state = State(group, @latest[index])
       if not state.has_room() { return false }
       for half in 0..2 {
-        values = state.restore(transposed(group.halves[half]))
+        values = state.restore(group, half, proof_only([]))
         if half == 1 { store_tile(values, edit @latest[index]) }
         rows = transposed(values)
         for channel in 0..run {

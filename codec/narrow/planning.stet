@@ -10,7 +10,7 @@ import ../exact/codes as exact {
   all_zero_bits, best_coding, best_low_bits, code_of, fewest_low_bits, rice_size,
 }
 import ../exact/encoding { best_residuals, coding_of, mark_of, row_cost }
-import ../exact/windows { Window, item, total_of_last }
+import ../exact/windows { Window, item, times_window, total_of_last }
 import ../format { all_zero_mark }
 import ../prediction { Predictor, window_of }
 import ../rows { Row, block_frames, history }

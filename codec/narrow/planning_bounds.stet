@@ -51,16 +51,6 @@ spec fn origin(row: Window, predictor: Predictor) -> Int {
   if predictor == :level_16 { row.sum(predictor, 0) >> 4 } else { row.value(-1) }
 }
 
-spec fn times_window(value: Int, predictor: Predictor) -> Int {
-  match predictor.shift {
-    0 => value
-    1 => 2 * value
-    2 => 4 * value
-    3 => 8 * value
-    else => 16 * value
-  }
-}
-
 spec fn narrow_sum(row: Window, predictor: Predictor, frames: Int) -> Int {
   row.sum(predictor, frames) - times_window(origin(row, predictor), predictor)
 }

@@ -5,11 +5,17 @@
 // While the values stay within `max_magnitude`, nothing here overflows. The operators wrap so that
 // a forged recording can't cause a panic.
 
+part restoring_bounds
+
 import masks
 
+import ../exact/windows {
+  Predicted, are_within, first_sum, item, times_window, total, total_of_last,
+}
 import ../prediction { Predictor }
-import ./row_reader { Group }
-import ./vectors { Tile, Vector, lanes, max_magnitude, run, transposed, vector_of }
+import ../rows { history }
+import ./row_reader { Group, have_small_totals }
+import ./vectors { Tile, Vector, is_narrow, lanes, max_magnitude, run, transposed, vector_of }
 
 // The predictors of a group's channels, and where they've got to. Every run holds the same. A value
 // is predicted to be `base + (sum >> shift)`, and `base` moves with it if it follows steps.
@@ -17,6 +23,8 @@ pub data State { follows_steps: Vector, shifts: Vector, sums: Vector, bases: Vec
 
 // Starts a block. `before` is the transposed tile that ended the last one.
 pub inline fn State.new(group: Group, before: Tile) -> State {
+  claim result.starts_after(group, before)
+
   var codes = [u8(0); lanes]
   for lane in 0..lanes { codes[lane] = group.predictors[lane % run] }
   predictors = vector_of(lane => codes[lane])
@@ -33,21 +41,55 @@ pub inline fn State.new(group: Group, before: Tile) -> State {
   remainders = window_sum(shifts, last, next, third, first, pair => pair & 15)
 
   run_before = moved_on(before[7], 1)
-  var sums = [i16(0); lanes], bases = [i16(0); lanes]
-  for lane in 0..lanes {
-    shift = shifts[lane]
-    near = if shift == 0 { before[6][lane] } else { before[5][lane] }
-    far = if shift == 2 { before[3][lane] } else { run_before[lane] }
-    steps = before[7][lane] -% if shift < 2 { near } else { far }
-    half_window = (i16(1) <<% Int(shift & 7)) >> 1
-    average = sixteenths[lane] <<% Int((4 -% shift) & 7)
-    sum = if follows_steps[lane] != 0 { steps } else { remainders[lane] }
-    sums[lane] = sum.saturating_add(half_window)  // One that's stuck at the top has no room.
-    bases[lane] = if follows_steps[lane] != 0 { before[7][lane] } else { average }
+  steps = vector_of(lane => {
+    near = if shifts[lane] == 0 { before[6][lane] } else { before[5][lane] }
+    far = if shifts[lane] == 2 { before[3][lane] } else { run_before[lane] }
+    before[7][lane] -% if shifts[lane] < 2 { near } else { far }
+  })
+
+  sums = vector_of(
+    lane => rounded(
+      if follows_steps[lane] != 0 { steps[lane] } else { remainders[lane] },
+      shifts[lane],
+    )
+  )
+  bases = vector_of(lane => {
+    average = average_of(sixteenths[lane], shifts[lane])
+    if follows_steps[lane] != 0 { before[7][lane] } else { average }
+  })
+
+  state = State { follows_steps, shifts, sums: last_run(sums), bases: last_run(bases) }
+  prove every lane in 0..lanes {
+    starts_from(state.lane(lane), group.predictors[lane % run], history_in(before, lane % run))
+  } by {
+    spec (end, values) = (3 * run + lane % run, history_in(before, lane % run))
+    prove group.predictors[lane % run] < 8 and are_within(values, max_magnitude)
+    spec predictor = Predictor.all[group.predictors[lane % run]]
+    prove predictors[end] == Int(predictor)
+      and predictors[lane] == Int(predictor)
+      and predictors[end - run] == Int(predictor)
+    prove shifts[end] == predictor.shift and (follows_steps[end] != 0) == predictor.follows_steps
+    prove every i in 0..run {
+      before[i][end] == values[run + i] and before[i][end - run] == values[i]
+    }
+
+    prove are_parts_of(values, predictor, steps[end], sixteenths[end], remainders[end]) by {
+      unfold split_total(values, 16) 9
+      cases predictor
+    }
+
+    start_is_exact(values, predictor, steps[end], sixteenths[end], remainders[end])
   }
 
-  State { follows_steps, shifts, sums: last_run(sums), bases: last_run(bases) }
+  state
 }
+
+// Adds half a window to a sum. One that's stuck at the top has no room.
+inline fn rounded(sum: i16, shift: i16) -> i16 {
+  sum.saturating_add((i16(1) <<% Int(shift & 7)) >> 1)
+}
+
+inline fn average_of(sixteenths: i16, shift: i16) -> i16 { sixteenths <<% Int((4 -% shift) & 7) }
 
 // Adds up a part of each pair of values in a window. Only the last run of the result is of use.
 inline fn window_sum(
@@ -66,43 +108,172 @@ inline fn window_sum(
 
 // Whether any Group's residuals can be added to the sums. Only a joint that leaps fails this.
 pub inline fn State.has_room(self) -> Bool {
+  claim if result {
+    every lane in 0..lanes { is_narrow(@sums[lane]) }
+  }
+
   masks.bitmask_x32(lane => @sums[lane].abs() > max_magnitude) == 0
 }
 
-// Turns a transposed tile of residuals into one of values.
-pub inline fn State.restore(edit self, residuals: Tile) -> Tile {
-  var totals = residuals[0]
-  for i in 1..run {
-    for lane in 0..lanes { totals[lane] +%= residuals[i][lane] }
-  }
+// Returns the transposed tile of values in one half of a block. `rows` is what the group stands
+// for.
+pub inline fn State.restore(
+  edit self,
+  group: Group,
+  half: Int,
+  rows: ProofOnly<List<Predicted>>,
+) -> Tile {
+  require 0 <= half < 2
+  proved require is_ready(self, group, rows, half * lanes)
 
-  var sums = plus_earlier_runs(@sums, totals), values = [[i16(0); lanes]; run]
-  for i in 0..run {
-    for lane in 0..lanes {
-      values[i][lane] = (sums[lane] >> Int(@shifts[lane] & 15)) +% residuals[i][lane]
-      sums[lane] +%= residuals[i][lane]
+  claim half == 1 or is_ready(self, group, rows, lanes)
+  claim every channel in 0..rows.size {
+    every frame in 0..min(lanes, rows[channel].residuals.size - half * lanes) {
+      is_restored(value_in(result, channel, frame), rows[channel], half * lanes + frame)
     }
   }
 
-  for i in 1..run {
-    for lane in 0..lanes {
-      (value, earlier) = (values[i][lane], values[i - 1][lane])
-      values[i][lane] = if @follows_steps[lane] != 0 { value +% earlier } else { value }
-    }
+  residuals = transposed(group.halves[half])
+  spec runs = runs_of(self, rows, half * lanes)
+  proof runs_are_ready(self, group, rows, half, residuals)
+  totals = run_totals(residuals, proof_only(runs))
+  var sums = plus_earlier_runs(@sums, totals)
+  prove every lane in 0..lanes { runs[lane].has_sum(0, sums[lane]) } by {
+    sums_add_up(old self, rows, half * lanes, totals, lane)
   }
 
+  var values = predict_runs(residuals, @shifts, proof_only(runs), edit sums)
+  add_up_steps(@follows_steps, proof_only(runs), edit values)
   travel = vector_of(lane => if @follows_steps[lane] != 0 { values[7][lane] } else { 0 })
   bases = plus_earlier_runs(@bases, travel)
+  prove every lane in 0..lanes { runs[lane].has_travel(travel[lane]) }
+  prove every lane in 0..lanes { runs[lane].has_base(0, bases[lane]) } by {
+    bases_add_up(old self, rows, half * lanes, travel, lane)
+  }
+
+  spec offsets = values
   for i in 0..run {
     for lane in 0..lanes { values[i][lane] +%= bases[lane] }
   }
 
+  prove every i in 0..run {
+    every lane in 0..lanes { values[i][lane] == offsets[i][lane] +% bases[lane] }
+  }
+
+  prove every channel in 0..rows.size {
+    every frame in 0..min(lanes, rows[channel].residuals.size - half * lanes) {
+      is_restored(value_in(values, channel, frame), rows[channel], half * lanes + frame)
+    }
+  } by {
+    spec lane = frame / run * run + channel
+    prove lane % run == channel and lane / run == frame / run
+    prove runs[lane].row == rows[channel] and runs[lane].start + frame % run == half * lanes + frame
+    value_is_restored(runs[lane], frame % run, offsets[frame % run][lane], bases[lane])
+  }
+
   @sums = last_run(sums)
   @bases = last_run(vector_of(lane => bases[lane] +% travel[lane]))
+  prove every lane in 0..lanes {
+    lane % run >= rows.size or @lane(lane).is_at(rows[lane % run], (half + 1) * lanes)
+  } by {
+    spec end = 3 * run + lane % run
+    prove end % run == lane % run and end / run == 3
+    run_ends(runs[end], sums[end], bases[end], travel[end])
+  }
+
   values
 }
 
+inline fn run_totals(residuals: Tile, runs: ProofOnly<List<Run>>) -> Vector {
+  proved require are_runs_of(runs, residuals)
+
+  claim every lane in 0..lanes { runs[lane].has_total(run, result[lane]) }
+
+  var totals = residuals[0]
+  for i in 1..run {
+    invariant every lane in 0..lanes { runs[lane].has_total(i, totals[lane]) }
+
+    for lane in 0..lanes { totals[lane] +%= residuals[i][lane] }
+  }
+
+  totals
+}
+
+// How far each value is from its base.
+inline fn predict_runs(
+  residuals: Tile,
+  shifts: Vector,
+  runs: ProofOnly<List<Run>>,
+  edit sums: Vector,
+) -> Tile {
+  proved require are_runs_of(runs, residuals)
+  proved require every lane in 0..lanes {
+    runs[lane].has_sum(0, sums[lane]) and shifts[lane] == runs[lane].state.shift
+  }
+
+  claim every lane in 0..lanes { runs[lane].has_sum(run, sums[lane]) }
+  claim every i in 0..run {
+    every lane in 0..lanes { runs[lane].has_offset(i, i, result[i][lane]) }
+  }
+
+  var values = [[i16(0); lanes]; run]
+  for i in 0..run {
+    invariant every lane in 0..lanes { runs[lane].has_sum(i, sums[lane]) }
+    invariant every done in 0..i {
+      every lane in 0..lanes { runs[lane].has_offset(done, done, values[done][lane]) }
+    }
+
+    prove every lane in 0..lanes {
+      runs[lane].has_offset(i, i, (sums[lane] >> Int(shifts[lane] & 15)) +% residuals[i][lane])
+        and runs[lane].has_sum(i + 1, sums[lane] +% residuals[i][lane])
+    } by {
+      step_is_exact(runs[lane], i, sums[lane], residuals[i][lane])
+    }
+
+    for lane in 0..lanes {
+      values[i][lane] = (sums[lane] >> Int(shifts[lane] & 15)) +% residuals[i][lane]
+    }
+
+    for lane in 0..lanes { sums[lane] +%= residuals[i][lane] }
+  }
+
+  values
+}
+
+// Makes each value's distance from its own base into one from the first base of its run.
+inline fn add_up_steps(follows_steps: Vector, runs: ProofOnly<List<Run>>, edit values: Tile) {
+  proved require runs.size == lanes
+    and every lane in 0..lanes { follows_steps[lane] == runs[lane].state.follows_steps }
+  proved require every i in 0..run {
+    every lane in 0..lanes { runs[lane].has_offset(i, i, values[i][lane]) }
+  }
+
+  claim every i in 0..run {
+    every lane in 0..lanes { runs[lane].has_offset(i, 0, values[i][lane]) }
+  }
+
+  for i in 1..run {
+    invariant every other in 0..run {
+      every lane in 0..lanes {
+        runs[lane].has_offset(other, if other < i { 0 } else { other }, values[other][lane])
+      }
+    }
+
+    earlier = vector_of(lane => values[i - 1][lane])
+    for lane in 0..lanes {
+      value = values[i][lane]
+      values[i][lane] = if follows_steps[lane] != 0 { value +% earlier[lane] } else { value }
+    }
+  }
+}
+
 inline fn plus_earlier_runs(start: Vector, totals: Vector) -> Vector {
+  claim every lane in 0..lanes {
+    result[lane] == i16.wrap(start[lane] + earlier_runs(totals, lane))
+  } by {
+    cases lane / run
+  }
+
   (one, two, three) = (moved_on(totals, 1), moved_on(totals, 2), moved_on(totals, 3))
   vector_of(lane => start[lane] +% (one[lane] +% two[lane] +% three[lane]))
 }
@@ -111,7 +282,15 @@ inline fn plus_earlier_runs(start: Vector, totals: Vector) -> Vector {
 inline fn moved_on(vector: Vector, runs: Int) -> Vector {
   require 1 <= runs <= 3
 
+  claim every lane in 0..lanes {
+    result[lane] == if lane >= runs * run { vector[lane - runs * run] } else { 0 }
+  }
+
   vector_of(lane => if lane >= runs * run { vector[lane - runs * run] } else { 0 })
 }
 
-inline fn last_run(vector: Vector) -> Vector { vector_of(lane => vector[3 * run + lane % run]) }
+inline fn last_run(vector: Vector) -> Vector {
+  claim every lane in 0..lanes { result[lane] == vector[3 * run + lane % run] }
+
+  vector_of(lane => vector[3 * run + lane % run])
+}
