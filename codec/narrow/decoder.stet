@@ -3,21 +3,27 @@
 // It doesn't test each value for overflow. If the readings come out in range, then rotating them
 // gives back the values that were restored, and `fit_16_bits` says that those are within
 // `max_magnitude`. No step from one value to the next is large enough to wrap around to such a
-// value, so they're all the ones that 32 bits would give.
+// value, so they're all the ones that unlimited integers give. decoder_steps.stet proves that.
 
-import masks
+part decoder_steps
+
 import parallel
 
-import ../model { Model }
-import ../rows { FrameCount, block_frames }
-import ../sensor { ChannelCount, Sensor, max_channels }
-import ./restoring { State }
+import ../exact/decoding { Blocks, row_has_its_motions, skipping_renumbers }
+import ../exact/sources { Source, blocks_for, motion_is_bounded, source_of }
+import ../exact/windows { Predicted, are_within, item }
+import ../model { Model, separated }
+import ../rows { block_frames, history, numbers }
+import ../sensor { ChannelCount, Sensor, are_valid, is_centered, max_channels }
+import ./interleaving { append, interleave, readings_of, store }
+import ./restoring { State, history_in, is_ready, is_restored, start_is_ready, value_in }
 import ./rotations {
-  Strip, StripFrames, empty_strip, fit_16_bits, is_sure_to_fit, strip_blocks, strip_frames,
+  Strip, StripFrames, empty_strip, fit_16_bits, frame_of, is_sure_to_fit, stays_narrow, store_rows,
+  strip_frames, value_of,
 }
 import ./row_reader { Group, Scratch, read_group }
 import ./vectors {
-  Tile, Vector, lanes, max_magnitude, run, store_tile, transposed, vector_of, zeros,
+  Tile, Vector, is_narrow, lanes, max_magnitude, run, store_tile, transposed, vector_of,
 }
 
 // A long recording is decoded in parts, on several cores. A smaller part isn't worth waking one
@@ -31,31 +37,32 @@ type PartCount = Int where 1 <= it <= max_parts
 pub fn decode(input: [u8], model: Model, first_values: [i32], frames: Size) -> List<i32>? {
   require first_values.size == model.sensor.channels, frames <= 1 << 55
 
+  spec blocks = Blocks { input, first_values: numbers(first_values), frames }
+
+  // Even from a forgery, it returns only the readings that the bytes stand for.
+  claim if result is some(readings) { blocks.stand_for(source_of(model, readings)) }
   claim never panics
   claim terminates
 
   if not fit_16_bits(model.sensor, model.rotations) { return none }
   if first_values.any(value => value.abs() > max_magnitude) { return none }
 
-  (size, center) = (frames * model.sensor.channels, model.sensor.center())
+  reader = Reader(first_values, proof_only(Place { blocks, model, block: 0 }))
+  size = frames * model.sensor.channels
   var readings = List<i32>()
   end = if size < 2 * min_part_readings {
     // A list that grows doesn't have to be cleared first.
     readings.reserve_exact(size)
-    decode_frames(
-      input,
-      model,
-      Reader(first_values),
-      frames,
-      (_, joints) => append(joints, center, edit readings),
-    )
+    decode_onto(input, model, reader, frames, edit readings)
   } else {
     readings = List.filled(size, 0)
     parts = min(size / min_part_readings, max_parts)
-    Parts.decode(input, model, Reader(first_values), frames, parts, edit readings)
+    Parts.decode(input, model, reader, frames, parts, edit readings)
   }
 
-  if end == input.size { readings } else { none }
+  if end != input.size { return none }
+  proof decoded_frames_are_exact(Place { blocks, model, block: 0 }, readings)
+  readings
 }
 
 // Decodes some frames in up to `parts` parts, and returns where the last one ends. Each part starts
@@ -69,8 +76,8 @@ trait InParts {
     parts: PartCount,
     edit readings: [i32],
   ) -> Size? uses nothing
-    require reader.channels == model.sensor.channels, readings.size == frames * reader.channels
-    proved require is_sure_to_fit(model.sensor, model.rotations)
+    proved require reader.can_fill(input, model, frames, readings.size)
+    claim reader.place.is_decoded(frames, readings, result)
     claim never panics
     claim terminates
 }
@@ -104,107 +111,225 @@ OnePartAnd<Later: InParts> is InParts {
     parts: PartCount,
     edit readings: [i32],
   ) -> Size? {
-    first = (frames / parts).round_down(strip_frames)
+    first = first_part(frames, parts)
     if parts == 1 or first == 0 {
       return decode_part(input, model, reader, frames, edit readings)
     }
 
+    proof parts_can_be_filled(reader.place, frames, readings.size, first)
     (end, middle) = readings.edit_split(first * model.sensor.channels, (early, late) => {
       parallel.both_complete(
         () => {
-          ahead = try reader.skimmed(input, first / block_frames)
+          ahead = try reader.skimmed(input, first)
           Later.decode(input, model, ahead, frames - first, parts - 1, edit late)
         },
         () => decode_part(input, model, reader, first, edit early),
       )
     })
 
+    proof parts_join(reader.place, first, frames, readings, middle, end)
     if middle is none { none } else { end }
   }
+}
+
+fn first_part(frames: Size, parts: PartCount) -> Size {
+  claim result <= frames and result % strip_frames == 0
+
+  (frames / parts).round_down(strip_frames)
 }
 
 fn decode_part(
   input: [u8],
   model: Model,
-  take reader: Reader,
+  reader: Reader,
   frames: Size,
   edit readings: [i32],
 ) -> Size? {
-  require reader.channels == model.sensor.channels, readings.size == frames * reader.channels
-  proved require is_sure_to_fit(model.sensor, model.rotations)
+  proved require reader.can_fill(input, model, frames, readings.size)
+
+  claim reader.place.is_decoded(frames, readings, result)
+  claim never panics
+  claim terminates
+
+  (channels, center) = (model.sensor.channels, model.sensor.center())
+  var decoder = Decoder(reader), done = 0
+  while done < frames {
+    invariant 0 <= done <= frames and (done == frames or done % strip_frames == 0)
+    invariant decoder.reader.is_ready() and decoder.reader.place == reader.place.after(done)
+    invariant reader.place.is_decoded(done, readings[..done * channels], decoder.reader.at)
+
+    count = min(strip_frames, frames - done)
+    spec (middle, earlier) = (decoder.reader.at, readings[..done * channels])
+    if not decoder.next(input, model, count) { return none }
+    store(
+      decoder.joints[..count * channels],
+      center,
+      edit readings[done * channels..][..count * channels],
+    )
+    prove readings[..(done + count) * channels]
+      == earlier + readings_of(decoder.joints[..count * channels], center)
+    proof parts_join(
+      reader.place,
+      done,
+      done + count,
+      readings[..(done + count) * channels],
+      middle,
+      decoder.reader.at,
+    )
+    done += count
+  }
+
+  decoder.reader.at
+}
+
+// Does the same, onto an empty list.
+fn decode_onto(
+  input: [u8],
+  model: Model,
+  take reader: Reader,
+  frames: Size,
+  edit readings: List<i32>,
+) -> Size? {
+  spec place = old reader.place
+
+  proved require readings.is_empty()
+    and reader.can_fill(input, model, frames, frames * model.sensor.channels)
+
+  claim place.is_decoded(frames, readings, result)
+  claim never panics
+  claim terminates
+
+  (channels, center) = (model.sensor.channels, model.sensor.center())
+  var decoder = Decoder(reader), done = 0
+  while done < frames {
+    invariant 0 <= done <= frames and (done == frames or done % strip_frames == 0)
+    invariant decoder.reader.is_ready()
+      and decoder.reader.place == place.after(done)
+      and readings.size == done * channels
+    invariant place.is_decoded(done, readings, decoder.reader.at)
+
+    count = min(strip_frames, frames - done)
+    spec middle = decoder.reader.at
+    if not decoder.next(input, model, count) { return none }
+    append(decoder.joints[..count * channels], center, edit readings)
+    proof parts_join(place, done, done + count, readings, middle, decoder.reader.at)
+    done += count
+  }
+
+  decoder.reader.at
+}
+
+// `joints` has the latest strip's readings, less their center.
+type Decoder { reader: Reader, strips: List<Strip>, joints: List<i16> }
+  claim @strips.size == run * @reader.latest.size
+
+fn Decoder.new(take reader: Reader) -> Decoder {
+  Decoder { strips: List.filled(reader.channels.round_up(run), empty_strip), reader, joints: [] }
+}
+
+fn Decoder.next(edit self, input: [u8], model: Model, frames: StripFrames) -> Bool {
+  spec place = old @reader.place
+  spec size = frames * model.sensor.channels
+
+  proved require @reader.is_ready() and place.has(input, model) and place.has_frames(frames)
+
+  claim if result {
+    @reader.place == place.after(frames)
+      and size <= @joints.size
+      and place.is_decoded(frames, readings_of(@joints[..size], model.sensor.center()), @reader.at)
+  }
 
   claim never panics
   claim terminates
 
-  center = model.sensor.center()
-  decode_frames(input, model, reader, frames, (frame, joints) => {
-    store(joints, center, edit readings[frame * model.sensor.channels..][..joints.size])
-  })
-}
-
-// Passes `emit` each block's first frame and its centered readings. Returns where the blocks end.
-inline fn decode_frames(
-  input: [u8],
-  model: Model,
-  take start: Reader,
-  frames: Size,
-  emit: fn(Size, [i16]),
-) -> Size? {
-  proved require is_sure_to_fit(model.sensor, model.rotations)
-
-  channels = model.sensor.channels
-  var reader = start, strips = List.filled(channels.round_up(run), empty_strip)
-  var joints = List.filled(block_frames * channels, i16(0))
-  for done in 0..frames by strip_frames {
-    count = min(strip_frames, frames - done)
-    blocks = (count + 63) / block_frames
-    if not reader.read_strip(input, count, edit strips) { return none }
-    rotations.combine(model, edit strips, blocks)
-    for block in 0..blocks {
-      used = min(block_frames, count - block * block_frames)
-      if not interleave(model.sensor, strips, block, used, edit joints) { return none }
-      emit(done + block * block_frames, joints[..used * channels])
-    }
-  }
-
-  reader.at
+  if not @reader.read_strip(input, frames, edit @strips) { return false }
+  spec motions = @strips
+  rotations.combine(model, edit @strips, frames.ceil_div(block_frames))
+  @joints.grow_to(frames.round_up(lanes) * model.sensor.channels, 0)
+  if not interleave(model.sensor, @strips, frames, edit @joints) { return false }
+  proof strip_is_decoded(
+    place,
+    frames,
+    motions,
+    @strips,
+    readings_of(@joints[..size], model.sensor.center()),
+  )
+  true
 }
 
 // Where the next block starts, and the transposed tile that each group of channels ended with.
-type Reader { at: Size = 0, channels: ChannelCount, latest: List<Tile> }
+type Reader { at: Size = 0, channels: ChannelCount, latest: List<Tile>, place: ProofOnly<Place> }
   where latest.size == (channels + 7) / run
 
-fn Reader.new(first_values: [i32]) -> Reader {
-  require 1 <= first_values.size <= max_channels
-
-  claim result.channels == first_values.size
-
-  latest = List.filled_by((first_values.size + 7) / run, group => {
-    [vector_of(lane => i16.wrap(first_values.get(group * run + lane % run) else 0)); run]
-  })
-
-  Reader { channels: first_values.size, latest }
+// Whether a reader has all that it needs to start at its place.
+spec fn Reader.is_ready(self) -> Bool {
+  opaque
+  @channels == @place.model.sensor.channels
+    and @place.is_sound()
+    and @at == @place.blocks.start_of(@place.block)
+    and every index in 0..@latest.size { @place.has_history(index, @latest[index]) }
 }
 
-// The reader that some whole blocks would leave, if they can be decoded.
-simd fn Reader.skimmed(self, input: [u8], blocks: Size) -> Reader? {
-  claim if result is some(ahead) { ahead.channels == @channels }
+fn Reader.new(first_values: [i32], place: ProofOnly<Place>) -> Reader {
+  require 1 <= first_values.size <= max_channels
+  proved require place.is_sound()
+    and place.block == 0
+    and place.blocks.first_values == numbers(first_values)
+
+  claim result.place == place and result.is_ready()
+
+  latest =
+    List.filled_by((first_values.size + 7) / run, index => first_tile(first_values, index, place))
+  Reader { channels: first_values.size, latest, place }
+}
+
+fn first_tile(first_values: [i32], index: Size, place: ProofOnly<Place>) -> Tile {
+  proved require place.is_sound()
+    and place.block == 0
+    and place.blocks.first_values == numbers(first_values)
+
+  claim place.has_history(index, result)
+
+  tile = [vector_of(lane => i16.wrap(first_values.get(index * run + lane % run) else 0)); run]
+  prove every channel in 0..place.group_size(index) {
+    history_in(tile, channel) == place.row(index, channel).before
+  } by {
+    row_has_its_motions(place.blocks, index * run + channel, 0)
+  }
+
+  tile
+}
+
+// The reader that some whole strips would leave, if they can be decoded.
+simd fn Reader.skimmed(self, input: [u8], frames: Size) -> Reader? {
+  proved require @is_ready() and @place.blocks.input == input
+  proved require @place.has_frames(frames) and frames % strip_frames == 0
+
+  claim if result is some(ahead) { ahead.place == @place.after(frames) and ahead.is_ready() }
   claim never panics
   claim terminates
 
   var scratch = Scratch(), group = Group {}, at = @at, latest = copy @latest
-  for _ in 0..blocks {
+  for block in 0..frames / block_frames {
+    spec place = Place { ..@place, block: @place.block + block }
+
+    invariant latest.size == @latest.size and is_between_groups(place, 0, at, latest)
+
     for index in 0..latest.size {
+      invariant latest.size == @latest.size and is_between_groups(place, index, at, latest)
+
       size = min(run, @channels - index * run)
       at = try read_group(input, at, size, block_frames, edit scratch, edit group)
       var state = State(group, latest[index])
       if not state.has_room() { return none }
-      _ = state.restore(group, 0, proof_only([]))
-      store_tile(state.restore(group, 1, proof_only([])), edit latest[index])
+      proof group_is_ready(place, index, group, latest[index], state)
+      _ = state.restore(group, 0, proof_only(place.rows(index)))
+      store_tile(state.restore(group, 1, proof_only(place.rows(index))), edit latest[index])
+      proof last_tile_is_history(place, index, latest[index])
     }
   }
 
-  Reader { at, channels: @channels, latest }
+  Reader { at, channels: @channels, latest, place: proof_only(@place.after(frames)) }
 }
 
 // Reads the next blocks' motions into a strip for each channel, and pads their last vector with
@@ -215,12 +340,37 @@ simd fn Reader.read_strip(
   frames: StripFrames,
   edit strips: [Strip],
 ) -> Bool {
+  spec start = old @place
+
   require strips.size == run * @latest.size
+  proved require @is_ready() and start.blocks.input == input and start.has_frames(frames)
+
+  claim @channels == old @channels
+  claim if result {
+    @place == start.after(frames)
+      and @is_ready()
+      and start.blocks.are_valid(start.block, @place.block)
+      and start.has_vectors(strips, strips.size, 0, 2 * blocks_for(frames))
+  }
+
+  claim never panics
+  claim terminates
 
   var scratch = Scratch(), group = Group {}, at = @at
   for block in 0..(frames + 63) / block_frames {
+    spec place = Place { ..start, block: start.block + block }
+
+    invariant is_between_groups(place, 0, at, @latest)
+      and start.blocks.are_valid(start.block, place.block)
+    invariant start.has_vectors(strips, strips.size, 0, 2 * block)
+
     count = min(block_frames, frames - block * block_frames)
+    prove count == place.blocks.count(place.block)
     for index in 0..@latest.size {
+      invariant is_between_groups(place, index, at, @latest) and place.has_valid_groups(index)
+      invariant start.has_vectors(strips, strips.size, 0, 2 * block)
+      invariant start.has_vectors(strips, index * run, 2 * block, 2 * block + 2)
+
       // A full block gets its own copy of the code, in which the count is a constant.
       size = min(run, @channels - index * run)
       end = if count == block_frames {
@@ -230,109 +380,105 @@ simd fn Reader.read_strip(
       }
 
       at = end else return false
-      var state = State(group, @latest[index])
+      state = State(group, @latest[index])
       if not state.has_room() { return false }
-      for half in 0..2 {
-        values = state.restore(group, half, proof_only([]))
-        if half == 1 { store_tile(values, edit @latest[index]) }
-        rows = transposed(values)
-        for channel in 0..run {
-          strips[index * run + channel][2 * block + half] = rows[channel]
-        }
-      }
+      proof group_is_ready(place, index, group, @latest[index], state)
+      restore_group(
+        state,
+        group,
+        block,
+        proof_only(place),
+        proof_only(index),
+        edit @latest[index],
+        edit strips.chunk(index, run),
+      )
     }
   }
 
   @at = at
-  if frames % lanes != 0 {
-    used = i16(frames % lanes)
-    for edit strip in strips {
-      last = strip[frames / lanes]
-      strip[frames / lanes] = vector_of(lane => if i16(lane) < used { last[lane] } else { 0 })
-    }
-  }
-
+  @place = proof_only(start.after(frames))
+  if frames % lanes != 0 { pad(frames, proof_only(start), edit strips) }
   true
 }
 
-// Puts one block of joints in the order of readings, and returns whether they're all in the
-// sensor's range. It works on whole vectors, and the zeros that pad the last one are in range.
-simd fn interleave(
-  sensor: Sensor,
-  strips: [Strip],
+// Restores a group into one block of its strips.
+inline fn restore_group(
+  start: State,
+  group: Group,
   block: Int,
-  frames: FrameCount,
-  edit joints: [i16],
-) -> Bool {
-  require 0 <= block < strip_blocks, strips.size >= sensor.channels
-  require joints.size == block_frames * sensor.channels
+  place: ProofOnly<Place>,
+  index: ProofOnly<Int>,
+  edit latest: Tile,
+  edit strips: [Strip],
+) {
+  require strips.size == run, 0 <= block < rotations.strip_blocks
+  proved require place.is_sound() and index >= 0 and is_ready(start, group, place.rows(index), 0)
 
-  channels = sensor.channels
-  var lowest = zeros, highest = zeros
-  for half in 0..(frames + 31) / lanes {
-    edit target = joints[half * lanes * channels..][..lanes * channels]
-    if channels < run {
-      for channel in 0..channels {
-        values = strips[channel][2 * block + half]
-        widen_range(values, edit lowest, edit highest)
-        for frame in 0..lanes { target[frame * channels + channel] = values[frame] }
-      }
-
-      continue
-    }
-
-    // If the last group isn't full, it overlaps the one before.
-    for group in 0..(channels + 7) / run {
-      first = min(group * run, channels - run)
-      var tile = [zeros; run]
-      for channel in 0..run {
-        tile[channel] = strips[first + channel][2 * block + half]
-        widen_range(tile[channel], edit lowest, edit highest)
-      }
-
-      by_frame = transposed(tile)
-      for r in 0..4 {
-        for i in 0..run {
-          edit frame = target[(r * run + i) * channels + first..][..run]
-          for lane in 0..run { frame[lane] = by_frame[i][r * run + lane] }
-        }
+  claim place.next().has_history(index, latest)
+  claim every channel in 0..run {
+    every at in 0..2 * block + 2 {
+      if at < 2 * block {
+        strips[channel][at] == old strips[channel][at]
+      } else {
+        matches(
+          strips[channel][at],
+          place.blocks,
+          index * run + channel,
+          place.frame() + (at - 2 * block) * lanes,
+        )
       }
     }
   }
 
-  (low, high) = (i32(-sensor.radius()), sensor.high - sensor.center())
-  masks.bitmask_x32(lane => (i32(lowest[lane]) < low) | (i32(highest[lane]) > high)) == 0
+  var state = start
+  early = state.restore(group, 0, proof_only(place.rows(index)))
+  store_rows(by_channel(early, place, index, proof_only(0)), 2 * block, edit strips)
+  late = state.restore(group, 1, proof_only(place.rows(index)))
+  store_tile(late, edit latest)
+  proof last_tile_is_history(place, index, latest)
+  store_rows(by_channel(late, place, index, proof_only(1)), 2 * block + 1, edit strips)
 }
 
-inline fn widen_range(values: Vector, edit lowest: Vector, edit highest: Vector) {
-  for lane in 0..lanes { lowest[lane] = min(lowest[lane], values[lane]) }
-  for lane in 0..lanes { highest[lane] = max(highest[lane], values[lane]) }
-}
+inline fn by_channel(
+  values: Tile,
+  place: ProofOnly<Place>,
+  index: ProofOnly<Int>,
+  half: ProofOnly<Int>,
+) -> Tile {
+  proved require place.is_sound()
+    and index >= 0
+    and 0 <= half < 2
+    and place.has_tile(index, half, values)
 
-// These two go a vector at a time, to get a version for AVX-512. The joints are in range, so the
-// sums don't wrap.
-simd fn append(joints: [i16], center: i32, edit readings: List<i32>) {
-  for index in 0..joints.size / lanes {
-    readings.extend(widened(joints.chunk(index, lanes), center))
+  claim every channel in 0..run {
+    matches(result[channel], place.blocks, index * run + channel, place.frame() + half * lanes)
   }
 
-  for joint in joints[joints.size.round_down(lanes)..] { readings.push(i32(joint) +% center) }
-}
-
-simd fn store(joints: [i16], center: i32, edit readings: [i32]) {
-  require readings.size == joints.size
-
-  for index in 0..joints.size / lanes {
-    readings.chunk(index, lanes).copy_from(widened(joints.chunk(index, lanes), center))
+  rows = transposed(values)
+  prove every channel in 0..run {
+    matches(rows[channel], place.blocks, index * run + channel, place.frame() + half * lanes)
+  } by {
+    restored_values_match(place, index, half, values, channel, rows[channel])
   }
 
-  for at in joints.size.round_down(lanes)..joints.size { readings[at] = i32(joints[at]) +% center }
+  rows
 }
 
-inline fn widened(joints: [i16], center: i32) -> [i32; lanes] {
-  require joints.size == lanes
+inline fn pad(frames: StripFrames, place: ProofOnly<Place>, edit strips: [Strip]) {
+  require frames % lanes != 0
+  proved require place.has_frames(frames)
+    and place.has_vectors(strips, strips.size, 0, 2 * blocks_for(frames))
 
-  var readings = [i32(0); lanes]
-  for lane in 0..lanes { readings[lane] = i32(joints[lane]) +% center }
-  readings
+  claim place.has_vectors(strips, strips.size, 0, 2 * blocks_for(frames))
+
+  used = i16(frames % lanes)
+  for channel in 0..strips.size {
+    invariant place.has_vectors(strips, strips.size, 0, 2 * blocks_for(frames))
+
+    last = strips[channel][frames / lanes]
+    padded = vector_of(lane => if i16(lane) < used { last[lane] } else { 0 })
+    prove matches(last, place.blocks, channel, place.frame() + frames / lanes * lanes)
+    prove matches(padded, place.blocks, channel, place.frame() + frames / lanes * lanes)
+    strips[channel][frames / lanes] = padded
+  }
 }

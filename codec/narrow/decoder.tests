@@ -20,7 +20,9 @@ fn Encoded.in_16_bits(self) -> List<i32>? { decode(@blocks, @model, @first_value
 
 fn Encoded.in_parts(self, parts: PartCount) -> List<i32>? {
   var readings = List.filled(@frames * @first_values.size, i32(0))
-  end = Parts.decode(@blocks, @model, Reader(@first_values), @frames, parts, edit readings)
+  spec blocks = Blocks { input: @blocks, first_values: numbers(@first_values), frames: @frames }
+  reader = Reader(@first_values, proof_only(Place { blocks, model: @model, block: 0 }))
+  end = Parts.decode(@blocks, @model, reader, @frames, parts, edit readings)
   if end == @blocks.size { readings } else { none }
 }
 

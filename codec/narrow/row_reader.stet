@@ -21,6 +21,15 @@ import ./vectors { Tile, Vector, is_narrow, lanes, max_magnitude, run, vector_of
 // One block of up to eight channels.
 pub data Group { predictors: [u8; run] = [0; run], halves: [Tile; 2] = [[[0; lanes]; run]; 2] }
 
+// Whether the first few rows are in the format, and the group has them.
+pub spec fn Group.has_rows(self, rows: Rows, size: Int) -> Bool {
+  size <= run and every channel in 0..size {
+    rows.is_valid(channel)
+      and @predictors[channel] == Int(rows.predictor(channel))
+      and @has_residuals(channel, rows.residuals(channel))
+  }
+}
+
 // Whether a channel has these residuals, and they're small enough to restore in 16 bits.
 pub spec fn Group.has_residuals(self, channel: Int, residuals: [Int]) -> Bool {
   require 0 <= channel < run
@@ -76,14 +85,7 @@ pub inline fn read_group(
 ) -> Size? {
   spec rows = Rows { input, start, count }
 
-  claim if result is some(end) {
-    end == rows.start_of(size) and every channel in 0..size {
-      rows.is_valid(channel)
-        and group.predictors[channel] == Int(rows.predictor(channel))
-        and group.has_residuals(channel, rows.residuals(channel))
-    }
-  }
-
+  claim if result is some(end) { end == rows.start_of(size) and group.has_rows(rows, size) }
   claim never panics
   claim terminates
 

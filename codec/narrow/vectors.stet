@@ -31,6 +31,8 @@ pub inline fn vector_of(value_at: fn(Int) -> i16) -> Vector {
 
 // An assignment would send the tile through the stack, where this stores it from its registers.
 pub inline fn store_tile(tile: Tile, edit target: Tile) {
+  claim target == tile
+
   for i in 0..run {
     for lane in 0..lanes { target[i][lane] = tile[i][lane] }
   }
