@@ -142,9 +142,23 @@ pub fn Sensor.load_block(self, readings: [i32], edit block: [Row]) {
 pub fn Sensor.store_block(self, block: [Row], edit readings: [i32]) {
   require block.size == @channels, readings.size <= block_frames * @channels
 
+  claim @has_stored(block, readings, readings.size / @channels)
+
   center = @center()
   for frame in 0..readings.size / @channels {
+    invariant @has_stored(block, readings, frame)
+
     edit target = readings[frame * @channels..][..block.size]
     for channel in 0..block.size { target[channel] = block[channel][frame] +% center }
   }
+}
+
+// Whether the readings have the first few frames of a block.
+pub spec fn Sensor.has_stored(self, block: [Row], readings: [i32], frames: Int) -> Bool {
+  block.size == @channels
+    and frames <= block_frames
+    and frames * @channels <= readings.size
+    and every at in 0..frames * @channels {
+      readings[at] == block[at % @channels][at / @channels] +% @center()
+    }
 }
