@@ -3,7 +3,7 @@
 part model_bounds
 
 import ./energy { rotation_adds_little }
-import ./headroom { energy_limit, has_room, max_energy, max_rotations }
+import ./headroom { energy_limit, has_room, max_rotations }
 import ./lifting { Angle, exact_rotation, product_is_within }
 import ./rows { Row, block_frames, frame_of, is_bounded }
 import ./sensor { Sensor, is_centered }

@@ -10,13 +10,13 @@
 
 import masks
 
-import ./exact/codes as exact {
-  all_zero_bits, best_coding, best_low_bits, code_of, codes_size, fewest_low_bits, residual_limit,
-  rice_size, zero_bits,
-}
 import ./exact/bits {
   bit_at, has_bit, loaded_bytes_are_bits, one_if, ones_add_up, ones_are_in_order, ones_before,
   place_of_one, setting_a_bit, stored_bits_are_bytes,
+}
+import ./exact/codes as exact {
+  all_zero_bits, best_coding, best_low_bits, code_of, codes_size, fewest_low_bits, residual_limit,
+  rice_size, zero_bits,
 }
 import ./exact/layout {
   code_has_bit, codes_bytes, plane_bytes, planes_bytes, quotient_has_one_bit, quotients_bytes,

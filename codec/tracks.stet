@@ -7,7 +7,7 @@ import ./narrow/rotations { fit_16_bits, fits_with_more, less_room_fits, one_mor
 import ./narrow/tracks as narrow
 import ./rows { block_frames }
 import ./sensor { Sensor, are_valid }
-import ./wide_tracks as wide
+import ./wide/tracks as wide
 
 pub type Tracks = narrow(narrow.Tracks) | wide(wide.Tracks)
 

@@ -2,12 +2,13 @@
 // both channels again, and remembers nothing.
 
 import ../codec/covariance { Covariance }
-import ../codec/format { channel_size, rotation_size }
+import ../codec/format { rotation_size }
 import ../codec/headroom { max_rotations }
 import ../codec/lifting
 import ../codec/model { Rotation }
 import ../codec/rows { Row, block_frames }
 import ../codec/sensor { Sensor }
+import ../codec/wide/tracks
 
 type Track { rows: List<Row>, size: Size }
 
@@ -28,7 +29,7 @@ pub fn train(sensor: Sensor, readings: [i32]) -> List<Rotation> {
 
   var search = Search {
     frames,
-    tracks: channels.map(rows => Track { size: channel_size(rows, frames), rows }),
+    tracks: channels.map(rows => Track { size: tracks.channel_size(rows, frames), rows }),
     covariances: [16, 1].map(lag => Covariance.measure(readings, sensor.channels, lag)),
   }
 
@@ -69,8 +70,8 @@ fn Search.keep_if_it_pays(edit self, rotation: Rotation) -> Bool {
     lifting.rotate_rows(edit first.rows[block], edit second.rows[block], rotation.angle)
   }
 
-  first.size = channel_size(first.rows, @frames)
-  second.size = channel_size(second.rows, @frames)
+  first.size = tracks.channel_size(first.rows, @frames)
+  second.size = tracks.channel_size(second.rows, @frames)
   saving = size_before - (first.size + second.size)
   if saving <= rotation_size { return false }
 

@@ -3,7 +3,7 @@
 import leb128
 
 import ../model { Rotation }
-import ../rows { block_frames, history }
+import ../rows { history }
 import ./codes { code_of }
 import ./encoding { row_cost }
 import ./sources { Source, blocks_for, rotation_turns_its_pair }

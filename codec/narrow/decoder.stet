@@ -19,7 +19,7 @@ import ./interleaving { append, interleave, readings_of, store }
 import ./restoring { State, history_in, is_ready, is_restored, start_is_ready, value_in }
 import ./rotations {
   Strip, StripFrames, empty_strip, fit_16_bits, frame_of, is_sure_to_fit, stays_narrow, store_rows,
-  strip_frames, value_of,
+  strip_frames,
 }
 import ./row_reader { Group, Scratch, read_group }
 import ./vectors {

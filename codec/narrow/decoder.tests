@@ -5,6 +5,7 @@ import ../../demo/glove { Hand }
 import ../../tests/recordings { Session, random_model }
 import ../format
 import ../training
+import ../wide/decoder as wide
 
 data Encoded { model: Model, frames: Size, first_values: List<i32>, blocks: List<u8> }
 
@@ -27,7 +28,7 @@ fn Encoded.in_parts(self, parts: PartCount) -> List<i32>? {
 }
 
 fn Encoded.in_32_bits(self) -> List<i32>? {
-  format.read_blocks(@blocks, @model, @first_values, @frames) catch _ { return none }
+  wide.decode(@blocks, @model, @first_values, @frames) catch _ { return none }
 }
 
 test "any readings that it returns are those that 32 bits give, even from a forgery" (

@@ -2,13 +2,13 @@ import random
 
 import ../../demo/glove { Hand }
 import ../../tests/recordings { Session }
-import ../format
 import ../training
+import ../wide/encoder as wide
 import ./rotations { fit_16_bits }
 
 fn expect_same_bytes(model: Model, readings: [i32]) {
   var expected = List<u8>()
-  format.write_blocks(model, readings, edit expected)
+  wide.encode(model, readings, edit expected)
   for part_size in [part_readings, 1] {
     var output = List<u8>()
     encode(model, readings, edit output, part_size)

@@ -5,12 +5,10 @@ part row_weights
 
 import masks
 
-import ../exact/bits as exact {
-  byte_at, has_bit, loaded_bytes_are_bits, one_if, ones_are_in_order, ones_before, place_of_one,
-}
+import ../exact/bits as exact { byte_at, loaded_bytes_are_bits, ones_are_in_order, ones_before }
 import ../exact/codes { residual_of }
 import ../exact/decoding { Rows, coded_at }
-import ../exact/reading { Coded, has_quotients, quotient_in, quotients_size }
+import ../exact/reading { Coded, has_quotients, quotients_size }
 import ../exact/windows { are_within, total }
 import ../format { parse_row_header }
 import ../ones as listing { add_ones, byte_adds_its_ones, lists_ones, ones_below }

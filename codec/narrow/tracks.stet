@@ -16,7 +16,7 @@ import ../exact/sources {
 import ../format { first_value_size, row_size }
 import ../model { Rotation }
 import ../rows { block_frames, history }
-import ../sensor { Sensor, are_valid }
+import ../sensor { Sensor }
 import ./planning { Codes, are_narrow, lane_of, plan, widened_rows, window_size }
 import ./rotations { is_rotated, rotate, rotation_is_exact, turn_of }
 import ./vectors { Vector, lanes, vector_of, zeros }

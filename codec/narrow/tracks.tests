@@ -1,9 +1,9 @@
 import random
 
 import ../../tests/recordings { Session }
-import ../format
 import ../model as models { Model }
 import ./rotations { fit_16_bits }
+import ../wide/tracks
 
 // What the 32-bit code spends on each channel.
 fn plain_sizes(model: Model, readings: [i32]) -> List<Size> {
@@ -16,7 +16,7 @@ fn plain_sizes(model: Model, readings: [i32]) -> List<Size> {
     for channel, row in block { channels[channel].push(row) }
   }
 
-  channels.map(rows => format.channel_size(rows, readings.size / sensor.channels))
+  channels.map(rows => tracks.channel_size(rows, readings.size / sensor.channels))
 }
 
 test "the sizes are those of 32 bits, before and after each rotation" (session: Session) {

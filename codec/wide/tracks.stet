@@ -1,16 +1,20 @@
 // Holds a training recording in 32 bits, as each channel's row from each block.
 
+import leb128
 import parallel
 
-import ./exact/costs { are_costs_after, blocks_cost, channel_cost }
-import ./exact/sources {
+import ../exact/costs { are_costs_after, blocks_cost, channel_cost }
+import ../exact/encoding
+import ../exact/sources {
   Source, blocks_for, frames_in, motion_is_bounded, rotation_turns_its_pair, window_is_bounded,
 }
-import ./format { channel_size, rows_cost, window_in }
-import ./lifting
-import ./model { Rotation }
-import ./rows { Row, block_frames, max_magnitude }
-import ./sensor { Sensor, are_valid }
+import ../exact/windows
+import ../format
+import ../lifting
+import ../model { Rotation }
+import ../prediction
+import ../rows { Row, block_frames, max_magnitude }
+import ../sensor { Sensor, are_valid }
 
 pub type Tracks { frames: Size, channels: List<List<Row>>, pub readonly source: ProofOnly<Source> }
   claim @source.is_valid() and @frames == @source.frames() and @frames <= 1 << 48
@@ -183,4 +187,53 @@ fn rotate_channels(
       rotation_turns_its_pair(source, rotation, at)
     }
   }
+}
+
+// The bytes that `encode` spends on one channel, given its row from each block.
+pub fn channel_size(rows: [Row], frames: Size) -> Size {
+  require rows.size == frames.ceil_div(block_frames), frames <= 1 << 48
+  proved require every block in 0..rows.size {
+    window_in(rows, frames, block).is_within(max_magnitude)
+  }
+
+  claim result
+    == if frames == 0 {
+      0
+    } else {
+      costs.first_value_cost(rows[0][0]) + rows_cost(rows, frames, rows.size)
+    }
+
+  claim never panics
+
+  if frames == 0 { return 0 }
+  var size = format.first_value_size(rows[0][0]), before = [rows[0][0]; block_frames]
+  for index, row in rows {
+    invariant size == costs.first_value_cost(rows[0][0]) + rows_cost(rows, frames, index)
+    invariant size <= leb128.max_size + index * encoding.max_row_cost
+      and before == row_before(rows, index)
+
+    size += format.row_size(before, row, min(block_frames, frames - index * block_frames))
+    before = row
+  }
+
+  size
+}
+
+spec fn row_before(rows: [Row], block: Int) -> Row {
+  require rows.size > 0, 0 <= block <= rows.size
+
+  if block == 0 { [rows[0][0]; block_frames] } else { rows[block - 1] }
+}
+
+pub spec fn window_in(rows: [Row], frames: Int, block: Int) -> windows.Window {
+  require 0 <= block < rows.size, rows.size == blocks_for(frames)
+
+  prediction.window_of(row_before(rows, block), rows[block], frames_in(block, frames))
+}
+
+pub spec fn rows_cost(rows: [Row], frames: Int, blocks: Int) -> Int {
+  require blocks <= rows.size, rows.size == blocks_for(frames)
+
+  if blocks <= 0 { return 0 }
+  rows_cost(rows, frames, blocks - 1) + encoding.row_cost(window_in(rows, frames, blocks - 1))
 }
