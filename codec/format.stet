@@ -18,6 +18,14 @@ import crc
 import cursor { Cursor }
 import leb128
 
+import ./exact/blocks as written { first_values_bytes, first_values_are_a_prefix }
+import ./exact/recordings {
+  contents_bytes, counted_frames_bytes, model_bytes, recording_bytes, rotation_bytes,
+  rotations_bytes, sensor_bytes,
+}
+import ./exact/round_trip { blocks_of, blocks_read_back, first_values_of, readings_are_unique }
+import ./exact/sources { Source, source_of }
+import ./headroom { rotations_are_few }
 import ./exact/codes { code_of }
 import ./exact/costs { first_value_cost }
 import ./exact/encoding { max_row_cost, row_bytes, row_can_be_coded, row_cost }
@@ -28,8 +36,8 @@ import ./narrow/encoder as narrow_encoder
 import ./narrow/rotations { fit_16_bits }
 import ./prediction { Predictor, window_of }
 import ./rice { Coding }
-import ./rows { FrameCount, Row, block_frames, max_magnitude }
-import ./sensor { InvalidReadings, Sensor }
+import ./rows { FrameCount, Row, block_frames, max_magnitude, numbers }
+import ./sensor { InvalidReadings, Sensor, are_valid }
 import ./wide/decoder as wide_decoder
 import ./wide/encoder as wide_encoder
 
@@ -56,6 +64,10 @@ Damaged is Shown {
 }
 
 pub fn encode(model: Model, readings: [i32]) -> List<u8> fails InvalidReadings {
+  claim succeeds == are_valid(model.sensor, readings)
+  claim if succeeds { result == recording_bytes(source_of(model, readings)) }
+  claim never panics
+
   sensor = model.sensor
   sensor.validate(readings)
   var output = copy magic.bytes
@@ -74,6 +86,31 @@ pub fn encode(model: Model, readings: [i32]) -> List<u8> fails InvalidReadings {
 }
 
 pub fn decode(input: [u8]) -> Recording fails Damaged {
+  claim every saved: Recording {
+    if is_encoding_of(input, saved) { succeeds and result == saved }
+  }
+
+  claim if succeeds {
+    has_right_checksum(input) and are_valid(result.model.sensor, result.readings)
+  }
+
+  claim never panics
+  claim terminates
+
+  prove every saved: Recording {
+    if is_encoding_of(input, saved) {
+      input.starts_with(magic)
+        and input.size >= magic.size + checksum_size
+        and has_right_checksum(input)
+        and input[magic.size..input.size - checksum_size]
+          == contents_bytes(source_of(saved.model, saved.readings))
+    }
+  } by {
+    unfold recording_bytes(source_of(saved.model, saved.readings))
+    prove input[..input.size - checksum_size]
+      == magic.bytes + contents_bytes(source_of(saved.model, saved.readings))
+  }
+
   if not input.starts_with(magic) { fail :unknown_format }
   end = input.size - checksum_size
   if end < magic.size or input.load_le32(end) != crc.crc32(0, input[..end]) { fail :wrong_checksum }
@@ -81,60 +118,237 @@ pub fn decode(input: [u8]) -> Recording fails Damaged {
   read_recording(input[magic.size..end]) catch cursor.Error(_) { fail :malformed }
 }
 
+pub spec fn is_encoding_of(input: [u8], saved: Recording) -> Bool {
+  are_valid(saved.model.sensor, saved.readings)
+    and input == recording_bytes(source_of(saved.model, saved.readings))
+}
+
+pub spec fn has_right_checksum(input: [u8]) -> Bool {
+  end = input.size - checksum_size
+  end >= 0 and input.load_le32(end) == crc.crc32_of(0, input[..end])
+}
+
 fn read_recording(contents: [u8]) -> Recording {
+  claim every saved: Recording {
+    if are_valid(saved.model.sensor, saved.readings)
+        and contents == contents_bytes(source_of(saved.model, saved.readings)) {
+      succeeds and result == saved
+    }
+  }
+
+  claim if succeeds { are_valid(result.model.sensor, result.readings) }
+
   var input = cursor.new(contents)
   model = read_model(edit input)
-  readings = read_frames(edit input, model)
-  if not input.is_at_end() { fail Damaged.malformed }
+  prove every saved: Recording {
+    source = source_of(saved.model, saved.readings)
+    if are_valid(saved.model.sensor, saved.readings) and contents == contents_bytes(source) {
+      model == saved.model and are_frames_of(input.rest, source_of(model, saved.readings))
+    }
+  }
+
+  readings = read_frames(input.rest, model)
   Recording { model, readings }
 }
 
 fn write_model(model: Model, edit output: List<u8>) {
+  claim output == old output + model_bytes(model.sensor, model.rotations)
+  claim never panics
+
+  proof rotations_are_few(model.sensor, model.rotations.size)
   output.push(u8(model.sensor.channels))
   output.put_le32(u32.wrap(model.sensor.low))
   output.put_le32(u32.wrap(model.sensor.high))
   output.put_le16(u16(model.rotations.size))
-  for rotation in model.rotations {
+  spec start = output
+  for done, rotation in model.rotations {
+    invariant output == start + model.rotations[..done].flat_map(rotation_bytes)
+
     output.extend([rotation.first, rotation.second, u8.wrap(rotation.angle)])
   }
 }
 
+// Each reader claims that if a value's bytes come next, it returns that value and moves past them.
 fn read_model(edit input: Cursor) -> Model {
+  claim every model: Model {
+    bytes = model_bytes(model.sensor, model.rotations)
+    if bytes.is_prefix_of(old input.rest) {
+      succeeds and result == model and old input.rest == bytes + input.rest
+    }
+  }
+
+  prove every model: Model { model.rotations.size <= 65_535 } by {
+    rotations_are_few(model.sensor, model.rotations.size)
+  }
+
+  sensor = read_sensor(edit input)
+  Model.from_rotations(sensor, read_rotations(edit input)) else fail Damaged.malformed
+}
+
+fn read_sensor(edit input: Cursor) -> Sensor {
+  claim every sensor: Sensor {
+    bytes = sensor_bytes(sensor)
+    if bytes.is_prefix_of(old input.rest) {
+      succeeds and result == sensor and old input.rest == bytes + input.rest
+    }
+  }
+
   channels = input.u8()
   low = i32.wrap(input.le32())
   high = i32.wrap(input.le32())
-  sensor = Sensor(channels, low, high) catch _ { fail Damaged.malformed }
+  Sensor(channels, low, high) catch _ { fail Damaged.malformed }
+}
+
+fn read_rotations(edit input: Cursor) -> List<Rotation> {
+  claim every saved: List<Rotation> {
+    bytes = rotations_bytes(saved)
+    if saved.size <= 65_535 and bytes.is_prefix_of(old input.rest) {
+      succeeds and result == saved and old input.rest == bytes + input.rest
+    }
+  }
 
   var rotations = List<Rotation>()
   count = input.le16()
   rotations.reserve(min(count, input.remaining() / rotation_size))
-  for _ in 0..count {
-    first = input.u8()
-    second = input.u8()
-    angle = Angle.of(i8.wrap(input.u8())) else fail Damaged.malformed
-    if first >= second { fail Damaged.malformed }
-    rotations.push(Rotation { first, second, angle })
+  spec start = input.rest
+  for done in 0..Int(count) {
+    invariant every saved: List<Rotation> {
+      if saved.size == count and saved.flat_map(rotation_bytes).is_prefix_of(start) {
+        rotations == saved[..done] and start == saved[..done].flat_map(rotation_bytes) + input.rest
+      }
+    }
+
+    rotations.push(read_rotation(edit input))
   }
 
-  Model.from_rotations(sensor, rotations) else fail Damaged.malformed
+  rotations
 }
 
-fn read_frames(edit input: Cursor, model: Model) -> List<i32> {
-  sensor = model.sensor
-  frames = input.varint_size()
-  if frames == 0 { return [] }
-
-  // Every row takes a byte, so a short input can't ask for much memory.
-  if frames.ceil_div(block_frames) * sensor.channels > input.remaining() { fail Damaged.malformed }
-
-  var first_values = List.filled(sensor.channels, i32(0))
-  for edit value in first_values {
-    value = i32.of(input.zigzag_varint()) else fail Damaged.malformed
+inline fn read_rotation(edit input: Cursor) -> Rotation {
+  claim every rotation: Rotation {
+    bytes = rotation_bytes(rotation)
+    if bytes.is_prefix_of(old input.rest) {
+      succeeds and result == rotation and old input.rest == bytes + input.rest
+    }
   }
 
-  blocks = input.bytes(input.remaining())
-  narrow_decoder.decode(blocks, model, first_values, frames)
-    else wide_decoder.decode(blocks, model, first_values, frames)
+  first = input.u8()
+  second = input.u8()
+  angle = Angle.of(i8.wrap(input.u8())) else fail Damaged.malformed
+  if first >= second { fail Damaged.malformed }
+  Rotation { first, second, angle }
+}
+
+fn read_frames(bytes: [u8], model: Model) -> List<i32> {
+  claim every saved: List<i32> {
+    if are_frames_of(bytes, source_of(model, saved)) { succeeds and result == saved }
+  }
+
+  claim if succeeds { are_valid(model.sensor, result) }
+  claim never panics
+  claim terminates
+
+  prove every saved: List<i32> {
+    source = source_of(model, saved)
+    if are_frames_of(bytes, source) and source.frames() > 0 {
+      blocks_of(source).stand_for(source)
+        and bytes
+          == leb128.encoding(source.frames())
+            + first_values_bytes(source, model.sensor.channels)
+            + blocks_of(source).input
+    }
+  } by {
+    blocks_read_back(source_of(model, saved))
+  }
+
+  var input = cursor.new(bytes)
+  frames = input.varint_size()
+  prove every saved: List<i32> {
+    source = source_of(model, saved)
+    if are_frames_of(bytes, source) {
+      frames == source.frames() and input.rest == written.frames_bytes(source)
+    }
+  }
+
+  if frames == 0 {
+    return if input.is_at_end() { [] } else { fail Damaged.malformed }
+  }
+
+  // Every row takes a byte, so a short input can't ask for much memory.
+  if frames.ceil_div(block_frames) * model.sensor.channels > input.remaining() {
+    fail Damaged.malformed
+  }
+
+  first_values = read_first_values(edit input, model)
+  readings = narrow_decoder.decode(input.rest, model, first_values, frames)
+    else return wide_decoder.decode(input.rest, model, first_values, frames)
+
+  prove every saved: List<i32> {
+    if are_frames_of(bytes, source_of(model, saved)) { readings == saved }
+  } by {
+    readings_are_unique(
+      blocks_of(source_of(model, saved)),
+      source_of(model, saved),
+      source_of(model, readings),
+    )
+  }
+
+  readings
+}
+
+spec fn are_frames_of(bytes: [u8], source: Source) -> Bool {
+  opaque
+  source.is_valid() and bytes == counted_frames_bytes(source)
+}
+
+fn read_first_values(edit input: Cursor, model: Model) -> List<i32> {
+  claim every saved: List<i32> {
+    source = source_of(model, saved)
+    bytes = first_values_bytes(source, model.sensor.channels)
+    if source.is_valid() and bytes.is_prefix_of(old input.rest) {
+      succeeds
+        and numbers(result) == first_values_of(source)
+        and old input.rest == bytes + input.rest
+    }
+  }
+
+  claim if succeeds { result.size == model.sensor.channels }
+
+  var values = List.filled(model.sensor.channels, i32(0))
+  for channel in 0..values.size {
+    invariant every saved: List<i32> {
+      source = source_of(model, saved)
+      if source.is_valid()
+          and first_values_bytes(source, values.size).is_prefix_of(old input.rest) {
+        old input.rest == first_values_bytes(source, channel) + input.rest
+          and every done in 0..channel { values[done] == source.motion(done, 0) }
+      }
+    }
+
+    prove every saved: List<i32> {
+      source = source_of(model, saved)
+      first_values_bytes(source, channel + 1).is_prefix_of(first_values_bytes(source, values.size))
+        and if source.is_valid() { source.motion(channel, 0).abs() <= max_magnitude }
+    } by {
+      first_values_are_a_prefix(source_of(model, saved), channel + 1, values.size)
+      sources.motion_is_bounded(source_of(model, saved), channel, 0)
+    }
+
+    values[channel] = read_first_value(edit input)
+  }
+
+  values
+}
+
+inline fn read_first_value(edit input: Cursor) -> i32 {
+  claim every value: i32 {
+    bytes = leb128.encoding(code_of(value))
+    if bytes.is_prefix_of(old input.rest) {
+      succeeds and result == value and old input.rest == bytes + input.rest
+    }
+  }
+
+  i32.of(input.zigzag_varint()) else fail Damaged.malformed
 }
 
 pub fn write_first_value(value: i32, edit output: List<u8>) {

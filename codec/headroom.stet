@@ -37,3 +37,35 @@ pub fn max_rotations(sensor: Sensor, enough: Size? = none) -> Size {
     count += 1
   }
 }
+
+// The limit at least doubles in every 128 rotations, so their count fits the format's two bytes.
+pub proof fn rotations_are_few(sensor: Sensor, rotations: Int) {
+  require has_room(sensor, rotations)
+
+  claim rotations <= 65_535
+
+  limit_doubles(sensor, 35)
+}
+
+proof fn limit_doubles(sensor: Sensor, times: Int) {
+  require 0 <= times <= 35
+
+  claim energy_limit(sensor, 1 + 128 * times) >= 4096 << times
+  decreases times
+
+  if times == 0 { return }
+  limit_doubles(sensor, times - 1)
+  limit_grows(sensor, 1 + 128 * (times - 1), 128)
+}
+
+proof fn limit_grows(sensor: Sensor, done: Int, more: Int) {
+  require done >= 0, more >= 0
+
+  spec start = energy_limit(sensor, done)
+
+  claim energy_limit(sensor, done + more) >= start + more * (start / 128 + 1)
+
+  decreases more
+
+  if more > 0 { limit_grows(sensor, done, more - 1) }
+}

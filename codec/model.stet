@@ -10,7 +10,9 @@ import ./sensor { Sensor, is_centered }
 
 pub data Rotation { first: u8, second: u8, angle: Angle } where first < second
 
-pub spec fn Rotation.turns(self, channel: Int) -> Bool { channel == @first or channel == @second }
+internal spec fn Rotation.turns(self, channel: Int) -> Bool {
+  channel == @first or channel == @second
+}
 
 pub type Model { pub readonly sensor: Sensor, pub readonly rotations: List<Rotation> }
   where rotations.all(rotation => rotation.second < sensor.channels)

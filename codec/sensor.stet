@@ -80,13 +80,13 @@ pub fn Sensor.validate(self, readings: [i32]) fails InvalidReadings {
 
 pub fn Sensor.empty_block(self) -> List<Row> { List.filled(@channels, [i32(0); block_frames]) }
 
-pub spec fn Sensor.reading_in(self, readings: [i32], channel: Int, frame: Int) -> Int {
+internal spec fn Sensor.reading_in(self, readings: [i32], channel: Int, frame: Int) -> Int {
   opaque
   readings.get(frame * @channels + channel) else @center()
 }
 
 // The readings of `count` frames, starting with `first`.
-pub inline fn Sensor.some_frames(self, readings: [i32], first: Size, count: Size) -> [i32] {
+internal inline fn Sensor.some_frames(self, readings: [i32], first: Size, count: Size) -> [i32] {
   from readings
   proved require first + count <= readings.size / @channels
 
@@ -154,7 +154,7 @@ pub fn Sensor.store_block(self, block: [Row], edit readings: [i32]) {
 }
 
 // Whether the readings have the first few frames of a block.
-pub spec fn Sensor.has_stored(self, block: [Row], readings: [i32], frames: Int) -> Bool {
+internal spec fn Sensor.has_stored(self, block: [Row], readings: [i32], frames: Int) -> Bool {
   block.size == @channels
     and frames <= block_frames
     and frames * @channels <= readings.size

@@ -42,6 +42,15 @@ pub spec fn rows_bytes(source: Source, block: Int, channels: Int) -> [u8] {
   rows_bytes(source, block, channels - 1) + row_bytes(source.window(channels - 1, block))
 }
 
+pub proof fn first_values_are_a_prefix(source: Source, count: Int, more: Int) {
+  require 0 <= count <= more
+
+  claim first_values_bytes(source, count).is_prefix_of(first_values_bytes(source, more))
+  decreases more
+
+  if count < more { first_values_are_a_prefix(source, count, more - 1) }
+}
+
 pub proof fn blocks_join(source: Source, start: Int, middle: Int, end: Int) {
   require start <= middle <= end
 
