@@ -44,6 +44,7 @@ pub fn train(sensor: Sensor, readings: [i32]) -> Model fails InvalidReadings {
   }
 
   claim never panics
+  claim terminates
 
   model = training.train(sensor, readings)
   spec source = source_of(model, readings)
@@ -63,6 +64,7 @@ pub fn encode(model: Model, readings: [i32]) -> List<u8> fails InvalidReadings {
   // In 16 bits or 32, the bytes are those that unlimited integers give.
   claim if succeeds { result == recording_bytes(source_of(model, readings)) }
   claim never panics
+  claim terminates
 
   format.encode(model, readings)
 }

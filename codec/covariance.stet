@@ -16,6 +16,7 @@ pub spec fn Covariance.channels(self) -> Int { @products.size }
 pub simd fn Covariance.measure(readings: [i32], channels: ChannelCount, lag: Size) -> Covariance {
   claim result.channels() == channels
   claim never panics
+  claim terminates
 
   groups = channels.ceil_div(group_size)
   var squares = List.filled(groups * groups, [[0.0; group_size]; group_size])
@@ -93,6 +94,7 @@ pub fn Covariance.coupling(self, first: u8, second: u8) -> F64 {
   proved require first < @channels() and second < @channels()
 
   claim never panics
+  claim terminates
 
   variances = @products[first][first] * @products[second][second]
   if variances > 0.0 { @products[first][second].powi(2) / variances } else { 0.0 }
@@ -103,6 +105,7 @@ pub fn Covariance.separating_angle(self, first: u8, second: u8) -> Angle {
   proved require first < @channels() and second < @channels()
 
   claim never panics
+  claim terminates
 
   shared = @products[first][second]
   if shared == 0.0 { return 0 }
@@ -120,6 +123,7 @@ pub fn Covariance.rotate(edit self, rotation: Rotation) {
 
   claim @channels() == (old self).channels()
   claim never panics
+  claim terminates
 
   Rotation { first, second, angle } = rotation
   radians = 2.0 * (F64(angle) / 256.0).atan()

@@ -67,6 +67,7 @@ pub fn encode(model: Model, readings: [i32]) -> List<u8> fails InvalidReadings {
   claim succeeds == are_valid(model.sensor, readings)
   claim if succeeds { result == recording_bytes(source_of(model, readings)) }
   claim never panics
+  claim terminates
 
   sensor = model.sensor
   sensor.validate(readings)
@@ -154,6 +155,7 @@ fn read_recording(contents: [u8]) -> Recording {
 fn write_model(model: Model, edit output: List<u8>) {
   claim output == old output + model_bytes(model.sensor, model.rotations)
   claim never panics
+  claim terminates
 
   proof rotations_are_few(model.sensor, model.rotations.size)
   output.push(u8(model.sensor.channels))
@@ -354,6 +356,7 @@ inline fn read_first_value(edit input: Cursor) -> i32 {
 pub fn write_first_value(value: i32, edit output: List<u8>) {
   claim output == old output + leb128.encoding(code_of(value))
   claim never panics
+  claim terminates
 
   leb128.put_zigzag(edit output, value)
 }
@@ -361,6 +364,7 @@ pub fn write_first_value(value: i32, edit output: List<u8>) {
 pub fn first_value_size(value: i32) -> Size {
   claim result == first_value_cost(value) and result <= leb128.max_size
   claim never panics
+  claim terminates
 
   var bytes = List<u8>()
   write_first_value(value, edit bytes)
@@ -375,6 +379,7 @@ pub fn row_size(before: Row, row: Row, count: FrameCount) -> Size {
 
   claim result == row_cost(window) and result <= max_row_cost
   claim never panics
+  claim terminates
 
   proof row_can_be_coded(window)
   var residuals = [i32(0); block_frames]
@@ -389,6 +394,7 @@ pub fn write_row(before: Row, row: Row, count: FrameCount, edit output: List<u8>
 
   claim output == old output + row_bytes(window)
   claim never panics
+  claim terminates
 
   proof row_can_be_coded(window)
   var residuals = [i32(0); block_frames]

@@ -52,6 +52,7 @@ pub simd fn plan(residuals: Row, count: FrameCount) -> Plan {
 
   claim result.coding == best_coding(row) and result.size == codes_size(row, result.coding)
   claim never panics
+  claim terminates
 
   var total = 0
   for frame, residual in residuals {
@@ -114,6 +115,7 @@ pub simd fn write(residuals: Row, count: FrameCount, coding: Coding, edit output
 
   claim output == old output + codes_bytes(row, coding)
   claim never panics
+  claim terminates
 
   :rice(low_bits) = coding else return
   var codes = [u32(0); block_frames]
@@ -146,6 +148,7 @@ inline fn write_quotients(
 
   claim output == old output + bytes
   claim never panics
+  claim terminates
 
   var word = u64(0), used = 0
   spec var written = 0

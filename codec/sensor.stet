@@ -99,6 +99,7 @@ internal inline fn Sensor.some_frames(self, readings: [i32], first: Size, count:
   }
 
   claim never panics
+  claim terminates
 
   readings[first * @channels..][..count * @channels]
 }
@@ -126,6 +127,7 @@ pub fn Sensor.load_block(self, readings: [i32], edit block: [Row]) {
   }
 
   claim never panics
+  claim terminates
 
   center = @center()
   frames = readings.size / @channels

@@ -32,6 +32,7 @@ pub fn Tracks.new(sensor: Sensor, readings: [i32]) -> Tracks {
 
   claim result.source() == Source { sensor, rotations: [], readings } and result.has_room()
   claim never panics
+  claim terminates
 
   if readings.size >= min_narrow_frames * sensor.channels and fit_16_bits(sensor, [], more: 1) {
     proof less_room_fits(sensor, [])
@@ -48,6 +49,7 @@ pub fn Tracks.make_room(edit self, sensor: Sensor, readings: [i32], rotations: [
 
   claim @source() == (old self).source() and @has_room()
   claim never panics
+  claim terminates
 
   if self is :wide(_) or fit_16_bits(sensor, rotations, more: 1) { return }
   var tracks = wide.Tracks(sensor, readings)
@@ -65,6 +67,7 @@ pub fn Tracks.sizes(self) -> List<Size> {
   claim result.size == @source().sensor.channels
   claim every channel in 0..result.size { result[channel] == channel_cost(@source(), channel) }
   claim never panics
+  claim terminates
 
   match self {
     :narrow(tracks) => tracks.sizes()
@@ -84,6 +87,7 @@ pub fn Tracks.sizes_after(self, rotation: Rotation) -> (Size, Size) {
 
   claim are_costs_after(@source(), rotation, result)
   claim never panics
+  claim terminates
 
   proof if self is :narrow(_) {
     one_more_fits(@source().sensor, @source().rotations, rotation)
@@ -100,6 +104,7 @@ pub fn Tracks.rotate(edit self, rotation: Rotation) {
 
   claim @source() == (old self).source().then(rotation)
   claim never panics
+  claim terminates
 
   proof if self is :narrow(_) {
     one_more_fits(@source().sensor, @source().rotations, rotation)

@@ -70,12 +70,15 @@ pub fn train(sensor: Sensor, readings: [i32]) -> Model fails InvalidReadings {
   }
 
   claim never panics
+  claim terminates
 
   sensor.validate(readings)
   var search = Search(sensor, readings)
   room = max_rotations(sensor)
   loop {
     invariant search.sensor == sensor and search.readings == readings
+    invariant search.rotations.size <= room
+    decreases room - search.rotations.size
 
     kept = search.rotations.size
     for guide in 0..lags.size { search.sweep(guide, room) }
@@ -88,8 +91,9 @@ pub fn train(sensor: Sensor, readings: [i32]) -> Model fails InvalidReadings {
 fn Search.new(sensor: Sensor, readings: [i32]) -> Search {
   proved require are_valid(sensor, readings)
 
-  claim result.sensor == sensor and result.readings == readings
+  claim result.sensor == sensor and result.readings == readings and result.rotations == []
   claim never panics
+  claim terminates
 
   tracks = Tracks(sensor, readings)
   covariances = parallel.map(lags, lag => Covariance.measure(readings, sensor.channels, lag))
@@ -100,14 +104,18 @@ fn Search.new(sensor: Sensor, readings: [i32]) -> Search {
 fn Search.sweep(edit self, guide: Size, room: Size) {
   proved require guide < lags.size and has_room(@sensor, room)
 
+  claim old @rotations.size <= @rotations.size <= max(room, old @rotations.size)
   claim @sensor == old @sensor and @readings == old @readings
   claim never panics
+  claim terminates
 
   var pairs = all_pairs(@sensor.channels), batch = min_batch
   sort_weakest_first(edit pairs, @covariances[guide])
   while @rotations.size < room {
     invariant @sensor == old @sensor and @readings == old @readings
     invariant are_pairs_of(pairs, @sensor.channels) and min_batch <= batch <= max_batch
+    invariant old @rotations.size <= @rotations.size <= max(room, old @rotations.size)
+    decreases (room - @rotations.size, pairs.size)
 
     rotation = suggestion(pairs.last() else return, @covariances[guide])
     if @needs_trial(rotation) {
@@ -127,6 +135,7 @@ fn Search.sweep(edit self, guide: Size, room: Size) {
 fn all_pairs(channels: ChannelCount) -> List<Pair> {
   claim are_pairs_of(result, channels)
   claim never panics
+  claim terminates
 
   var pairs = List<Pair>()
   for first in 0..channels {
@@ -141,6 +150,7 @@ fn sort_weakest_first(edit pairs: [Pair], covariance: Covariance) {
 
   claim are_pairs_of(pairs, covariance.channels())
   claim never panics
+  claim terminates
 
   for edit pair in pairs { pair.coupling = covariance.coupling(pair.first, pair.second) }
   pairs.sort_by(pair => pair.coupling)
@@ -151,6 +161,7 @@ fn suggestion(pair: Pair, covariance: Covariance) -> Rotation {
 
   claim result.second == pair.second
   claim never panics
+  claim terminates
 
   Pair { first, second, .. } = pair
   Rotation { first, second, angle: covariance.separating_angle(first, second) }
@@ -167,6 +178,7 @@ fn Search.try_strongest(edit self, pairs: [Pair], guide: Size, count: Size) {
 
   claim @sensor == old @sensor and @readings == old @readings and @rotations == old @rotations
   claim never panics
+  claim terminates
 
   var batch = List<Rotation>()
   for pair in reverse pairs {
@@ -188,8 +200,10 @@ fn Search.try_strongest(edit self, pairs: [Pair], guide: Size, count: Size) {
 fn Search.keep_if_it_pays(edit self, rotation: Rotation) -> Bool {
   proved require rotation.second < @sensor.channels and has_room(@sensor, @rotations.size + 1)
 
+  claim @rotations == if result { old @rotations + [rotation] } else { old @rotations }
   claim @sensor == old @sensor and @readings == old @readings
   claim never panics
+  claim terminates
 
   if rotation.angle == 0 { return false }
   Rotation { first, second, .. } = rotation

@@ -42,6 +42,7 @@ pub fn encode(
 
   claim output == old output + frames_bytes(source)
   claim never panics
+  claim terminates
 
   strips = (readings.size / model.sensor.channels).ceil_div(strip_frames)
   part_strips = part_size.ceil_div(strip_frames * model.sensor.channels)
@@ -83,6 +84,7 @@ fn likely_size(first_batch: [List<u8>], later_batches: Size) -> Int {
   require first_batch.size <= batch_parts
 
   claim never panics
+  claim terminates
 
   bytes = first_batch.sum(piece => piece.size)
   Int(later_batches).saturating_mul(bytes + bytes / 8).saturating_add(bytes + checksum_size)
@@ -100,6 +102,7 @@ fn encode_part(model: Model, readings: [i32], start: Size, end: Size) -> List<u8
 
   claim result == strips_bytes(source, start, end)
   claim never panics
+  claim terminates
 
   channels = model.sensor.channels
   var writer = Writer(channels), output = List<u8>()
@@ -155,6 +158,7 @@ fn Writer.load(edit self, model: Model, readings: [i32], strip: Size, frames: St
   claim @channels == old @channels and @holds(place, 0)
   claim if (old self).holds(Place { source, strip: strip - 1 }, 0) { @holds(place, -history) }
   claim never panics
+  claim terminates
 
   first = strip * strip_frames
   proof rotations.radius_fits(model.sensor, model.rotations)
@@ -196,6 +200,7 @@ fn Writer.start_recording(edit self, source: ProofOnly<Source>, edit output: Lis
   claim output == old output + first_values_bytes(source, @channels)
   claim @channels == old @channels and @holds(place, -history)
   claim never panics
+  claim terminates
 
   for channel in 0..@channels {
     invariant output == old output + first_values_bytes(source, channel)
@@ -232,6 +237,7 @@ simd fn Writer.plan(edit self, frames: StripFrames, place: ProofOnly<Place>) {
 
   claim @channels == old @channels and @has_planned(place, @channels)
   claim never panics
+  claim terminates
 
   var codes: Codes = [[0; lanes]; block_frames]
   for index in 0..@groups.size {
@@ -312,6 +318,7 @@ simd fn Writer.write(self, frames: StripFrames, place: ProofOnly<Place>, edit ou
 
   claim output == old output + place.rows_bytes(blocks_for(frames))
   claim never panics
+  claim terminates
 
   var at: Size = output.size
   for block in 0..frames.ceil_div(block_frames) {
@@ -397,6 +404,7 @@ simd fn load_strips(sensor: Sensor, readings: [i32], edit strips: [Strip]) {
 
   claim are_loaded(strips, sensor, readings, sensor.channels, 0, readings.size / sensor.channels)
   claim never panics
+  claim terminates
 
   (channels, center) = (sensor.channels, sensor.center())
   frames = readings.size / channels
@@ -494,6 +502,7 @@ simd fn fill_window(strips: [Strip], edit window: [Vector; window_size]) {
 
   claim is_filled(window, strips, block_frames) and has_history(window, old window)
   claim never panics
+  claim terminates
 
   for frame in 0..history { window[frame] = window[block_frames + frame] }
   spec start = window

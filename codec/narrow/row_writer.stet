@@ -44,6 +44,7 @@ pub inline fn write_codes(
 
   claim codes_bytes(row, :rice(low_bits)).is_prefix_of(output)
   claim never panics
+  claim terminates
 
   for index in 0..usual_low_bits {
     invariant planes_bytes(row, low_bits, min(index, low_bits)).is_prefix_of(output)

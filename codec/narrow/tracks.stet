@@ -42,6 +42,7 @@ pub fn Tracks.new(sensor: Sensor, readings: [i32]) -> Tracks {
 
   claim result.source == source
   claim never panics
+  claim terminates
 
   frames = readings.size / sensor.channels
   blocks = frames.ceil_div(lanes * block_frames)
@@ -67,6 +68,7 @@ fn counts_in(block: Size, blocks: Size, frames: Size) -> Vector {
 
   claim every lane in 0..lanes { result[lane] == frames_in(lane * blocks + block, frames) }
   claim never panics
+  claim terminates
 
   vector_of(lane => i16((frames - (lane * blocks + block) * block_frames).clamp(0, block_frames)))
 }
@@ -91,6 +93,7 @@ fn load_tracks(
   }
 
   claim never panics
+  claim terminates
 
   (frames, center) = (readings.size / sensor.channels, sensor.center())
   for at in 0..history + blocks * block_frames {
@@ -123,6 +126,7 @@ pub fn Tracks.sizes(self) -> List<Size> {
   claim result.size == @source.sensor.channels
   claim every channel in 0..result.size { result[channel] == channel_cost(@source, channel) }
   claim never panics
+  claim terminates
 
   parallel.filled_by(@channels.size, channel => @size_of(channel))
 }
@@ -132,6 +136,7 @@ simd fn Tracks.size_of(self, channel: Size) -> Size {
 
   claim result == channel_cost(@source, channel)
   claim never panics
+  claim terminates
 
   spec track = Track { source: @source, channel, blocks: @counts.size }
   vectors = @channels[channel]
@@ -155,6 +160,7 @@ pub simd fn Tracks.sizes_after(self, rotation: Rotation) -> (Size, Size) {
 
   claim are_costs_after(@source, rotation, result)
   claim never panics
+  claim terminates
 
   spec first_track = Track {
     source: @source.then(rotation),
@@ -218,6 +224,7 @@ pub simd fn Tracks.rotate(edit self, rotation: Rotation) {
 
   claim @source == (old @source).then(rotation)
   claim never panics
+  claim terminates
 
   turn = turn_of(rotation.angle)
   @channels.edit_two(
@@ -246,6 +253,7 @@ simd fn rows_size(window: [Vector], counts: Vector, edit codes: Codes) -> Size {
 
   claim result == lanes_cost(window, counts, lanes)
   claim never panics
+  claim terminates
 
   plans = plan(window, counts, edit codes)
   sizes = vector_of(lane => if (counts[lane] > 0) & (plans.fits[lane] != 0) {

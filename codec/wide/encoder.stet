@@ -16,6 +16,7 @@ pub fn encode(model: Model, readings: [i32], edit output: List<u8>) {
 
   claim output == old output + frames_bytes(source)
   claim never panics
+  claim terminates
 
   sensor = model.sensor
   var block = sensor.empty_block(), before = sensor.empty_block()
@@ -61,6 +62,7 @@ fn load_motions(model: Model, readings: [i32], index: Size, count: FrameCount, e
 
   claim holds_block(block, source, index)
   claim never panics
+  claim terminates
 
   first = index * block_frames
   model.sensor.load_block(model.sensor.some_frames(readings, first, count), edit block)
@@ -88,6 +90,7 @@ fn start_recording(
   claim output == old output + first_values_bytes(source, block.size)
     and holds_block(before, source, -1)
   claim never panics
+  claim terminates
 
   for channel, row in block {
     invariant output == old output + first_values_bytes(source, channel)

@@ -41,6 +41,7 @@ pub fn Tracks.new(sensor: Sensor, readings: [i32]) -> Tracks {
 
   claim result.source == source
   claim never panics
+  claim terminates
 
   frames = readings.size / sensor.channels
   var channels = List.filled(sensor.channels, List<Row>()), block = sensor.empty_block()
@@ -78,6 +79,7 @@ pub fn Tracks.sizes(self) -> List<Size> {
   claim result.size == @source.sensor.channels
   claim every channel in 0..result.size { result[channel] == channel_cost(@source, channel) }
   claim never panics
+  claim terminates
 
   parallel.filled_by(@channels.size, channel => @size_of(channel))
 }
@@ -87,6 +89,7 @@ fn Tracks.size_of(self, channel: Size) -> Size {
 
   claim result == channel_cost(@source, channel)
   claim never panics
+  claim terminates
 
   track_size(@channels[channel], @frames, @source, proof_only(channel))
 }
@@ -96,6 +99,7 @@ pub fn Tracks.sizes_after(self, rotation: Rotation) -> (Size, Size) {
 
   claim are_costs_after(@source, rotation, result)
   claim never panics
+  claim terminates
 
   var first = copy @channels[rotation.first], second = copy @channels[rotation.second]
   rotate_channels(edit first, edit second, rotation, @source)
@@ -111,6 +115,7 @@ pub fn Tracks.rotate(edit self, rotation: Rotation) {
 
   claim @source == (old @source).then(rotation)
   claim never panics
+  claim terminates
 
   source = @source
   @channels.edit_two(rotation.first, rotation.second, (first, second) => {
@@ -138,6 +143,7 @@ fn track_size(
 
   claim result == channel_cost(source, channel)
   claim never panics
+  claim terminates
 
   prove every block in 0..rows.size {
     window_in(rows, frames, block) == source.window(channel, block)
@@ -167,6 +173,7 @@ fn rotate_channels(
 
   claim holds(first, after, rotation.first) and holds(second, after, rotation.second)
   claim never panics
+  claim terminates
 
   for block in 0..first.size {
     invariant starts(first[..block], after, rotation.first)
@@ -204,6 +211,7 @@ pub fn channel_size(rows: [Row], frames: Size) -> Size {
     }
 
   claim never panics
+  claim terminates
 
   if frames == 0 { return 0 }
   var size = format.first_value_size(rows[0][0]), before = [rows[0][0]; block_frames]
