@@ -1,6 +1,7 @@
 import random { Rng }
 
 import ./codec/headroom
+import ./codec/narrow/rotations as narrow { fit_16_bits }
 import ./demo/glove { Hand }
 import ./tests/plain_decoder
 import ./tests/recordings { random_model }
@@ -86,6 +87,26 @@ test "every joint can jump between the limits at once" {
   model = train(sensor, readings)
   expect model.rotations.size >= sensor.channels - 1  // They're all gathered into one channel.
   expect_round_trip(model, readings)
+}
+
+test "joints at the limits of the widest range that fits in 16 bits return, and so do the next" {
+  // These gather all that 16 joints share into the first, which comes within 2% of its limit.
+  var rotations = List<Rotation>()
+  for level in 0..4 {
+    for first in 0..16 by 2 << level {
+      rotations.push(Rotation { first: u8(first), second: u8(first + (1 << level)), angle: 106 })
+    }
+  }
+
+  limit = i32(each(4032, 4033))
+  period = each(1, 20, 63, 64)
+  model = Model.from_rotations(Sensor(16, -limit, limit), rotations) else panic("there is room")
+  expect fit_16_bits(model.sensor, rotations) == (limit == 4032)
+  expect_round_trip(model, List.filled_by(16 * 300, at => if at / 16 / period % 2 == 0 {
+    limit
+  } else {
+    -limit
+  }))
 }
 
 test "a hand's grasps return, with a model that was saved as an empty recording" {

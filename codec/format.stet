@@ -298,6 +298,15 @@ fn read_frames(bytes: [u8], model: Model) -> List<i32> {
   readings
 }
 
+// Even for a forgery, it makes no difference that the 16-bit decoder is tried first.
+pub proof fn decoders_agree(input: [u8], model: Model, first_values: [i32], frames: Size) {
+  require first_values.size == model.sensor.channels, frames <= 1 << 55
+
+  claim if narrow_decoder.decode(input, model, first_values, frames) is some(readings) {
+    wide_decoder.decode(input, model, first_values, frames) == readings
+  }
+}
+
 spec fn are_frames_of(bytes: [u8], source: Source) -> Bool {
   opaque
   source.is_valid() and bytes == counted_frames_bytes(source)

@@ -40,6 +40,11 @@ InvalidReadings is Shown {
 }
 
 pub fn Sensor.new(channels: Int, low: i32, high: i32) -> Sensor fails InvalidSensor {
+  claim succeeds == (1 <= channels <= 255 and 0 <= high - low < 1 << 20)
+  claim if succeeds {
+    result.channels == channels and result.low == low and result.high == high
+  }
+
   count = ChannelCount.of(channels) else fail :channel_count
   if low > high { fail :empty_range }
   if Int(high) - low >= max_values { fail :range_too_wide }
