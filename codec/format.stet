@@ -18,7 +18,10 @@ import crc
 import cursor { Cursor }
 import leb128
 
-import ./exact/blocks as written { first_values_bytes, first_values_are_a_prefix }
+import ./exact/blocks as written { first_values_are_a_prefix, first_values_bytes }
+import ./exact/codes { code_of }
+import ./exact/costs { first_value_cost }
+import ./exact/encoding { max_row_cost, row_bytes, row_can_be_coded, row_cost }
 import ./exact/recordings {
   contents_bytes, counted_frames_bytes, model_bytes, recording_bytes, rotation_bytes,
   rotations_bytes, sensor_bytes,
@@ -26,9 +29,6 @@ import ./exact/recordings {
 import ./exact/round_trip { blocks_of, blocks_read_back, first_values_of, readings_are_unique }
 import ./exact/sources { Source, source_of }
 import ./headroom { rotations_are_few }
-import ./exact/codes { code_of }
-import ./exact/costs { first_value_cost }
-import ./exact/encoding { max_row_cost, row_bytes, row_can_be_coded, row_cost }
 import ./lifting { Angle }
 import ./model { Model, Rotation }
 import ./narrow/decoder as narrow_decoder
