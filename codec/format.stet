@@ -98,20 +98,6 @@ pub fn decode(input: [u8]) -> Recording fails Damaged {
   claim never panics
   claim terminates
 
-  prove every saved: Recording {
-    if is_encoding_of(input, saved) {
-      input.starts_with(magic)
-        and input.size >= magic.size + checksum_size
-        and has_right_checksum(input)
-        and input[magic.size..input.size - checksum_size]
-          == contents_bytes(source_of(saved.model, saved.readings))
-    }
-  } by {
-    unfold recording_bytes(source_of(saved.model, saved.readings))
-    prove input[..input.size - checksum_size]
-      == magic.bytes + contents_bytes(source_of(saved.model, saved.readings))
-  }
-
   if not input.starts_with(magic) { fail :unknown_format }
   end = input.size - checksum_size
   if end < magic.size or input.load_le32(end) != crc.crc32(0, input[..end]) { fail :wrong_checksum }
@@ -141,12 +127,6 @@ fn read_recording(contents: [u8]) -> Recording {
 
   var input = cursor.new(contents)
   model = read_model(edit input)
-  prove every saved: Recording {
-    source = source_of(saved.model, saved.readings)
-    if are_valid(saved.model.sensor, saved.readings) and contents == contents_bytes(source) {
-      model == saved.model and are_frames_of(input.rest, source_of(model, saved.readings))
-    }
-  }
 
   readings = read_frames(input.rest, model)
   Recording { model, readings }
@@ -377,7 +357,6 @@ pub fn first_value_size(value: i32) -> Size {
 
   var bytes = List<u8>()
   write_first_value(value, edit bytes)
-  proof unfold leb128.encoding(code_of(value)) 6
   bytes.size
 }
 

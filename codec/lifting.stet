@@ -57,10 +57,7 @@ pub simd fn unrotate_rows(edit first: Row, edit second: Row, angle: Angle) {
     (old first[i], old second[i]) == rotate(first[i], second[i], angle)
   }
 
-  for i in 0..block_frames {
-    proof unrotation_is_reversible(first[i], second[i], angle)
-    (first[i], second[i]) = unrotate(first[i], second[i], angle)
-  }
+  for i in 0..block_frames { (first[i], second[i]) = unrotate(first[i], second[i], angle) }
 }
 
 // The same three steps on unlimited integers.
@@ -80,11 +77,6 @@ pub spec fn is_rotated(a: Int, b: Int, angle: Angle, x: Int, y: Int) -> Bool {
 pub proof fn rotation_is_reversible(first: i32, second: i32, angle: Angle) {
   spec rotated = rotate(first, second, angle)
   claim unrotate(rotated.0, rotated.1, angle) == (first, second)
-}
-
-proof fn unrotation_is_reversible(first: i32, second: i32, angle: Angle) {
-  spec unrotated = unrotate(first, second, angle)
-  claim rotate(unrotated.0, unrotated.1, angle) == (first, second)
 }
 
 pub proof fn rotation_is_exact(first: i32, second: i32, angle: Angle) {

@@ -4,7 +4,7 @@ part model_bounds
 
 import ./energy { rotation_adds_little }
 import ./headroom { energy_limit, has_room, max_rotations }
-import ./lifting { Angle, exact_rotation, product_is_within }
+import ./lifting { Angle, exact_rotation }
 import ./rows { Row, block_frames, frame_of, is_bounded }
 import ./sensor { Sensor, is_centered }
 
@@ -46,12 +46,6 @@ pub simd fn separate(model: Model, edit block: [Row]) {
   }
 
   for done, rotation in model.rotations {
-    invariant every frame in 0..block_frames {
-      if is_centered(model.sensor, frame_of(old block, frame)) {
-        frame_of(block, frame) == separated(frame_of(old block, frame), model.rotations[..done])
-      }
-    }
-
     spec before = block
     block.edit_two(rotation.first, rotation.second, (first, second) => {
       lifting.rotate_rows(edit first, edit second, rotation.angle)

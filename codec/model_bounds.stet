@@ -88,10 +88,7 @@ proof fn starting_energy(joints: [Int], radius: Int) {
   claim energy_of(joints) <= joints.size * (radius * radius)
   decreases joints.size
 
-  if joints.last() is some(last) {
-    starting_energy(joints[..joints.size - 1], radius)
-    product_is_within(last, radius, last, radius)
-  }
+  if joints.last() is some(last) { starting_energy(joints[..joints.size - 1], radius) }
 }
 
 proof fn turning_adds_little(values: [Int], rotation: Rotation) {

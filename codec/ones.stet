@@ -1,6 +1,6 @@
 // Lists where the 1 bits of a row's quotients are, a byte at a time.
 
-import ./exact/bits { bit_at, has_bit, one_if, one_is_found, ones_before, place_of_one }
+import ./exact/bits { has_bit, one_is_found, ones_before, place_of_one }
 
 // Whether the list has the places of the first few 1 bits, after one that stands for place -1.
 pub spec fn lists_ones(list: [u8], bytes: [u8], count: Int) -> Bool {
@@ -26,9 +26,6 @@ pub inline fn add_ones(bytes: [u8], at: Size, found: Size, edit list: [u8]) {
   } by {
     table_is_right(byte, number)
     offset_adds_to_each_byte(ones_in_byte[byte], at, number)
-    prove list[1 + found + number] == byte_in(ones_in_byte[byte] +% u64(at) * eights, number) by {
-      cases number
-    }
 
     spec bit = byte_in(ones_in_byte[byte], number)
     byte_adds_its_ones(bytes, at, bit)
@@ -87,12 +84,4 @@ pub proof fn byte_adds_its_ones(bytes: [u8], at: Int, bit: Int) {
 
   if bit == 0 { return }
   byte_adds_its_ones(bytes, at, bit - 1)
-  prove bit_at(bytes, 8 * at + bit - 1) == has_bit(bytes[at], bit - 1)
-  one_more_bit(bytes[at], bit - 1)
-}
-
-proof fn one_more_bit(byte: u8, bit: Int) {
-  require 0 <= bit < 8
-
-  claim ones_below(byte, bit + 1) == ones_below(byte, bit) + one_if(has_bit(byte, bit))
 }

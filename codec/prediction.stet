@@ -5,8 +5,7 @@
 // holds little but noise. One that averages the steps between values suits a moving one.
 
 import ./exact/windows {
-  Predicted, Window, are_within, average, average_is_limited, first_sum, total_is_limited,
-  total_of_last,
+  Predicted, Window, are_within, average_is_limited, first_sum, total_is_limited,
 }
 import ./rows { FrameCount, Row, block_frames, history, is_bounded, max_magnitude, numbers }
 
@@ -78,16 +77,9 @@ pub simd fn predict(before: Row, row: Row, count: FrameCount, edit residuals: Ro
           and misses[done] == window.residual(Predictor.all[done], frame)
       }
 
-      invariant every left in lane..predictor_count {
-        has_reached(window, left, frame, sums[left], errors[left])
-      }
-
       proof step_fits(window, Predictor.all[lane], frame)
       target = if lanes.follows_steps[lane] { value -% previous } else { value }
-      prove target == window.target(Predictor.all[lane], frame)
-      prove sums[lane] >> lanes.shifts[lane] == average(sums[lane], Predictor.all[lane])
       misses[lane] = target -% (sums[lane] >> lanes.shifts[lane])
-      prove misses[lane] == window.residual(Predictor.all[lane], frame)
       sums[lane] +%= misses[lane]
       errors[lane] +%= misses[lane].abs()
     }
@@ -162,15 +154,10 @@ inline fn starting_sum(before: Row, predictor: Predictor) -> i32 {
   window = 1 << Int(predictor.shift)
   var sum = i32(window / 2)
   if predictor.follows_steps {
-    prove window <= 8
     return sum +% before[block_frames - 1] -% before[block_frames - 1 - window]
   }
 
   for added in 0..window {
-    invariant if are_within(values, max_magnitude) {
-      sum == window / 2 + total_of_last(values, added)
-    }
-
     proof if are_within(values, max_magnitude) {
       total_is_limited(values, max_magnitude, added + 1)
     }
@@ -205,7 +192,6 @@ pub proof fn step_fits(window: Window, predictor: Predictor, frame: Int) {
   claim -(1 << 29) <= window.sum(predictor, frame + 1) <= 1 << 29
 
   average_is_limited(window, max_magnitude, predictor, frame)
-  average_is_limited(window, max_magnitude, predictor, frame + 1)
 }
 
 proof fn restoring_fits(row: Predicted, frame: Int) {
@@ -220,6 +206,5 @@ proof fn restoring_fits(row: Predicted, frame: Int) {
   decreases frame
 
   if frame > 0 { restoring_fits(row, frame - 1) }
-  prove window.value(frame) == row.value(frame) and window.value(frame - 1) == row.value(frame - 1)
   step_fits(window, row.predictor, frame)
 }

@@ -12,7 +12,7 @@ import masks
 
 import ./exact/bits {
   bit_at, has_bit, loaded_bytes_are_bits, one_if, ones_add_up, ones_are_in_order, ones_before,
-  place_of_one, setting_a_bit, stored_bits_are_bytes,
+  place_of_one, stored_bits_are_bytes,
 }
 import ./exact/codes as exact {
   all_zero_bits, best_coding, best_low_bits, code_of, codes_size, fewest_low_bits, residual_limit,
@@ -24,7 +24,7 @@ import ./exact/layout {
 }
 import ./exact/reading { Coded, has_quotients, quotient_in, quotients_size }
 import ./exact/windows { are_within, item }
-import ./ones as listing { add_ones, lists_ones }
+import ./ones as listing { add_ones }
 import ./rows { FrameCount, Row, block_frames, numbers }
 
 pub const max_low_bits = 30
@@ -79,7 +79,6 @@ pub simd fn plan(residuals: Row, count: FrameCount) -> Plan {
     invariant fewest <= low_bits <= max_low_bits and size == rice_size(row, low_bits)
     invariant best_low_bits(row, low_bits) == best_low_bits(row, fewest)
 
-    proof exact.quotients_are_short(row, low_bits + 1)
     next_size = coded_size(residuals, count, low_bits + 1)
     if next_size > size { break }
     low_bits += 1
@@ -100,7 +99,6 @@ inline fn coded_size(residuals: Row, count: FrameCount, low_bits: LowBits) -> Si
   for frame, residual in residuals {
     invariant zeros == zero_bits(row, low_bits, frame)
 
-    proof exact.zero_bits_are_limited(row, low_bits, frame + 1)
     zeros +%= to_code(residual) >> low_bits
   }
 
@@ -127,7 +125,6 @@ pub simd fn write(residuals: Row, count: FrameCount, coding: Coding, edit output
     plane = masks.bitmask_x64(frame => (codes[frame] >> bit) & 1 == 1)
     prove every frame in 0..block_frames { has_bit(plane, frame) == code_has_bit(row, frame, bit) }
     proof stored_bits_are_bytes(plane, plane_bytes(row, bit), 0, plane_size(count))
-    prove plane.le_bytes()[..plane_size(count)] == plane_bytes(row, bit)
     output.extend(plane.le_bytes()[..plane_size(count)])
   }
 
@@ -161,25 +158,20 @@ inline fn write_quotients(
     used += code >> low_bits
     while used >= 64 {
       invariant used >= 0 and 8 * written + used + 1 == quotients_end(row, low_bits, frame + 1)
-      invariant quotients_end(row, low_bits, frame) <= 8 * written + 64
-      invariant 0 <= written <= bytes.size and output == old output + bytes[..written]
       invariant has_first_bits(word, bytes, written, used)
 
       proof stored_bits_are_bytes(word, bytes, written, 8)
-      prove word.le_bytes()[..] == bytes[written..written + 8]
       output.extend(word.le_bytes())
       word = 0
       used -= 64
       spec written += 8
     }
 
-    proof setting_a_bit(word, used)
     word |= u64(1) << used
     used += 1
   }
 
   proof stored_bits_are_bytes(word, bytes, written, used.ceil_div(8))
-  prove word.le_bytes()[..used.ceil_div(8)] == bytes[written..]
   output.extend(word.le_bytes()[..used.ceil_div(8)])
 }
 
@@ -214,14 +206,12 @@ pub simd fn read(input: [u8], count: FrameCount, coding: Coding, edit residuals:
   if planes_size > input.size { return none }
   var codes = [u32(0); block_frames]
   quotients = input[planes_size..].first_items(max_quotient_bytes)
-  prove quotients == coded.quotients()
   size = try read_quotients(quotients, count, edit codes)
   for index in 0..low_bits {
     invariant every frame in 0..count { codes[frame] == coded.code(frame, index) }
 
     plane = input[index * plane_size(count)..].load_le64_padded()
     proof loaded_bytes_are_bits(plane, input, index * plane_size(count))
-    prove every frame in 0..count { has_bit(plane, frame) == coded.plane_has(index, frame) }
     add_plane(plane, edit codes)
   }
 
@@ -237,8 +227,6 @@ inline fn add_plane(plane: u64, edit codes: [u32; block_frames]) {
   (early, late) = (u32.wrap(plane), u32(plane >> 32))
   for frame in 0..32 { codes[frame] = with_bit(codes[frame], early, frame) }
   for frame in 0..32 { codes[32 + frame] = with_bit(codes[32 + frame], late, frame) }
-  prove every frame in 0..32 { has_bit(early, frame) == has_bit(plane, frame) }
-  prove every frame in 32..64 { has_bit(late, frame - 32) == has_bit(plane, frame) }
 }
 
 inline fn with_bit(code: u32, plane: u32, frame: Int) -> u32 {
@@ -266,9 +254,6 @@ inline fn read_quotients(
   var ones = [u8(255); 1 + block_frames + 8]
   var found = 0, size = 0
   while found < count {
-    invariant 0 <= size <= input.size and found == ones_before(input, 8 * size)
-    invariant lists_ones(ones, input, found) and ones_before(input, 8 * (size - 1)) < count
-
     if size >= input.size { return none }
     add_ones(input, size, found, edit ones)
     found += input[size].count_ones()

@@ -153,8 +153,6 @@ pub fn Sensor.store_block(self, block: [Row], edit readings: [i32]) {
 
   center = @center()
   for frame in 0..readings.size / @channels {
-    invariant @has_stored(block, readings, frame)
-
     edit target = readings[frame * @channels..][..block.size]
     for channel in 0..block.size { target[channel] = block[channel][frame] +% center }
   }

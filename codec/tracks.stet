@@ -3,7 +3,7 @@
 import ./exact/costs { are_costs_after, channel_cost }
 import ./exact/sources { Source }
 import ./model { Rotation }
-import ./narrow/rotations { fit_16_bits, fits_with_more, less_room_fits, one_more_fits }
+import ./narrow/rotations { fit_16_bits, fits_with_more }
 import ./narrow/tracks as narrow
 import ./rows { block_frames }
 import ./sensor { Sensor, are_valid }
@@ -35,7 +35,6 @@ pub fn Tracks.new(sensor: Sensor, readings: [i32]) -> Tracks {
   claim terminates
 
   if readings.size >= min_narrow_frames * sensor.channels and fit_16_bits(sensor, [], more: 1) {
-    proof less_room_fits(sensor, [])
     return :narrow(narrow.Tracks(sensor, readings))
   }
 
@@ -89,10 +88,6 @@ pub fn Tracks.sizes_after(self, rotation: Rotation) -> (Size, Size) {
   claim never panics
   claim terminates
 
-  proof if self is :narrow(_) {
-    one_more_fits(@source().sensor, @source().rotations, rotation)
-  }
-
   match self {
     :narrow(tracks) => tracks.sizes_after(rotation)
     :wide(tracks) => tracks.sizes_after(rotation)
@@ -105,10 +100,6 @@ pub fn Tracks.rotate(edit self, rotation: Rotation) {
   claim @source() == (old self).source().then(rotation)
   claim never panics
   claim terminates
-
-  proof if self is :narrow(_) {
-    one_more_fits(@source().sensor, @source().rotations, rotation)
-  }
 
   match edit self {
     :narrow(tracks) => tracks.rotate(rotation)

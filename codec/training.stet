@@ -76,8 +76,6 @@ pub fn train(sensor: Sensor, readings: [i32]) -> Model fails InvalidReadings {
   var search = Search(sensor, readings)
   room = max_rotations(sensor)
   loop {
-    invariant search.sensor == sensor and search.readings == readings
-    invariant search.rotations.size <= room
     decreases room - search.rotations.size
 
     kept = search.rotations.size
@@ -112,9 +110,7 @@ fn Search.sweep(edit self, guide: Size, room: Size) {
   var pairs = all_pairs(@sensor.channels), batch = min_batch
   sort_weakest_first(edit pairs, @covariances[guide])
   while @rotations.size < room {
-    invariant @sensor == old @sensor and @readings == old @readings
     invariant are_pairs_of(pairs, @sensor.channels) and min_batch <= batch <= max_batch
-    invariant old @rotations.size <= @rotations.size <= max(room, old @rotations.size)
     decreases (room - @rotations.size, pairs.size)
 
     rotation = suggestion(pairs.last() else return, @covariances[guide])

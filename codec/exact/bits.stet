@@ -49,12 +49,6 @@ pub spec fn has_bits_of(word: u64, bytes: [u8], at: Int, count: Int) -> Bool {
   every bit in 0..8 * count { has_bit(word, bit) == bit_at(bytes, 8 * at + bit) }
 }
 
-proof fn byte_has_its_bits(word: u64, byte: Int, bit: Int) {
-  require 0 <= byte < 8, 0 <= bit < 8
-
-  claim has_bit(u8.wrap(word >> (8 * byte)), bit) == has_bit(word, 8 * byte + bit)
-}
-
 proof fn same_bits_are_one_byte(one: u8, other: u8) {
   require every bit in 0..8 { has_bit(one, bit) == has_bit(other, bit) }
 
@@ -68,13 +62,6 @@ pub proof fn stored_bits_are_bytes(word: u64, bytes: [u8], at: Int, count: Int) 
 
   prove every byte in 0..count { word.le_bytes()[byte] == byte_at(bytes, at + byte) } by {
     spec stored = u8.wrap(word >> (8 * byte))
-    prove word.le_bytes()[byte] == stored by { cases byte }
-    prove every bit in 0..8 {
-      has_bit(stored, bit) == has_bit(byte_at(bytes, at + byte), bit)
-    } by {
-      byte_has_its_bits(word, byte, bit)
-      prove has_bit(word, 8 * byte + bit) == bit_at(bytes, 8 * at + 8 * byte + bit)
-    }
 
     same_bits_are_one_byte(stored, byte_at(bytes, at + byte))
   }
@@ -84,19 +71,6 @@ pub proof fn loaded_bytes_are_bits(word: u64, bytes: [u8], at: Int) {
   require 0 <= at, every byte in 0..8 { u8.wrap(word >> (8 * byte)) == byte_at(bytes, at + byte) }
 
   claim has_bits_of(word, bytes, at, 8)
-
-  prove every bit in 0..64 { has_bit(word, bit) == bit_at(bytes, 8 * at + bit) } by {
-    byte_has_its_bits(word, bit / 8, bit % 8)
-    prove u8.wrap(word >> (8 * (bit / 8))) == byte_at(bytes, at + bit / 8)
-  }
-}
-
-pub proof fn setting_a_bit(word: u64, set: Int) {
-  require 0 <= set < 64
-
-  claim every bit in 0..64 {
-    has_bit(word | (u64(1) << set), bit) == (has_bit(word, bit) or bit == set)
-  }
 }
 
 // The number of 1 bits before a place.
@@ -155,7 +129,6 @@ pub proof fn one_is_found(bytes: [u8], place: Int) {
 
   claim found == place
 
-  ones_add_up(bytes, place + 1, 8 * bytes.size)
   if found != place { ones_add_up(bytes, min(found, place) + 1, max(found, place)) }
 }
 
@@ -165,7 +138,4 @@ pub proof fn ones_are_in_order(bytes: [u8], number: Int, end: Int) {
   claim place_of_one(bytes, number - 1) < place_of_one(bytes, number) < end
 
   ones_add_up(bytes, end, 8 * bytes.size)
-  spec (earlier, place) = (place_of_one(bytes, number - 1), place_of_one(bytes, number))
-  if place <= earlier { ones_add_up(bytes, place, earlier) }
-  if end <= place { ones_add_up(bytes, end, place) }
 }

@@ -3,7 +3,7 @@
 import leb128
 
 import ./codes { code_of }
-import ./costs { blocks_cost, channel_cost, channels_cost, first_value_cost, frames_cost }
+import ./costs { blocks_cost, first_value_cost, frames_cost }
 import ./encoding { row_bytes }
 import ./sources { Source, blocks_for }
 
@@ -70,11 +70,6 @@ pub proof fn cost_is_size(source: Source) {
   claim frames_bytes(source).size == frames_cost(source)
 
   spec blocks = blocks_for(source.frames())
-  prove every channels in 0..source.sensor.channels + 1 {
-    cost_so_far(source, blocks, channels) == channels_cost(source, channels)
-  } by {
-    unfold channel_cost(source, channels - 1)
-  }
 
   prove every count in 0..blocks + 1 {
     blocks_bytes(source, 0, count).size == cost_so_far(source, count, source.sensor.channels)

@@ -91,14 +91,7 @@ pub proof fn best_coding_fits(residuals: [Int]) {
   claim can_code(residuals, best_coding(residuals))
   claim codes_size(residuals, best_coding(residuals)) <= 8 * max_low_bits + max_quotient_bytes
 
-  unfold best_coding(residuals)
-  if best_coding(residuals) is :rice(low_bits) {
-    quotients_are_short(residuals, low_bits)
-  } else {
-    prove every at in 0..residuals.size { residuals[at] == 0 } by {
-      zero_bits_grow(residuals, 0, at + 1, residuals.size)
-    }
-  }
+  if best_coding(residuals) is :rice(low_bits) { quotients_are_short(residuals, low_bits) }
 }
 
 pub proof fn quotients_are_short(residuals: [Int], low_bits: LowBits) {
@@ -110,10 +103,7 @@ pub proof fn quotients_are_short(residuals: [Int], low_bits: LowBits) {
 
   if low_bits > fewest_low_bits(all_zero_bits(residuals, 0), residuals.size, 0) {
     quotients_are_short(residuals, low_bits - 1)
-    a_low_bit_halves(residuals, low_bits - 1, residuals.size)
-  } else if low_bits == max_low_bits {
-    prove every frames in 0..residuals.size + 1 { zero_bits(residuals, max_low_bits, frames) == 0 }
-  } else {
+  } else if low_bits < max_low_bits {
     low_bits_divide(residuals, low_bits)
   }
 }
@@ -125,7 +115,6 @@ proof fn low_bits_divide(residuals: [Int], low_bits: LowBits) {
   if low_bits == 0 { return }
   low_bits_divide(residuals, low_bits - 1)
   a_low_bit_halves(residuals, low_bits - 1, residuals.size)
-  a_shift_halves(all_zero_bits(residuals, 0), low_bits - 1)
 }
 
 pub proof fn a_low_bit_halves(residuals: [Int], low_bits: LowBits, frames: Int) {
@@ -136,28 +125,6 @@ pub proof fn a_low_bit_halves(residuals: [Int], low_bits: LowBits, frames: Int) 
 
   if frames <= 0 { return }
   a_low_bit_halves(residuals, low_bits, frames - 1)
-  a_shift_halves(code_of(item(residuals, frames - 1)), low_bits)
-}
-
-pub proof fn a_shift_halves(number: Int, bits: LowBits) {
-  require number >= 0
-
-  claim number >> (bits + 1) == (number >> bits) / 2
-}
-
-pub proof fn zero_bits_grow(residuals: [Int], low_bits: LowBits, frames: Int, more: Int) {
-  require 0 <= frames <= more
-
-  claim zero_bits(residuals, low_bits, frames) <= zero_bits(residuals, low_bits, more)
-
-  // The frames past a row's end add nothing.
-  claim if frames >= residuals.size {
-    zero_bits(residuals, low_bits, frames) == zero_bits(residuals, low_bits, more)
-  }
-
-  decreases more
-
-  if frames < more { zero_bits_grow(residuals, low_bits, frames, more - 1) }
 }
 
 pub proof fn zero_bits_are_limited(residuals: [Int], low_bits: LowBits, frames: Int) {
@@ -167,6 +134,4 @@ pub proof fn zero_bits_are_limited(residuals: [Int], low_bits: LowBits, frames: 
   claim if frames >= residuals.size {
     zero_bits(residuals, low_bits, frames) == all_zero_bits(residuals, low_bits)
   }
-
-  zero_bits_grow(residuals, low_bits, min(frames, residuals.size), max(frames, residuals.size))
 }

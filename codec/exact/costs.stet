@@ -44,16 +44,6 @@ pub spec fn are_costs_after(source: Source, rotation: Rotation, sizes: (Size, Si
     and sizes.1 == channel_cost(source.then(rotation), rotation.second)
 }
 
-pub proof fn later_blocks_are_free(source: Source, channel: Int, blocks: Int) {
-  require blocks >= blocks_for(source.frames())
-
-  claim blocks_cost(source, channel, blocks)
-    == blocks_cost(source, channel, blocks_for(source.frames()))
-  decreases blocks
-
-  if blocks > blocks_for(source.frames()) { later_blocks_are_free(source, channel, blocks - 1) }
-}
-
 spec fn move_alike(one: Source, other: Source, channel: Int) -> Bool {
   one.frames() == other.frames() and every frame in -history..one.frames() {
     one.motion(channel, frame) == other.motion(channel, frame)
@@ -68,10 +58,6 @@ proof fn alike_channels_cost_alike(one: Source, other: Source, channel: Int) {
   prove every block in 0..blocks_for(one.frames()) {
     one.window(channel, block) == other.window(channel, block)
   }
-
-  prove every blocks in 0..blocks_for(one.frames()) + 1 {
-    blocks_cost(one, channel, blocks) == blocks_cost(other, channel, blocks)
-  }
 }
 
 pub proof fn other_channels_cost_alike(source: Source, rotation: Rotation, channel: Int) {
@@ -81,11 +67,6 @@ pub proof fn other_channels_cost_alike(source: Source, rotation: Rotation, chann
     or channel_cost(source.then(rotation), channel) == channel_cost(source, channel)
 
   if rotation.turns(channel) { return }
-  prove every frame in -history..source.frames() {
-    source.motion(channel, frame) == source.then(rotation).motion(channel, frame)
-  } by {
-    rotation_turns_its_pair(source, rotation, frame)
-  }
 
   alike_channels_cost_alike(source, source.then(rotation), channel)
 }
@@ -111,7 +92,6 @@ pub proof fn trial_stays_true(
       and was.motion(tried.second, frame) == now.motion(tried.second, frame)
   } by {
     rotation_turns_its_pair(source, kept, frame)
-    rotation_turns_its_pair(source, tried, frame)
     rotation_turns_its_pair(source.then(kept), tried, frame)
   }
 

@@ -43,15 +43,6 @@ pub spec fn Rows.residuals(self, row: Int) -> [Int] {
 // The rows from this one on.
 pub spec fn Rows.skip(self, rows: Int) -> Rows { Rows { ..self, start: @start_of(rows) } }
 
-pub proof fn skipping_renumbers(rows: Rows, skipped: Int, row: Int) {
-  require skipped >= 0, row >= 0
-
-  claim rows.skip(skipped).start_of(row) == rows.start_of(skipped + row)
-  decreases row
-
-  if row > 0 { skipping_renumbers(rows, skipped, row - 1) }
-}
-
 // A recording's blocks, with what its header says about them.
 pub spec data Blocks { input: List<u8>, first_values: List<Int>, frames: Int }
 
@@ -113,8 +104,6 @@ pub proof fn row_has_its_motions(blocks: Blocks, channel: Int, block: Int) {
   claim every at in 0..history {
     row.before[at] == blocks.motion(channel, block * block_frames - history + at)
   }
-
-  unfold blocks.row(channel, block)
 }
 
 // Whether the rows of these blocks are in the format.

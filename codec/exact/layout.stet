@@ -2,7 +2,7 @@
 
 import ../rice { Coding, LowBits }
 import ./bits { bit_at, has_bit, packed }
-import ./codes { bytes_for, code_of, codes_size, zero_bits, zero_bits_grow }
+import ./codes { bytes_for, code_of, codes_size, zero_bits }
 import ./windows { item }
 
 pub spec fn codes_bytes(residuals: [Int], coding: Coding) -> [u8] {
@@ -77,7 +77,6 @@ pub proof fn quotient_has_one_bit(residuals: [Int], low_bits: LowBits, frame: In
   claim start < end <= 8 * bytes.size
   claim every place in start..end { bit_at(bytes, place) == (place + 1 == end) }
 
-  zero_bits_grow(residuals, low_bits, frame + 1, residuals.size)
   prove every place in start..end { bit_at(bytes, place) == (place + 1 == end) } by {
     later_quotients_end_later(residuals, low_bits, frame + 1, residuals.size, place)
   }
@@ -97,6 +96,5 @@ proof fn later_quotients_end_later(
   decreases more
 
   if frames == more { return }
-  zero_bits_grow(residuals, low_bits, frames, more)
   later_quotients_end_later(residuals, low_bits, frames, more - 1, place)
 }

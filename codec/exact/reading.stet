@@ -5,8 +5,7 @@ import ../rows { FrameCount }
 import ./bits { bit_at, has_bit, one_if, one_is_found, ones_add_up, ones_before, place_of_one }
 import ./codes { bytes_for, can_code, code_of, residual_limit, residual_of }
 import ./layout {
-  code_has_bit, codes_bytes, plane_bytes, planes_bytes, quotient_has_one_bit, quotients_bytes,
-  quotients_end,
+  codes_bytes, plane_bytes, planes_bytes, quotient_has_one_bit, quotients_bytes, quotients_end,
 }
 import ./windows { are_within }
 
@@ -81,9 +80,7 @@ pub proof fn codes_read_back(residuals: [Int], coded: Coded) {
   if coded.coding is :all_zero { return }
   spec low_bits = coded.low_bits()
   spec quotients = quotients_bytes(residuals, low_bits)
-  prove quotients.is_prefix_of(coded.quotients())
   same_bytes_have_same_bits(coded.quotients(), 0, quotients)
-  quotients_read_back(residuals, low_bits, coded.quotients(), coded.count)
   ones_add_up(
     coded.quotients(),
     quotients_end(residuals, low_bits, coded.count),
@@ -138,7 +135,6 @@ proof fn planes_read_back(residuals: [Int], coded: Coded, frame: Int, planes: In
     (planes - 1) * bytes_for(coded.count),
     plane_bytes(residuals, bit),
   )
-  prove coded.plane_has(planes - 1, frame) == code_has_bit(residuals, frame, bit)
   a_bit_comes_back(code_of(residuals[frame]), bit)
 }
 

@@ -1,12 +1,10 @@
 // Proves that the blocks which are written for some readings stand for those, and for no others.
 
-import ../format { parse_row_header }
-import ../lifting { exact_rotation }
-import ../model { Rotation, separated, turned }
+import ../model { Rotation, separated }
 import ../rows { block_frames, history, max_magnitude }
 import ./blocks { blocks_bytes, first_values_bytes, frames_bytes, rows_bytes }
 import ./decoding { Blocks, Rows, coded_at, row_has_its_motions }
-import ./encoding { best_residuals, coding_of, header_of, row_bytes, row_can_be_coded }
+import ./encoding { best_residuals, row_bytes, row_can_be_coded }
 import ./reading { codes_read_back }
 import ./sources { Source, blocks_for, frames_in, motion_is_bounded, window_is_bounded }
 import ./windows { Window, prediction_is_reversible }
@@ -80,10 +78,7 @@ proof fn row_reads_back(window: Window, rows: Rows, row: Int) {
 
   claim rows.start_of(row + 1) == at + row_bytes(window).size and has_row(rows, row, window)
 
-  unfold row_bytes(window)
   row_can_be_coded(window)
-  prove rows.input[at] == header_of(window)
-  prove parse_row_header(header_of(window)) == (window.best(), coding_of(window))
   codes_read_back(best_residuals(window), coded_at(rows.input, at, rows.count))
 }
 
@@ -149,11 +144,6 @@ proof fn row_is_found(source: Source, channel: Int, block: Int) {
 
   prove found.row(channel, block) == window.predicted(window.best())
   prediction_is_reversible(window, window.best())
-  prove every frame in first..first + window.values.size {
-    found.motion(channel, frame) == source.motion(channel, frame)
-  } by {
-    prove found.row(channel, block).values()[frame - first] == window.values[frame - first]
-  }
 }
 
 proof fn rows_are_a_prefix(source: Source, block: Int, count: Int, more: Int) {
@@ -174,14 +164,10 @@ pub proof fn readings_are_unique(found: Blocks, one: Source, other: Source) {
   claim one.readings == other.readings
 
   spec channels = one.sensor.channels
-  unfold one.frames()
-  unfold other.frames()
-  prove one.readings.size == other.readings.size
   prove every at in 0..one.readings.size { one.readings[at] == other.readings[at] } by {
     spec (frame, own) = (at / channels, at % channels)
     spec (a, b) =
       (separated(one.joints(frame), one.rotations), separated(other.joints(frame), one.rotations))
-    prove frame < one.frames()
     prove every channel in 0..channels { a[channel] == b[channel] } by {
       prove found.motion(channel, frame) == one.motion(channel, frame)
         and found.motion(channel, frame) == other.motion(channel, frame)
@@ -200,19 +186,5 @@ proof fn rotations_lose_nothing(one: [Int], other: [Int], rotations: [Rotation])
 
   if rotations.size == 0 { return }
   spec (last, earlier) = (rotations[rotations.size - 1], rotations[..rotations.size - 1])
-  turning_loses_nothing(separated(one, earlier), separated(other, earlier), last)
   rotations_lose_nothing(one, other, earlier)
-}
-
-proof fn turning_loses_nothing(one: [Int], other: [Int], rotation: Rotation) {
-  require turned(one, rotation) == turned(other, rotation)
-
-  claim one == other
-
-  if rotation.second >= one.size { return }
-  spec (first, second) = (rotation.first, rotation.second)
-  prove turned(one, rotation)[first] == turned(other, rotation)[first]
-    and turned(one, rotation)[second] == turned(other, rotation)[second]
-  prove exact_rotation(one[first], one[second], rotation.angle)
-    == exact_rotation(other[first], other[second], rotation.angle)
 }

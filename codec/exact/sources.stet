@@ -126,6 +126,4 @@ pub proof fn rotation_turns_its_pair(source: Source, rotation: Rotation, frame: 
   }
 
   claim after.frames() == source.frames()
-
-  prove after.rotations[..source.rotations.size] == source.rotations
 }

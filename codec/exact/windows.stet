@@ -118,7 +118,6 @@ pub proof fn average_is_limited(window: Window, limit: Int, predictor: Predictor
 
   if frames > 0 { average_is_limited(window, limit, predictor, frames - 1) }
   total_is_limited(window.before, limit, 1 << Int(predictor.shift))
-  cases predictor
 }
 
 pub proof fn total_is_limited(before: [Int], limit: Int, count: Int) {

@@ -9,12 +9,12 @@ part decoder_steps
 
 import parallel
 
-import ../exact/decoding { Blocks, row_has_its_motions, skipping_renumbers }
+import ../exact/decoding { Blocks, row_has_its_motions }
 import ../exact/sources { Source, blocks_for, motion_is_bounded, source_of }
 import ../exact/windows { Predicted, are_within, item }
 import ../model { Model, separated }
 import ../rows { block_frames, history, numbers }
-import ../sensor { ChannelCount, Sensor, are_valid, is_centered, max_channels }
+import ../sensor { ChannelCount, Sensor, is_centered, max_channels }
 import ./interleaving { append, interleave, readings_of, store }
 import ./restoring { State, history_in, is_ready, is_restored, start_is_ready, value_in }
 import ./rotations {
@@ -206,7 +206,6 @@ fn decode_onto(
     invariant decoder.reader.is_ready()
       and decoder.reader.place == place.after(done)
       and readings.size == done * channels
-    invariant place.is_decoded(done, readings, decoder.reader.at)
 
     count = min(strip_frames, frames - done)
     spec middle = decoder.reader.at
@@ -291,11 +290,6 @@ fn first_tile(first_values: [i32], index: Size, place: ProofOnly<Place>) -> Tile
   claim place.has_history(index, result)
 
   tile = [vector_of(lane => i16.wrap(first_values.get(index * run + lane % run) else 0)); run]
-  prove every channel in 0..place.group_size(index) {
-    history_in(tile, channel) == place.row(index, channel).before
-  } by {
-    row_has_its_motions(place.blocks, index * run + channel, 0)
-  }
 
   tile
 }
@@ -368,8 +362,6 @@ simd fn Reader.read_strip(
     prove count == place.blocks.count(place.block)
     for index in 0..@latest.size {
       invariant is_between_groups(place, index, at, @latest) and place.has_valid_groups(index)
-      invariant start.has_vectors(strips, strips.size, 0, 2 * block)
-      invariant start.has_vectors(strips, index * run, 2 * block, 2 * block + 2)
 
       // A full block gets its own copy of the code, in which the count is a constant.
       size = min(run, @channels - index * run)
@@ -473,12 +465,8 @@ inline fn pad(frames: StripFrames, place: ProofOnly<Place>, edit strips: [Strip]
 
   used = i16(frames % lanes)
   for channel in 0..strips.size {
-    invariant place.has_vectors(strips, strips.size, 0, 2 * blocks_for(frames))
-
     last = strips[channel][frames / lanes]
     padded = vector_of(lane => if i16(lane) < used { last[lane] } else { 0 })
-    prove matches(last, place.blocks, channel, place.frame() + frames / lanes * lanes)
-    prove matches(padded, place.blocks, channel, place.frame() + frames / lanes * lanes)
     strips[channel][frames / lanes] = padded
   }
 }

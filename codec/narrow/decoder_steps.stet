@@ -134,12 +134,6 @@ proof fn group_is_ready(place: Place, index: Int, group: Group, before: Tile, st
 
   prove every channel in 0..size + 1 {
     own.start_of(channel) == all.start_of(index * run + channel)
-  } by {
-    skipping_renumbers(all, index * run, channel)
-  }
-
-  prove every channel in index * run..index * run + size { all.is_valid(channel) } by {
-    prove own.is_valid(channel - index * run)
   }
 
   spec rows = place.rows(index)
@@ -157,21 +151,18 @@ proof fn last_tile_is_history(place: Place, index: Int, tile: Tile) {
 
   spec end = place.next().frame()
   if end >= place.blocks.frames or not is_narrow_before(place.blocks, end) { return }
-  prove is_narrow_before(place.blocks, place.frame())
   prove every channel in 0..place.group_size(index) {
     every at in 0..history {
       history_in(tile, channel)[at] == place.next().row(index, channel).before[at]
     }
   } by {
     row_has_its_motions(place.blocks, index * run + channel, place.block)
-    row_has_its_motions(place.blocks, index * run + channel, place.block + 1)
     spec (row, frame) = (place.row(index, channel), block_frames - history + at)
     prove is_restored(
       value_in(tile, channel, lanes - history + at),
       place.rows(index)[channel],
       frame,
     )
-    prove is_narrow(row.value(frame - 1)) and is_narrow(row.value(frame))
   }
 }
 
@@ -218,19 +209,6 @@ proof fn restored_values_match(
 
   if own >= blocks.channels() { return }
   row_has_its_motions(blocks, own, place.block)
-  prove every lane in 0..min(lanes, blocks.frames - first) {
-    if is_narrow_before(blocks, first + lane) and is_narrow(vector[lane]) {
-      vector[lane] == blocks.motion(own, first + lane)
-    }
-  } by {
-    prove is_narrow_before(blocks, place.frame())
-      and is_narrow(blocks.motion(own, first + lane - 1))
-    prove is_restored(
-      value_in(tile, channel, lane),
-      place.rows(index)[channel],
-      half * lanes + lane,
-    )
-  }
 }
 
 // ## From the strips to the readings
@@ -290,20 +268,12 @@ proof fn strip_is_decoded(
   } by {
     spec joints = source_of(model, readings).joints(frame)
     prove frame_of(strips, channels, frame) == joints and is_centered(sensor, joints)
-    prove frame_of(motions, channels, frame) == separated(joints, model.rotations)
     stays_narrow(sensor, model.rotations, joints)
     prove every channel in 0..channels {
       if is_narrow_before(place.blocks, place.frame() + frame) {
         place.blocks.motion(channel, place.frame() + frame)
           == frame_of(motions, channels, frame)[channel]
       }
-    } by {
-      prove matches(
-        motions[channel][frame / lanes],
-        place.blocks,
-        channel,
-        place.frame() + frame / lanes * lanes,
-      )
     }
   }
 }
@@ -326,8 +296,6 @@ proof fn parts_join(
 
   if middle is none or end is none { return }
   spec whole = source_of(place.model, readings)
-  unfold place.is_decoded(first, readings[..size], middle)
-  unfold place.after(first).is_decoded(frames - first, readings[size..], end)
   prove every frame in 0..frames {
     is_frame(place.blocks, place.model, place.frame() + frame, whole.joints(frame))
   } by {
@@ -356,14 +324,11 @@ proof fn decoded_frames_are_exact(place: Place, readings: [i32]) {
   claim blocks.stand_for(source)
 
   spec sensor = source.sensor
-  unfold place.is_decoded(blocks.frames, readings, blocks.input.size)
   prove every at in 0..readings.size { sensor.low <= readings[at] <= sensor.high } by {
-    prove is_frame(blocks, place.model, at / sensor.channels, source.joints(at / sensor.channels))
     prove source.joints(at / sensor.channels)[at % sensor.channels] + sensor.center()
       == readings[at]
   }
 
-  prove are_valid(sensor, readings) and source.frames() == blocks.frames
   prove every frame in 0..blocks.frames {
     every channel in 0..sensor.channels {
       blocks.motion(channel, frame) == source.motion(channel, frame)
@@ -392,9 +357,6 @@ proof fn frame_is_exact(place: Place, readings: [i32], frame: Int) {
   if frame > 0 { frame_is_exact(place, readings, frame - 1) }
   prove is_narrow_before(blocks, frame)
     and is_frame(blocks, place.model, frame, source.joints(frame))
-  prove every channel in 0..blocks.channels() {
-    blocks.motion(channel, frame) == source.motion(channel, frame)
-  }
 
   prove every channel in 0..blocks.channels() { is_narrow(blocks.motion(channel, frame)) } by {
     motion_is_bounded(source, channel, frame)

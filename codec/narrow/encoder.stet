@@ -75,8 +75,6 @@ pub fn encode(
 
     done = end
   }
-
-  proof blocks_join(source, 0, blocks_for(source.frames()), strip_blocks * strips)
 }
 
 // Each later batch will probably take no more bytes than the first, and an eighth.
@@ -161,7 +159,6 @@ fn Writer.load(edit self, model: Model, readings: [i32], strip: Size, frames: St
   claim terminates
 
   first = strip * strip_frames
-  proof rotations.radius_fits(model.sensor, model.rotations)
   load_strips(model.sensor, model.sensor.some_frames(readings, first, frames), edit @strips)
   prove every frame in 0..frames {
     frame_of(@strips, @channels, frame) == source.joints(first + frame)
@@ -172,19 +169,9 @@ fn Writer.load(edit self, model: Model, readings: [i32], strip: Size, frames: St
     every frame in 0..frames {
       value_of(@strips[channel], frame) == source.motion(channel, first + frame)
     }
-  } by {
-    prove frame_of(@strips, @channels, frame)[channel] == source.motion(channel, first + frame)
   }
 
   for index in 0..@groups.size {
-    invariant every later in index..@groups.size { @groups[later] == old @groups[later] }
-    invariant every done in 0..index {
-      holds_group(@groups[done].window, place, done, 0)
-        and if holds_group(old @groups[done].window, Place { source, strip: strip - 1 }, done, 0) {
-          holds_group(@groups[done].window, place, done, -history)
-        }
-    }
-
     spec earlier = @groups[index].window
     fill_window(@strips.chunk(index, run), edit @groups[index].window)
     proof window_moves_on(@strips.chunk(index, run), earlier, @groups[index].window, place, index)
@@ -241,8 +228,6 @@ simd fn Writer.plan(edit self, frames: StripFrames, place: ProofOnly<Place>) {
 
   var codes: Codes = [[0; lanes]; block_frames]
   for index in 0..@groups.size {
-    invariant @holds(place, -history) and @has_planned(place, min(index * run, @channels))
-
     size = min(run, @channels - index * run)
     plan_group(
       edit @groups[index],
@@ -326,7 +311,6 @@ simd fn Writer.write(self, frames: StripFrames, place: ProofOnly<Place>, edit ou
 
     count = min(block_frames, frames - block * block_frames)
     for channel in 0..@channels {
-      invariant at <= output.size
       invariant output[..at]
         == old output
           + place.rows_bytes(block)
@@ -367,7 +351,6 @@ inline fn write_planned(
 
   claim at <= output.size and output[..at] == (old output)[..old at] + row_bytes(row)
 
-  proof unfold is_planned(group, channel, block, strip, row)
   lane = block * run + channel
   if group.plans.fits[lane] == 0 {
     (before, values) = widened_rows(group.window, lane)
@@ -393,7 +376,6 @@ inline fn write_planned(
     )
   }
 
-  proof unfold row_bytes(row)
   at += group.plans.sizes[lane]
 }
 
@@ -410,8 +392,6 @@ simd fn load_strips(sensor: Sensor, readings: [i32], edit strips: [Strip]) {
   frames = readings.size / channels
   vectors = if channels < run { 0 } else { frames / lanes }
   for index in 0..vectors {
-    invariant are_loaded(strips, sensor, readings, channels, 0, index * lanes)
-
     source = sensor.some_frames(readings, index * lanes, lanes)
 
     // If the last group isn't full, it overlaps the one before.
@@ -428,12 +408,6 @@ simd fn load_strips(sensor: Sensor, readings: [i32], edit strips: [Strip]) {
 
       first = min(group * run, channels - run)
       rows = transposed(load_tile(sensor, source, first))
-      prove every channel in 0..run {
-        every lane in 0..lanes {
-          rows[channel][lane]
-            == sensor.reading_in(readings, first + channel, index * lanes + lane) - center
-        }
-      }
 
       store_rows(rows, index, edit strips[first..][..run])
     }
@@ -444,10 +418,6 @@ simd fn load_strips(sensor: Sensor, readings: [i32], edit strips: [Strip]) {
 
     values = sensor.some_frames(readings, frame, 1)
     for channel, reading in values {
-      invariant are_loaded(strips, sensor, readings, channels, 0, frame)
-      invariant are_loaded(strips, sensor, readings, channel, frame, frame + 1)
-
-      prove reading == sensor.reading_in(values, channel, 0)
       strips[channel][frame / lanes][frame % lanes] = i16(reading - center)
     }
   }
@@ -468,13 +438,6 @@ inline fn load_tile(sensor: Sensor, readings: [i32], first: Size) -> Tile {
   center = sensor.center()
   var tile = [zeros; run]
   for i in 0..run {
-    invariant every done in 0..i {
-      every lane in 0..lanes {
-        tile[done][lane]
-          == sensor.reading_in(readings, first + lane % run, lane / run * run + done) - center
-      }
-    }
-
     var wide = [i32(0); lanes]
     for r in 0..4 {
       invariant every lane in 0..r * run {
@@ -483,9 +446,6 @@ inline fn load_tile(sensor: Sensor, readings: [i32], first: Size) -> Tile {
       }
 
       frame = readings[(r * run + i) * sensor.channels + first..][..run]
-      prove every lane in 0..run {
-        frame[lane] == sensor.reading_in(readings, first + lane, r * run + i)
-      }
 
       for lane in 0..run { wide[r * run + lane] = frame[lane] }
     }
@@ -537,7 +497,6 @@ simd fn fill_window(strips: [Strip], edit window: [Vector; window_size]) {
 
   spec filled = window
   for frame in 0..history {
-    invariant window[frame..] == filled[frame..]
     invariant every done in 0..frame {
       every lane in 0..lanes {
         window[done][lane] == history_in(filled, old window, done, lane)
@@ -599,7 +558,6 @@ inline fn spread_codes(codes: Codes, edit strips: [Strip]) {
       prove every block in 0..strip_blocks {
         is_spread(blocks[block], codes, channel, 2 * block + half)
       } by {
-        prove (2 * block + half) % 2 == half and (2 * block + half) / 2 == block
         prove every lane in 0..lanes {
           blocks[block][lane] == i16.wrap(codes[half * lanes + lane][block * run + channel])
         } by {

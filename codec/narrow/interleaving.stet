@@ -57,11 +57,6 @@ pub simd fn interleave(
   var range = Range { lowest: zeros, highest: zeros }
   for index in 0..(frames + 31) / lanes {
     invariant every done in 0..index { range.has_vectors(strips, done, channels) }
-    invariant every channel in 0..channels {
-      every frame in 0..index * lanes {
-        joint_in(joints, channels, channel, frame) == value_of(strips[channel], frame)
-      }
-    }
 
     spec before = joints
     interleave_vectors(
@@ -86,20 +81,10 @@ pub simd fn interleave(
     return false
   }
 
-  prove every lane in 0..lanes { low <= range.lowest[lane] and range.highest[lane] <= high }
   prove every channel in 0..channels {
     every frame in 0..frames { low <= value_of(strips[channel], frame) <= high }
   } by {
     prove range.has_vectors(strips, frame / lanes, channels)
-    prove range.has(strips[channel][frame / lanes])
-  }
-
-  spec readings = readings_of(joints[..frames * channels], sensor.center())
-  prove every channel in 0..channels {
-    every frame in 0..frames {
-      sensor.reading_in(readings, channel, frame)
-        == i32(joint_in(joints, channels, channel, frame)) +% sensor.center()
-    }
   }
 
   true
@@ -122,9 +107,6 @@ inline fn interleave_vectors(
 
   if channels < run {
     for channel in 0..channels {
-      invariant range.covers(old range) and range.has_vectors(strips, index, channel)
-      invariant has_vectors(joints, channels, strips, index, channel)
-
       values = strips[channel][index]
       range.widen(values)
       for frame in 0..lanes {
@@ -142,15 +124,12 @@ inline fn interleave_vectors(
 
   // If the last group isn't full, it overlaps the one before.
   for group in 0..(channels + 7) / run {
-    invariant range.covers(old range)
-      and range.has_vectors(strips, index, min(group * run, channels))
     invariant has_vectors(joints, channels, strips, index, min(group * run, channels))
 
     first = min(group * run, channels - run)
     var tile = [zeros; run]
     for channel in 0..run {
       invariant range.covers(old range) and range.has_vectors(strips, index, first + channel)
-      invariant every done in 0..channel { tile[done] == strips[first + done][index] }
 
       tile[channel] = strips[first + channel][index]
       range.widen(tile[channel])
@@ -168,12 +147,9 @@ inline fn set_tile(tile: Tile, channels: ChannelCount, first: Size, edit joints:
 
   by_frame = transposed(tile)
   for r in 0..4 {
-    invariant has_tile(joints, old joints, channels, tile, first, r * run)
-
     for i in 0..run {
       invariant has_tile(joints, old joints, channels, tile, first, r * run + i)
 
-      prove every channel in 0..run { by_frame[i][r * run + channel] == tile[channel][r * run + i] }
       set_joints(by_frame[i][r * run..][..run], channels, first, r * run + i, edit joints)
     }
   }
@@ -229,11 +205,7 @@ pub simd fn append(joints: [i16], center: i32, edit readings: List<i32>) {
     readings.extend(widened(joints.chunk(index, lanes), center))
   }
 
-  for at in joints.size.round_down(lanes)..joints.size {
-    invariant readings == old readings + all[..at]
-
-    readings.push(i32(joints[at]) +% center)
-  }
+  for at in joints.size.round_down(lanes)..joints.size { readings.push(i32(joints[at]) +% center) }
 }
 
 pub simd fn store(joints: [i16], center: i32, edit readings: [i32]) {

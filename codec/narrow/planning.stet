@@ -6,9 +6,7 @@
 
 part planning_bounds
 
-import ../exact/codes as exact {
-  all_zero_bits, best_coding, best_low_bits, code_of, fewest_low_bits, rice_size,
-}
+import ../exact/codes as exact { all_zero_bits, best_low_bits, code_of, fewest_low_bits, rice_size }
 import ../exact/encoding { best_residuals, coding_of, mark_of, row_cost }
 import ../exact/windows { Window, item, times_window, total_of_last }
 import ../format { all_zero_mark }
@@ -104,7 +102,6 @@ pub inline fn plan(window: [Vector], counts: Vector, edit codes: Codes) -> Plans
       is_plan_of(plans, lane, row_in(window, counts, lane))
     }
   } by {
-    prove is_tame(row_in(window, counts, lane))
     coding_is_exact(row_in(window, counts, lane), codes, lane, low_bits[lane])
   }
 
@@ -152,12 +149,6 @@ inline fn count_zero_bits(codes: Codes, low_bits: Vector) -> [Totals; 3] {
 
   var zero_bits = [[u16(0); lanes]; 3]
   for frame in 0..block_frames {
-    invariant every lane in 0..lanes {
-      every more in 0..3 {
-        zero_bits[more][lane] == lane_zero_bits(codes, lane, low_bits[lane], more, frame)
-      }
-    }
-
     for lane in 0..lanes {
       invariant every other in 0..lanes {
         every more in 0..3 {
@@ -405,7 +396,6 @@ inline fn best_predictors(
     }
 
     values = masked(window[frame], start.mask)
-    prove every lane in 0..lanes { has_value(row_in(window, counts, lane), done, values[lane]) }
     spec (old_average, old_remainders, old_errors) = (average, sums[3], errors[3])
     try_level_16(values, left, edit average, edit sums[3], edit errors[3])
     prove every lane in 0..lanes {
@@ -429,16 +419,6 @@ inline fn best_predictors(
     }
 
     for index in 0..8 {
-      invariant every lane in 0..lanes {
-        has_average(
-          row_in(window, counts, lane),
-          done + 1,
-          average[lane],
-          sums[3][lane],
-          errors[3][lane],
-        )
-      }
-
       invariant every other in 1..8 {
         every lane in 0..lanes {
           other == 3
@@ -490,14 +470,6 @@ inline fn best_predictors(
     }
   } by {
     step_errors_are_travel(row_in(window, counts, lane), counts[lane])
-  }
-
-  prove every index in 1..8 {
-    every lane in 0..lanes {
-      if is_tame(row_in(window, counts, lane)) {
-        errors[index][lane] == min(65_535, row_in(window, counts, lane).total_error(index))
-      }
-    }
   }
 
   for index in 1..8 {
@@ -613,23 +585,14 @@ inline fn write_codes(
   own_shifts = vector_of(lane => if predictors[lane] == 3 { 4 } else { predictors[lane] & 3 })
   var bases =
     vector_of(lane => if predictors[lane] == 3 { start.average[lane] } else { start.last[lane] })
-  prove every lane in 0..lanes {
-    is_coding(row_in(window, counts, lane), 0, bases[lane], sums[lane], 0)
-  }
 
   for frame in 0..block_frames {
-    invariant every lane in 0..lanes { left[lane] == counts[lane] - frame }
-    invariant every lane in 0..lanes {
-      is_coding(row_in(window, counts, lane), frame, bases[lane], sums[lane], totals[lane])
-    }
-
     invariant every done in 0..frame {
       every lane in 0..lanes {
         is_code(row_in(window, counts, lane), done, codes[done][lane])
       }
     }
 
-    spec earlier_codes = codes
     for lane in 0..lanes {
       invariant every other in 0..lanes {
         done = if other < lane { frame + 1 } else { frame }
@@ -646,8 +609,6 @@ inline fn write_codes(
       invariant every other in 0..lane {
         is_code(row_in(window, counts, other), frame, codes[frame][other])
       }
-
-      invariant every done in 0..frame { codes[done] == earlier_codes[done] }
 
       value = window[history + frame][lane] & start.mask[lane]
       spec row = row_in(window, counts, lane)

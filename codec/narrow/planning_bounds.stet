@@ -42,7 +42,6 @@ proof fn stays_near(row: Window, frames: Int) {
     <= max_travel
 
   travel_limits_distance(row, min(frames, 0), max(frames, 0))
-  travel_limits_distance(row, max(frames, 0), row.values.size)
 }
 
 // What a predictor's values are measured from.
@@ -76,7 +75,6 @@ proof fn start_fits(row: Window) {
     (row.before[at] - row.before[history - 1]).abs() <= travel_of(row, 0)
   }
 
-  stays_near(row, 0)
   prove every at in history - 9..history {
     (row.before[at] - row.before[history - 1]).abs() <= travel_of(row, 0)
   } by {
@@ -124,8 +122,6 @@ proof fn level_stays_near(row: Window, predictor: Predictor, frames: Int) {
     level_stays_near(row, predictor, frames - 1)
     stays_near(row, frames)
   }
-
-  cases predictor
 }
 
 proof fn total_stays_near(row: Window, count: Int) {
@@ -155,7 +151,6 @@ proof fn travel_limits_error(row: Window, predictor: Predictor, frames: Int) {
   decreases frames
 
   if frames == 0 { start_fits(row) } else { travel_limits_error(row, predictor, frames - 1) }
-  cases predictor
 }
 
 proof fn step_errors_are_travel(row: Window, frames: Int) {
@@ -207,7 +202,6 @@ proof fn trial_fits(row: Window, predictor: Predictor, frame: Int) {
   travel_limits_error(row, predictor, frame + 1)
   stays_near(row, frame + 1)
   if not predictor.follows_steps { level_stays_near(row, predictor, frame + 1) }
-  cases predictor
 }
 
 // `base` is the value before this one if the predictor follows steps, and else the one before the
@@ -230,11 +224,7 @@ proof fn trial_step(
 
   claim has_reached(row, index, frame + 1, sum +% miss, add_small_error(error, miss, left))
 
-  unfold has_reached(row, index, frame, sum, error)
-  if is_tame(row) and left > 0 {
-    trial_fits(row, Predictor.all[index], frame)
-    prove miss == row.residual(Predictor.all[index], frame) by { cases index }
-  }
+  if is_tame(row) and left > 0 { trial_fits(row, Predictor.all[index], frame) }
 }
 
 proof fn average_step(
@@ -254,11 +244,9 @@ proof fn average_step(
 
   claim has_average(row, frame + 1, average +% (sum >> 4), sum & 15, add_error(error, miss, left))
 
-  unfold has_average(row, frame, average, remainder, error)
   if is_tame(row) and left > 0 {
     level_stays_near(row, :level_16, frame)
     stays_near(row, frame + 1)
-    prove miss == row.residual(:level_16, frame) and sum == remainder + miss
   }
 }
 
@@ -335,14 +323,13 @@ proof fn coding_step(
     total +% code,
   )
 
-  unfold is_coding(row, frame, base, sum, total)
   if frame < row.values.size {
     spec best = row.best()
     best_error_is_small(row, frame + 1)
     error_limits_codes(row, best, frame + 1)
     if best != :level_16 { trial_fits(row, best, frame) }
     prove fits_i16(narrow_sum(row, best, frame + 1))
-    prove miss == row.residual(best, frame) by { cases best }
+    prove miss == row.residual(best, frame)
   }
 }
 
@@ -355,7 +342,6 @@ proof fn too_few_low_bits(total: Int, count: Int, from: Int, bits: Int) {
 
   if from == bits { return }
   too_few_low_bits(total, count, from + 1, bits)
-  exact.a_shift_halves(total, from)
 }
 
 // What `count_zero_bits` has for one lane after some frames.
@@ -469,6 +455,5 @@ proof fn coding_is_exact(row: Window, codes: Codes, lane: Int, fewest: i16) {
     unfold best_low_bits(residuals, fewest) 3
   }
 
-  unfold best_coding(residuals)
   unfold row_cost(row)
 }

@@ -75,7 +75,6 @@ pub inline fn State.new(group: Group, before: Tile) -> State {
 
     prove are_parts_of(values, predictor, steps[end], sixteenths[end], remainders[end]) by {
       unfold split_total(values, 16) 9
-      cases predictor
     }
 
     start_is_exact(values, predictor, steps[end], sixteenths[end], remainders[end])
@@ -146,7 +145,6 @@ pub inline fn State.restore(
   add_up_steps(@follows_steps, proof_only(runs), edit values)
   travel = vector_of(lane => if @follows_steps[lane] != 0 { values[7][lane] } else { 0 })
   bases = plus_earlier_runs(@bases, travel)
-  prove every lane in 0..lanes { runs[lane].has_travel(travel[lane]) }
   prove every lane in 0..lanes { runs[lane].has_base(0, bases[lane]) } by {
     bases_add_up(old self, rows, half * lanes, travel, lane)
   }
@@ -166,8 +164,6 @@ pub inline fn State.restore(
     }
   } by {
     spec lane = frame / run * run + channel
-    prove lane % run == channel and lane / run == frame / run
-    prove runs[lane].row == rows[channel] and runs[lane].start + frame % run == half * lanes + frame
     value_is_restored(runs[lane], frame % run, offsets[frame % run][lane], bases[lane])
   }
 
@@ -177,7 +173,6 @@ pub inline fn State.restore(
     lane % run >= rows.size or @lane(lane).is_at(rows[lane % run], (half + 1) * lanes)
   } by {
     spec end = 3 * run + lane % run
-    prove end % run == lane % run and end / run == 3
     run_ends(runs[end], sums[end], bases[end], travel[end])
   }
 
@@ -191,8 +186,6 @@ inline fn run_totals(residuals: Tile, runs: ProofOnly<List<Run>>) -> Vector {
 
   var totals = residuals[0]
   for i in 1..run {
-    invariant every lane in 0..lanes { runs[lane].has_total(i, totals[lane]) }
-
     for lane in 0..lanes { totals[lane] +%= residuals[i][lane] }
   }
 
@@ -218,11 +211,6 @@ inline fn predict_runs(
 
   var values = [[i16(0); lanes]; run]
   for i in 0..run {
-    invariant every lane in 0..lanes { runs[lane].has_sum(i, sums[lane]) }
-    invariant every done in 0..i {
-      every lane in 0..lanes { runs[lane].has_offset(done, done, values[done][lane]) }
-    }
-
     prove every lane in 0..lanes {
       runs[lane].has_offset(i, i, (sums[lane] >> Int(shifts[lane] & 15)) +% residuals[i][lane])
         and runs[lane].has_sum(i + 1, sums[lane] +% residuals[i][lane])
@@ -270,8 +258,6 @@ inline fn add_up_steps(follows_steps: Vector, runs: ProofOnly<List<Run>>, edit v
 inline fn plus_earlier_runs(start: Vector, totals: Vector) -> Vector {
   claim every lane in 0..lanes {
     result[lane] == i16.wrap(start[lane] + earlier_runs(totals, lane))
-  } by {
-    cases lane / run
   }
 
   (one, two, three) = (moved_on(totals, 1), moved_on(totals, 2), moved_on(totals, 3))

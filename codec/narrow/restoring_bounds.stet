@@ -168,7 +168,6 @@ proof fn start_is_exact(
   }
 
   split_total_is_exact(before, (1 << Int(predictor.shift)) / 2)
-  cases predictor
 }
 
 // The eight frames of a row that one lane restores, from `start`. The row has `left` frames from
@@ -247,17 +246,6 @@ proof fn runs_are_ready(state: State, group: Group, rows: [Predicted], half: Int
   spec runs = runs_of(state, rows, half * lanes)
 
   claim are_runs_of(runs, residuals)
-
-  prove every lane in 0..lanes { runs[lane].is_ready() } by {
-    prove group.has_residuals(lane % run, rows[lane % run].residuals)
-  }
-
-  prove every lane in 0..lanes {
-    every i in 0..run { runs[lane].has_residual(i, residuals[i][lane]) }
-  } by {
-    prove group.has_residuals(lane % run, rows[lane % run].residuals)
-    cases half
-  }
 }
 
 // The total of the same lane in each earlier run.
@@ -279,10 +267,7 @@ proof fn sums_add_up(state: State, rows: [Predicted], first: Int, totals: Vector
 
   decreases lane
 
-  unfold runs[lane].is_ready()
   if lane < run or runs[lane].left < 0 { return }
-  prove (lane - run) % run == lane % run and runs[lane - run].start + run == runs[lane].start
-  prove is_narrow(total(runs[lane].row.residuals, runs[lane].start))
   sums_add_up(state, rows, first, totals, lane - run)
 }
 
@@ -297,7 +282,6 @@ proof fn bases_add_up(state: State, rows: [Predicted], first: Int, travel: Vecto
   decreases lane
 
   if lane < run or runs[lane].left < 0 { return }
-  prove (lane - run) % run == lane % run and runs[lane - run].start + run == runs[lane].start
   bases_add_up(state, rows, first, travel, lane - run)
 }
 
@@ -308,8 +292,6 @@ proof fn step_is_exact(own: Run, i: Int, sum: i16, residual: i16) {
   claim own.has_sum(i + 1, sum +% residual)
 
   if i >= own.left { return }
-  prove is_narrow(total(own.row.residuals, own.start + i + 1))
-  cases own.row.predictor
 }
 
 proof fn value_is_restored(own: Run, i: Int, offset: i16, base: i16) {
@@ -319,8 +301,10 @@ proof fn value_is_restored(own: Run, i: Int, offset: i16, base: i16) {
 
   claim is_restored(offset +% base, row, frame)
 
-  prove offset +% base == i16.wrap(row.value(frame))
   prove is_narrow(total(row.residuals, frame)) and is_narrow(total(row.residuals, frame + 1))
+
+  // So a value is within three times `max_magnitude`. To wrap around into range, it would need
+  // more.
   prove (row.value(frame) - own.base(i)).abs() <= 2 * max_magnitude by { cases row.predictor }
 }
 

@@ -41,44 +41,6 @@ pub proof fn stays_narrow(sensor: Sensor, rotations: [Rotation], joints: [Int]) 
   }
 }
 
-pub proof fn radius_fits(sensor: Sensor, rotations: [Rotation]) {
-  require is_sure_to_fit(sensor, rotations)
-
-  claim sensor.radius() <= max_magnitude
-
-  scaling_keeps_order(1, sensor.channels, square(sensor.radius()))
-}
-
-// The room that was left for one more rotation is enough for any.
-pub proof fn one_more_fits(sensor: Sensor, rotations: [Rotation], next: Rotation) {
-  require fits_with_more(sensor, rotations, 1)
-
-  claim is_sure_to_fit(sensor, rotations + [next])
-
-  prove (rotations + [next])[..rotations.size] == rotations
-
-  growth_is_monotonic(
-    rounded_energy(sensor, rotations.size + 1),
-    depth_of(rotations + [next]),
-    rounded_energy(sensor, rotations.size + 1),
-    depth_of(rotations) + 1,
-  )
-}
-
-pub proof fn less_room_fits(sensor: Sensor, rotations: [Rotation]) {
-  require fits_with_more(sensor, rotations, 1)
-
-  claim is_sure_to_fit(sensor, rotations)
-
-  spec (count, depth) = (rotations.size, depth_of(rotations))
-  growth_is_monotonic(
-    rounded_energy(sensor, count),
-    depth,
-    rounded_energy(sensor, count + 1),
-    depth + 1,
-  )
-}
-
 pub proof fn fewer_fit(sensor: Sensor, rotations: [Rotation], count: Int) {
   require is_sure_to_fit(sensor, rotations), 0 <= count <= rotations.size
 
@@ -112,8 +74,6 @@ pub proof fn rotation_is_exact(first: i16, second: i16, angle: Angle) {
   scale_is_exact(i16(second - exact_scale(sheared, sine_of(angle))), angle)
   rotation_adds_little(first, second, angle)
   product_is_within(first, max_magnitude, first, max_magnitude)
-  product_is_within(second, max_magnitude, second, max_magnitude)
-  prove square(exact_rotation(first, second, angle).1) >= 0
   prove -30_000 <= exact_rotation(first, second, angle).0 <= 30_000
 }
 
@@ -121,8 +81,6 @@ proof fn scale_is_exact(value: i16, factor: Int) {
   require -181 <= factor <= 181
 
   claim scale(value, i16(128 * factor)) == exact_scale(value, factor)
-
-  product_is_within(value, 1 << 15, factor, 181)
 }
 
 // If `after` is `before` with the model's next rotation, then either is exact if the other is.
@@ -150,7 +108,6 @@ proof fn step_is_exact(
   spec rotation = model.rotations[done]
   fewer_fit(model.sensor, model.rotations, done)
   stays_narrow(model.sensor, model.rotations[..done], joints)
-  prove now == turned(was, rotation)
   spec first = i16(was[rotation.first])
   spec second = i16(was[rotation.second])
   spec turn = turn_of(rotation.angle)
@@ -260,11 +217,6 @@ proof fn growth_covers_weights(energy: Int, depth: Int) {
 
   if depth == 0 { return }
   growth_covers_weights(energy, depth - 1)
-  scaling_keeps_order(
-    129 * grown(energy, depth - 1),
-    128 * grown(energy, depth),
-    weight(depth - 1, depth - 1),
-  )
 }
 
 spec fn weighted_square(rotations: [Rotation], joints: [Int], depth: Int, channel: Int) -> Int {
@@ -334,7 +286,6 @@ proof fn starting_energy(sensor: Sensor, joints: [Int], depth: Int, channels: In
 
   if channels == 0 { return }
   starting_energy(sensor, joints, depth, channels - 1)
-  scaling_keeps_order(square(joints[channels - 1]), square(sensor.radius()), weight(depth, 0))
 }
 
 // What the last rotation added to a channel's weighted square.
@@ -392,7 +343,6 @@ proof fn pair_gains_little(rotations: [Rotation], joints: [Int], depth: Int) {
     129 * (square(a) + square(b)) + 128 * 4095,
     weight(depth, layer),
   )
-  scaling_keeps_order(129 * weight(depth, layer), 128 * first_weight, square(a))
   scaling_keeps_order(129 * weight(depth, layer), 128 * second_weight, square(b))
   prove gain(rotations, joints, depth, last.first)
     == square(pair.0) * weight(depth, layer) - square(a) * first_weight
@@ -405,9 +355,6 @@ proof fn small_square_is_narrow(value: Int, own_weight: Int, least_weight: Int, 
   require energy <= max_magnitude * max_magnitude
 
   claim is_narrow(value)
-
-  scaling_keeps_order(least_weight, own_weight, square(value))
-  prove square(value) <= energy
 }
 
 proof fn scaling_keeps_order(small: Int, large: Int, factor: Int) {

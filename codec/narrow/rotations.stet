@@ -4,7 +4,7 @@ part rotation_bounds
 
 import ../energy { rotation_adds_little }
 import ../lifting { Angle, exact_rotation, exact_scale, max_angle, product_is_within, sine_of }
-import ../model { Model, Rotation, separated, square, turned }
+import ../model { Model, Rotation, separated, square }
 import ../rows { block_frames }
 import ../sensor { Sensor, is_centered, max_channels }
 import ./vectors { Tile, Vector, is_narrow, lanes, max_magnitude, zeros }
@@ -102,10 +102,6 @@ pub simd fn separate(model: Model, edit strips: [Strip], blocks: BlockCount) {
   }
 
   for done, rotation in model.rotations {
-    invariant every frame in 0..blocks * block_frames {
-      is_separated(model, old strips, strips, frame, done)
-    }
-
     spec before = strips
     turn = turn_of(rotation.angle)
     strips.edit_two(rotation.first, rotation.second, (first, second) => {
@@ -258,7 +254,6 @@ inline fn unrotate(edit first: Vector, edit second: Vector, turn: Turn) {
   claim is_rotated(first, second, turn, old first, old second)
 
   for lane in 0..lanes {
-    proof unrotation_is_reversible(first[lane], second[lane], turn)
     (first[lane], second[lane]) = unrotated(first[lane], second[lane], turn)
   }
 }
@@ -271,9 +266,4 @@ pub spec fn is_rotated(a: Vector, b: Vector, turn: Turn, x: Vector, y: Vector) -
 pub proof fn rotation_is_reversible(first: i16, second: i16, turn: Turn) {
   spec pair = rotated(first, second, turn)
   claim unrotated(pair.0, pair.1, turn) == (first, second)
-}
-
-proof fn unrotation_is_reversible(first: i16, second: i16, turn: Turn) {
-  spec pair = unrotated(first, second, turn)
-  claim rotated(pair.0, pair.1, turn) == (first, second)
 }

@@ -172,7 +172,6 @@ inline fn scan_row(
   low_bits = input[at] % 32
   quotients = at + 1 + Int(low_bits) * plane_size(count)
   if low_bits <= usual_low_bits and quotients <= input.size - margin {
-    prove input[quotients..][..margin] == coded.quotients()
     if find_ones(input[quotients..][..margin], count, edit ones) is some(bytes) {
       return (quotients + bytes, low_bits)
     }
@@ -202,7 +201,6 @@ inline fn find_ones(input: [u8], count: FrameCount, edit ones: Ones) -> Size? {
 
     var next = found
     for at in 8 * word..min(8 * word + 8, usual_bytes) {
-      invariant 0 <= next <= 8 * at
       invariant next == ones_before(input, 8 * at) and lists_ones(ones, input, next)
 
       add_ones(input, at, next, edit ones)

@@ -56,19 +56,13 @@ spec fn ones_in_bytes(word: u64, count: Int) -> Int {
   }
 }
 
-proof fn word_has_its_ones(word: u64) {
-  claim ones_in_bytes(word, 8) == word.count_ones()
-
-  unfold ones_in_bytes(word, 8) 9
-}
+proof fn word_has_its_ones(word: u64) { claim ones_in_bytes(word, 8) == word.count_ones() }
 
 proof fn word_has_its_bytes(bytes: [u8], at: Int) {
   require 0 <= at, at + 8 <= bytes.size
 
   claim every byte in 0..8 {
     u8.wrap(bytes.load_le64(at) >> (8 * byte)) == bytes[at + byte]
-  } by {
-    cases byte
   }
 }
 
@@ -103,7 +97,6 @@ proof fn plane_is_loaded(coded: Coded, planes: [u8], index: Int) {
     ((planes.load_le64(at) >> frame) & 1 == 1) == coded.plane_has(index, frame)
   }
 
-  word_has_its_bytes(planes, at)
   loaded_bytes_are_bits(planes.load_le64(at), coded.bytes, at)
 }
 
@@ -132,8 +125,6 @@ proof fn gap_is_weighed(coded: Coded, frame: Int, gap: u8) {
     gap == coded.code(frame, 0) + 1
 
   claim is_weighed(coded, frame, 0, weights_by_low_bits[coded.low_bits()].by_gap[Int(gap & 15)])
-
-  weights_are_right(coded.low_bits())
 }
 
 proof fn plane_is_weighed(coded: Coded, frame: Int, index: Int, weight: i8) {
@@ -150,9 +141,6 @@ proof fn plane_is_weighed(coded: Coded, frame: Int, index: Int, weight: i8) {
     index + 1,
     if coded.plane_has(index, frame) { weight +% more } else { weight },
   )
-
-  weights_are_right(coded.low_bits())
-  cases coded.low_bits(), index
 }
 
 proof fn sign_is_weighed(coded: Coded, frame: Int, size: i8, plane: u64) {
@@ -165,28 +153,6 @@ proof fn sign_is_weighed(coded: Coded, frame: Int, size: i8, plane: u64) {
 
   claim coded.residual(frame)
     == if ((plane & weights.sign_mask) >> frame) & 1 == 1 { -1 -% size } else { size }
-
-  weights_are_right(coded.low_bits())
-  cases coded.low_bits()
-}
-
-proof fn weights_are_right(low_bits: Int) {
-  require 0 <= low_bits <= usual_low_bits
-
-  spec weights = weights_by_low_bits[low_bits]
-
-  claim every gap in 1..16 { weights.by_gap[gap] == weight_of(gap - 1, low_bits, 0) }
-  claim every index in 0..usual_low_bits - 1 {
-    every frame in 0..block_frames {
-      weights.by_plane[index][frame]
-        == if index + 1 < low_bits { weight_of(1, low_bits, index + 1) } else { 0 }
-    }
-  }
-
-  claim weights.sign_plane == max(low_bits - 1, 0)
-  claim weights.sign_mask == if low_bits == 0 { 0 } else { u64.max_value() }
-
-  cases low_bits
 }
 
 proof fn bytes_have_small_totals(residuals: [Int]) {

@@ -2,8 +2,8 @@
 
 import masks
 
-import ../exact/bits { bit_at, has_bit, setting_a_bit, stored_bits_are_bytes }
-import ../exact/codes { can_code, code_of, quotient, zero_bits, zero_bits_are_limited }
+import ../exact/bits { bit_at, has_bit, stored_bits_are_bytes }
+import ../exact/codes { can_code, code_of, zero_bits }
 import ../exact/layout {
   code_has_bit, codes_bytes, ends_a_quotient, plane_bytes, planes_bytes, quotient_has_one_bit,
   quotients_bytes, quotients_end,
@@ -96,7 +96,6 @@ inline fn write_plane(
     has_bit(plane, frame) == code_has_bit(row, frame, bit)
   } by {
     mask_tests_a_bit(if frame < lanes { early[frame] } else { late[frame - lanes] }, bit)
-    halves_join(low, high, frame)
   }
 
   proof stored_bits_are_bytes(plane, bytes, 0, bytes.size)
@@ -117,19 +116,12 @@ inline fn places_of_ones(
 
   claim are_ones_of(result, quotients_bytes(row, low_bits))
 
-  prove every frames in 0..block_frames + 1 { zero_bits(row, low_bits, frames) <= 256 - count } by {
-    zero_bits_are_limited(row, low_bits, frames)
-  }
+  prove every frames in 0..block_frames + 1 { zero_bits(row, low_bits, frames) <= 256 - count }
 
   var ends = [u8(0); block_frames]
   for lane in 0..lanes { ends[lane] = u8.wrap(u16.wrap(early[lane]) >> low_bits) }
   for lane in 0..lanes {
     ends[lanes + lane] = u8.wrap(u16.wrap(late[lane]) >> low_bits)
-  }
-
-  prove every frame in 0..block_frames { ends[frame] == quotient(row, low_bits, frame) } by {
-    prove zero_bits(row, low_bits, frame + 1) < 256
-    cases frame < lanes
   }
 
   for step in 0..6 {
@@ -166,26 +158,13 @@ inline fn write_ones(places: Places, bytes: ProofOnly<List<u8>>, edit output: [u
 
   var words = [[u64(0); 8]; 4]
   for eighth in 0..8 {
-    invariant have_ones(words, places, 8 * eighth, bytes)
-
     for lane in 0..8 {
       invariant have_ones(words, places, 8 * eighth + lane, bytes)
 
-      spec before = words
       place = u64(places[8 * eighth + lane])
       bit = u64(1) << Int(place & 63)
       for word in 0..4 {
         words[word][lane] |= if place >> 6 == u64(word) { bit } else { 0 }
-      }
-
-      proof setting_a_bit(before[place / 64][lane], place % 64)
-      prove every word in 0..4 {
-        every other in 0..8 {
-          every at in 0..64 {
-            has_bit(words[word][other], at)
-              == (has_bit(before[word][other], at) or (other == lane and 64 * word + at == place))
-          }
-        }
       }
     }
   }
@@ -205,16 +184,7 @@ inline fn write_ones(places: Places, bytes: ProofOnly<List<u8>>, edit output: [u
         }
       }
 
-      proof words_join(ones, words[word][lane])
       ones |= words[word][lane]
-    }
-
-    prove every bit in 0..64 {
-      if bit_at(bytes, 64 * word + bit) { has_bit(ones, bit) }
-    } by {
-      if places.find(u8(64 * word + bit)) is some(frame) {
-        prove has_bit(words[word][frame % 8], bit)
-      }
     }
 
     proof stored_bits_are_bytes(ones, bytes, 8 * word, 8)
@@ -272,17 +242,4 @@ proof fn places_are_the_ones(places: Places, row: [Int], low_bits: LowBits) {
 
 proof fn mask_tests_a_bit(code: i16, bit: LowBits) {
   claim (code & i16.wrap(1 << bit) != 0) == has_bit(u16.wrap(code), bit)
-}
-
-proof fn halves_join(low: u32, high: u32, bit: Int) {
-  require 0 <= bit < 64
-
-  claim has_bit(u64(low) | (u64(high) << 32), bit)
-    == if bit < 32 { has_bit(low, bit) } else { has_bit(high, bit - 32) }
-}
-
-proof fn words_join(one: u64, other: u64) {
-  claim every bit in 0..64 {
-    has_bit(one | other, bit) == (has_bit(one, bit) or has_bit(other, bit))
-  }
 }

@@ -33,8 +33,6 @@ proof fn strip_is_its_blocks(place: Place) {
     first_values + place.rows_bytes(count)
       == blocks_bytes(source, place.block(0), place.block(count))
   }
-
-  blocks_join(source, place.block(0), place.block(blocks), place.block(strip_blocks))
 }
 
 // Whether the first few channels have their joints, in the frames from `start` up to `end`.
@@ -132,16 +130,6 @@ proof fn window_moves_on(
   claim holds_group(window, place, index, 0)
   claim if holds_group(earlier, Place { ..place, strip: place.strip - 1 }, index, 0) {
     holds_group(window, place, index, -history)
-  }
-
-  prove every at in 0..window_size {
-    every lane in 0..lanes {
-      if at >= history or lane >= run {
-        window[at][lane] == value_of(strips[lane % run], lane / run * block_frames + at - history)
-      }
-    }
-  } by {
-    cases at < history
   }
 }
 

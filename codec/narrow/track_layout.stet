@@ -91,8 +91,6 @@ proof fn vectors_turn(
     rotation_turns_its_pair(source, rotation, frame)
     motion_is_bounded(source, rotation.first, frame)
     motion_is_bounded(source, rotation.second, frame)
-    prove a[lane] == source.motion(rotation.first, frame)
-      and b[lane] == source.motion(rotation.second, frame)
     rotation_is_exact(a[lane], b[lane], rotation.angle)
   }
 }
@@ -141,7 +139,6 @@ proof fn tracks_turn(
       after[rotation.first][at],
       after[rotation.second][at],
     )
-    prove is_at(after[channel][at], Track { source, channel, blocks }, at)
     prove every lane in 0..lanes {
       is_in_lane(
         after[channel][at][lane],
@@ -212,8 +209,6 @@ proof fn measuring_starts(track: Track, first: Vector, size: Int) {
   require size == first_value_cost(first[0]), size <= leb128.max_size
 
   claim is_measured(track, 0, size)
-
-  prove is_in_lane(first[0], track, history, 0)
 }
 
 proof fn measuring_goes_on(track: Track, block: Int, window: [Vector], counts: Vector, size: Int) {
@@ -240,11 +235,6 @@ proof fn measuring_goes_on(track: Track, block: Int, window: [Vector], counts: V
     window_is_bounded(track.source, track.channel, lane * track.blocks + block)
   }
 
-  prove every lane in 0..lanes {
-    lane_cost(window, counts, lane)
-      == block_cost(track.source, track.channel, lane * track.blocks + block)
-  }
-
   prove every count in 0..lanes + 1 {
     stretches_cost(track, block + 1, count)
       == stretches_cost(track, block, count) + lanes_cost(window, counts, count)
@@ -256,6 +246,4 @@ proof fn measuring_ends(track: Track, size: Int) {
     is_measured(track, track.blocks, size)
 
   claim size == channel_cost(track.source, track.channel)
-
-  later_blocks_are_free(track.source, track.channel, lanes * track.blocks)
 }

@@ -6,9 +6,7 @@ import leb128
 import masks
 import parallel
 
-import ../exact/costs {
-  are_costs_after, block_cost, blocks_cost, channel_cost, first_value_cost, later_blocks_are_free,
-}
+import ../exact/costs { are_costs_after, blocks_cost, channel_cost, first_value_cost }
 import ../exact/encoding { max_row_cost, row_can_be_coded, row_cost }
 import ../exact/sources {
   Source, frames_in, motion_is_bounded, rotation_turns_its_pair, window_is_bounded,
@@ -106,7 +104,6 @@ fn load_tracks(
       if frame >= frames { continue }
       values = sensor.some_frames(readings, frame, 1)[first..][..tracks.size]
       for index in 0..tracks.size {
-        invariant are_loaded(tracks, source, first, blocks, at, lane)
         invariant every done in 0..index {
           tracks[done][at][lane] == source.motion(first + done, frame_at(blocks, at, lane))
         }
@@ -143,6 +140,7 @@ simd fn Tracks.size_of(self, channel: Size) -> Size {
   var size = first_value_size(vectors[history][0]), codes: Codes = [[0; lanes]; block_frames]
   proof measuring_starts(track, vectors[history], size)
   for block, count in @counts {
+    // Each pass adds one block of every stretch.
     invariant is_measured(track, block, size)
 
     window = vectors[block * block_frames..][..window_size]
@@ -150,7 +148,6 @@ simd fn Tracks.size_of(self, channel: Size) -> Size {
     size += rows_size(window, count, edit codes)
   }
 
-  proof measuring_ends(track, size)
   size
 }
 
@@ -273,13 +270,7 @@ simd fn rows_size(window: [Vector], counts: Vector, edit codes: Codes) -> Size {
     size += sizes[lane]
   }
 
-  if masks.bitmask_x32(lane => (counts[lane] > 0) & (sizes[lane] == 0)) == 0 {
-    prove every done in 0..lanes + 1 {
-      lanes_total(sizes, done) == lanes_cost(window, counts, done)
-    }
-
-    return size
-  }
+  if masks.bitmask_x32(lane => (counts[lane] > 0) & (sizes[lane] == 0)) == 0 { return size }
 
   for lane in 0..lanes {
     invariant size

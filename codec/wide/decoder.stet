@@ -1,6 +1,6 @@
 // Decodes a recording's blocks in 32 bits, one at a time.
 
-import ../exact/decoding { Blocks, Rows, coded_at, row_has_its_motions }
+import ../exact/decoding { Blocks, Rows, row_has_its_motions }
 import ../exact/sources { Source, frames_in, motion_is_bounded, source_of }
 import ../exact/windows { Predicted, are_within }
 import ../format { Damaged, parse_row_header }
@@ -30,12 +30,7 @@ pub fn decode(input: [u8], model: Model, first_values: [i32], frames: Size) -> L
   var buffer = List.filled(block_frames * sensor.channels, i32(0))
   readings.reserve(frames * sensor.channels)
   for index in 0..frames.ceil_div(block_frames) {
-    invariant motions.size == sensor.channels and joints.size == sensor.channels
-    invariant buffer.size == block_frames * sensor.channels
     invariant readings.size == min(index * block_frames, frames) * sensor.channels
-    invariant every reading in readings { sensor.low <= reading <= sensor.high }
-    invariant at == found.start_of(index)
-      and has_restored(motions, found, index - 1, 0, motions.size)
     invariant every exact: List<i32> {
       if found.stand_for(source_of(model, exact)) { readings.is_prefix_of(exact) }
     }
@@ -101,12 +96,9 @@ fn read_block(
   var at = start, residuals = [i32(0); block_frames]
   for channel in 0..block.size {
     invariant at == found.rows(index).start_of(channel)
-    invariant every done in 0..channel { found.rows(index).is_valid(done) }
     invariant has_restored(block, found, index, 0, channel)
       and has_restored(block, found, index - 1, channel, block.size)
 
-    prove found.rows(index).is_valid(channel)
-      == (at < input.size and coded_at(input, at, count).is_valid())
     (predictor, coding) = parse_row_header(try input.get(at))
     at += 1 + try rice.read(input[at + 1..], count, coding, edit residuals)
 
@@ -123,9 +115,6 @@ fn read_block(
     }
 
     prediction.restore(edit block[channel], predictor, residuals, count)
-    prove if is_bounded(found) {
-      every frame in 0..count { block[channel][frame] == row.values()[frame] }
-    }
   }
 
   at
@@ -175,7 +164,6 @@ fn store_readings(
       }
     }
 
-    prove every frame in 0..count { frame_of(joints, frame) == source.joints(first + frame) }
     joints_become_readings(source, index, joints, readings)
   }
 }
@@ -209,10 +197,7 @@ proof fn joints_become_readings(source: Source, index: Int, joints: [Row], readi
 
   claim is_block_of(readings, source, index)
 
-  unfold source.frames()
-  prove (first + count) * channels <= source.readings.size
   prove every at in 0..readings.size { readings[at] == source.readings[first * channels + at] } by {
-    prove at / channels < count
     prove frame_of(joints, at / channels)[at % channels]
       == source.joints(first + at / channels)[at % channels]
   }

@@ -22,7 +22,6 @@ pub fn encode(model: Model, readings: [i32], edit output: List<u8>) {
   var block = sensor.empty_block(), before = sensor.empty_block()
   frames = readings.size / sensor.channels
   for index in 0..frames.ceil_div(block_frames) {
-    invariant block.size == sensor.channels and before.size == sensor.channels
     invariant output == old output + blocks_bytes(source, 0, index)
     invariant index == 0 or holds_block(before, source, index - 1)
 
@@ -68,13 +67,6 @@ fn load_motions(model: Model, readings: [i32], index: Size, count: FrameCount, e
   model.sensor.load_block(model.sensor.some_frames(readings, first, count), edit block)
   prove every frame in 0..count { frame_of(block, frame) == source.joints(first + frame) }
   separate(model, edit block)
-  prove every channel in 0..block.size {
-    every frame in 0..count {
-      block[channel][frame] == source.motion(channel, first + frame)
-    }
-  } by {
-    prove frame_of(block, frame)[channel] == source.motion(channel, first + frame)
-  }
 }
 
 // Writes the first values, and makes them the history of the first block.
@@ -93,7 +85,6 @@ fn start_recording(
   claim terminates
 
   for channel, row in block {
-    invariant output == old output + first_values_bytes(source, channel)
     invariant holds_block(before[..channel], source, -1)
 
     write_first_value(row[0], edit output)

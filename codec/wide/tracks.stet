@@ -3,7 +3,7 @@
 import leb128
 import parallel
 
-import ../exact/costs { are_costs_after, blocks_cost, channel_cost }
+import ../exact/costs { are_costs_after, channel_cost }
 import ../exact/encoding
 import ../exact/sources {
   Source, blocks_for, frames_in, motion_is_bounded, rotation_turns_its_pair, window_is_bounded,
@@ -46,7 +46,6 @@ pub fn Tracks.new(sensor: Sensor, readings: [i32]) -> Tracks {
   frames = readings.size / sensor.channels
   var channels = List.filled(sensor.channels, List<Row>()), block = sensor.empty_block()
   for index in 0..frames.ceil_div(block_frames) {
-    invariant channels.size == sensor.channels and block.size == sensor.channels
     invariant every channel in 0..channels.size {
       channels[channel].size == index and starts(channels[channel], source, channel)
     }
@@ -54,22 +53,8 @@ pub fn Tracks.new(sensor: Sensor, readings: [i32]) -> Tracks {
     first = index * block_frames
     count = min(block_frames, frames - first)
     sensor.load_block(sensor.some_frames(readings, first, count), edit block)
-    prove every channel in 0..block.size {
-      every frame in 0..count {
-        block[channel][frame] == source.motion(channel, first + frame)
-      }
-    }
 
-    spec earlier = channels
-    for channel, row in block {
-      invariant channels.size == sensor.channels
-      invariant every other in 0..channels.size {
-        channels[other]
-          == if other < channel { earlier[other] + [block[other]] } else { earlier[other] }
-      }
-
-      channels[channel].push(row)
-    }
+    for channel, row in block { channels[channel].push(row) }
   }
 
   Tracks { frames, channels, source: proof_only(source) }
@@ -127,8 +112,6 @@ pub fn Tracks.rotate(edit self, rotation: Rotation) {
     every frame in 0..@frames {
       rotation.turns(channel) or @source.motion(channel, frame) == source.motion(channel, frame)
     }
-  } by {
-    rotation_turns_its_pair(source, rotation, frame)
   }
 }
 
@@ -153,10 +136,6 @@ fn track_size(
     window_is_bounded(source, channel, block)
   }
 
-  prove every blocks in 0..rows.size + 1 {
-    rows_cost(rows, frames, blocks) == blocks_cost(source, channel, blocks)
-  }
-
   channel_size(rows, frames)
 }
 
@@ -178,9 +157,6 @@ fn rotate_channels(
   for block in 0..first.size {
     invariant starts(first[..block], after, rotation.first)
       and starts(second[..block], after, rotation.second)
-    invariant every later in block..first.size {
-      first[later] == old first[later] and second[later] == old second[later]
-    }
 
     lifting.rotate_rows(edit first[block], edit second[block], rotation.angle)
     prove every frame in 0..frames_in(block, source.frames()) {
@@ -216,7 +192,6 @@ pub fn channel_size(rows: [Row], frames: Size) -> Size {
   if frames == 0 { return 0 }
   var size = format.first_value_size(rows[0][0]), before = [rows[0][0]; block_frames]
   for index, row in rows {
-    invariant size == costs.first_value_cost(rows[0][0]) + rows_cost(rows, frames, index)
     invariant size <= leb128.max_size + index * encoding.max_row_cost
       and before == row_before(rows, index)
 
