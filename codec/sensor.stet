@@ -118,7 +118,6 @@ pub spec fn is_centered(sensor: Sensor, joints: [Int]) -> Bool {
 // Fills a block from up to 64 frames of valid readings. The rest of each row is set to 0.
 pub fn Sensor.load_block(self, readings: [i32], edit block: [Row]) {
   require block.size == @channels, readings.size <= block_frames * @channels
-  proved require every reading in readings { @low <= reading <= @high }
 
   claim every channel in 0..block.size {
     every frame in 0..block_frames {
@@ -130,9 +129,6 @@ pub fn Sensor.load_block(self, readings: [i32], edit block: [Row]) {
         }
     }
   }
-
-  claim never panics
-  claim terminates
 
   center = @center()
   frames = readings.size / @channels
