@@ -9,6 +9,8 @@
   what 32-bit arithmetic can rotate without overflow. A wider one is refused when it's declared.
 - **Does padding count as an intermediate value?** We take it that it doesn't. In a recording's last
   block, the vector lanes past the last frame hold leftovers, which may wrap and are never used.
+  Nor do we count bit tricks that are meant to wrap, such as the byte 255 that stands for place -1 when
+  Rice codes are read.
 
 ## Rules that must always hold
 1. Every reading that I encode comes back exactly, even at the sensor's limits.
@@ -29,3 +31,4 @@
   so decoding can't start in the middle.
 - Readings that are pure noise come out a few percent larger than if they were packed.
 - A recording may have no frames.
+- Bytes that have the right checksum, but that `encode` wouldn't write, may still decode.

@@ -56,9 +56,9 @@ minute, and codes ten new ones. In bits a reading, of which the glove's noise al
 ## Speed
 
 Where a frame is sure to fit in 16 bits through all of a model's rotations, as with 24 joints of 12
-bits, the code in codec/narrow/ does the work. Anything else takes the 32-bit code in codec/, which
-encodes and decodes several times slower. Both give the same models, bytes and readings. Training,
-and a long recording in 16 bits, use several cores, and `STET_CORES` limits how many.
+bits, the code in codec/narrow/ does the work. Anything else takes the 32-bit code in codec/wide/,
+which encodes and decodes several times slower. Both give the same models, bytes and readings.
+Training, and a long recording in 16 bits, use several cores, and `STET_CORES` limits how many.
 
 The benchmark times a lab's archive of eight wearers at 100 frames a second. On four shared cores of
 an x86-64 server with AVX-512, it takes about 2.6 s in all, and 3.8 s with only AVX2:
@@ -75,23 +75,41 @@ To decode in parts, one core skims ahead of the others. With only one, the hour 
 
 ## What's proved
 
-- A rotation of a pair of values can always be undone exactly, in 16 bits or 32.
-- When the 32-bit code encodes readings in the declared range, no rotation and no prediction
-  overflows, whatever the model: each gives the number that unlimited integers would.
-- `train` and `encode` refuse readings just when one is out of range or the last frame is incomplete.
-- No bytes can make `decode` panic or run forever, short of running out of memory or stack. Its only
-  recursion is at most 16 calls deep.
+These hold for the real `train`, `encode` and `decode`, in both widths and on any number of cores.
+The main claims are in handmotion.stet. They rest on codec/exact/, which defines the format with
+unlimited integers and never runs.
+
+- **Every reading returns exactly.** For any model and any readings in its sensor's range, decoding
+  what was encoded gives back those readings and that model.
+- **No overflow changes a result.** The encoded bytes are those that unlimited integers give. So is
+  each value after each rotation, each predictor's running sum, each residual and each Rice code, in
+  training, in encoding, and in decoding what was encoded. The 16-bit code only gets models that keep
+  every value small enough for it.
+- **Each rotation pays.** With each of a trained model's rotations in turn, the encoded training
+  recording is smaller than with just the ones before it, counting the rotation's own three bytes.
+- **Bad input is refused.** `train` and `encode` refuse readings just when one is out of range or the
+  last frame is incomplete, and `Sensor` refuses just what's outside the limits above. `decode` refuses
+  any bytes whose checksum is wrong.
+- **A forgery can't give impossible readings.** Whatever `decode` returns is whole frames, within the
+  range of the sensor that it returns. If the 16-bit decoder accepts some bytes, the 32-bit one gives
+  the same readings for them.
+- **None of the three calls panics or runs forever,** whatever its input. None of them recurses.
+
+The proofs stop at the source code. They assume that memory doesn't run out, that std's claims are
+true, and that parallel work gives a plain loop's result.
 
 ## What's only tested
 
-- The 16-bit code gives the same answers as the 32-bit code, even for forged recordings. That's all
-  that checks it for overflow, and it's the code that a 12-bit glove uses.
-- A whole recording returns exactly, including at the limits of the widest range. That's tested with
-  the real decoder, and with a plain one whose numbers can't wrap. Those tests are also all that checks
-  for overflow in the Rice codes and in decoding.
-- Each rotation saves more than its three bytes. Training measures that before it keeps one, and the
-  tests measure it again by encoding with and without it.
-- The encoder picks good predictors and codes, and training finds shared motions.
-- Damaged recordings are refused. The checksum is a CRC-32, which doesn't stop a deliberate change.
+- No partial sum within a rotation or a prediction wraps and then wraps back, which the proofs would
+  allow. test/no_wrapping.sh runs extreme recordings through a build that would panic there.
+- codec/exact/ is the format that codec/format.stet describes. It shares the sines, the table of
+  predictors and the reading of a row's header with the real code. The tests compare both with
+  recordings worked by hand, and with a plain decoder that shares nothing.
+- An optimized build, with its vector instructions and threads, gives the first version's answers.
+- Training finds shared motions, and the format compresses them well. A model with no rotations would
+  satisfy every proof.
+- Training chooses the same model in either width and on any number of cores. Only the sizes that it
+  goes by are proved to be the same.
+- A glove's recordings really are decoded in 16 bits. That decoder may leave anything to the other.
+- The checksum notices damage. It's a CRC-32, which doesn't stop a deliberate change.
 - Only training uses floats.
-- `train` and `encode` don't panic. Some of their indexes and sums are checked at run time.
