@@ -1,11 +1,11 @@
 // Trains on, encodes and decodes recordings that leap as far as each width allows, for
-// test/no_wrapping.sh. Their frames fill every lane, since padding is allowed to wrap.
+// test/no_wrapping.sh.
 
 import handmotion { Model, Rotation, Sensor }
 import random { Rng }
 
 const joints = 16
-const frames = 2048
+const frames = 2000  // The last block is short.
 
 fn main() {
   var rng = random.new(1)
