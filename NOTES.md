@@ -7,10 +7,8 @@
 - **How wide may the declared range be?** The spec doesn't say. We allow any range of 32-bit readings
   with up to 2^20 values (a full turn in thousandths of a degree fits), on 1 to 255 channels. That is
   what 32-bit arithmetic can rotate without overflow. A wider one is refused when it's declared.
-- **Does padding count as an intermediate value?** We take it that it doesn't. In a recording's last
-  block, the vector lanes past the last frame hold leftovers, which may wrap and are never used.
-  Nor do we count bit tricks that are meant to wrap, such as the byte 255 that stands for place -1 when
-  Rice codes are read.
+- **Do bit tricks count as overflow?** We take it that they don't. A few lines of the Rice codes are
+  meant to wrap, such as where the byte 255 stands for place -1. test/no_wrapping.sh lists them.
 
 ## Rules that must always hold
 1. Every reading that I encode comes back exactly, even at the sensor's limits.

@@ -100,8 +100,9 @@ true, and that parallel work gives a plain loop's result.
 
 ## What's only tested
 
-- No partial sum within a rotation or a prediction wraps and then wraps back, which the proofs would
-  allow. test/no_wrapping.sh runs extreme recordings through a build that would panic there.
+- No value wraps and then wraps back, or wraps in the padding after the last frame, which the proofs
+  would allow. test/no_wrapping.sh runs extreme recordings through a build that would panic there, and
+  slow/no_wrapping.sh runs many more.
 - codec/exact/ is the format that codec/format.stet describes. It shares the sines, the table of
   predictors and the reading of a row's header with the real code. The tests compare both with
   recordings worked by hand, and with a plain decoder that shares nothing.

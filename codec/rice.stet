@@ -262,7 +262,11 @@ inline fn read_quotients(
 
   proof last_one_is_in_the_last_byte(input, count, size)
   if found > count { return none }
-  for frame in 0..block_frames { quotients[frame] = u32(ones[frame + 1] -% ones[frame] -% 1) }
+  for frame in 0..block_frames {
+    gap = ones[frame + 1] -% ones[frame] -% 1
+    quotients[frame] = u32(if u8(frame) < u8(count) { gap } else { 0 })
+  }
+
   prove every frame in 0..count { quotients[frame] == quotient_in(input, frame) } by {
     ones_are_in_order(input, frame, 8 * size)
   }

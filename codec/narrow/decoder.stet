@@ -13,7 +13,7 @@ import ../exact/decoding { Blocks, row_has_its_motions }
 import ../exact/sources { Source, blocks_for, motion_is_bounded, source_of }
 import ../exact/windows { Predicted, are_within, item }
 import ../model { Model, separated }
-import ../rows { block_frames, history, numbers }
+import ../rows { FrameCount, block_frames, history, numbers }
 import ../sensor { ChannelCount, Sensor, is_centered, max_channels }
 import ./interleaving { append, interleave, readings_of, store }
 import ./restoring { State, history_in, is_ready, is_restored, start_is_ready, value_in }
@@ -317,8 +317,11 @@ simd fn Reader.skimmed(self, input: [u8], frames: Size) -> Reader? {
       var state = State(group, latest[index])
       if not state.has_room() { return none }
       proof group_is_ready(place, index, group, latest[index], state)
-      _ = state.restore(group, 0, proof_only(place.rows(index)))
-      store_tile(state.restore(group, 1, proof_only(place.rows(index))), edit latest[index])
+      _ = state.restore(group, block_frames, 0, proof_only(place.rows(index)))
+      store_tile(
+        state.restore(group, block_frames, 1, proof_only(place.rows(index))),
+        edit latest[index],
+      )
       proof last_tile_is_history(place, index, latest[index])
     }
   }
@@ -326,7 +329,7 @@ simd fn Reader.skimmed(self, input: [u8], frames: Size) -> Reader? {
   Reader { at, channels: @channels, latest, place: proof_only(@place.after(frames)) }
 }
 
-// Reads the next blocks' motions into a strip for each channel, and pads their last vector with
+// Reads the next blocks' motions into a strip for each channel, and pads their last block with
 // zeros.
 simd fn Reader.read_strip(
   edit self,
@@ -378,6 +381,7 @@ simd fn Reader.read_strip(
       restore_group(
         state,
         group,
+        count,
         block,
         proof_only(place),
         proof_only(index),
@@ -389,7 +393,7 @@ simd fn Reader.read_strip(
 
   @at = at
   @place = proof_only(start.after(frames))
-  if frames % lanes != 0 { pad(frames, proof_only(start), edit strips) }
+  if frames % block_frames != 0 { pad(frames, proof_only(start), edit strips) }
   true
 }
 
@@ -397,6 +401,7 @@ simd fn Reader.read_strip(
 inline fn restore_group(
   start: State,
   group: Group,
+  count: FrameCount,
   block: Int,
   place: ProofOnly<Place>,
   index: ProofOnly<Int>,
@@ -405,6 +410,7 @@ inline fn restore_group(
 ) {
   require strips.size == run, 0 <= block < rotations.strip_blocks
   proved require place.is_sound() and index >= 0 and is_ready(start, group, place.rows(index), 0)
+  proved require count == place.blocks.count(place.block)
 
   claim place.next().has_history(index, latest)
   claim every channel in 0..run {
@@ -423,9 +429,9 @@ inline fn restore_group(
   }
 
   var state = start
-  early = state.restore(group, 0, proof_only(place.rows(index)))
+  early = state.restore(group, count, 0, proof_only(place.rows(index)))
   store_rows(by_channel(early, place, index, proof_only(0)), 2 * block, edit strips)
-  late = state.restore(group, 1, proof_only(place.rows(index)))
+  late = state.restore(group, count, 1, proof_only(place.rows(index)))
   store_tile(late, edit latest)
   proof last_tile_is_history(place, index, latest)
   store_rows(by_channel(late, place, index, proof_only(1)), 2 * block + 1, edit strips)
@@ -457,7 +463,7 @@ inline fn by_channel(
 }
 
 inline fn pad(frames: StripFrames, place: ProofOnly<Place>, edit strips: [Strip]) {
-  require frames % lanes != 0
+  require frames % block_frames != 0
   proved require place.has_frames(frames)
     and place.has_vectors(strips, strips.size, 0, 2 * blocks_for(frames))
 
@@ -468,5 +474,6 @@ inline fn pad(frames: StripFrames, place: ProofOnly<Place>, edit strips: [Strip]
     last = strips[channel][frames / lanes]
     padded = vector_of(lane => if i16(lane) < used { last[lane] } else { 0 })
     strips[channel][frames / lanes] = padded
+    if frames % block_frames < lanes { strips[channel][frames / lanes + 1] = vectors.zeros }
   }
 }

@@ -379,7 +379,7 @@ inline fn write_planned(
   at += group.plans.sizes[lane]
 }
 
-// Fills the strips with the readings, less their center. What follows them is unspecified.
+// Fills the strips with the readings, less their center, and then with zeros.
 simd fn load_strips(sensor: Sensor, readings: [i32], edit strips: [Strip]) {
   require strips.size >= sensor.channels, readings.size <= strip_frames * sensor.channels
   proved require are_valid(sensor, readings) and sensor.radius() <= max_magnitude
@@ -390,6 +390,7 @@ simd fn load_strips(sensor: Sensor, readings: [i32], edit strips: [Strip]) {
 
   (channels, center) = (sensor.channels, sensor.center())
   frames = readings.size / channels
+  if frames < strip_frames { strips.fill(empty_strip) }
   vectors = if channels < run { 0 } else { frames / lanes }
   for index in 0..vectors {
     source = sensor.some_frames(readings, index * lanes, lanes)

@@ -1,8 +1,9 @@
 // Chooses the predictors and codings of 32 rows at once, one in each lane, just as prediction.stet
 // and rice.stet would. Here a vector holds one frame of every row.
 //
-// A row that's too wild for 16 bits is found first, and its lane is given zeros. So no row's values
-// overflow, and the operators wrap only to keep guards out of the loops.
+// A row that's too wild for 16 bits is found first, and its lane is given zeros, and a lane's
+// predictors stop where its row ends. So nothing overflows, and the operators wrap only to keep
+// guards out of the loops.
 
 part planning_bounds
 
@@ -501,15 +502,14 @@ inline fn try_predictor(
   require 0 <= shift <= 4
 
   claim every lane in 0..lanes {
-    miss = values[lane] -% bases[lane] -% (old sums[lane] >> shift)
-    sums[lane] == old sums[lane] +% miss
-      and errors[lane] == add_small_error(old errors[lane], miss, left[lane])
+    miss = miss_of(values[lane], bases[lane], old sums[lane] >> shift, left[lane])
+    sums[lane] == old sums[lane] +% miss and errors[lane] == old errors[lane] +% miss.abs()
   }
 
   for lane in 0..lanes {
-    miss = values[lane] -% bases[lane] -% (sums[lane] >> shift)
+    miss = miss_of(values[lane], bases[lane], sums[lane] >> shift, left[lane])
     sums[lane] +%= miss
-    errors[lane] = add_small_error(errors[lane], miss, left[lane])
+    errors[lane] +%= miss.abs()
   }
 }
 
@@ -522,13 +522,13 @@ inline fn try_level_16(
   edit errors: Totals,
 ) {
   claim every lane in 0..lanes {
-    miss = values[lane] -% old average[lane]
+    miss = miss_of(values[lane], 0, old average[lane], left[lane])
     average[lane] == old average[lane] +% ((old remainders[lane] +% miss) >> 4)
       and remainders[lane] == (old remainders[lane] +% miss) & 15
       and errors[lane] == add_error(old errors[lane], miss, left[lane])
   }
 
-  misses = vector_of(lane => values[lane] -% average[lane])
+  misses = vector_of(lane => miss_of(values[lane], 0, average[lane], left[lane]))
   for lane in 0..lanes { average[lane] +%= (remainders[lane] +% misses[lane]) >> 4 }
   for lane in 0..lanes { remainders[lane] = (remainders[lane] +% misses[lane]) & 15 }
   for lane in 0..lanes {
@@ -541,8 +541,10 @@ inline fn add_error(total: u16, miss: i16, frames_left: i16) -> u16 {
   if frames_left > 0 { total.saturating_add(miss.abs()) } else { total }
 }
 
-inline fn add_small_error(total: u16, miss: i16, frames_left: i16) -> u16 {
-  if frames_left > 0 { total +% miss.abs() } else { total }
+// How far a value is from its prediction. Past a row's end that's 0, which leaves a predictor
+// alone.
+inline fn miss_of(value: i16, base: i16, average: i16, frames_left: i16) -> i16 {
+  if frames_left > 0 { value -% base -% average } else { 0 }
 }
 
 // Runs each row's own predictor, and returns the total of its codes.
@@ -613,13 +615,22 @@ inline fn write_codes(
       value = window[history + frame][lane] & start.mask[lane]
       spec row = row_in(window, counts, lane)
       proof if is_tame(row) {
-        coding_step(row, frame, value, bases[lane], sums[lane], totals[lane], own_shifts[lane])
+        coding_step(
+          row,
+          frame,
+          value,
+          bases[lane],
+          sums[lane],
+          totals[lane],
+          own_shifts[lane],
+          left[lane],
+        )
       }
 
-      miss = miss_of(value, bases[lane], sums[lane], own_shifts[lane])
+      miss = miss_of(value, bases[lane], sums[lane] >> Int(own_shifts[lane] & 15), left[lane])
       sums[lane] +%= miss
       bases[lane] = if predictors[lane] >= 4 { value } else { bases[lane] }
-      code = if left[lane] > 0 { to_code(miss) } else { 0 }
+      code = to_code(miss)
       codes[frame][lane] = code
       totals[lane] +%= code
       left[lane] -%= 1
@@ -627,10 +638,6 @@ inline fn write_codes(
   }
 
   totals
-}
-
-inline fn miss_of(value: i16, base: i16, sum: i16, shift: i16) -> i16 {
-  value -% base -% (sum >> Int(shift & 15))
 }
 
 inline fn to_code(miss: i16) -> u16 {

@@ -220,9 +220,9 @@ proof fn trial_step(
   require has_value(row, frame, value), has_value(row, if index < 4 { -1 } else { frame - 1 }, base)
   require has_reached(row, index, frame, sum, error)
 
-  spec miss = value -% base -% (sum >> shifts[index])
+  spec miss = miss_of(value, base, sum >> shifts[index], left)
 
-  claim has_reached(row, index, frame + 1, sum +% miss, add_small_error(error, miss, left))
+  claim has_reached(row, index, frame + 1, sum +% miss, error +% miss.abs())
 
   if is_tame(row) and left > 0 { trial_fits(row, Predictor.all[index], frame) }
 }
@@ -239,7 +239,7 @@ proof fn average_step(
   require frame >= 0, left == row.values.size - frame, has_value(row, frame, value)
   require has_average(row, frame, average, remainder, error)
 
-  spec miss = value -% average
+  spec miss = miss_of(value, 0, average, left)
   spec sum = remainder +% miss
 
   claim has_average(row, frame + 1, average +% (sum >> 4), sum & 15, add_error(error, miss, left))
@@ -307,12 +307,13 @@ proof fn coding_step(
   sum: i16,
   total: u16,
   shift: i16,
+  left: i16,
 ) {
   require is_tame(row), frame >= 0, has_value(row, frame, value), shift == row.best().shift
-  require is_coding(row, frame, base, sum, total)
+  require is_coding(row, frame, base, sum, total), left == row.values.size - frame
 
-  spec miss = miss_of(value, base, sum, shift)
-  spec code = if frame < row.values.size { to_code(miss) } else { u16(0) }
+  spec miss = miss_of(value, base, sum >> Int(shift & 15), left)
+  spec code = to_code(miss)
 
   claim is_code(row, frame, code)
   claim is_coding(

@@ -13,7 +13,7 @@ import ../exact/windows {
   Predicted, are_within, first_sum, item, times_window, total, total_of_last,
 }
 import ../prediction { Predictor }
-import ../rows { history }
+import ../rows { FrameCount, history }
 import ./row_reader { Group, have_small_totals }
 import ./vectors { Tile, Vector, is_narrow, lanes, max_magnitude, run, transposed, vector_of }
 
@@ -114,16 +114,18 @@ pub inline fn State.has_room(self) -> Bool {
   masks.bitmask_x32(lane => @sums[lane].abs() > max_magnitude) == 0
 }
 
-// Returns the transposed tile of values in one half of a block. `rows` is what the group stands
-// for.
+// Returns the transposed tile of values in one half of a block of `count` frames. `rows` is what
+// the group stands for.
 pub inline fn State.restore(
   edit self,
   group: Group,
+  count: FrameCount,
   half: Int,
   rows: ProofOnly<List<Predicted>>,
 ) -> Tile {
   require 0 <= half < 2
   proved require is_ready(self, group, rows, half * lanes)
+  proved require every row in rows { row.residuals.size == count }
 
   claim half == 1 or is_ready(self, group, rows, lanes)
   claim every channel in 0..rows.size {
@@ -132,9 +134,11 @@ pub inline fn State.restore(
     }
   }
 
-  residuals = transposed(group.halves[half])
+  frames = i16(count - half * lanes)
+  var residuals = transposed(group.halves[half])
   spec runs = runs_of(self, rows, half * lanes)
   proof runs_are_ready(self, group, rows, half, residuals)
+  clear_after(frames, edit residuals)
   totals = run_totals(residuals, proof_only(runs))
   var sums = plus_earlier_runs(@sums, totals)
   prove every lane in 0..lanes { runs[lane].has_sum(0, sums[lane]) } by {
@@ -142,6 +146,7 @@ pub inline fn State.restore(
   }
 
   var values = predict_runs(residuals, @shifts, proof_only(runs), edit sums)
+  clear_after(frames, edit values)
   add_up_steps(@follows_steps, proof_only(runs), edit values)
   travel = vector_of(lane => if @follows_steps[lane] != 0 { values[7][lane] } else { 0 })
   bases = plus_earlier_runs(@bases, travel)
@@ -177,6 +182,23 @@ pub inline fn State.restore(
   }
 
   values
+}
+
+// Keeps the first few frames of a transposed tile. Past the end of a recording, leftover residuals
+// or a trend that carried on would overflow.
+inline fn clear_after(frames: i16, edit tile: Tile) {
+  claim every i in 0..run {
+    every lane in 0..lanes {
+      tile[i][lane] == if lane / run * run + i < frames { old tile[i][lane] } else { 0 }
+    }
+  }
+
+  if frames >= lanes { return }
+  for i in 0..run {
+    for lane in 0..lanes {
+      tile[i][lane] = if i16(lane / run * run + i) < frames { tile[i][lane] } else { 0 }
+    }
+  }
 }
 
 inline fn run_totals(residuals: Tile, runs: ProofOnly<List<Run>>) -> Vector {

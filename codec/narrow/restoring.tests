@@ -26,7 +26,7 @@ test "each channel is restored as prediction.stet restores it" (spread: Width, s
   var state = State(group, transposed(before))
   expect state.has_room()
   for half in 0..2 {
-    values = transposed(state.restore(group, half, proof_only([])))
+    values = transposed(state.restore(group, block_frames, half, proof_only([])))
     for channel, row in rows {
       for lane in 0..lanes {
         expect values[channel][lane] == i16.wrap(row[half * lanes + lane])
