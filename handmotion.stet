@@ -6,6 +6,9 @@
 
 pub module
 
+// This covers all that an importer can call, including the methods of the types below.
+must not panic
+
 import ./codec/exact/recordings as exact { recording_bytes, saving_shrinks_the_recording }
 import ./codec/exact/sources { source_of }
 import ./codec/format

@@ -39,7 +39,8 @@ pub simd fn interleave(
   frames: StripFrames,
   edit joints: [i16],
 ) -> Bool {
-  require strips.size >= sensor.channels, joints.size >= frames.round_up(lanes) * sensor.channels
+  require strips.size >= sensor.channels,
+    joints.size >= (frames + 31) / lanes * lanes * sensor.channels
 
   claim if result {
     has_readings(
