@@ -93,7 +93,8 @@ unlimited integers and never runs.
 - **A forgery can't give impossible readings.** Whatever `decode` returns is whole frames, within the
   range of the sensor that it returns. If the 16-bit decoder accepts some bytes, the 32-bit one gives
   the same readings for them.
-- **None of the three calls panics or runs forever,** whatever its input. None of them recurses.
+- **No call panics, and `train`, `encode` and `decode` always end,** whatever their input. But a
+  `Sensor { … }` or a `Rotation { … }` that you build from impossible fields panics in your own code.
 
 The proofs stop at the source code. They assume that memory doesn't run out, that std's claims are
 true, and that parallel work gives a plain loop's result.

@@ -83,7 +83,7 @@ pub fn Sensor.validate(self, readings: [i32]) fails InvalidReadings {
   fail :out_of_range(at / @channels, at % @channels)
 }
 
-pub fn Sensor.empty_block(self) -> List<Row> { List.filled(@channels, [i32(0); block_frames]) }
+internal fn Sensor.empty_block(self) -> List<Row> { List.filled(@channels, [i32(0); block_frames]) }
 
 internal spec fn Sensor.reading_in(self, readings: [i32], channel: Int, frame: Int) -> Int {
   opaque
@@ -116,8 +116,9 @@ pub spec fn is_centered(sensor: Sensor, joints: [Int]) -> Bool {
 }
 
 // Fills a block from up to 64 frames of valid readings. The rest of each row is set to 0.
-pub fn Sensor.load_block(self, readings: [i32], edit block: [Row]) {
+internal fn Sensor.load_block(self, readings: [i32], edit block: [Row]) {
   require block.size == @channels, readings.size <= block_frames * @channels
+  proved require every reading in readings { @low <= reading <= @high }
 
   claim every channel in 0..block.size {
     every frame in 0..block_frames {
@@ -129,6 +130,9 @@ pub fn Sensor.load_block(self, readings: [i32], edit block: [Row]) {
         }
     }
   }
+
+  claim never panics
+  claim terminates
 
   center = @center()
   frames = readings.size / @channels
@@ -142,7 +146,7 @@ pub fn Sensor.load_block(self, readings: [i32], edit block: [Row]) {
 
 // Undoes `load_block`. A value that `load_block` can't give becomes a reading that's out of range,
 // even if its sum wraps.
-pub fn Sensor.store_block(self, block: [Row], edit readings: [i32]) {
+internal fn Sensor.store_block(self, block: [Row], edit readings: [i32]) {
   require block.size == @channels, readings.size <= block_frames * @channels
 
   claim @has_stored(block, readings, readings.size / @channels)

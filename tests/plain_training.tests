@@ -21,9 +21,13 @@ type Search {
 
 pub fn train(sensor: Sensor, readings: [i32]) -> List<Rotation> {
   frames = readings.size / sensor.channels
-  var channels = List.filled(sensor.channels, List<Row>()), block = sensor.empty_block()
+  var channels = List.filled(sensor.channels, List<Row>())
   for chunk in readings.chunks(block_frames * sensor.channels) {
-    sensor.load_block(chunk, edit block)
+    var block = List.filled(sensor.channels, [i32(0); block_frames])
+    for at, reading in chunk {
+      block[at % sensor.channels][at / sensor.channels] = reading - sensor.center()
+    }
+
     for channel, row in block { channels[channel].push(row) }
   }
 
