@@ -4,6 +4,9 @@
 - **What is a rotation's saving measured against?** We take it to be the size of the training
   recording, in real encoded bytes, with the rotations that were chosen before it. A rotation isn't
   judged again once later ones have been built on it.
+- **Should `decode` take a limit on its readings?** The spec gives none, so it has none, and that leaves
+  a hole in rule 5. A forgery of 200 MB can ask for 51 GB, as a real recording of a still hand would, and
+  the program then stops for lack of memory. Today a caller can only limit the size of the bytes.
 - **How wide may the declared range be?** The spec doesn't say. We allow any range of 32-bit readings
   with up to 2^20 values (a full turn in thousandths of a degree fits), on 1 to 255 channels. That is
   what 32-bit arithmetic can rotate without overflow. A wider one is refused when it's declared.

@@ -93,6 +93,8 @@ unlimited integers and never runs.
 - **A forgery can't give impossible readings.** Whatever `decode` returns is whole frames, within the
   range of the sensor that it returns. If the 16-bit decoder accepts some bytes, the 32-bit one gives
   the same readings for them.
+- **A recording gives at most 64 readings for each of its bytes.** Those take 256 bytes, which `decode`
+  asks for at the start. So limit the size of bytes that you don't trust, or memory can run out.
 - **No call panics, and `train`, `encode` and `decode` always end,** whatever their input. But a
   `Sensor { … }` or a `Rotation { … }` that you build from impossible fields panics in your own code.
 

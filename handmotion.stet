@@ -83,6 +83,7 @@ pub fn decode(encoded: [u8]) -> Recording fails Damaged {
     format.has_right_checksum(encoded) and sensors.are_valid(result.model.sensor, result.readings)
   }
 
+  claim if succeeds { result.readings.size <= 64 * encoded.size }
   claim never panics
   claim terminates
 

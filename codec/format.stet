@@ -95,6 +95,7 @@ pub fn decode(input: [u8]) -> Recording fails Damaged {
     has_right_checksum(input) and are_valid(result.model.sensor, result.readings)
   }
 
+  claim if succeeds { result.readings.size <= block_frames * input.size }
   claim never panics
   claim terminates
 
@@ -124,6 +125,7 @@ fn read_recording(contents: [u8]) -> Recording {
   }
 
   claim if succeeds { are_valid(result.model.sensor, result.readings) }
+  claim if succeeds { result.readings.size <= block_frames * contents.size }
 
   var input = cursor.new(contents)
   model = read_model(edit input)
@@ -226,7 +228,10 @@ fn read_frames(bytes: [u8], model: Model) -> List<i32> {
     if are_frames_of(bytes, source_of(model, saved)) { succeeds and result == saved }
   }
 
-  claim if succeeds { are_valid(model.sensor, result) }
+  claim if succeeds {
+    are_valid(model.sensor, result) and result.size <= block_frames * bytes.size
+  }
+
   claim never panics
   claim terminates
 

@@ -20,7 +20,10 @@ pub fn decode(input: [u8], model: Model, first_values: [i32], frames: Size) -> L
     if found.stand_for(source_of(model, exact)) { succeeds and result == exact }
   }
 
-  claim if succeeds { are_valid(model.sensor, result) }
+  claim if succeeds {
+    are_valid(model.sensor, result) and result.size == frames * model.sensor.channels
+  }
+
   claim never panics
   claim terminates
 
