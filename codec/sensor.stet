@@ -74,8 +74,18 @@ pub spec fn are_valid(sensor: Sensor, readings: [i32]) -> Bool {
     and every reading in readings { sensor.low <= reading <= sensor.high }
 }
 
+// Whether there's a reading at this place, and it's outside the sensor's range.
+spec fn is_out_of_range(sensor: Sensor, readings: [i32], frame: Int, channel: Int) -> Bool {
+  at = frame * sensor.channels + channel
+  0 <= channel < sensor.channels
+    and 0 <= at < readings.size
+    and not (sensor.low <= readings[at] <= sensor.high)
+}
+
 pub fn Sensor.validate(self, readings: [i32]) fails InvalidReadings {
   claim succeeds == are_valid(self, readings)
+  claim if fails :incomplete_frame { readings.size % @channels != 0 }
+  claim if fails :out_of_range(frame, channel) { is_out_of_range(self, readings, frame, channel) }
 
   if readings.size % @channels != 0 { fail :incomplete_frame }
   if @covers(readings) { return }
