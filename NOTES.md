@@ -3,7 +3,9 @@
 ## Open questions
 - **What is a rotation's saving measured against?** We take it to be the size of the training
   recording, in real encoded bytes, with the rotations that were chosen before it. A rotation isn't
-  judged again once later ones have been built on it.
+  judged again once later ones have been built on it. So a few may no longer pay in the finished model:
+  in 6 of 12 simulated lessons, 1 to 4 didn't. Dropping them saved at most 18 bytes, and usually made new
+  recordings slightly larger. Finding them takes a whole encoding for each rotation.
 - **Should `decode` take a limit on its readings?** The spec gives none, so it has none, and that leaves
   a hole in rule 5. A forgery of 200 MB can ask for 51 GB, as a real recording of a still hand would, and
   the program then stops for lack of memory. Today a caller can only limit the size of the bytes.
@@ -25,7 +27,8 @@
 ## Other rules
 - All channels share one declared range. Joints with different ranges declare one that covers them all.
 - A model has only as many rotations as are sure not to overflow, and training stops there. For 24
-  channels that's over 1,600 at 12 bits and over 300 at 20 bits. For 255 channels of 20 bits it's none.
+  channels that's over 1,600 at 12 bits and over 300 at 20 bits. With 20 bits, it's 178 for 64
+  channels, 89 for 128 and none for 255, which can be too few to compress them well.
 - Training is greedy, so its model is good but not the best. It suggests angles with floats, which
   can affect which model is chosen, and never how a recording decodes.
 - A recording is encoded and decoded whole, in memory. Each block is predicted from the one before it,

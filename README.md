@@ -33,6 +33,7 @@ fn main() {
 | `Sensor(channels, low, high)` | Declares 1 to 255 channels, and a range of up to 2^20 values | `InvalidSensor` |
 | `train(sensor, readings)` | Learns a `Model`, whose `rotations` you can read | `InvalidReadings` |
 | `Model.untrained(sensor)` | Makes a model with no rotations | |
+| `Model.from_rotations(sensor, rotations)` | Makes a model, or returns none if they don't suit the sensor | |
 | `encode(model, readings)` | Returns bytes that include the model and a checksum | `InvalidReadings` |
 | `decode(bytes)` | Returns the `readings` and their `model` | `Damaged` |
 
@@ -106,14 +107,15 @@ true, and that parallel work gives a plain loop's result.
 - No value wraps and then wraps back, or wraps in the padding after the last frame, which the proofs
   would allow. test/no_wrapping.sh runs extreme recordings through a build that would panic there, and
   slow/no_wrapping.sh runs many more.
-- codec/exact/ is the format that codec/format.stet describes. It shares the sines, the table of
-  predictors and the reading of a row's header with the real code. The tests compare both with
-  recordings worked by hand, and with a plain decoder that shares nothing.
+- codec/exact/ is the format that codec/format.stet describes. It shares a sensor's center, the sines,
+  the table of predictors and the reading of a row's header with the real code. The tests compare both
+  with recordings worked by hand, and with a plain decoder that shares nothing.
 - An optimized build, with its vector instructions and threads, gives the first version's answers.
 - Training finds shared motions, and the format compresses them well. A model with no rotations would
   satisfy every proof.
 - Training chooses the same model in either width and on any number of cores. Only the sizes that it
   goes by are proved to be the same.
-- A glove's recordings really are decoded in 16 bits. That decoder may leave anything to the other.
+- The 16-bit decoder accepts a glove's recordings. The proofs would let the 16-bit code leave all its
+  work to the 32-bit code, which would only be slower.
 - The checksum notices damage. It's a CRC-32, which doesn't stop a deliberate change.
 - Only training uses floats.

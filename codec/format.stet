@@ -10,6 +10,8 @@
 //   blocks    of 64 frames, apart from the last. Each has a row for each channel
 //   4 bytes   the CRC-32 of all the rest
 //
+// What's rotated is each reading less the middle of the sensor's range, which is rounded up.
+//
 // A row is one byte and then its residuals, as rice.stet describes. That byte's top three bits name
 // the predictor. The other five are how many low bits the codes have, or 31 if they're all zero.
 // The first block is predicted as if each channel had always had its first value.

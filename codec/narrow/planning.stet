@@ -1,7 +1,7 @@
 // Chooses the predictors and codings of 32 rows at once, one in each lane, just as prediction.stet
 // and rice.stet would. Here a vector holds one frame of every row.
 //
-// A row that's too wild for 16 bits is found first, and its lane is given zeros, and a lane's
+// A row that's too wild for 16 bits is found first, and its lane is given zeros. A lane's
 // predictors stop where its row ends. So nothing overflows, and the operators wrap only to keep
 // guards out of the loops.
 
