@@ -1,0 +1,13 @@
+#!/bin/sh
+set -e
+
+# The largest recording that this decodes takes 1 GiB.
+stet build tests/large.stet -o tmp/large
+tmp/large >tmp/large.txt
+diff - tmp/large.txt <<'END'
+a still week, 24000047 bytes: the recording is too large: its count of readings is 1536000000, and the limit is 268435456
+nonsense, 24000047 bytes: the recording is too large: its count of readings is 1536000000, and the limit is 268435456
+nonsense with the old checksum, 24000047 bytes: the recording is damaged or incomplete
+the usual limit, 4194359 bytes: 268435456 readings of 2048
+one more frame, 4194391 bytes: the recording is too large: its count of readings is 268435488, and the limit is 268435456
+END
