@@ -14,8 +14,10 @@ import ./codec/exact/sources { source_of }
 import ./codec/format
 import ./codec/lifting
 import ./codec/model as models
+import ./codec/narrow/decoder as narrow_decoder
 import ./codec/sensor as sensors
 import ./codec/training
+import ./codec/wide/decoder as wide_decoder
 
 // `Sensor(channels, low, high)` declares how many joints are recorded, and their range.
 pub type Sensor = sensors.Sensor
@@ -32,6 +34,11 @@ pub type Recording = format.Recording
 pub type InvalidSensor = sensors.InvalidSensor
 pub type InvalidReadings = sensors.InvalidReadings
 pub type Damaged = format.Damaged
+pub type TooLarge = format.TooLarge
+
+// The most readings that `decode` may return, counted as frames times channels. Each takes 4 bytes.
+pub type Limit = format.Limit
+pub const usual_limit = format.usual_limit
 
 // Learns rotations from a recording. Each one saves more bytes there than it takes to describe.
 pub fn train(sensor: Sensor, readings: [i32]) -> Model fails InvalidReadings {
@@ -72,11 +79,31 @@ pub fn encode(model: Model, readings: [i32]) -> List<u8> fails InvalidReadings {
   format.encode(model, readings)
 }
 
-// Returns exactly what was encoded. One byte can stand for at most 64 readings.
-pub fn decode(encoded: [u8]) -> Recording fails Damaged {
+// Returns exactly what was encoded, unless that's more readings than the limit. One byte can stand
+// for at most 64 readings.
+pub fn decode(encoded: [u8], limit: Limit = usual_limit) -> Recording fails Damaged | TooLarge {
   claim every saved: Recording {
-    if format.is_encoding_of(encoded, saved) { succeeds and result == saved }
+    if format.is_encoding_of(encoded, saved) {
+      if saved.readings.size <= limit {
+        succeeds and result == saved
+      } else {
+        fails TooLarge(refusal) and refusal.readings == saved.readings.size
+      }
+    }
   }
+
+  // Whatever the bytes, it never returns more than the limit, or calls what's within it too large.
+  claim if succeeds { result.readings.size <= limit }
+  claim if fails TooLarge(refusal) {
+    refusal.limit == limit and refusal.readings > limit and format.has_right_checksum(encoded)
+  }
+
+  // These are what set memory aside for the readings.
+  claim before narrow_decoder.decode(_, model, _, frames) {
+    frames * model.sensor.channels <= limit
+  }
+
+  claim before wide_decoder.decode(_, model, _, frames) { frames * model.sensor.channels <= limit }
 
   // A wrong checksum is refused, and not even a forgery gives readings that its sensor couldn't.
   claim if succeeds {
@@ -87,13 +114,14 @@ pub fn decode(encoded: [u8]) -> Recording fails Damaged {
   claim never panics
   claim terminates
 
-  format.decode(encoded)
+  format.decode(encoded, limit)
 }
 
-// Any model encodes any readings in its sensor's range, and they come back exactly, with the model.
-pub proof fn every_reading_returns(model: Model, readings: [i32]) {
-  require readings.size % model.sensor.channels == 0
+// Any model encodes any readings in its sensor's range, and they come back exactly, with the model,
+// under any limit that has room for them.
+pub proof fn every_reading_returns(model: Model, readings: [i32], limit: Limit) {
+  require readings.size % model.sensor.channels == 0, readings.size <= limit
   require every reading in readings { model.sensor.low <= reading <= model.sensor.high }
 
-  claim decode(encode(model, readings)) == Recording { model, readings }
+  claim decode(encode(model, readings), limit) == Recording { model, readings }
 }

@@ -1,10 +1,12 @@
 import random { Rng }
+import sim
 
 import ./codec/headroom
 import ./codec/narrow/rotations as narrow { fit_16_bits }
 import ./demo/glove { Hand }
 import ./tests/plain_decoder
 import ./tests/recordings { random_model }
+import ./tests/still { sealed }
 
 type Motion = still | wandering | noise | slamming
 type Placement = lowest | around_zero | highest
@@ -128,6 +130,45 @@ test "a still hand takes one byte for each channel of each block" {
   model = Model.untrained(Sensor(24, 0, 4095))
   short = encode(model, List.filled(24 * 64 * 2, i32(900)))
   expect encode(model, List.filled(24 * 64 * 12, i32(900))).size == short.size + 24 * 10
+}
+
+test "a recording returns under any limit that has room for it, and is too large for any other" (
+  session: Session,
+  other: Limit,
+) {
+  var rng = random.new(session.seed)
+  model = random_model(session.sensor(), 5, edit rng)
+  readings = record(model.sensor, session.frames, session.motion, edit rng)
+  encoded = encode(model, readings)
+  for limit in [0, max(readings.size - 1, 0), readings.size, Int.max_value(), other] {
+    if readings.size <= limit {
+      expect decode(encoded, limit) == Recording { model, readings }
+    } else {
+      expect decode(encoded, limit) fails TooLarge { readings: readings.size, limit }
+    }
+  }
+}
+
+// The bytes that decoding asks for in all, whether or not it frees them or fails.
+fn memory_to_decode(encoded: [u8], limit: Limit) -> Int {
+  sim.bytes_allocated(() => {
+    _ = decode(encoded, limit) catch _ {}
+  })
+}
+
+test "whatever its rows hold, a recording that's over the limit gets no memory for its readings" (
+  channels: ChannelCount,
+  bits: Bits,
+  row: u8,
+  seed: u32,
+) {
+  var rng = random.new(seed)
+  readings = channels * rng.between(1, 100_000 / channels)
+  limit = if rng.chance(0.5) { readings - 1 } else { rng.below(readings) }
+  sensor = Sensor(channels, 0, i32((1 << bits) - 1))
+  encoded = sealed(still.contents(sensor, readings / channels, row))
+  expect memory_to_decode(encoded, limit) <= 100
+  expect decode(encoded, limit) fails TooLarge { readings, limit }
 }
 
 test "a refusal says what's wrong" {

@@ -65,6 +65,21 @@ Damaged is Shown {
   }
 }
 
+pub type Limit = Int where it >= 0
+
+// These readings take 1 GiB, and are 31 hours of 24 joints at 100 frames a second.
+pub const usual_limit = 268_435_456
+
+// A recording says that it has more readings than the limit. It may well be sound, but its first
+// values and blocks haven't been read.
+pub data TooLarge { readings: Int, limit: Limit }
+
+TooLarge is Shown {
+  fn text(self) -> Text {
+    "the recording is too large: its count of readings is {@readings}, and the limit is {@limit}"
+  }
+}
+
 pub fn encode(model: Model, readings: [i32]) -> List<u8> fails InvalidReadings {
   claim succeeds == are_valid(model.sensor, readings)
   claim if succeeds { result == recording_bytes(source_of(model, readings)) }
@@ -88,7 +103,7 @@ pub fn encode(model: Model, readings: [i32]) -> List<u8> fails InvalidReadings {
   output
 }
 
-pub fn decode(input: [u8]) -> Recording fails Damaged {
+pub fn decode(input: [u8], _limit: Limit = usual_limit) -> Recording fails Damaged | TooLarge {
   claim every saved: Recording {
     if is_encoding_of(input, saved) { succeeds and result == saved }
   }

@@ -1,6 +1,6 @@
 import random
 
-fn sealed(contents: [u8]) -> List<u8> { concat([contents, crc.crc32(0, contents).le_bytes()]) }
+import ../tests/still { sealed }
 
 fn sample() -> List<u8> {
   rotations = [
