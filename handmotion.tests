@@ -149,6 +149,42 @@ test "a recording returns under any limit that has room for it, and is too large
   }
 }
 
+test "the README's example needs a limit of 3,000, in either width" {
+  var readings = List<i32>()
+  for frame in 0..1000 {
+    curl = i32(frame * frame % 2000)
+    readings.extend([curl, 2 * curl, 4095 - curl])
+  }
+
+  encoded = encode(train(Sensor(3, 0, i32(each(4095, 1_048_575))), readings), readings)
+  expect decode(encoded, 3000).readings == readings
+  expect decode(encoded, 2999) fails TooLarge { readings: 3000, limit: 2999 }
+}
+
+test "a saved model fits any limit, and one frame needs a reading for each joint" {
+  model = Model.untrained(Sensor(24, 0, 4095))
+  expect decode(encode(model, []), 0) == Recording { model, readings: [] }
+
+  readings = List.filled(24, i32(2048))
+  encoded = encode(model, readings)
+  for limit in [0, 23] {
+    expect decode(encoded, limit) fails TooLarge { readings: 24, limit }
+  }
+
+  for limit in [24, Int.max_value()] { expect decode(encoded, limit).readings == readings }
+}
+
+test "more frames than the bytes could hold are impossible, under any limit" {
+  sensor = Sensor(24, 0, 4095)
+  contents = still.contents(sensor, 1000)
+  expect sealed(contents) == encode(Model.untrained(sensor), List.filled(24_000, i32(2048)))
+  expect sealed(contents).size == 429
+
+  forged = concat([still.header(sensor, 64_000_000), contents[still.header(sensor, 1000).size..]])
+  limit = each(0, 24_000, usual_limit, 1_536_000_000, Int.max_value())
+  expect decode(sealed(forged), limit) fails :malformed
+}
+
 // The bytes that decoding asks for in all, whether or not it frees them or fails.
 fn memory_to_decode(encoded: [u8], limit: Limit) -> Int {
   sim.bytes_allocated(() => {
@@ -176,4 +212,8 @@ test "a refusal says what's wrong" {
   expect "{InvalidReadings.out_of_range(7, 2)}"
     == "the reading in frame 7, channel 2 is outside the sensor's range"
   expect "{Damaged.wrong_checksum}" == "the recording is damaged or incomplete"
+
+  refusal = TooLarge { readings: 3000, limit: 2999 }
+  expect "{refusal}"
+    == "the recording is too large: its count of readings is 3000, and the limit is 2999"
 }

@@ -103,9 +103,20 @@ pub fn encode(model: Model, readings: [i32]) -> List<u8> fails InvalidReadings {
   output
 }
 
-pub fn decode(input: [u8], _limit: Limit = usual_limit) -> Recording fails Damaged | TooLarge {
+pub fn decode(input: [u8], limit: Limit = usual_limit) -> Recording fails Damaged | TooLarge {
   claim every saved: Recording {
-    if is_encoding_of(input, saved) { succeeds and result == saved }
+    if is_encoding_of(input, saved) {
+      if saved.readings.size <= limit {
+        succeeds and result == saved
+      } else {
+        fails TooLarge(refusal) and refusal.readings == saved.readings.size
+      }
+    }
+  }
+
+  claim if succeeds { result.readings.size <= limit }
+  claim if fails TooLarge(refusal) {
+    refusal.limit == limit and refusal.readings > limit and has_right_checksum(input)
   }
 
   claim if succeeds {
@@ -120,7 +131,7 @@ pub fn decode(input: [u8], _limit: Limit = usual_limit) -> Recording fails Damag
   end = input.size - checksum_size
   if end < magic.size or input.load_le32(end) != crc.crc32(0, input[..end]) { fail :wrong_checksum }
 
-  read_recording(input[magic.size..end]) catch cursor.Error(_) { fail :malformed }
+  read_recording(input[magic.size..end], limit) catch cursor.Error(_) { fail :malformed }
 }
 
 pub spec fn is_encoding_of(input: [u8], saved: Recording) -> Bool {
@@ -133,21 +144,27 @@ pub spec fn has_right_checksum(input: [u8]) -> Bool {
   end >= 0 and input.load_le32(end) == crc.crc32_of(0, input[..end])
 }
 
-fn read_recording(contents: [u8]) -> Recording {
+fn read_recording(contents: [u8], limit: Limit) -> Recording {
   claim every saved: Recording {
     if are_valid(saved.model.sensor, saved.readings)
         and contents == contents_bytes(source_of(saved.model, saved.readings)) {
-      succeeds and result == saved
+      if saved.readings.size <= limit {
+        succeeds and result == saved
+      } else {
+        fails TooLarge(refusal) and refusal.readings == saved.readings.size
+      }
     }
   }
 
+  claim if succeeds { result.readings.size <= limit }
+  claim if fails TooLarge(refusal) { refusal.limit == limit and refusal.readings > limit }
   claim if succeeds { are_valid(result.model.sensor, result.readings) }
   claim if succeeds { result.readings.size <= block_frames * contents.size }
 
   var input = cursor.new(contents)
   model = read_model(edit input)
 
-  readings = read_frames(input.rest, model)
+  readings = read_frames(input.rest, model, limit)
   Recording { model, readings }
 }
 
@@ -240,11 +257,19 @@ inline fn read_rotation(edit input: Cursor) -> Rotation {
   Rotation { first, second, angle }
 }
 
-fn read_frames(bytes: [u8], model: Model) -> List<i32> {
+fn read_frames(bytes: [u8], model: Model, limit: Limit) -> List<i32> {
   claim every saved: List<i32> {
-    if are_frames_of(bytes, source_of(model, saved)) { succeeds and result == saved }
+    if are_frames_of(bytes, source_of(model, saved)) {
+      if saved.size <= limit {
+        succeeds and result == saved
+      } else {
+        fails TooLarge(refusal) and refusal.readings == saved.size
+      }
+    }
   }
 
+  claim if succeeds { result.size <= limit }
+  claim if fails TooLarge(refusal) { refusal.limit == limit and refusal.readings > limit }
   claim if succeeds {
     are_valid(model.sensor, result) and result.size <= block_frames * bytes.size
   }
@@ -278,10 +303,13 @@ fn read_frames(bytes: [u8], model: Model) -> List<i32> {
     return if input.is_at_end() { [] } else { fail Damaged.malformed }
   }
 
-  // Every row takes a byte, so a short input can't ask for much memory.
+  // Every row takes a byte. A count that the bytes can't hold is damage, under any limit.
   if frames.ceil_div(block_frames) * model.sensor.channels > input.remaining() {
     fail Damaged.malformed
   }
+
+  size = frames * model.sensor.channels
+  if size > limit { fail TooLarge { readings: size, limit } }
 
   first_values = read_first_values(edit input, model)
   readings = narrow_decoder.decode(input.rest, model, first_values, frames)

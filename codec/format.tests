@@ -58,6 +58,32 @@ test "impossible frames are refused" {
   expect decode(sealed(header + List.filled(7, u8(128)) + [1, 0, 0, 31, 31])) fails :malformed
 }
 
+test "damage up to the count of frames comes before too large, and any later damage after it" {
+  expect decode("RIFF and more", 0) fails :unknown_format
+  expect decode(sample() + [0], 0) fails :wrong_checksum
+
+  // An empty range, a bad pair of channels, and too few bytes for one frame.
+  for (at, byte) in [(5, 101), (15, 1)] {
+    var contents = header + [1, 0, 0, 31, 31]
+    contents[at] = u8(byte)
+    expect decode(sealed(contents), 0) fails :malformed
+  }
+
+  expect decode(sealed(header + [1, 0]), 0) fails :malformed
+
+  // A first value of 2^31, readings above 100, missing rows, and a byte too many.
+  later: List<List<u8>> = [
+    [128, 128, 128, 128, 16, 0, 31, 31],
+    [200, 1, 0, 31, 31],
+    [0, 0],
+    [0, 0, 31, 31, 0],
+  ]
+  for rest in later {
+    expect decode(sealed(header + [1] + rest), 1) fails TooLarge { readings: 2, limit: 1 }
+    expect decode(sealed(header + [1] + rest), 2) fails :malformed
+  }
+}
+
 test "a forgery is refused, or gives readings in its sensor's range" (seed: u32) {
   var rng = random.new(seed), contents = sample()
   contents.truncate(contents.size - checksum_size)

@@ -1,7 +1,7 @@
 // Decodes recordings around and far beyond the usual limit, one after another, as a lab's job
 // would. test/large_recordings.sh checks what it prints.
 
-import handmotion { Sensor }
+import handmotion { Limit, Recording, Sensor, decode }
 
 import ./still { nonsense_row, sealed }
 
@@ -15,15 +15,25 @@ fn main() {
   report("nonsense with the old checksum", concat([nonsense, week.last_items(4)]))
 
   report("the usual limit", sealed(still.contents(Sensor(32, 0, 4095), 8_388_608)))
-  report("one more frame", sealed(still.contents(Sensor(32, 0, 4095), 8_388_609)))
+  longer = sealed(still.contents(Sensor(32, 0, 4095), 8_388_609))
+  report("one more frame", longer)
+  report("one more frame, with room for it", longer, 268_435_488)
+
+  wide = sealed(still.contents(Sensor(32, 0, 1_048_575), 8_388_608))
+  report("the usual limit in 32 bits", wide)
 }
 
-fn report(label: Str, encoded: [u8]) {
-  Console.print("{label}, {encoded.size} bytes: {answer_to(encoded)}")
+fn report(label: Str, encoded: [u8], limit: Limit? = none) {
+  answer = describe(
+    if limit is some(given) { decode(encoded, given) } else { decode(encoded) }
+  ) catch problem {
+    "{problem}"
+  }
+
+  Console.print("{label}, {encoded.size} bytes: {answer}")
 }
 
-fn answer_to(encoded: [u8]) -> Text {
-  recording = handmotion.decode(encoded) catch problem { return "{problem}" }
+fn describe(recording: Recording) -> Text {
   center = recording.model.sensor.center()
   if recording.readings.any(reading => reading != center) { panic("the readings changed") }
   "{recording.readings.size} readings of {center}"
