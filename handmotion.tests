@@ -207,6 +207,16 @@ test "whatever its rows hold, a recording that's over the limit gets no memory f
   expect decode(encoded, limit) fails TooLarge { readings, limit }
 }
 
+test "a recording at its limit takes 4 bytes for each reading, and a small working space" {
+  // The 16-bit decoder takes the first of these sizes whole, and the second in three parts.
+  sensor = Sensor(each(1, 24, 255), 0, i32(each(1023, 1_048_575)))
+  frames = each(200_000, 400_000) / sensor.channels
+  limit = frames * sensor.channels
+  encoded = sealed(still.contents(sensor, frames))
+  expect decode(encoded, limit).readings.size == limit
+  expect memory_to_decode(encoded, limit) <= 4 * limit + 4096 * sensor.channels.round_up(8)
+}
+
 test "a refusal says what's wrong" {
   expect "{InvalidSensor.range_too_wide}" == "a sensor's range can have at most 1048576 values"
   expect "{InvalidReadings.out_of_range(7, 2)}"

@@ -31,7 +31,7 @@ pub fn decode(input: [u8], model: Model, first_values: [i32], frames: Size) -> L
   var at: Size = 0, motions = first_values.map(value => [value; block_frames])
   var readings = List<i32>(), joints = sensor.empty_block()
   var buffer = List.filled(block_frames * sensor.channels, i32(0))
-  readings.reserve(frames * sensor.channels)
+  readings.reserve_exact(frames * sensor.channels)
   for index in 0..frames.ceil_div(block_frames) {
     invariant readings.size == min(index * block_frames, frames) * sensor.channels
     invariant every exact: List<i32> {
