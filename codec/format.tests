@@ -1,4 +1,4 @@
-import random
+import random { Rng }
 
 import ../tests/still { sealed }
 
@@ -84,11 +84,48 @@ test "damage up to the count of frames comes before too large, and any later dam
   }
 }
 
-test "a forgery is refused, or gives readings in its sensor's range" (seed: u32) {
-  var rng = random.new(seed), contents = sample()
+// The sample with a few bytes changed, and the right checksum.
+fn forgery(edit rng: Rng) -> List<u8> {
+  var contents = sample()
   contents.truncate(contents.size - checksum_size)
   for _ in 0..=rng.below(4) { contents[rng.below(contents.size)] = u8(rng.below(256)) }
-  recording = decode(sealed(contents)) catch _ { return }
+  sealed(contents)
+}
+
+test "a forgery is refused, or gives readings in its sensor's range" (seed: u32) {
+  var rng = random.new(seed)
+  recording = decode(forgery(edit rng)) catch _ { return }
   sensor = recording.model.sensor
   expect recording.readings.all(reading => sensor.low <= reading <= sensor.high)
+}
+
+// What `decode` answers, in a form that can be compared.
+type Answer = decoded(Recording) | damaged(Damaged) | too_large(TooLarge)
+
+fn answer_to(encoded: [u8], limit: Limit) -> Answer {
+  Answer.decoded(decode(encoded, limit)) catch problem {
+    match problem {
+      Damaged(damage) => :damaged(damage)
+      TooLarge(refusal) => :too_large(refusal)
+    }
+  }
+}
+
+test "a limit changes a forgery's answer only if it says that it has more readings" (seed: u32) {
+  var rng = random.new(seed)
+  forged = forgery(edit rng)
+  stated = if answer_to(forged, 0) is :too_large(refusal) { refusal.readings } else { 0 }
+  unlimited = answer_to(forged, Int.max_value())
+  expect unlimited is not :too_large(_)
+  if unlimited is :decoded(recording) { expect recording.readings.size == stated }
+
+  for limit in [0, rng.below(stated + 1), max(stated - 1, 0), stated, stated + 1] {
+    expected = if stated > limit {
+      :too_large(TooLarge { readings: stated, limit })
+    } else {
+      unlimited
+    }
+
+    expect answer_to(forged, limit) == expected
+  }
 }
