@@ -35,11 +35,37 @@ fn main() {
 | `Model.untrained(sensor)` | Makes a model with no rotations | |
 | `Model.from_rotations(sensor, rotations)` | Makes a model, or returns none if they don't suit the sensor | |
 | `encode(model, readings)` | Returns bytes that include the model and a checksum | `InvalidReadings` |
-| `decode(bytes)` | Returns the `readings` and their `model` | `Damaged` |
+| `decode(bytes)`, `decode(bytes, limit)` | Returns the `readings` and their `model` | `Damaged`, `TooLarge` |
 
 A model codes any recording from its sensor exactly, and a minute of varied grasps was enough to train
 one in the demo. To save a model, encode no readings with it, and later take `decode(saved).model`.
 The format is described at the top of codec/format.stet.
+
+## The limit on decoding
+
+One byte can stand for 64 readings, so a small file can need a lot of memory. `decode` therefore has a
+limit on its readings, which are frames times channels. The usual one, `usual_limit`, is 268,435,456, or
+31 hours of 24 joints at 100 frames a second. To give another, pass any count from 0 up:
+
+```stet
+import lab/handmotion { Damaged, TooLarge }
+
+fn report(encoded: [u8]) -> Text {
+  recording = handmotion.decode(encoded, limit: 500_000_000) catch problem {
+    return match problem {
+      TooLarge(refusal) => "skipped: {refusal.readings} readings are over {refusal.limit}"
+      Damaged(damage) => "bad: {damage}"
+    }
+  }
+
+  "{recording.readings.size} readings"
+}
+```
+
+A limit allows 4 bytes for each reading, and under 5 MB of working space, beside the encoded bytes
+themselves. That's 1 GiB for the usual limit, and 2 GB for the one above. A recording only takes room
+for the readings that it says it has, and none if it's too large. Give no limit that you lack the memory
+for, since running out stops the whole program. Training and encoding have no limit.
 
 ## The demo
 
@@ -81,7 +107,8 @@ The main claims are in handmotion.stet. They rest on codec/exact/, which defines
 unlimited integers and never runs.
 
 - **Every reading returns exactly.** For any model and any readings in its sensor's range, decoding
-  what was encoded gives back those readings and that model.
+  what was encoded gives back those readings and that model, under any limit that has room for them.
+  Under any lower one it's refused as too large, with its true number of readings.
 - **No overflow changes a result.** The encoded bytes are those that unlimited integers give. So is
   each value after each rotation, each predictor's running sum, each residual and each Rice code, in
   training, in encoding, and in decoding what was encoded. The 16-bit code only gets models that keep
@@ -94,8 +121,9 @@ unlimited integers and never runs.
 - **A forgery can't give impossible readings.** Whatever `decode` returns is whole frames, within the
   range of the sensor that it returns. If the 16-bit decoder accepts some bytes, the 32-bit one gives
   the same readings for them.
-- **A recording gives at most 64 readings for each of its bytes.** Those take 256 bytes, which `decode`
-  asks for at the start. So limit the size of bytes that you don't trust, or memory can run out.
+- **Decoding keeps to its limit, whatever the bytes.** It never returns more readings than the limit, or
+  than 64 for each byte, and neither width's decoder is started on more than the limit. A refusal as too
+  large gives your limit and a number above it, and never hides a wrong checksum.
 - **No call panics, and `train`, `encode` and `decode` always end,** whatever their input. But a
   `Sensor { … }` or a `Rotation { … }` that you build from impossible fields panics in your own code.
 
@@ -117,5 +145,10 @@ true, and that parallel work gives a plain loop's result.
   goes by are proved to be the same.
 - The 16-bit decoder accepts a glove's recordings. The proofs would let the 16-bit code leave all its
   work to the 32-bit code, which would only be slower.
+- How much memory decoding takes, and that a recording that's too large gets none for its readings. If
+  the 16-bit decoder gives up, its memory is freed before the 32-bit one starts, which was only measured
+  by hand.
+- The usual limit, which other damage is reported before too large, and that a limit doesn't change the
+  answer to a forgery within it. test/large_recordings.sh decodes 1 GiB in each width.
 - The checksum notices damage. It's a CRC-32, which doesn't stop a deliberate change.
 - Only training uses floats.
