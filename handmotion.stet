@@ -19,7 +19,8 @@ import ./codec/sensor as sensors
 import ./codec/training
 import ./codec/wide/decoder as wide_decoder
 
-// `Sensor(channels, low, high)` declares how many joints are recorded, and their range.
+// `Sensor(channels, low, high)` declares how many joints are recorded, and their range. With a
+// `mark: -1` too, or any other number outside that range, a reading of the mark is a missing one.
 pub type Sensor = sensors.Sensor
 pub type ChannelCount = sensors.ChannelCount
 
@@ -73,6 +74,12 @@ pub fn encode(model: Model, readings: [i32]) -> List<u8> fails InvalidReadings {
 
   // In 16 bits or 32, the bytes are those that unlimited integers give.
   claim if succeeds { result == recording_bytes(source_of(model, readings)) }
+
+  // This is the only format that a version from before there were marks accepts.
+  claim if succeeds {
+    "HMT1".bytes.is_prefix_of(result) == (model.sensor.mark is none)
+  }
+
   claim never panics
   claim terminates
 

@@ -149,13 +149,35 @@ test "a recording returns under any limit that has room for it, and is too large
   }
 }
 
-test "the README's example needs a limit of 3,000, in either width" {
+fn readme_readings() -> List<i32> {
   var readings = List<i32>()
   for frame in 0..1000 {
     curl = i32(frame * frame % 2000)
     readings.extend([curl, 2 * curl, 4095 - curl])
   }
 
+  readings
+}
+
+fn with_mark(model: Model, mark: i32) -> Model {
+  Sensor { channels, low, high, .. } = model.sensor
+  Model.from_rotations(Sensor(channels, low, high, mark), model.rotations)
+    else panic("a mark takes no room")
+}
+
+test "the README's example has the bytes that it had before marks, and a mark adds few" {
+  readings = readme_readings()
+  model = train(Sensor(3, 0, 4095), readings)
+  encoded = encode(model, readings)
+  expect encoded.size == 2459 and encoded.le32(encoded.size - 4) == 0x914b0e46
+
+  marked = with_mark(model, -1)
+  expect encode(marked, readings).size == encoded.size + 4
+  expect decode(encode(marked, readings)) == Recording { model: marked, readings }
+}
+
+test "the README's example needs a limit of 3,000, in either width" {
+  readings = readme_readings()
   encoded = encode(train(Sensor(3, 0, i32(each(4095, 1_048_575))), readings), readings)
   expect decode(encoded, 3000).readings == readings
   expect decode(encoded, 2999) fails TooLarge { readings: 3000, limit: 2999 }
@@ -219,6 +241,8 @@ test "a recording at its limit takes 4 bytes for each reading, and a small worki
 
 test "a refusal says what's wrong" {
   expect "{InvalidSensor.range_too_wide}" == "a sensor's range can have at most 1048576 values"
+  expect "{InvalidSensor.mark_in_range}"
+    == "a sensor's mark for a missing reading has to be outside its range"
   expect "{InvalidReadings.out_of_range(7, 2)}"
     == "the reading in frame 7, channel 2 is outside the sensor's range"
   expect "{Damaged.wrong_checksum}" == "the recording is damaged or incomplete"

@@ -1,8 +1,9 @@
 // Writes and reads a whole recording. Numbers of several bytes are little-endian.
 //
-//   4 bytes   "HMT1"
+//   4 bytes   "HMT1", or "HMT2" if the sensor has a mark
 //   1 byte    the number of channels
 //   8 bytes   the lowest and the highest reading that the sensor can give, each signed
+//   4 bytes   in HMT2, the mark, signed
 //   2 bytes   the number of rotations
 //   3 bytes   for each rotation: its two channels and its signed angle
 //   LEB128    the number of frames
@@ -43,7 +44,10 @@ import ./sensor { InvalidReadings, Sensor, are_valid }
 import ./wide/decoder as wide_decoder
 import ./wide/encoder as wide_encoder
 
-const magic = "HMT1"
+// A version that knows nothing of marks refuses the second of these as an unknown format.
+const plain_magic = "HMT1"
+const marked_magic = "HMT2"
+const magic_size = 4
 pub const checksum_size = 4
 pub const all_zero_mark = 31
 
@@ -88,7 +92,7 @@ pub fn encode(model: Model, readings: [i32]) -> List<u8> fails InvalidReadings {
 
   sensor = model.sensor
   sensor.validate(readings)
-  var output = copy magic.bytes
+  var output = copy (if sensor.mark is none { plain_magic } else { marked_magic }).bytes
   write_model(model, edit output)
   leb128.put(edit output, u64(readings.size / sensor.channels))
 
@@ -127,11 +131,12 @@ pub fn decode(input: [u8], limit: Limit = usual_limit) -> Recording fails Damage
   claim never panics
   claim terminates
 
-  if not input.starts_with(magic) { fail :unknown_format }
+  has_mark = input.starts_with(marked_magic)
+  if not (has_mark or input.starts_with(plain_magic)) { fail :unknown_format }
   end = input.size - checksum_size
-  if end < magic.size or input.load_le32(end) != crc.crc32(0, input[..end]) { fail :wrong_checksum }
+  if end < magic_size or input.load_le32(end) != crc.crc32(0, input[..end]) { fail :wrong_checksum }
 
-  read_recording(input[magic.size..end], limit) catch cursor.Error(_) { fail :malformed }
+  read_recording(input[magic_size..end], has_mark, limit) catch cursor.Error(_) { fail :malformed }
 }
 
 pub spec fn is_encoding_of(input: [u8], saved: Recording) -> Bool {
@@ -144,9 +149,10 @@ pub spec fn has_right_checksum(input: [u8]) -> Bool {
   end >= 0 and input.load_le32(end) == crc.crc32_of(0, input[..end])
 }
 
-fn read_recording(contents: [u8], limit: Limit) -> Recording {
+fn read_recording(contents: [u8], has_mark: Bool, limit: Limit) -> Recording {
   claim every saved: Recording {
     if are_valid(saved.model.sensor, saved.readings)
+        and has_mark == (saved.model.sensor.mark is not none)
         and contents == contents_bytes(source_of(saved.model, saved.readings)) {
       if saved.readings.size <= limit {
         succeeds and result == saved
@@ -162,7 +168,7 @@ fn read_recording(contents: [u8], limit: Limit) -> Recording {
   claim if succeeds { result.readings.size <= block_frames * contents.size }
 
   var input = cursor.new(contents)
-  model = read_model(edit input)
+  model = read_model(edit input, has_mark)
 
   readings = read_frames(input.rest, model, limit)
   Recording { model, readings }
@@ -177,6 +183,7 @@ fn write_model(model: Model, edit output: List<u8>) {
   output.push(u8(model.sensor.channels))
   output.put_le32(u32.wrap(model.sensor.low))
   output.put_le32(u32.wrap(model.sensor.high))
+  if model.sensor.mark is some(mark) { output.put_le32(u32.wrap(mark)) }
   output.put_le16(u16(model.rotations.size))
   spec start = output
   for done, rotation in model.rotations {
@@ -187,10 +194,10 @@ fn write_model(model: Model, edit output: List<u8>) {
 }
 
 // Each reader claims that if a value's bytes come next, it returns that value and moves past them.
-fn read_model(edit input: Cursor) -> Model {
+fn read_model(edit input: Cursor, has_mark: Bool) -> Model {
   claim every model: Model {
     bytes = model_bytes(model.sensor, model.rotations)
-    if bytes.is_prefix_of(old input.rest) {
+    if has_mark == (model.sensor.mark is not none) and bytes.is_prefix_of(old input.rest) {
       succeeds and result == model and old input.rest == bytes + input.rest
     }
   }
@@ -199,14 +206,14 @@ fn read_model(edit input: Cursor) -> Model {
     rotations_are_few(model.sensor, model.rotations.size)
   }
 
-  sensor = read_sensor(edit input)
+  sensor = read_sensor(edit input, has_mark)
   Model.from_rotations(sensor, read_rotations(edit input)) else fail Damaged.malformed
 }
 
-fn read_sensor(edit input: Cursor) -> Sensor {
+fn read_sensor(edit input: Cursor, has_mark: Bool) -> Sensor {
   claim every sensor: Sensor {
     bytes = sensor_bytes(sensor)
-    if bytes.is_prefix_of(old input.rest) {
+    if has_mark == (sensor.mark is not none) and bytes.is_prefix_of(old input.rest) {
       succeeds and result == sensor and old input.rest == bytes + input.rest
     }
   }
@@ -214,7 +221,8 @@ fn read_sensor(edit input: Cursor) -> Sensor {
   channels = input.u8()
   low = i32.wrap(input.le32())
   high = i32.wrap(input.le32())
-  Sensor(channels, low, high) catch _ { fail Damaged.malformed }
+  mark: i32? = if has_mark { i32.wrap(input.le32()) } else { none }
+  Sensor(channels, low, high, mark) catch _ { fail Damaged.malformed }
 }
 
 fn read_rotations(edit input: Cursor) -> List<Rotation> {

@@ -24,6 +24,23 @@ test "the format, worked by hand" {
   expect encode(recording.model, []) == sealed(header + [0])
 }
 
+// The same model, with the mark -2.
+const marked_header: List<u8> =
+  concat(["HMT2", [2, 0, 0, 0, 0, 100, 0, 0, 0, 254, 255, 255, 255, 1, 0, 0, 1, 106]])
+
+test "a saved model with a mark, worked by hand" {
+  saved = sealed(marked_header + [0])
+  model = decode(saved).model
+  expect model.sensor == Sensor(2, 0, 100, mark: -2)
+  expect encode(model, []) == saved
+}
+
+test "a saved mark that's in the range is refused" {
+  var contents = marked_header + [0]
+  contents[13..17].copy_from(u32(each(0, 100)).le_bytes())
+  expect decode(sealed(contents), 0) fails :malformed
+}
+
 test "a recording that's cut short, extended or changed in any bit is refused" {
   encoded = sample()
   expect decode(encoded) succeeds

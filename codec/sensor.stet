@@ -10,11 +10,12 @@ pub const max_values = 1 << 20
 
 pub type ChannelCount = Int where 1 <= it <= max_channels
 
-// Each frame has one reading for each channel, and every reading is from `low` to `high`.
-pub data Sensor { channels: ChannelCount, low: i32, high: i32 }
-  where 0 <= Int(high) - low < max_values
+// Each frame has one reading for each channel. Every reading is from `low` to `high`, or else is
+// the `mark`, which means that it's missing.
+pub data Sensor { channels: ChannelCount, low: i32, high: i32, mark: i32? = none }
+  where 0 <= Int(high) - low < max_values and not (mark is some(value) and low <= value <= high)
 
-pub type InvalidSensor = channel_count | empty_range | range_too_wide
+pub type InvalidSensor = channel_count | empty_range | range_too_wide | mark_in_range
 
 InvalidSensor is Shown {
   fn text(self) -> Text {
@@ -22,6 +23,7 @@ InvalidSensor is Shown {
       :channel_count => "a sensor needs from 1 to {max_channels} channels"
       :empty_range => "a sensor's lowest reading can't be above its highest"
       :range_too_wide => "a sensor's range can have at most {max_values} values"
+      :mark_in_range => "a sensor's mark for a missing reading has to be outside its range"
     }
   }
 }
@@ -39,16 +41,24 @@ InvalidReadings is Shown {
   }
 }
 
-pub fn Sensor.new(channels: Int, low: i32, high: i32) -> Sensor fails InvalidSensor {
-  claim succeeds == (1 <= channels <= 255 and 0 <= high - low < 1 << 20)
+pub fn Sensor.new(channels: Int, low: i32, high: i32, mark: i32? = none) -> Sensor
+    fails InvalidSensor {
+  spec has_valid_shape = 1 <= channels <= 255 and 0 <= high - low < 1 << 20
+
+  claim succeeds == (has_valid_shape and if mark is some(value) { value < low or value > high })
+  claim if fails :mark_in_range { has_valid_shape }
   claim if succeeds {
-    result.channels == channels and result.low == low and result.high == high
+    result.channels == channels
+      and result.low == low
+      and result.high == high
+      and result.mark == mark
   }
 
   count = ChannelCount.of(channels) else fail :channel_count
   if low > high { fail :empty_range }
   if Int(high) - low >= max_values { fail :range_too_wide }
-  Sensor { channels: count, low, high }
+  if mark is some(value) and low <= value <= high { fail :mark_in_range }
+  Sensor { channels: count, low, high, mark }
 }
 
 // Rows hold each reading's distance from this, so only the range's width matters to them.

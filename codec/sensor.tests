@@ -7,6 +7,18 @@ test "a sensor is refused just past each limit" {
   expect Sensor(24, i32.min_value(), i32.max_value()) fails :range_too_wide
 }
 
+test "a mark has to be outside the range, and the other reasons come first" {
+  expect Sensor(3, 0, 4095).mark is none
+  for mark in [i32(0), 2048, 4095] { expect Sensor(3, 0, 4095, mark) fails :mark_in_range }
+  for mark in [-1, 4096, i32.min_value(), i32.max_value()] {
+    expect Sensor(3, 0, 4095, mark).mark == mark
+  }
+
+  expect Sensor(0, 0, 4095, mark: 5) fails :channel_count
+  expect Sensor(3, 6, 5, mark: 5) fails :empty_range
+  expect Sensor(3, 0, 1_048_576, mark: 5) fails :range_too_wide
+}
+
 test "a bad reading is refused, with its place" {
   sensor = Sensor(2, 10, 20)
   expect sensor.validate([]) succeeds

@@ -11,7 +11,8 @@ import ./sources { Source }
 
 pub spec fn recording_bytes(source: Source) -> [u8] {
   opaque
-  checked = "HMT1".bytes + contents_bytes(source)
+  magic = if source.sensor.mark is none { "HMT1".bytes } else { "HMT2".bytes }
+  checked = magic + contents_bytes(source)
   checked + crc.crc32_of(0, checked).le_bytes()
 }
 
@@ -28,7 +29,8 @@ pub spec fn model_bytes(sensor: Sensor, rotations: [Rotation]) -> [u8] {
 }
 
 pub spec fn sensor_bytes(sensor: Sensor) -> [u8] {
-  [u8(sensor.channels)] + u32.wrap(sensor.low).le_bytes() + u32.wrap(sensor.high).le_bytes()
+  plain = [u8(sensor.channels)] + u32.wrap(sensor.low).le_bytes() + u32.wrap(sensor.high).le_bytes()
+  if sensor.mark is some(mark) { plain + u32.wrap(mark).le_bytes() } else { plain }
 }
 
 pub spec fn rotations_bytes(rotations: [Rotation]) -> [u8] {
