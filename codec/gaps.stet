@@ -1,4 +1,5 @@
-// Lists where a recording's readings are missing, and puts their marks back.
+// Takes the missing readings out of a recording, and puts them back. The gaps are listed apart, and
+// filled with stand-ins, so that the rest of the codec only ever sees readings that are in range.
 //
 // A gap is a run of frames in which one channel is missing. Gaps are listed in the order of their
 // first readings, and each is written as:
@@ -13,6 +14,32 @@ import leb128
 import ./exact/gaps as exact { Marked, gap_bytes }
 import ./format { Damaged }
 import ./sensor { Sensor }
+
+// Returns the readings with a stand-in for each missing one. A jump would be rotated into every
+// channel, so they lie on a straight line across their gap. They don't depend on any rotations, so
+// what training measures on them is what the encoded recording saves.
+pub fn filled(sensor: Sensor, readings: [i32]) -> List<i32> {
+  claim result == Marked { sensor, readings }.filled()
+  claim never panics
+  claim terminates
+
+  var output = copy readings, from = 0
+  while next_gap(sensor, readings, from) is some(gap) {
+    before = readings.get(gap.start - sensor.channels)
+    after = readings.get(gap.start + gap.frames * sensor.channels)
+    first = before else after else sensor.center()
+    last = after else first
+    for frame in 0..gap.frames {
+      // The product could be too large for 64 bits.
+      rise = (i128(last) - first) * (frame + 1) / (gap.frames + 1)
+      output[gap.start + frame * sensor.channels] = i32(first + rise)
+    }
+
+    from = gap.start + 1
+  }
+
+  output
+}
 
 // Returns the list of all the gaps.
 pub fn list(sensor: Sensor, readings: [i32]) -> List<u8> {

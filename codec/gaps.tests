@@ -31,3 +31,23 @@ test "the furthest and longest gaps that can be written are refused" {
   leb128.put(edit listed, each(1 << 56, u64.max_value()))
   expect restore(three, listed, edit readings) fails
 }
+
+test "stand-ins lie on a line across their gap, and stay level at the ends" {
+  one = Sensor(1, 0, 4095, mark: -1)
+  expect filled(one, [-1, -1, 10, -1, -1, 20, -1, 5, -1]) == [10, 10, 10, 13, 16, 20, 13, 5, 5]
+  expect filled(three, [0, -1, 9, -1, -1, -1, 8, -1, -1]) == [0, 2048, 9, 4, 2048, 9, 8, 2048, 9]
+  expect filled(three, []) == []
+}
+
+test "stand-ins are in range, however far away the mark is" (
+  channels: Channels,
+  pattern: List<u8>,
+) {
+  (low, mark) =
+    each((i32.min_value(), i32.max_value()), (i32.max_value() - 1_048_575, i32.min_value()))
+  sensor = Sensor(channels, low, low + 1_048_575, mark)
+  readings = pattern.map(choice => [sensor.low, sensor.high, mark][choice % 3])
+  output = filled(sensor, readings)
+  expect output.size == readings.size and sensor.covers(output)
+  for at, reading in readings { expect reading == mark or output[at] == reading }
+}

@@ -1,4 +1,4 @@
-// Defines a recording's gaps, and the bytes that list them.
+// Defines a recording's gaps, the stand-ins that fill them, and the bytes that list them.
 
 import leb128
 
@@ -32,6 +32,38 @@ pub spec fn Marked.frames_from(self, at: Int) -> Int {
   decreases @readings.size - at
 
   if @is_missing(at) { 1 + @frames_from(at + @sensor.channels) } else { 0 }
+}
+
+// For how many frames a channel has been missing, just before this place.
+pub spec fn Marked.frames_before(self, at: Int) -> Int {
+  claim result >= 0
+  decreases at
+
+  if @is_missing(at - @sensor.channels) { 1 + @frames_before(at - @sensor.channels) } else { 0 }
+}
+
+pub spec fn Marked.gap_start(self, at: Int) -> Int { at - @frames_before(at) * @sensor.channels }
+
+// A gap at either end of the recording stays level, and one that reaches both stays at the center.
+pub spec fn Marked.stand_in(self, at: Int) -> Int {
+  start = @gap_start(at)
+  frames = @frames_from(start)
+  before = @readings.get(start - @sensor.channels)
+  after = @readings.get(start + frames * @sensor.channels)
+  first = before else after else @sensor.center()
+  first + ((after else first) - first) * (@frames_before(at) + 1) / (frames + 1)
+}
+
+pub spec fn Marked.filled(self) -> [i32] {
+  opaque
+
+  claim result.size == @readings.size
+  claim every at in 0..result.size {
+    result[at] == if @is_missing(at) { @stand_in(at) } else { @readings[at] }
+  }
+
+  range_list(0, @readings.size)
+    .map(at => if @is_missing(at) { i32(@stand_in(at)) } else { @readings[at] })
 }
 
 pub spec fn gap_bytes(distance: Int, frames: Int) -> [u8] {
