@@ -37,13 +37,14 @@ pub type InvalidReadings = sensors.InvalidReadings
 pub type Damaged = format.Damaged
 pub type TooLarge = format.TooLarge
 
-// The most readings that `decode` may return, counted as frames times channels. Each takes 4 bytes.
+// The most readings that `decode` may return, counted as frames times channels. Each takes 4 bytes,
+// even if it's missing.
 pub type Limit = format.Limit
 pub const usual_limit = format.usual_limit
 
 // Learns rotations from a recording. Each one saves more bytes there than it takes to describe.
 pub fn train(sensor: Sensor, readings: [i32]) -> Model fails InvalidReadings {
-  claim succeeds == sensors.are_valid(sensor, readings)
+  claim succeeds == sensors.are_valid_or_missing(sensor, readings)
   claim if succeeds { result.sensor == sensor }
 
   // With each rotation in turn, the whole encoded recording is smaller.
@@ -70,7 +71,7 @@ pub fn train(sensor: Sensor, readings: [i32]) -> Model fails InvalidReadings {
 
 // Encodes any readings that fit the model's sensor. The result includes the model.
 pub fn encode(model: Model, readings: [i32]) -> List<u8> fails InvalidReadings {
-  claim succeeds == sensors.are_valid(model.sensor, readings)
+  claim succeeds == sensors.are_valid_or_missing(model.sensor, readings)
 
   // In 16 bits or 32, the bytes are those that unlimited integers give.
   claim if succeeds { result == recording_bytes(source_of(model, readings)) }
@@ -114,7 +115,8 @@ pub fn decode(encoded: [u8], limit: Limit = usual_limit) -> Recording fails Dama
 
   // A wrong checksum is refused, and not even a forgery gives readings that its sensor couldn't.
   claim if succeeds {
-    format.has_right_checksum(encoded) and sensors.are_valid(result.model.sensor, result.readings)
+    format.has_right_checksum(encoded)
+      and sensors.are_valid_or_missing(result.model.sensor, result.readings)
   }
 
   claim if succeeds { result.readings.size <= 64 * encoded.size }
@@ -124,11 +126,13 @@ pub fn decode(encoded: [u8], limit: Limit = usual_limit) -> Recording fails Dama
   format.decode(encoded, limit)
 }
 
-// Any model encodes any readings in its sensor's range, and they come back exactly, with the model,
-// under any limit that has room for them.
+// Any model encodes any readings that are in its sensor's range or are its mark. They come back
+// exactly, with the model, under any limit that has room for them.
 pub proof fn every_reading_returns(model: Model, readings: [i32], limit: Limit) {
   require readings.size % model.sensor.channels == 0, readings.size <= limit
-  require every reading in readings { model.sensor.low <= reading <= model.sensor.high }
+  require every reading in readings {
+    model.sensor.low <= reading <= model.sensor.high or reading == model.sensor.mark
+  }
 
   claim decode(encode(model, readings), limit) == Recording { model, readings }
 }

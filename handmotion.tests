@@ -172,8 +172,87 @@ test "the README's example has the bytes that it had before marks, and a mark ad
   expect encoded.size == 2459 and encoded.le32(encoded.size - 4) == 0x914b0e46
 
   marked = with_mark(model, -1)
-  expect encode(marked, readings).size == encoded.size + 4
+  expect encode(marked, readings).size == encoded.size + 5
   expect decode(encode(marked, readings)) == Recording { model: marked, readings }
+}
+
+test "the README's example returns with gaps" {
+  var readings = readme_readings()
+  model = with_mark(train(Sensor(3, 0, 4095), readings), -1)
+  readings[3 * 60..3 * 70].fill(-1)
+  readings[3 * 999 + 2] = -1
+  expect readings.count(reading => reading == -1) == 31
+  expect_round_trip(model, readings)
+}
+
+const gappy_frames: List<i32> = [-1, 10, 20, 5, -1, -1, -1, -1, -1, 4095, 0, -1]
+
+test "missing readings return as the mark, and count toward the limit" {
+  model = train(Sensor(3, 0, 4095, mark: -1), gappy_frames)
+  encoded = encode(model, gappy_frames)
+  expect_round_trip(model, gappy_frames)
+  expect decode(encoded).model.sensor.mark == -1
+  expect decode(encoded, 12).readings == gappy_frames
+  expect decode(encoded, 11) fails TooLarge { readings: 12, limit: 11 }
+  expect_round_trip(Model.untrained(Sensor(1, 1, 4095, mark: 0)), [0, 1, 0, 4095])
+}
+
+test "a recording with gaps is refused if it's cut short, or any byte is changed" {
+  encoded = encode(Model.untrained(Sensor(3, 0, 4095, mark: -1)), gappy_frames)
+  for at in 0..encoded.size {
+    expect decode(encoded[..at]) fails Damaged(_)
+    for change in 1..256 {
+      var damaged = copy encoded
+      damaged[at] ^= u8(change)
+      expect decode(damaged) fails Damaged(_)
+    }
+  }
+}
+
+test "a reading that's neither in range nor the mark is refused" {
+  (marked, plain) = (Sensor(3, 0, 4095, mark: -1), Sensor(3, 0, 4095))
+  (sensor, readings, problem) = each(
+    (marked, [i32(1), -1, 3, -1, -2, 4096].list(), InvalidReadings.out_of_range(1, 1)),
+    (plain, [i32(1), -1, 3, -1, -2, 4096].list(), InvalidReadings.out_of_range(0, 1)),
+    (marked, [i32(1), -2, 3, -1].list(), InvalidReadings.incomplete_frame),
+  )
+  expect train(sensor, readings) fails InvalidReadings(found) and found == problem
+  expect encode(Model.untrained(sensor), readings) fails InvalidReadings(found) and found == problem
+}
+
+test "the furthest mark takes no room from the range or the rotations" {
+  var rng = random.new(1)
+  (low, high, mark) = (i32.min_value(), i32(-2_146_435_073), i32.max_value())
+  room = headroom.max_rotations(Sensor(24, low, high))
+  model = random_model(Sensor(24, low, high, mark), room, edit rng)
+  expect Model.from_rotations(model.sensor, model.rotations + [model.rotations[0]]) is none
+  expect_round_trip(model, List.filled_by(24 * 200, at => [low, mark, high, mark][at / 24 % 4]))
+}
+
+test "every reading may be missing" {
+  readings = List.filled(24 * 1000, i32(-1))
+  model = train(Sensor(24, 0, 4095, mark: -1), readings)
+  expect_round_trip(model, readings)
+  expect_round_trip(model, readings[..24])
+  expect decode(encode(model, []), 0).model.sensor.mark == -1
+}
+
+test "every reading returns exactly, whatever the gaps" (session: Session, rotations: u8) {
+  var rng = random.new(session.seed)
+  plain = random_model(session.sensor(), rotations, edit rng)
+  model =
+    with_mark(plain, if session.placement is :lowest { i32.max_value() } else { i32.min_value() })
+  var readings = record(model.sensor, session.frames, session.motion, edit rng)
+
+  // Each channel drops out and comes back at random, so gaps have any length.
+  (drop, stay) = (rng.float().powi(3), rng.float().sqrt())
+  mark = model.sensor.mark else panic("it was just given")
+  for at in 0..readings.size {
+    was_missing = readings.get(at - session.channels) == mark
+    if rng.chance(if was_missing { stay } else { drop }) { readings[at] = mark }
+  }
+
+  expect_round_trip(model, readings)
 }
 
 test "the README's example needs a limit of 3,000, in either width" {

@@ -6,12 +6,14 @@
 //   4 bytes   in HMT2, the mark, signed
 //   2 bytes   the number of rotations
 //   3 bytes   for each rotation: its two channels and its signed angle
+//   LEB128    in HMT2, the size of the list of gaps, and then that list, as gaps.stet describes
 //   LEB128    the number of frames
 //   LEB128    for each channel, if there are any frames: its first value after rotation, zigzagged
 //   blocks    of 64 frames, apart from the last. Each has a row for each channel
 //   4 bytes   the CRC-32 of all the rest
 //
 // What's rotated is each reading less the middle of the sensor's range, which is rounded up.
+// A missing reading is coded as a stand-in, which may be any value in the range.
 //
 // A row is one byte and then its residuals, as rice.stet describes. That byte's top three bits name
 // the predictor. The other five are how many low bits the codes have, or 31 if they're all zero.
@@ -31,6 +33,7 @@ import ./exact/recordings {
 }
 import ./exact/round_trip { blocks_of, blocks_read_back, first_values_of, readings_are_unique }
 import ./exact/sources { Source, source_of }
+import ./gaps
 import ./headroom { rotations_are_few }
 import ./lifting { Angle }
 import ./model { Model, Rotation }
@@ -40,7 +43,7 @@ import ./narrow/rotations { fit_16_bits }
 import ./prediction { Predictor, window_of }
 import ./rice { Coding }
 import ./rows { FrameCount, Row, block_frames, max_magnitude, numbers }
-import ./sensor { InvalidReadings, Sensor, are_valid }
+import ./sensor { InvalidReadings, Sensor, are_valid, are_valid_or_missing }
 import ./wide/decoder as wide_decoder
 import ./wide/encoder as wide_encoder
 
@@ -75,7 +78,7 @@ pub type Limit = Int where it >= 0
 pub const usual_limit = 268_435_456
 
 // A recording says that it has more readings than the limit. It may well be sound, but its first
-// values and blocks haven't been read.
+// values, blocks and gaps haven't been read.
 pub data TooLarge { readings: Int, limit: Limit }
 
 TooLarge is Shown {
@@ -85,7 +88,7 @@ TooLarge is Shown {
 }
 
 pub fn encode(model: Model, readings: [i32]) -> List<u8> fails InvalidReadings {
-  claim succeeds == are_valid(model.sensor, readings)
+  claim succeeds == are_valid_or_missing(model.sensor, readings)
   claim if succeeds { result == recording_bytes(source_of(model, readings)) }
   claim never panics
   claim terminates
@@ -94,6 +97,25 @@ pub fn encode(model: Model, readings: [i32]) -> List<u8> fails InvalidReadings {
   sensor.validate(readings)
   var output = copy (if sensor.mark is none { plain_magic } else { marked_magic }).bytes
   write_model(model, edit output)
+  if sensor.mark is none {
+    write_frames(model, readings, edit output)
+  } else {
+    cursor.put_length_prefixed(edit output, gaps.list(sensor, readings))
+    write_frames(model, gaps.filled(sensor, readings), edit output)
+  }
+
+  output.put_le32(crc.crc32(0, output))
+  output
+}
+
+fn write_frames(model: Model, readings: [i32], edit output: List<u8>) {
+  proved require are_valid(model.sensor, readings)
+
+  claim output == old output + counted_frames_bytes(source_of(model, readings))
+  claim never panics
+  claim terminates
+
+  sensor = model.sensor
   leb128.put(edit output, u64(readings.size / sensor.channels))
 
   // The narrow code takes as long for one block as for four.
@@ -102,9 +124,6 @@ pub fn encode(model: Model, readings: [i32]) -> List<u8> fails InvalidReadings {
   } else {
     wide_encoder.encode(model, readings, edit output)
   }
-
-  output.put_le32(crc.crc32(0, output))
-  output
 }
 
 pub fn decode(input: [u8], limit: Limit = usual_limit) -> Recording fails Damaged | TooLarge {
@@ -124,7 +143,7 @@ pub fn decode(input: [u8], limit: Limit = usual_limit) -> Recording fails Damage
   }
 
   claim if succeeds {
-    has_right_checksum(input) and are_valid(result.model.sensor, result.readings)
+    has_right_checksum(input) and are_valid_or_missing(result.model.sensor, result.readings)
   }
 
   claim if succeeds { result.readings.size <= block_frames * input.size }
@@ -140,7 +159,7 @@ pub fn decode(input: [u8], limit: Limit = usual_limit) -> Recording fails Damage
 }
 
 pub spec fn is_encoding_of(input: [u8], saved: Recording) -> Bool {
-  are_valid(saved.model.sensor, saved.readings)
+  are_valid_or_missing(saved.model.sensor, saved.readings)
     and input == recording_bytes(source_of(saved.model, saved.readings))
 }
 
@@ -151,7 +170,7 @@ pub spec fn has_right_checksum(input: [u8]) -> Bool {
 
 fn read_recording(contents: [u8], has_mark: Bool, limit: Limit) -> Recording {
   claim every saved: Recording {
-    if are_valid(saved.model.sensor, saved.readings)
+    if are_valid_or_missing(saved.model.sensor, saved.readings)
         and has_mark == (saved.model.sensor.mark is not none)
         and contents == contents_bytes(source_of(saved.model, saved.readings)) {
       if saved.readings.size <= limit {
@@ -164,13 +183,14 @@ fn read_recording(contents: [u8], has_mark: Bool, limit: Limit) -> Recording {
 
   claim if succeeds { result.readings.size <= limit }
   claim if fails TooLarge(refusal) { refusal.limit == limit and refusal.readings > limit }
-  claim if succeeds { are_valid(result.model.sensor, result.readings) }
+  claim if succeeds { are_valid_or_missing(result.model.sensor, result.readings) }
   claim if succeeds { result.readings.size <= block_frames * contents.size }
 
   var input = cursor.new(contents)
   model = read_model(edit input, has_mark)
-
-  readings = read_frames(input.rest, model, limit)
+  listed = input.bytes(if has_mark { input.varint_size() } else { 0 })
+  var readings = read_frames(input.rest, model, limit)
+  gaps.restore(model.sensor, listed, edit readings)
   Recording { model, readings }
 }
 

@@ -29,14 +29,23 @@ const marked_header: List<u8> =
   concat(["HMT2", [2, 0, 0, 0, 0, 100, 0, 0, 0, 254, 255, 255, 255, 1, 0, 0, 1, 106]])
 
 test "a saved model with a mark, worked by hand" {
-  saved = sealed(marked_header + [0])
+  saved = sealed(marked_header + [0, 0])
   model = decode(saved).model
   expect model.sensor == Sensor(2, 0, 100, mark: -2)
   expect encode(model, []) == saved
 }
 
+test "a recording with a gap, worked by hand" {
+  // The second reading is missing, and its stand-in is the next one in its channel. So the frames
+  // are (60, 60) twice, which is (14, 0) when it's centered and rotated.
+  encoded = sealed(marked_header + [1, 2] + [2, 28, 0, 31, 31])
+  recording = decode(encoded)
+  expect recording.readings == [60, -2, 60, 60]
+  expect encode(recording.model, recording.readings) == encoded
+}
+
 test "a saved mark that's in the range is refused" {
-  var contents = marked_header + [0]
+  var contents = marked_header + [0, 0]
   contents[13..17].copy_from(u32(each(0, 100)).le_bytes())
   expect decode(sealed(contents), 0) fails :malformed
 }

@@ -79,27 +79,37 @@ pub simd fn Sensor.covers(self, readings: [i32]) -> Bool {
   lowest == @low and highest == @high
 }
 
+// What the codec works on, once any gaps are filled.
 pub spec fn are_valid(sensor: Sensor, readings: [i32]) -> Bool {
   readings.size % sensor.channels == 0
     and every reading in readings { sensor.low <= reading <= sensor.high }
 }
 
-// Whether there's a reading at this place, and it's outside the sensor's range.
+// What a caller may give, and may get back.
+pub spec fn are_valid_or_missing(sensor: Sensor, readings: [i32]) -> Bool {
+  readings.size % sensor.channels == 0 and every reading in readings {
+    sensor.low <= reading <= sensor.high or reading == sensor.mark
+  }
+}
+
+// Whether there's a reading at this place, and it's neither in the sensor's range nor its mark.
 spec fn is_out_of_range(sensor: Sensor, readings: [i32], frame: Int, channel: Int) -> Bool {
   at = frame * sensor.channels + channel
   0 <= channel < sensor.channels
     and 0 <= at < readings.size
     and not (sensor.low <= readings[at] <= sensor.high)
+    and readings[at] != sensor.mark
 }
 
 pub fn Sensor.validate(self, readings: [i32]) fails InvalidReadings {
-  claim succeeds == are_valid(self, readings)
+  claim succeeds == are_valid_or_missing(self, readings)
   claim if fails :incomplete_frame { readings.size % @channels != 0 }
   claim if fails :out_of_range(frame, channel) { is_out_of_range(self, readings, frame, channel) }
 
   if readings.size % @channels != 0 { fail :incomplete_frame }
   if @covers(readings) { return }
-  at = readings.find_where(reading => not (@low <= reading <= @high)) else never
+  at = readings.find_where(reading => not (@low <= reading <= @high) and reading != @mark)
+    else return
   fail :out_of_range(at / @channels, at % @channels)
 }
 

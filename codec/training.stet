@@ -10,9 +10,10 @@ import ./exact/costs {
 }
 import ./exact/sources { Source, source_of }
 import ./format { rotation_size }
+import ./gaps
 import ./headroom { has_room, max_rotations }
 import ./model { Model, Rotation }
-import ./sensor { ChannelCount, InvalidReadings, Sensor, are_valid }
+import ./sensor { ChannelCount, InvalidReadings, Sensor, are_valid, are_valid_or_missing }
 import ./tracks { Tracks }
 
 // Each of these gives a covariance. The long lag sees whole grasps above the sensor's noise, and
@@ -64,15 +65,29 @@ spec fn are_pairs_of(pairs: [Pair], channels: Int) -> Bool {
 }
 
 pub fn train(sensor: Sensor, readings: [i32]) -> Model fails InvalidReadings {
-  claim succeeds == are_valid(sensor, readings)
+  claim succeeds == are_valid_or_missing(sensor, readings)
   claim if succeeds {
-    result.sensor == sensor and each_rotation_pays(source_of(result, readings))
+    result.sensor == sensor and each_rotation_pays(source_of(result, readings).filled())
   }
 
   claim never panics
   claim terminates
 
   sensor.validate(readings)
+  if sensor.mark is none {
+    learn(sensor, readings)
+  } else {
+    learn(sensor, gaps.filled(sensor, readings))
+  }
+}
+
+fn learn(sensor: Sensor, readings: [i32]) -> Model {
+  proved require are_valid(sensor, readings)
+
+  claim result.sensor == sensor and each_rotation_pays(source_of(result, readings))
+  claim never panics
+  claim terminates
+
   var search = Search(sensor, readings)
   room = max_rotations(sensor)
   loop {

@@ -132,3 +132,18 @@ test "training refuses what encoding does" {
   expect train(Sensor(2, 0, 9), [1, 10]) fails :out_of_range(0, 1)
   expect train(Sensor(2, 0, 9), [1]) fails :incomplete_frame
 }
+
+test "every rotation pays for itself, gaps and all" (frames: Frames, own_bits: Bits, seed: u32) {
+  var rng = random.new(seed), readings = List<i32>()
+  (mark, chance) = (i32.min_value(), rng.float().powi(3))
+  for _ in 0..frames {
+    motion = rng.below(1 << 19)
+    for joint in 1..=4 {
+      readings.push(
+        if rng.chance(chance) { mark } else { i32(motion / joint + rng.below(1 << own_bits)) }
+      )
+    }
+  }
+
+  expect_each_rotation_pays(train(Sensor(4, 0, 1_048_575, mark), readings), readings)
+}

@@ -71,14 +71,31 @@ fn unrotate(edit frame: [Int], first: Int, second: Int, angle: Int) {
   frame[first] -= rounded(frame[second], angle)
 }
 
+// The index of each gap's first reading, and its number of frames.
+fn Reader.gaps(edit self) -> List<(Int, Int)> {
+  size = @leb128()
+  end = @position + 8 * size
+  var gaps = List<(Int, Int)>(), start = -1
+  while @position < end {
+    code = @leb128()
+    start += 1 + code / 2
+    gaps.push((start, if code % 2 == 1 { 2 + @leb128() } else { 1 }))
+  }
+
+  gaps
+}
+
 pub fn decode(bytes: [u8]) -> List<i32> {
   var reader = Reader { bytes: bytes[4..] }
   channels = reader.bits(8)
   low = reader.signed(32)
   center = (low + reader.signed(32) + 1).floor_div(2)
+  has_mark = bytes.starts_with("HMT2")
+  mark = if has_mark { reader.signed(32) } else { 0 }
   rotation_count = reader.bits(16)
   rotations =
     List.filled_by(rotation_count, _ => (reader.bits(8), reader.bits(8), reader.signed(8)))
+  gaps = if has_mark { reader.gaps() } else { List<(Int, Int)>() }
   frames = reader.leb128()
   if frames == 0 { return [] }
 
@@ -92,6 +109,10 @@ pub fn decode(bytes: [u8]) -> List<i32> {
     var frame = tracks.map(track => track[64 + time])
     for (first, second, angle) in reverse rotations { unrotate(edit frame, first, second, angle) }
     for value in frame { readings.push(i32(value + center)) }
+  }
+
+  for (start, length) in gaps {
+    for frame in 0..length { readings[start + frame * channels] = i32(mark) }
   }
 
   readings

@@ -17,7 +17,15 @@ pub spec fn recording_bytes(source: Source) -> [u8] {
 }
 
 pub spec fn contents_bytes(source: Source) -> [u8] {
-  model_bytes(source.sensor, source.rotations) + counted_frames_bytes(source)
+  model_bytes(source.sensor, source.rotations)
+    + counted_gaps_bytes(source)
+    + counted_frames_bytes(source.filled())
+}
+
+pub spec fn counted_gaps_bytes(source: Source) -> [u8] {
+  if source.sensor.mark is none { return [] }
+  listed = source.marked().gaps_bytes(0)
+  leb128.encoding(listed.size) + listed
 }
 
 pub spec fn counted_frames_bytes(source: Source) -> [u8] {
@@ -45,11 +53,11 @@ pub spec fn rotation_bytes(rotation: Rotation) -> List<u8> {
 pub proof fn saving_shrinks_the_recording(source: Source, count: Int) {
   require 0 <= count < source.rotations.size
 
-  spec (before, after) = (source.after(count), source.after(count + 1))
+  spec (before, after) = (source.filled().after(count), source.filled().after(count + 1))
 
   require frames_cost(after) + 3 < frames_cost(before)
 
-  claim recording_bytes(after).size < recording_bytes(before).size
+  claim recording_bytes(source.after(count + 1)).size < recording_bytes(source.after(count)).size
 
   cost_is_size(before)
   cost_is_size(after)

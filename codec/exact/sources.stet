@@ -7,6 +7,7 @@ import ../narrow/rotations { is_sure_to_fit, stays_narrow }
 import ../narrow/vectors
 import ../rows { block_frames, history, max_magnitude }
 import ../sensor { Sensor, are_valid, is_centered }
+import ./gaps { Marked }
 import ./windows { Window, item }
 
 // All that goes into a recording.
@@ -26,6 +27,11 @@ pub spec fn Source.after(self, count: Int) -> Source {
 
   Source { ..self, rotations: @rotations[..count] }
 }
+
+pub spec fn Source.marked(self) -> Marked { Marked { sensor: @sensor, readings: @readings } }
+
+// The same recording with a stand-in for each missing reading. Only this one has motions.
+pub spec fn Source.filled(self) -> Source { Source { ..self, readings: @marked().filled() } }
 
 pub spec fn Source.is_valid(self) -> Bool {
   are_valid(@sensor, @readings) and has_room(@sensor, @rotations.size)
