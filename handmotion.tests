@@ -318,6 +318,26 @@ test "a recording at its limit takes 4 bytes for each reading, and a small worki
   expect memory_to_decode(encoded, limit) <= 4 * limit + 4096 * sensor.channels.round_up(8)
 }
 
+test "gaps take no more memory to decode, whatever their pattern" {
+  model = Model.untrained(Sensor(24, 0, i32(each(4095, 1_048_575)), mark: -1))
+  size = 24 * 2000
+  whole = memory_to_decode(encode(model, List.filled(size, model.sensor.center())), size)
+
+  // Every reading, every other frame, and every other reading in each frame and in each channel.
+  for (per_frame, per_channel) in [(0, 0), (1, 0), (1, 1)] {
+    readings = List.filled_by(size, at => if (at / 24 * per_frame + at * per_channel) % 2 == 0 {
+      -1
+    } else {
+      model.sensor.center()
+    })
+
+    encoded = encode(model, readings)
+    expect decode(encoded, size).readings == readings
+    expect memory_to_decode(encoded, size) == whole
+    expect memory_to_decode(encoded, size - 1) <= 100
+  }
+}
+
 test "a refusal says what's wrong" {
   expect "{InvalidSensor.range_too_wide}" == "a sensor's range can have at most 1048576 values"
   expect "{InvalidSensor.mark_in_range}"

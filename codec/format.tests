@@ -2,13 +2,18 @@ import random { Rng }
 
 import ../tests/still { sealed }
 
-fn sample() -> List<u8> {
+// With a mark, it has some short gaps and a long one.
+fn sample(mark: i32? = none) -> List<u8> {
   rotations = [
     Rotation { first: 0, second: 2, angle: 106 },
     Rotation { first: 1, second: 2, angle: -9 },
   ]
-  model = Model.from_rotations(Sensor(3, -100, 900), rotations) else panic("the model is valid")
-  encode(model, List.filled_by(3 * 70, at => i32(4 * at + at * at % 7)))
+  model =
+    Model.from_rotations(Sensor(3, -100, 900, mark), rotations) else panic("the model is valid")
+  encode(model, List.filled_by(3 * 70, at => {
+    reading = i32(4 * at + at * at % 7)
+    if at % 17 == 0 or (at > 100 and at % 3 == 1) { mark else reading } else { reading }
+  }))
 }
 
 // Two channels from 0 to 100, and one rotation of 45 degrees.
@@ -110,9 +115,27 @@ test "damage up to the count of frames comes before too large, and any later dam
   }
 }
 
+test "a list of gaps that the bytes can't hold comes before too large, and a bad gap after it" {
+  frame: List<u8> = [1, 0, 0, 31, 31]
+  expect decode(sealed(marked_header + [1, 2] + frame)).readings == [50, -2]
+  expect decode(sealed(marked_header + [6] + frame), 0) fails :malformed
+  expect decode(sealed(marked_header + [1, 0] + [0])) fails :malformed
+
+  // Past the last reading, past the last frame, and cut short.
+  bad: List<List<u8>> = [[1, 4], [2, 1, 0], [1, 1]]
+  for listed in bad {
+    expect decode(sealed(marked_header + listed + frame), 1) fails TooLarge {
+      readings: 2,
+      limit: 1,
+    }
+
+    expect decode(sealed(marked_header + listed + frame), 2) fails :malformed
+  }
+}
+
 // The sample with a few bytes changed, and the right checksum.
-fn forgery(edit rng: Rng) -> List<u8> {
-  var contents = sample()
+fn forgery(mark: i32?, edit rng: Rng) -> List<u8> {
+  var contents = sample(mark)
   contents.truncate(contents.size - checksum_size)
   for _ in 0..=rng.below(4) { contents[rng.below(contents.size)] = u8(rng.below(256)) }
   sealed(contents)
@@ -120,9 +143,17 @@ fn forgery(edit rng: Rng) -> List<u8> {
 
 test "a forgery is refused, or gives readings in its sensor's range" (seed: u32) {
   var rng = random.new(seed)
-  recording = decode(forgery(edit rng)) catch _ { return }
+  recording = decode(forgery(none, edit rng)) catch _ { return }
   sensor = recording.model.sensor
   expect recording.readings.all(reading => sensor.low <= reading <= sensor.high)
+}
+
+test "a forgery with gaps is refused, or gives whole frames in range or missing" (seed: u32) {
+  var rng = random.new(seed)
+  recording = decode(forgery(-101, edit rng)) catch _ { return }
+  Sensor { channels, low, high, mark } = recording.model.sensor
+  expect recording.readings.size % channels == 0
+  expect recording.readings.all(reading => low <= reading <= high or reading == mark)
 }
 
 // What `decode` answers, in a form that can be compared.
@@ -139,7 +170,7 @@ fn answer_to(encoded: [u8], limit: Limit) -> Answer {
 
 test "a limit changes a forgery's answer only if it says that it has more readings" (seed: u32) {
   var rng = random.new(seed)
-  forged = forgery(edit rng)
+  forged = forgery(each(none, -101), edit rng)
   stated = if answer_to(forged, 0) is :too_large(refusal) { refusal.readings } else { 0 }
   unlimited = answer_to(forged, Int.max_value())
   expect unlimited is not :too_large(_)

@@ -1,5 +1,6 @@
 // Trains on, encodes and decodes recordings that leap as far as each width allows, for
 // test/no_wrapping.sh. They have any number of joints and frames, so most leave some lanes empty.
+// Some are tried again with gaps, and a mark that's far from their range.
 
 import handmotion { Model, Rotation, Sensor }
 import random { Rng }
@@ -34,6 +35,15 @@ fn main() {
 fn run_through(joints: Int, limit: Int, frames: Int, edit rng: Rng) {
   sensor = Sensor(joints, i32(-limit), i32(limit))
   readings = record(joints, limit, frames, edit rng)
+  return_from(sensor, readings, edit rng)
+  if rng.chance(0.25) {
+    (mark, chance) = (if rng.chance(0.5) { i32.min_value() } else { i32.max_value() }, rng.float())
+    gappy = readings.map(reading => if rng.chance(chance) { mark } else { reading })
+    return_from(Sensor(joints, sensor.low, sensor.high, mark), gappy, edit rng)
+  }
+}
+
+fn return_from(sensor: Sensor, readings: [i32], edit rng: Rng) {
   for model in [
     gathering(sensor),
     scrambling(sensor, edit rng),

@@ -1,7 +1,7 @@
 // Decodes recordings around and far beyond the usual limit, one after another, as a lab's job
 // would. test/large_recordings.sh checks what it prints.
 
-import handmotion { Limit, Recording, Sensor, decode }
+import handmotion { Limit, Model, Recording, Sensor, decode, encode }
 
 import ./still { nonsense_row, sealed }
 
@@ -21,6 +21,12 @@ fn main() {
 
   wide = sealed(still.contents(Sensor(32, 0, 1_048_575), 8_388_608))
   report("the usual limit in 32 bits", wide)
+
+  // An hour with the most gaps that there can be.
+  readings = List.filled_by(24 * 360_000, at => i32(if at / 24 % 2 == 0 { -1 } else { 2048 }))
+  gappy = encode(Model.untrained(Sensor(24, 0, 4095, mark: -1)), readings)
+  if decode(gappy, 8_640_000).readings != readings { panic("the readings changed") }
+  report("every other frame missing, with too little room", gappy, 8_639_999)
 }
 
 fn report(label: Str, encoded: [u8], limit: Limit? = none) {
