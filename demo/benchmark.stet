@@ -5,6 +5,7 @@ import crc
 import handmotion { Sensor }
 import random
 
+import ./dropouts { Dropout, mark }
 import ./glove { Hand }
 
 const wearers = 8
@@ -52,6 +53,20 @@ fn main() {
 
   fine = hand.record(150, frames_per_second).map(reading => 256 * reading + i32(rng.below(256)))
   time_unusual("20 bits", Sensor(glove.joints, 0, 1_048_575), fine, 10)
+
+  marked = Sensor(glove.joints, 0, glove.highest_reading, mark)
+  hour = hand.record(3600, frames_per_second)
+  time_hour("no mark", sensor, hour)
+  time_hour("no gaps", marked, hour)
+  time_hour("1% missing", marked, Dropout.common.applied_to(hour, edit rng))
+}
+
+fn time_hour(label: Str, sensor: Sensor, readings: [i32]) {
+  var totals = Totals {}
+  model = totals.train(sensor, readings[..300 * frames_per_second * glove.joints])
+  encoded = totals.encode(model, readings)
+  for _ in 0..analyses { totals.decode(encoded) }
+  totals.report(label)
 }
 
 fn time_unusual(label: Str, sensor: Sensor, readings: [i32], rounds: Size) {

@@ -1,14 +1,18 @@
-// Learns from a minute of a simulated hand, and then codes ten new minutes of it.
+// Learns from a minute of a simulated hand, and then codes ten new minutes of it. It then does
+// the same with readings missing from both.
 
 import handmotion { Model, Sensor }
+import random
 
+import ./dropouts { Dropout, mark }
 import ./glove { Hand }
 
 fn main() {
   sensor = Sensor(glove.joints, 0, glove.highest_reading)
   for frames_per_second in [25, 100] {
     var hand = Hand(1)
-    model = handmotion.train(sensor, hand.record(60, frames_per_second))
+    lesson = hand.record(60, frames_per_second)
+    model = handmotion.train(sensor, lesson)
 
     readings = hand.record(600, frames_per_second)
     encoded = handmotion.encode(model, readings)
@@ -20,6 +24,23 @@ fn main() {
     print_size("prediction alone", unrotated.size, readings.size)
     print_size("with {model.rotations.size} rotations", encoded.size, readings.size)
     Console.print("  every reading returned: {decoded.readings == readings}")
+    show_gaps(lesson, readings, encoded.size)
+  }
+}
+
+fn show_gaps(lesson: [i32], readings: [i32], whole_size: Size) {
+  sensor = Sensor(glove.joints, 0, glove.highest_reading, mark)
+  var rng = random.new(1)
+  Console.print("  with readings missing:")
+  for dropout in Dropout.all {
+    gappy = dropout.applied_to(readings, edit rng)
+    model = handmotion.train(sensor, dropout.applied_to(lesson, edit rng))
+    encoded = handmotion.encode(model, gappy)
+    is_exact = handmotion.decode(encoded).readings == gappy
+
+    size = encoded.size.with_commas().pad_start(7)
+    growth = (100.0 * F64(encoded.size - whole_size) / F64(whole_size)).to_fixed(1).pad_start(4)
+    Console.print("    {dropout.title.pad_end(31)} {size} bytes  {growth}% more, exact: {is_exact}")
   }
 }
 
