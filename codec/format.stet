@@ -27,6 +27,7 @@ import ./exact/blocks as written { first_values_are_a_prefix, first_values_bytes
 import ./exact/codes { code_of }
 import ./exact/costs { first_value_cost }
 import ./exact/encoding { max_row_cost, row_bytes, row_can_be_coded, row_cost }
+import ./exact/gaps as exact_gaps { Marked, stand_ins_are_in_range }
 import ./exact/recordings {
   contents_bytes, counted_frames_bytes, model_bytes, recording_bytes, rotation_bytes,
   rotations_bytes, sensor_bytes,
@@ -95,6 +96,7 @@ pub fn encode(model: Model, readings: [i32]) -> List<u8> fails InvalidReadings {
 
   sensor = model.sensor
   sensor.validate(readings)
+  proof stand_ins_are_in_range(Marked { sensor, readings })
   var output = copy (if sensor.mark is none { plain_magic } else { marked_magic }).bytes
   write_model(model, edit output)
   if sensor.mark is none {
@@ -185,6 +187,16 @@ fn read_recording(contents: [u8], has_mark: Bool, limit: Limit) -> Recording {
   claim if fails TooLarge(refusal) { refusal.limit == limit and refusal.readings > limit }
   claim if succeeds { are_valid_or_missing(result.model.sensor, result.readings) }
   claim if succeeds { result.readings.size <= block_frames * contents.size }
+
+  prove every saved: Recording {
+    source = source_of(saved.model, saved.readings)
+    if are_valid_or_missing(source.sensor, source.readings) {
+      source.filled().is_valid()
+        and if source.sensor.mark is none { source.marked().gaps_bytes(0) == [] }
+    }
+  } by {
+    stand_ins_are_in_range(source_of(saved.model, saved.readings).marked())
+  }
 
   var input = cursor.new(contents)
   model = read_model(edit input, has_mark)

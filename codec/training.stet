@@ -8,6 +8,7 @@ import ./exact/costs {
   are_costs_after, channel_cost, frames_cost, only_the_pair_saves, other_channels_cost_alike,
   trial_stays_true,
 }
+import ./exact/gaps as exact_gaps { Marked, stand_ins_are_in_range }
 import ./exact/sources { Source, source_of }
 import ./format { rotation_size }
 import ./gaps
@@ -74,6 +75,7 @@ pub fn train(sensor: Sensor, readings: [i32]) -> Model fails InvalidReadings {
   claim terminates
 
   sensor.validate(readings)
+  proof stand_ins_are_in_range(Marked { sensor, readings })
   if sensor.mark is none {
     learn(sensor, readings)
   } else {
