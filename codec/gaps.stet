@@ -35,7 +35,6 @@ pub fn filled(sensor: Sensor, readings: [i32]) -> List<i32> {
     decreases readings.size - from
 
     proof nothing_is_skipped(marked, from)
-    proof gap_is_missing(marked, gap.start, gap.frames - 1)
     before = readings.get(gap.start - sensor.channels)
     after = readings.get(gap.start + gap.frames * sensor.channels)
     first = before else after else sensor.center()
@@ -148,7 +147,7 @@ pub fn restore(sensor: Sensor, listed: [u8], edit readings: [i32]) fails Damaged
 }
 
 // Whether these are some readings' list of gaps, and those readings with their gaps filled.
-pub spec fn is_split(marked: Marked, listed: [u8], readings: [i32]) -> Bool {
+spec fn is_split(marked: Marked, listed: [u8], readings: [i32]) -> Bool {
   listed == marked.gaps_bytes(0)
     and readings == marked.filled()
     and are_valid(marked.sensor, readings)
@@ -173,9 +172,6 @@ inline fn mark_gap(sensor: Sensor, gap: Gap, edit readings: [i32]) {
   for frame in 0..gap.frames {
     invariant at == gap.start + frame * sensor.channels
       and (frame == 0 or gap.start < readings.size)
-    invariant every place in 0..readings.size {
-      readings[place] == old readings[place] or readings[place] == mark
-    }
 
     invariant every saved: List<i32> {
       marked = Marked { sensor, readings: saved }
@@ -260,8 +256,6 @@ fn next_gap(sensor: Sensor, readings: [i32], from: Size) -> Gap? {
 
   mark = try sensor.mark
   for start in from..readings.size {
-    invariant marked.next_gap(start) == marked.next_gap(from)
-
     if readings[start] != mark { continue }
     if start >= sensor.channels and readings[start - sensor.channels] == mark { continue }
 
