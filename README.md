@@ -31,6 +31,7 @@ fn main() {
 | Call | What it does | It fails with |
 |-|-|-|
 | `Sensor(channels, low, high)` | Declares 1 to 255 channels, and a range of up to 2^20 values | `InvalidSensor` |
+| `Sensor(channels, low, high, mark)` | Also declares a number that means "missing" | `InvalidSensor` |
 | `train(sensor, readings)` | Learns a `Model`, whose `rotations` you can read | `InvalidReadings` |
 | `Model.untrained(sensor)` | Makes a model with no rotations | |
 | `Model.from_rotations(sensor, rotations)` | Makes a model, or returns none if they don't suit the sensor | |
@@ -41,11 +42,46 @@ A model codes any recording from its sensor exactly, and a minute of varied gras
 one in the demo. To save a model, encode no readings with it, and later take `decode(saved).model`.
 The format is described at the top of codec/format.stet.
 
+## Missing readings
+
+A sensor may declare one `mark`, which is any 32-bit number outside its range. A glove that drops to 0
+is `Sensor(24, 1, 4095, mark: 0)`. Any reading may then be the mark, in training or in encoding, and
+decoding returns it in just those places. A model's rotations suit the same sensor with a mark, so you
+needn't train again:
+
+```stet
+import lab/handmotion { Model, Sensor }
+
+fn encode_with_gaps(trained: Model) -> List<u8> {
+  sensor = Sensor(3, 0, 4095, mark: -1)
+  model = Model.from_rotations(sensor, trained.rotations) else panic("it's for another sensor")
+  handmotion.encode(model, [-1, 10, 20, 5, -1, -1])
+}
+```
+
+A decoded recording or saved model tells its mark as `model.sensor.mark`. Versions from before there
+were marks refuse both as an unknown format, even if nothing is missing.
+
+A mark adds 5 bytes to a recording. A gap, which is a run of frames that one joint misses, usually takes
+1 to 3 bytes to list. Its readings are still coded, as stand-ins on a straight line across it, which you
+never see. The demo's ten minutes grow by this much, with the same kind of gaps in training:
+
+| What's missing | 25 frames a second | 100 frames a second |
+|-|-:|-:|
+| 1 reading in 1,000 | 0.4% | 0.9% |
+| 1 reading in 100 | 3.8% | 3.1% |
+| The last 5 whole frames of every 500 | 0.7% | 1.0% |
+| One joint for the last 200 frames of every 1,000 | 3.0% | 0.6% |
+| One joint, throughout | -3.9% | -3.9% |
+
+If a joint is out for good, train again, since rotations that expect it can cost 14% more. Training
+still found the shared motions with 1 reading in 5 missing at random, but none with 1 in 2.
+
 ## The limit on decoding
 
 One byte can stand for 64 readings, so a small file can need a lot of memory. `decode` therefore has a
-limit on its readings, which are frames times channels. The usual one, `usual_limit`, is 268,435,456, or
-31 hours of 24 joints at 100 frames a second. To give another, pass any count from 0 up:
+limit on its readings, which are frames times channels, missing or not. The usual one, `usual_limit`, is
+268,435,456, or 31 hours of 24 joints at 100 frames a second. To give another, pass any count from 0 up:
 
 ```stet
 import lab/handmotion { Damaged, TooLarge }
@@ -100,27 +136,34 @@ an x86-64 server with AVX-512, it takes about 2.6 s in all, and 3.8 s with only 
 
 To decode in parts, one core skims ahead of the others. With only one, the hour takes about 23 ms.
 
+With 1 reading in 100 missing, the hour takes up to 1.5 times as long to decode. With a mark, training and
+encoding work on a copy of the readings, and encoding the hour takes 3 to 5 times as long.
+
 ## What's proved
 
 These hold for the real `train`, `encode` and `decode`, in both widths and on any number of cores.
 The main claims are in handmotion.stet. They rest on codec/exact/, which defines the format with
 unlimited integers and never runs.
 
-- **Every reading returns exactly.** For any model and any readings in its sensor's range, decoding
-  what was encoded gives back those readings and that model, under any limit that has room for them.
-  Under any lower one it's refused as too large, with its true number of readings.
+- **Every reading returns exactly.** For any model and any readings that are in its sensor's range or
+  are its mark, decoding what was encoded gives back those readings and that model, under any limit that
+  has room for them. So a reading comes back as missing just where it was marked. Under any lower limit
+  the recording is refused as too large, with its true number of readings.
 - **No overflow changes a result.** The encoded bytes are those that unlimited integers give. So is
   each value after each rotation, each predictor's running sum, each residual and each Rice code, in
   training, in encoding, and in decoding what was encoded. The 16-bit code only gets models that keep
-  every value small enough for it.
+  every value small enough for it. Whatever the mark and the gaps, each stand-in is in the range.
 - **Each rotation pays.** With each of a trained model's rotations in turn, the encoded training
-  recording is smaller than with just the ones before it, counting the rotation's own three bytes.
-- **Bad input is refused.** `train` and `encode` refuse readings just when one is out of range or the
-  last frame is incomplete, and `Sensor` refuses just what's outside the limits above. `decode` refuses
-  any bytes whose checksum is wrong.
-- **A forgery can't give impossible readings.** Whatever `decode` returns is whole frames, within the
-  range of the sensor that it returns. If the 16-bit decoder accepts some bytes, the 32-bit one gives
-  the same readings for them.
+  recording, gaps and all, is smaller than with just the ones before it, counting the rotation's own
+  three bytes.
+- **Bad input is refused.** `train` and `encode` refuse readings just when one is neither in range nor
+  the mark, or the last frame is incomplete. `Sensor` refuses just what's outside the limits above, or
+  has a mark in its range. `decode` refuses any bytes whose checksum is wrong.
+- **A mark changes the format's name.** The bytes start with "HMT1" just when the sensor has no mark.
+  That's the only start that earlier versions accept, which was checked by hand.
+- **A forgery can't give impossible readings.** Whatever `decode` returns is whole frames, each reading
+  in the range of the sensor that it returns, or its mark. If the 16-bit decoder accepts some bytes, the
+  32-bit one gives the same readings for them.
 - **Decoding keeps to its limit, whatever the bytes.** It never returns more readings than the limit, or
   than 64 for each byte, and neither width's decoder is started on more than the limit. A refusal as too
   large gives your limit and a number above it, and never hides a wrong checksum.
@@ -138,16 +181,19 @@ true, and that parallel work gives a plain loop's result.
 - codec/exact/ is the format that codec/format.stet describes. It shares a sensor's center, the sines,
   the table of predictors and the reading of a row's header with the real code. The tests compare both
   with recordings worked by hand, and with a plain decoder that shares nothing.
-- An optimized build, with its vector instructions and threads, gives the first version's answers.
+- An optimized build, with its vector instructions and threads, gives the first version's answers. That's
+  also the test that, with no mark, models and bytes are as they were before there were marks.
+- What a mark and its gaps cost, which test/gap_costs.sh checks on the demo's glove, and that a mark
+  leaves the cap on rotations alone. The time that gaps take was only measured by hand.
 - Training finds shared motions, and the format compresses them well. A model with no rotations would
   satisfy every proof.
 - Training chooses the same model in either width and on any number of cores. Only the sizes that it
   goes by are proved to be the same.
 - The 16-bit decoder accepts a glove's recordings. The proofs would let the 16-bit code leave all its
   work to the 32-bit code, which would only be slower.
-- How much memory decoding takes, and that a recording that's too large gets none for its readings. If
-  the 16-bit decoder gives up, its memory is freed before the 32-bit one starts, which was only measured
-  by hand.
+- How much memory decoding takes, with or without gaps, and that a recording that's too large gets none
+  for its readings. If the 16-bit decoder gives up, its memory is freed before the 32-bit one starts,
+  which was only measured by hand.
 - The usual limit, which other damage is reported before too large, and that a limit doesn't change the
   answer to a forgery within it. test/large_recordings.sh decodes 1 GiB in each width.
 - The checksum notices damage. It's a CRC-32, which doesn't stop a deliberate change.
