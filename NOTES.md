@@ -1,7 +1,9 @@
 # Notes
 
 ## Open questions
-None.
+- Should a move refuse a real reading that equals the new sensor's mark, such as a 0 that's moved to
+  `Sensor(24, 1, 4095, mark: 0)`? Encoding would accept that number, so the ticket's words let it through,
+  but it would come back as missing. That breaks rule 1, so it's refused as out of range.
 
 ## Rules that must always hold
 1. Every reading that I encode comes back exactly, even at the sensor's limits. It comes back as missing
@@ -20,6 +22,10 @@ None.
    readings, and is refused as too large, with its true number, under any lower one.
 10. With no mark declared, every model and every byte is as it was before there were marks.
 11. A version from before there were marks refuses any recording or saved model that has one.
+12. A move returns, byte for byte, what encoding its readings with the new model gives, with the new mark
+    for each missing one. Every other reading keeps its number. A move never makes a real reading
+    missing, or a missing one real.
+13. Moving a recording to the model that it was encoded with gives the same bytes back.
 
 ## Other rules
 - Under any limit, an unknown format, a wrong checksum, an impossible sensor or model, and more frames
@@ -42,4 +48,7 @@ None.
   so decoding can't start in the middle.
 - Readings that are pure noise come out a few percent larger than if they were packed.
 - A recording may have no frames.
-- Bytes that have the right checksum, but that `encode` wouldn't write, may still decode.
+- Bytes that have the right checksum, but that `encode` wouldn't write, may still decode. A move
+  encodes their readings afresh, so rule 13 is only for bytes that `encode` wrote.
+- A move decodes the whole recording before it looks at the new model. So any damage, even in the last
+  block, is reported before a different number of channels.
