@@ -14,6 +14,7 @@ import ./codec/exact/sources { source_of }
 import ./codec/format
 import ./codec/lifting
 import ./codec/model as models
+import ./codec/moving
 import ./codec/narrow/decoder as narrow_decoder
 import ./codec/sensor as sensors
 import ./codec/training
@@ -36,6 +37,7 @@ pub type InvalidSensor = sensors.InvalidSensor
 pub type InvalidReadings = sensors.InvalidReadings
 pub type Damaged = format.Damaged
 pub type TooLarge = format.TooLarge
+pub type DifferentChannels = moving.DifferentChannels
 
 // The most readings that `decode` may return, counted as frames times channels. Each takes 4 bytes,
 // even if it's missing.
@@ -124,6 +126,15 @@ pub fn decode(encoded: [u8], limit: Limit = usual_limit) -> Recording fails Dama
   claim terminates
 
   format.decode(encoded, limit)
+}
+
+// Encodes a recording again, with another model. Each missing reading gets the new sensor's mark.
+// Every other one keeps its number, and has to be in the new range. The limit is `decode`'s.
+pub fn move(encoded: [u8], model: Model, limit: Limit = usual_limit) -> List<u8>
+    fails Damaged | TooLarge | DifferentChannels | InvalidReadings {
+  var recording = decode(encoded, limit)
+  moving.carry_over(recording.model.sensor, model.sensor, edit recording.readings)
+  encode(model, recording.readings)
 }
 
 // Any model encodes any readings that are in its sensor's range or are its mark. They come back
