@@ -455,6 +455,19 @@ test "a move gives what encoding would, or names the first reading that doesn't 
   expect move(encoded, target) == encode(target, expected)
 }
 
+test "a move takes no more memory than decoding and encoding do, and none if it's too large" {
+  size = 24 * 2000
+  readings = List.filled_by(size, at => i32(at % 100))
+  encoded = encode(Model.untrained(Sensor(24, 0, 4095, mark: -1)), readings)
+  model = Model.untrained(Sensor(24, 0, i32(each(4095, 1_048_575)), mark: each(none, -9)))
+  to_encode = sim.bytes_allocated(() => { _ = encode(model, readings) })
+  expect sim.bytes_allocated(() => { _ = move(encoded, model, size) })
+    <= memory_to_decode(encoded, size) + to_encode
+  expect sim.bytes_allocated(() => {
+    _ = move(encoded, model, size - 1) catch _ {}
+  }) <= 100
+}
+
 test "a refusal says what's wrong" {
   expect "{InvalidSensor.range_too_wide}" == "a sensor's range can have at most 1048576 values"
   expect "{InvalidSensor.mark_in_range}"

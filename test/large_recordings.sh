@@ -1,7 +1,7 @@
 #!/bin/sh
 set -e
 
-# The largest recording that this decodes takes 1 GiB.
+# The largest recording that this decodes or moves takes 1 GiB.
 stet build tests/large.stet -o tmp/large
 tmp/large >tmp/large.txt
 diff - tmp/large.txt <<'END'
@@ -13,4 +13,7 @@ one more frame, 4194391 bytes: the recording is too large: its count of readings
 one more frame, with room for it, 4194391 bytes: 268435488 readings of 2048
 the usual limit in 32 bits, 4194359 bytes: 268435456 readings of 524288
 every other frame missing, with too little room, 4455054 bytes: the recording is too large: its count of readings is 8640000, and the limit is 8639999
+the usual limit, moved, 4194359 bytes: 268435456 readings of 2048
+one more frame, moved with room for it, 4194391 bytes: 268435488 readings of 2048
+one more frame, not moved: the recording is too large: its count of readings is 268435488, and the limit is 268435456
 END

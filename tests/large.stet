@@ -1,7 +1,7 @@
-// Decodes recordings around and far beyond the usual limit, one after another, as a lab's job
-// would. test/large_recordings.sh checks what it prints.
+// Decodes and moves recordings around and far beyond the usual limit, one after another, as a lab's
+// job would. test/large_recordings.sh checks what it prints.
 
-import handmotion { Limit, Model, Recording, Sensor, decode, encode }
+import handmotion { Limit, Model, Recording, Sensor, decode, encode, move }
 
 import ./still { nonsense_row, sealed }
 
@@ -14,7 +14,8 @@ fn main() {
   report("nonsense", sealed(nonsense))
   report("nonsense with the old checksum", concat([nonsense, week.last_items(4)]))
 
-  report("the usual limit", sealed(still.contents(Sensor(32, 0, 4095), 8_388_608)))
+  usual = sealed(still.contents(Sensor(32, 0, 4095), 8_388_608))
+  report("the usual limit", usual)
   longer = sealed(still.contents(Sensor(32, 0, 4095), 8_388_609))
   report("one more frame", longer)
   report("one more frame, with room for it", longer, 268_435_488)
@@ -27,6 +28,17 @@ fn main() {
   gappy = encode(Model.untrained(Sensor(24, 0, 4095, mark: -1)), readings)
   if decode(gappy, 8_640_000).readings != readings { panic("the readings changed") }
   report("every other frame missing, with too little room", gappy, 8_639_999)
+
+  // This range has the same center, so the readings stay still.
+  wider = Model.untrained(Sensor(32, -1, 4096))
+  report("the usual limit, moved", move(usual, wider))
+  report("one more frame, moved with room for it", move(longer, wider, 268_435_488), 268_435_488)
+  _ = move(longer, wider) catch problem { Console.print("one more frame, not moved: {problem}") }
+
+  marked = Model.untrained(Sensor(24, 1, 4095, mark: 0))
+  if move(gappy, marked) != encode(marked, readings.map(reading => max(reading, 0))) {
+    panic("the gaps didn't move")
+  }
 }
 
 fn report(label: Str, encoded: [u8], limit: Limit? = none) {
