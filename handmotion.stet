@@ -14,7 +14,7 @@ import ./codec/exact/sources { source_of }
 import ./codec/format
 import ./codec/lifting
 import ./codec/model as models
-import ./codec/moving
+import ./codec/moving { all_fit, is_first_misfit, with_new_marks }
 import ./codec/narrow/decoder as narrow_decoder
 import ./codec/sensor as sensors
 import ./codec/training
@@ -132,6 +132,27 @@ pub fn decode(encoded: [u8], limit: Limit = usual_limit) -> Recording fails Dama
 // Every other one keeps its number, and has to be in the new range. The limit is `decode`'s.
 pub fn move(encoded: [u8], model: Model, limit: Limit = usual_limit) -> List<u8>
     fails Damaged | TooLarge | DifferentChannels | InvalidReadings {
+  // Whatever the bytes, it refuses what decoding does, and otherwise goes by what that returns.
+  claim if decode(encoded, limit) fails Damaged(damage) { fails Damaged(same) and same == damage }
+  claim if decode(encoded, limit) fails TooLarge(refusal) {
+    fails TooLarge(same) and same == refusal
+  }
+
+  claim if decode(encoded, limit) returns saved {
+    (origin, target) = (saved.model.sensor, model.sensor)
+    if origin.channels != target.channels {
+      fails DifferentChannels { recording: origin.channels, model: target.channels }
+    } else if all_fit(origin, target, saved.readings) {
+      succeeds and result == encode(model, with_new_marks(origin, target, saved.readings))
+    } else {
+      fails :out_of_range(frame, channel)
+        and is_first_misfit(origin, target, saved.readings, frame, channel)
+    }
+  }
+
+  claim never panics
+  claim terminates
+
   var recording = decode(encoded, limit)
   moving.carry_over(recording.model.sensor, model.sensor, edit recording.readings)
   encode(model, recording.readings)
@@ -146,4 +167,26 @@ pub proof fn every_reading_returns(model: Model, readings: [i32], limit: Limit) 
   }
 
   claim decode(encode(model, readings), limit) == Recording { model, readings }
+}
+
+// Moving a recording to the model that it was encoded with gives the same bytes.
+pub proof fn moving_to_the_same_model_changes_nothing(model: Model, readings: [i32], limit: Limit) {
+  require readings.size <= limit
+
+  claim if encode(model, readings) returns encoded { move(encoded, model, limit) == encoded }
+}
+
+// Whatever the two ranges and marks, a moved recording has its gaps in just the same places, and
+// the same numbers in all the others.
+pub proof fn moving_loses_nothing(encoded: [u8], model: Model, limit: Limit) {
+  claim if move(encoded, model, limit) returns moved {
+    (before, after) = (decode(encoded, limit), decode(moved, limit))
+    after.model == model
+      and after.readings.size == before.readings.size
+      and every at, reading in before.readings {
+        was_missing = reading == before.model.sensor.mark
+        (after.readings[at] == model.sensor.mark) == was_missing
+          and (was_missing or after.readings[at] == reading)
+      }
+  }
 }

@@ -16,6 +16,18 @@ DifferentChannels is Shown {
 // the target's mark for a missing one, and an old mark that's in the target's range for a real one.
 pub fn carry_over(origin: Sensor, target: Sensor, edit readings: [i32])
     fails DifferentChannels | InvalidReadings {
+  claim if origin.channels != target.channels {
+    fails DifferentChannels { recording: origin.channels, model: target.channels }
+  } else if all_fit(origin, target, old readings) {
+    succeeds and readings == with_new_marks(origin, target, old readings)
+  } else {
+    fails :out_of_range(frame, channel)
+      and is_first_misfit(origin, target, old readings, frame, channel)
+  }
+
+  claim never panics
+  claim terminates
+
   if origin.channels != target.channels {
     fail DifferentChannels { recording: origin.channels, model: target.channels }
   }
@@ -30,4 +42,37 @@ pub fn carry_over(origin: Sensor, target: Sensor, edit readings: [i32])
 inline fn carried(origin: Sensor, target: Sensor, reading: i32) -> i32? {
   if reading == origin.mark { return target.mark }
   if target.low <= reading <= target.high { reading } else { none }
+}
+
+// A missing reading needs a mark, and any other has to be in range.
+pub spec fn all_fit(origin: Sensor, target: Sensor, readings: [i32]) -> Bool {
+  every reading in readings {
+    if reading == origin.mark {
+      target.mark is not none
+    } else {
+      target.low <= reading <= target.high
+    }
+  }
+}
+
+pub spec fn is_first_misfit(
+  origin: Sensor,
+  target: Sensor,
+  readings: [i32],
+  frame: Int,
+  channel: Int,
+) -> Bool {
+  at = frame * target.channels + channel
+  0 <= channel < target.channels
+    and 0 <= at < readings.size
+    and all_fit(origin, target, readings[..at])
+    and not all_fit(origin, target, readings[..at + 1])
+}
+
+pub spec fn with_new_marks(origin: Sensor, target: Sensor, readings: [i32]) -> [i32] {
+  readings.map(reading => if reading == origin.mark and target.mark is some(mark) {
+    mark
+  } else {
+    reading
+  })
 }
