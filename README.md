@@ -37,6 +37,7 @@ fn main() {
 | `Model.from_rotations(sensor, rotations)` | Makes a model, or returns none if they don't suit the sensor | |
 | `encode(model, readings)` | Returns bytes that include the model and a checksum | `InvalidReadings` |
 | `decode(bytes)`, `decode(bytes, limit)` | Returns the `readings` and their `model` | `Damaged`, `TooLarge` |
+| `move(bytes, model)`, `move(bytes, model, limit)` | Returns a recording encoded with another model | `Damaged`, `TooLarge`, `DifferentChannels`, `InvalidReadings` |
 
 A model codes any recording from its sensor exactly, and a minute of varied grasps was enough to train
 one in the demo. To save a model, encode no readings with it, and later take `decode(saved).model`.
@@ -103,6 +104,42 @@ themselves. That's 1 GiB for the usual limit, and 2 GB for the one above. A reco
 for the readings that it says it has, and none if it's too large. Give no limit that you lack the memory
 for, since running out stops the whole program. Training and encoding have no limit.
 
+## Moving a recording to another model
+
+`move` decodes a recording, and encodes it with a new model, even if the result is larger. That model may
+have other rotations, another range, and another mark or none. Each missing reading becomes the new
+sensor's mark, and every other one keeps its number.
+
+```stet
+import lab/handmotion { Model, Sensor }
+
+fn main() {
+  early = Model.untrained(Sensor(3, 0, 4095, mark: -1))
+  encoded = handmotion.encode(early, [-1, 10, 20, 5, -1, -1])
+
+  shared_model = Model.untrained(Sensor(3, -100, 5000, mark: -9999))
+  moved = handmotion.move(encoded, shared_model)
+  Console.print("{handmotion.decode(moved).readings}")  // [-9999, 10, 20, 5, -9999, -9999]
+}
+```
+
+It refuses these, in this order:
+
+1. Whatever `decode` refuses under the same limit, which is `usual_limit` unless you give one.
+2. A model with another number of channels, as `DifferentChannels { recording, model }`.
+3. The first reading that doesn't fit, as `:out_of_range(frame, channel)`. That's a missing one if the new
+   sensor has no mark, or a real one outside the new range. A real reading that equals the new mark is
+   refused too, since it would come back as missing.
+
+A move takes 4 bytes for each reading, or 8 if the new sensor has a mark. It also holds the old bytes and
+the new ones, and about 10 MB of working space. The limit only counts readings, so at the usual one,
+allow 1 GiB or 2 GiB beside those bytes. The demo's glove measures as follows, with both sets of bytes:
+
+| Recording | To a sensor with no mark | To one with a mark |
+|-|-:|-:|
+| An hour, at 100 frames a second | 48 MB | 82 MB |
+| 31 hours, which is the usual limit | 1.3 GB | 2.4 GB |
+
 ## The demo
 
     stet build demo/main.stet -o tmp/demo && tmp/demo
@@ -141,7 +178,7 @@ encoding work on a copy of the readings, and encoding the hour takes 3 to 5 time
 
 ## What's proved
 
-These hold for the real `train`, `encode` and `decode`, in both widths and on any number of cores.
+These hold for the real `train`, `encode`, `decode` and `move`, in both widths and on any number of cores.
 The main claims are in handmotion.stet. They rest on codec/exact/, which defines the format with
 unlimited integers and never runs.
 
@@ -167,8 +204,13 @@ unlimited integers and never runs.
 - **Decoding keeps to its limit, whatever the bytes.** It never returns more readings than the limit, or
   than 64 for each byte, and neither width's decoder is started on more than the limit. A refusal as too
   large gives your limit and a number above it, and never hides a wrong checksum.
-- **No call panics, and `train`, `encode` and `decode` always end,** whatever their input. But a
-  `Sensor { … }` or a `Rotation { … }` that you build from impossible fields panics in your own code.
+- **A move gives what encoding would.** Whatever the bytes, it refuses just what's listed above, in that
+  order, and names the first reading that doesn't fit. Otherwise it returns what `encode` gives for the
+  decoded readings with the new mark. That decodes with the new model, with gaps in just the same places,
+  and the same numbers in all the others. Moving what `encode` wrote to its own model gives the same bytes.
+- **No call panics, and `train`, `encode`, `decode` and `move` always end,** whatever their input. But a
+  `Sensor { … }`, a `Rotation { … }` or another record that you build from impossible fields panics in
+  your own code.
 
 The proofs stop at the source code. They assume that memory doesn't run out, that std's claims are
 true, and that parallel work gives a plain loop's result.
@@ -194,6 +236,7 @@ true, and that parallel work gives a plain loop's result.
 - How much memory decoding takes, with or without gaps, and that a recording that's too large gets none
   for its readings. If the 16-bit decoder gives up, its memory is freed before the 32-bit one starts,
   which was only measured by hand.
+- That a move takes no more memory than decoding and encoding do. Its figures above were measured by hand.
 - The usual limit, which other damage is reported before too large, and that a limit doesn't change the
   answer to a forgery within it. test/large_recordings.sh decodes 1 GiB in each width.
 - The checksum notices damage. It's a CRC-32, which doesn't stop a deliberate change.
