@@ -178,48 +178,50 @@ encoding work on a copy of the readings, and encoding the hour takes 3 to 5 time
 
 ## What's proved
 
-These hold for the real `train`, `encode`, `decode` and `move`, in both widths and on any number of cores.
-The main claims are in handmotion.stet. They rest on codec/exact/, which defines the format with
-unlimited integers and never runs.
+These hold for the real `train`, `encode`, `decode` and `move`, in both the 16-bit and the 32-bit code, and
+on any number of cores. The main claims are in handmotion.stet. They rest on codec/exact/, which defines
+the format with unlimited integers and never runs.
 
-- **Every reading returns exactly.** For any model and any readings that are in its sensor's range or
-  are its mark, decoding what was encoded gives back those readings and that model, under any limit that
-  has room for them. So a reading comes back as missing just where it was marked. Under any lower limit
-  the recording is refused as too large, with its true number of readings.
-- **No overflow changes a result.** The encoded bytes are those that unlimited integers give. So is
-  each value after each rotation, each predictor's running sum, each residual and each Rice code, in
-  training, in encoding, and in decoding what was encoded. The 16-bit code only gets models that keep
-  every value small enough for it. Whatever the mark and the gaps, each stand-in is in the range.
-- **Each rotation pays.** With each of a trained model's rotations in turn, the encoded training
-  recording, gaps and all, is smaller than with just the ones before it, counting the rotation's own
-  three bytes.
+- **Every reading returns exactly.** With any model, decoding what was encoded gives back that model and
+  those readings, with gaps just where they were marked. If the limit has no room for them, the recording
+  is refused as too large, with its true number of readings.
+- **No overflow changes a result.** Whatever the readings, the mark and the gaps, the encoded bytes are
+  those that unlimited integers give. So are the sizes that training goes by. That nothing overflows at
+  all along the way is only tested.
+- **Each rotation pays when it's added.** It makes the encoded training recording smaller than it was with
+  just the rotations before it, counting its own three bytes. It may stop paying once later ones are
+  added, and a model may make other recordings larger.
 - **Bad input is refused.** `train` and `encode` refuse readings just when one is neither in range nor
   the mark, or the last frame is incomplete. `Sensor` refuses just what's outside the limits above, or
   has a mark in its range. `decode` refuses any bytes whose checksum is wrong.
 - **A mark changes the format's name.** The bytes start with "HMT1" just when the sensor has no mark.
   That's the only start that earlier versions accept, which was checked by hand.
-- **A forgery can't give impossible readings.** Whatever `decode` returns is whole frames, each reading
-  in the range of the sensor that it returns, or its mark. If the 16-bit decoder accepts some bytes, the
-  32-bit one gives the same readings for them.
-- **Decoding keeps to its limit, whatever the bytes.** It never returns more readings than the limit, or
-  than 64 for each byte, and neither width's decoder is started on more than the limit. A refusal as too
-  large gives your limit and a number above it, and never hides a wrong checksum.
-- **A move gives what encoding would.** Whatever the bytes, it refuses just what's listed above, in that
-  order, and names the first reading that doesn't fit. Otherwise it returns what `encode` gives for the
-  decoded readings with the new mark. That decodes with the new model, with gaps in just the same places,
-  and the same numbers in all the others. Moving what `encode` wrote to its own model gives the same bytes.
-- **No call panics, and `train`, `encode`, `decode` and `move` always end,** whatever their input. But a
-  `Sensor { … }`, a `Rotation { … }` or another record that you build from impossible fields panics in
-  your own code.
+- **A forgery can't give impossible readings.** Bytes that were changed and given the right checksum may
+  decode. But they only give whole frames, with each reading in the range of the sensor that they declare,
+  or its mark. If the 16-bit decoder accepts them, the 32-bit one gives the same readings.
+- **Decoding keeps to its limit on readings, whatever the bytes.** It never returns more than the limit, or
+  more than 64 for each byte. It refuses a recording that's over the limit before decoding any frame.
+  That refusal gives your limit and a number above it, and never hides a wrong checksum.
+- **A move gives what encoding would.** Whatever the bytes, it refuses just the three things listed under
+  "Moving a recording", in that order, and names the first reading that doesn't fit. Otherwise it returns
+  what `encode` gives for the decoded readings, with the new mark in each gap. The gaps stay in the same
+  places, and every other reading keeps its number. Moving what `encode` wrote to its own model gives the
+  same bytes.
+- **No call panics, and `train`, `encode`, `decode` and `move` always end,** whatever their input. But your
+  own code panics if it gives impossible fields to a record, such as a `Sensor { … }` or a `Rotation { … }`.
 
-The proofs stop at the source code. They assume that memory doesn't run out, that std's claims are
-true, and that parallel work gives a plain loop's result.
+Nothing is proved about how much time or memory a call takes. A hand-made file of 4 MB, within the usual
+limit, took nearly two minutes to decode.
+
+The proofs stop at the source code. They assume that memory doesn't run out, that the claims of Stet's
+standard library are true, and that parallel work gives a plain loop's result.
 
 ## What's only tested
 
-- No value wraps and then wraps back, or wraps in the padding after the last frame, which the proofs
-  would allow. test/no_wrapping.sh runs extreme recordings through a build that would panic there, and
-  slow/no_wrapping.sh runs many more.
+- Nothing overflows, even where it couldn't change a result. The proofs would allow it in a value that
+  wraps and then wraps back, in the padding after the last frame, and in 16-bit work that's thrown away
+  and done again in 32 bits. test/no_wrapping.sh runs extreme recordings through a build that would panic
+  there, and slow/no_wrapping.sh runs many more.
 - codec/exact/ is the format that codec/format.stet describes. It shares a sensor's center, the sines,
   the table of predictors and the reading of a row's header with the real code. The tests compare both
   with recordings worked by hand, and with a plain decoder that shares nothing.
