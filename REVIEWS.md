@@ -57,3 +57,50 @@ minutes of the demo's glove at 100 frames a second, with four different hands, u
 - The memory of single moves and decodes, with and without gaps, which was as README.md says. A process that
   moved 100 recordings of up to an hour peaked about 55 MB above one move of the largest.
 - README.md's four examples in a separate project, and editing a model's fields from there, which is refused.
+
+## 2027-01-08, at 1f233c4
+
+This looked where the review above didn't, and found no new bug. That review's bug is still there: README.md's
+first example fails `stet release` in a new project, with the same message. `stet release` passes in this
+project itself, so it doesn't catch that either.
+
+### For the owner to decide
+
+Every reading came back exactly in these. They use the demo's glove, with two to four different hands.
+
+1. **A trained model for 24 joints of 12 bits doesn't always get the 16-bit code,** though README.md gives that
+   sensor as one that does. With 8 motions in demo/glove.stet, and weights of 354 in place of 500, training on
+   five minutes at 25 frames a second gave 238 and 250 rotations. An hour then took 19 ms to encode and 11 ms
+   to decode, against 2 ms and 1 ms for models that fit. Nothing tells a caller which code a model gets.
+2. **Short trials gain little, since each holds the whole model.** At 25 frames a second, 300 trials of 3 to
+   10 seconds shrank by 3% to 7% in all, where ten minutes shrink by about 22%. From 72 to 119 of them were
+   larger than with no rotations, and one of 3 seconds was 32% larger. Moving an archive of trials to a trained
+   model will grow some of them.
+3. **Unmarked glitches in the training recording can stop it from learning.** The review above had them only
+   in what was encoded. With 1 reading in 1,000 of a minute's training dropped to 0, there were no rotations at
+   100 frames a second. At 25, the saving on clean recordings fell from 20–22% to 4–7%. A single frame of
+   zeros cut it from 6–7% to 3–4% at 100 frames a second.
+4. **Rotations don't help a coarse glove.** With the readings cut to 8 or 9 bits, training saved at most 0.4%,
+   and at 100 frames a second it saved nothing with 10 bits. Rotations that were learned from the same hand at
+   12 bits made the 8-bit recordings 20% to 29% larger.
+
+### What was tried
+
+- Overflow, in a copy that panics where it would wrap, as test/no_wrapping.sh makes. That test stops at 32
+  channels, and at recordings too short to decode in parts. 580,000 recordings of 1 to 255 channels, about 1 in
+  100 of them long enough for parts, had square waves, ramps, spikes and leaps at the edges of blocks. Most
+  ranges nearly filled 16 bits, and many lay at an end of 32 bits. Nothing wrapped.
+- Other builds. tests/fingerprint.stet gave its expected answers as JavaScript, as Wasm, and with `STET_CORES`
+  at 2, 3, 7 and 64. A released program that only encodes and decodes returned 40,000 of those recordings exactly.
+  Training, encoding and decoding in a `const` gave the same answers as at run time, and an embedded saved model
+  loaded. ARM, Mac and Windows weren't tried, since their runtimes aren't installed.
+- Calls inside `tasks.isolated`. Its limits on time and memory stopped hand-made slow and large files promptly,
+  so a caller can bound the time that `decode`'s limit doesn't. After 300 calls were stopped part way through,
+  decoding was still exact.
+- Memory, on 20-bit noise, 255 channels, recordings that start still or start noisy, leaps in the last frames,
+  and dense gaps, up to 264 million readings. Each decode and move was within README.md's figures, or 1 MB over
+  the "about 10 MB" of a move.
+- Every cut and every flipped bit of two recordings, one with gaps, which were all refused. The version at
+  cef7da3, from before marks, refused marked recordings and a marked saved model, and read an unmarked one.
+- Training at 10 to 1,000 frames a second, on known mixes of 1 to 23 motions, on held frames, on the same
+  minute twice, with a joint that's pure noise, and on up to 255 identical channels.
