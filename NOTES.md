@@ -26,6 +26,7 @@
     for each missing one. Every other reading keeps its number. A move never makes a real reading
     missing, or a missing one real.
 13. Moving a recording to the model that it was encoded with gives the same bytes back.
+14. A program that uses the package as README.md shows can be released.
 
 ## Other rules
 - Under any limit, an unknown format, a wrong checksum, an impossible sensor or model, and more frames

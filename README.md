@@ -43,6 +43,8 @@ A model codes any recording from its sensor exactly, and a minute of varied gras
 one in the demo. To save a model, encode no readings with it, and later take `decode(saved).model`.
 The format is described at the top of codec/format.stet.
 
+Your program's `stet release` proves part of the package again, which takes a minute or so the first time.
+
 ## Missing readings
 
 A sensor may declare one `mark`, which is any 32-bit number outside its range. A glove that drops to 0
@@ -243,3 +245,5 @@ standard library are true, and that parallel work gives a plain loop's result.
   answer to a forgery within it. test/large_recordings.sh decodes 1 GiB in each width.
 - The checksum notices damage. It's a CRC-32, which doesn't stop a deliberate change.
 - Only training uses floats.
+- A program that uses the package can be released. test/release.sh releases one that trains, and
+  slow/releases.sh releases each example above, as a new project.

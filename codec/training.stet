@@ -202,7 +202,8 @@ fn Search.try_strongest(edit self, pairs: [Pair], guide: Size, count: Size) {
     if batch.size == count { break }
   }
 
-  results = parallel.map(batch, rotation => @tracks.sizes_after(rotation))
+  // `parallel.map` would do the same, but an importer's release can't prove this method with it.
+  results = parallel.filled_by(batch.size, index => @tracks.sizes_after(batch[index]))
   prove every index in 0..batch.size {
     are_costs_after(@tracks.source(), batch[index], results[index])
   }
