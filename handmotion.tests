@@ -380,6 +380,17 @@ test "a move never makes a real reading missing, or a missing one real" {
   expect move(encode(drops_to_zero, [5, 6, 7, 0]), from_zero) fails :out_of_range(1, 1)
 }
 
+test "a move says that a missing reading lacks a mark, wherever the old mark lies" {
+  encoded = encode(Model.untrained(Sensor(2, 1, 4095, mark: 0)), [5, 6, 0, 7])
+  _ = move(encoded, Model.untrained(Sensor(2, i32(each(0, 1)), 4095))) catch problem {
+    expect "{problem}"
+      == "the reading in frame 1, channel 0 is missing, and the new sensor has no mark"
+    return
+  }
+
+  panic("it should have been refused")
+}
+
 test "another number of channels is refused before any reading, and even with no frames" {
   sensor = Sensor(3, 0, 4095)
   (model, fewer) = (Model.untrained(sensor), Model.untrained(Sensor(2, 0, 4)))
