@@ -150,6 +150,15 @@ pub fn move(encoded: [u8], model: Model, limit: Limit = usual_limit) -> List<u8>
     }
   }
 
+  // A refusal's reason is true of the reading that it names.
+  claim if decode(encoded, limit) returns saved {
+    (origin, target) = (saved.model.sensor, model.sensor)
+    if fails :out_of_range(frame, channel) {
+      reading = saved.readings[frame * origin.channels + channel]
+      reading != origin.mark and not (target.low <= reading <= target.high)
+    }
+  }
+
   claim never panics
   claim terminates
 
