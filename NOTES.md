@@ -1,9 +1,7 @@
 # Notes
 
 ## Open questions
-- Should a move refuse a real reading that equals the new sensor's mark, such as a 0 that's moved to
-  `Sensor(24, 1, 4095, mark: 0)`? Encoding would accept that number, so the ticket's words let it through,
-  but it would come back as missing. That breaks rule 1, so it's refused as out of range.
+None.
 
 ## Rules that must always hold
 1. Every reading that I encode comes back exactly, even at the sensor's limits. It comes back as missing
@@ -27,6 +25,7 @@
     missing, or a missing one real.
 13. Moving a recording to the model that it was encoded with gives the same bytes back.
 14. A program that uses the package as README.md shows can be released.
+15. A move's refusal names the first reading that doesn't fit, and its reason is true of that reading.
 
 ## Other rules
 - Under any limit, an unknown format, a wrong checksum, an impossible sensor or model, and more frames

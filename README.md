@@ -37,7 +37,7 @@ fn main() {
 | `Model.from_rotations(sensor, rotations)` | Makes a model, or returns none if they don't suit the sensor | |
 | `encode(model, readings)` | Returns bytes that include the model and a checksum | `InvalidReadings` |
 | `decode(bytes)`, `decode(bytes, limit)` | Returns the `readings` and their `model` | `Damaged`, `TooLarge` |
-| `move(bytes, model)`, `move(bytes, model, limit)` | Returns a recording encoded with another model | `Damaged`, `TooLarge`, `DifferentChannels`, `InvalidReadings` |
+| `move(bytes, model)`, `move(bytes, model, limit)` | Returns a recording encoded with another model | `Damaged`, `TooLarge`, `DifferentChannels`, `MissingReading`, `InvalidReadings` |
 
 A model codes any recording from its sensor exactly, and a minute of varied grasps was enough to train
 one in the demo. To save a model, encode no readings with it, and later take `decode(saved).model`.
@@ -129,9 +129,10 @@ It refuses these, in this order:
 
 1. Whatever `decode` refuses under the same limit, which is `usual_limit` unless you give one.
 2. A model with another number of channels, as `DifferentChannels { recording, model }`.
-3. The first reading that doesn't fit, as `:out_of_range(frame, channel)`. That's a missing one if the new
-   sensor has no mark, or a real one outside the new range. A real reading that equals the new mark is
-   refused too, since it would come back as missing.
+3. The first reading that doesn't fit, for either of these reasons:
+   - It's missing, and the new sensor has no mark, as `MissingReading { frame, channel }`.
+   - It's real, and outside the new range, as `:out_of_range(frame, channel)`. That includes one that
+     equals the new mark, which would come back as missing.
 
 A move takes 4 bytes for each reading, or 8 if the new sensor has a mark. It also holds the old bytes and
 the new ones, and about 10 MB of working space. The limit only counts readings, so at the usual one,
@@ -205,10 +206,10 @@ the format with unlimited integers and never runs.
   more than 64 for each byte. It refuses a recording that's over the limit before decoding any frame.
   That refusal gives your limit and a number above it, and never hides a wrong checksum.
 - **A move gives what encoding would.** Whatever the bytes, it refuses just the three things listed under
-  "Moving a recording", in that order, and names the first reading that doesn't fit. Otherwise it returns
-  what `encode` gives for the decoded readings, with the new mark in each gap. The gaps stay in the same
-  places, and every other reading keeps its number. Moving what `encode` wrote to its own model gives the
-  same bytes.
+  "Moving a recording", in that order. It names the first reading that doesn't fit, with a reason that's
+  true of that reading. Otherwise it returns what `encode` gives for the decoded readings, with the new
+  mark in each gap. The gaps stay in the same places, and every other reading keeps its number. Moving
+  what `encode` wrote to its own model gives the same bytes.
 - **No call panics, and `train`, `encode`, `decode` and `move` always end,** whatever their input. But your
   own code panics if it gives impossible fields to a record, such as a `Sensor { … }` or a `Rotation { … }`.
 

@@ -38,6 +38,7 @@ pub type InvalidReadings = sensors.InvalidReadings
 pub type Damaged = format.Damaged
 pub type TooLarge = format.TooLarge
 pub type DifferentChannels = moving.DifferentChannels
+pub type MissingReading = moving.MissingReading
 
 // The most readings that `decode` may return, counted as frames times channels. Each takes 4 bytes,
 // even if it's missing.
@@ -131,7 +132,7 @@ pub fn decode(encoded: [u8], limit: Limit = usual_limit) -> Recording fails Dama
 // Encodes a recording again, with another model. Each missing reading gets the new sensor's mark.
 // Every other one keeps its number, and has to be in the new range. The limit is `decode`'s.
 pub fn move(encoded: [u8], model: Model, limit: Limit = usual_limit) -> List<u8>
-    fails Damaged | TooLarge | DifferentChannels | InvalidReadings {
+    fails Damaged | TooLarge | DifferentChannels | MissingReading | InvalidReadings {
   // Whatever the bytes, it refuses what decoding does, and otherwise goes by what that returns.
   claim if decode(encoded, limit) fails Damaged(damage) { fails Damaged(same) and same == damage }
   claim if decode(encoded, limit) fails TooLarge(refusal) {
@@ -144,6 +145,8 @@ pub fn move(encoded: [u8], model: Model, limit: Limit = usual_limit) -> List<u8>
       fails DifferentChannels { recording: origin.channels, model: target.channels }
     } else if all_fit(origin, target, saved.readings) {
       succeeds and result == encode(model, with_new_marks(origin, target, saved.readings))
+    } else if fails MissingReading { frame, channel } {
+      is_first_misfit(origin, target, saved.readings, frame, channel)
     } else {
       fails :out_of_range(frame, channel)
         and is_first_misfit(origin, target, saved.readings, frame, channel)
@@ -153,7 +156,9 @@ pub fn move(encoded: [u8], model: Model, limit: Limit = usual_limit) -> List<u8>
   // A refusal's reason is true of the reading that it names.
   claim if decode(encoded, limit) returns saved {
     (origin, target) = (saved.model.sensor, model.sensor)
-    if fails :out_of_range(frame, channel) {
+    if fails MissingReading { frame, channel } {
+      saved.readings[frame * origin.channels + channel] == origin.mark and target.mark is none
+    } else if fails :out_of_range(frame, channel) {
       reading = saved.readings[frame * origin.channels + channel]
       reading != origin.mark and not (target.low <= reading <= target.high)
     }

@@ -367,7 +367,7 @@ test "a recording moves to a narrower range only if its readings fit" {
 
 test "a recording moves to a sensor with no mark only if nothing is missing" {
   plain = Model.untrained(Sensor(3, 0, 4095))
-  expect move(with_gaps_to_move(), plain) fails :out_of_range(0, 0)
+  expect move(with_gaps_to_move(), plain) fails MissingReading { frame: 0, channel: 0 }
 
   whole = encode(Model.untrained(Sensor(3, 0, 4095, mark: -1)), [1, 2, 3])
   expect move(whole, plain) == encode(plain, [1, 2, 3])
@@ -377,18 +377,52 @@ test "a move never makes a real reading missing, or a missing one real" {
   (from_zero, drops_to_zero) =
     (Model.untrained(Sensor(2, 0, 4095)), Model.untrained(Sensor(2, 1, 4095, mark: 0)))
   expect move(encode(from_zero, [5, 6, 7, 0]), drops_to_zero) fails :out_of_range(1, 1)
-  expect move(encode(drops_to_zero, [5, 6, 7, 0]), from_zero) fails :out_of_range(1, 1)
+  expect move(encode(from_zero, [5, 6, 0, 7]), drops_to_zero) fails :out_of_range(1, 0)
+  expect move(encode(drops_to_zero, [5, 6, 7, 0]), from_zero) fails MissingReading {
+    frame: 1,
+    channel: 1,
+  }
+}
+
+fn with_a_dropped_zero() -> List<u8> {
+  encode(Model.untrained(Sensor(2, 1, 4095, mark: 0)), [5, 6, 0, 7])
 }
 
 test "a move says that a missing reading lacks a mark, wherever the old mark lies" {
-  encoded = encode(Model.untrained(Sensor(2, 1, 4095, mark: 0)), [5, 6, 0, 7])
-  _ = move(encoded, Model.untrained(Sensor(2, i32(each(0, 1)), 4095))) catch problem {
-    expect "{problem}"
+  plain = Model.untrained(Sensor(2, i32(each(0, 1)), 4095))
+  expect move(with_a_dropped_zero(), plain) fails MissingReading(problem)
+    and "{problem}"
       == "the reading in frame 1, channel 0 is missing, and the new sensor has no mark"
-    return
+
+  marked = Model.untrained(Sensor(2, 0, 4095, mark: -1))
+  expect decode(move(with_a_dropped_zero(), marked)).readings == [5, 6, -1, 7]
+}
+
+test "the first reading that doesn't fit decides, whichever reason it has" {
+  origin = Model.untrained(Sensor(2, 0, 4095, mark: -1))
+  target = Model.untrained(Sensor(2, 0, 2047))
+  expect move(encode(origin, [3000, -1]), target) fails :out_of_range(0, 0)
+  expect move(encode(origin, [-1, 3000]), target) fails MissingReading { frame: 0, channel: 0 }
+  expect move(encode(origin, [1, 3000, -1, 2]), target) fails :out_of_range(0, 1)
+  expect move(encode(origin, [1, 2]), target) == encode(target, [1, 2])
+}
+
+test "training and encoding take nothing for missing, if the sensor has no mark" {
+  sensor = Sensor(2, 0, 4095)
+  expect encode(Model.untrained(sensor), [5, -1]) fails :out_of_range(0, 1)
+  expect train(sensor, [5, -1]) fails :out_of_range(0, 1)
+}
+
+test "the channels and the limit are judged before a missing reading" {
+  expect move(with_a_dropped_zero(), Model.untrained(Sensor(3, 0, 4095))) fails DifferentChannels {
+    recording: 2,
+    model: 3,
   }
 
-  panic("it should have been refused")
+  expect move(with_a_dropped_zero(), Model.untrained(Sensor(2, 0, 4095)), 3) fails TooLarge {
+    readings: 4,
+    limit: 3,
+  }
 }
 
 test "another number of channels is refused before any reading, and even with no frames" {
@@ -455,8 +489,15 @@ test "a move gives what encoding would, or names the first reading that doesn't 
     }
 
     if not fits {
-      expect move(encoded, target) fails :out_of_range(frame, channel)
-        and (frame, channel) == (at / channels, at % channels)
+      place = (at / channels, at % channels)
+      if value is none {
+        expect move(encoded, target) fails MissingReading { frame, channel }
+          and (frame, channel) == place
+      } else {
+        expect move(encoded, target) fails :out_of_range(frame, channel)
+          and (frame, channel) == place
+      }
+
       return
     }
 

@@ -11,18 +11,32 @@ DifferentChannels is Shown {
   }
 }
 
+// A missing reading that couldn't be moved, since the new sensor has no mark. Frames and channels
+// are counted from 0.
+pub data MissingReading { frame: Int, channel: Int }
+
+MissingReading is Shown {
+  fn text(self) -> Text {
+    "the reading in frame {@frame}, channel {@channel} is missing, and the new sensor has no mark"
+  }
+}
+
 // Gives each missing reading the target's mark, and stops at the first reading that doesn't fit.
 // This can't be left to `encode`, which sees only numbers. It would take a real reading that equals
 // the target's mark for a missing one, and an old mark that's in the target's range for a real one.
 pub fn carry_over(origin: Sensor, target: Sensor, edit readings: [i32])
-    fails DifferentChannels | InvalidReadings {
+    fails DifferentChannels | MissingReading | InvalidReadings {
   claim if origin.channels != target.channels {
     fails DifferentChannels { recording: origin.channels, model: target.channels }
   } else if all_fit(origin, target, old readings) {
     succeeds and readings == with_new_marks(origin, target, old readings)
+  } else if fails MissingReading { frame, channel } {
+    is_first_misfit(origin, target, old readings, frame, channel)
+      and (old readings)[frame * origin.channels + channel] == origin.mark
   } else {
     fails :out_of_range(frame, channel)
       and is_first_misfit(origin, target, old readings, frame, channel)
+      and (old readings)[frame * origin.channels + channel] != origin.mark
   }
 
   claim never panics
@@ -33,15 +47,13 @@ pub fn carry_over(origin: Sensor, target: Sensor, edit readings: [i32])
   }
 
   for at, edit reading in readings {
-    reading = carried(origin, target, reading)
-      else fail :out_of_range(at / target.channels, at % target.channels)
+    if reading == origin.mark {
+      reading = target.mark
+        else fail MissingReading { frame: at / target.channels, channel: at % target.channels }
+    } else if not (target.low <= reading <= target.high) {
+      fail :out_of_range(at / target.channels, at % target.channels)
+    }
   }
-}
-
-// Returns none if the target has no way to say the same thing.
-inline fn carried(origin: Sensor, target: Sensor, reading: i32) -> i32? {
-  if reading == origin.mark { return target.mark }
-  if target.low <= reading <= target.high { reading } else { none }
 }
 
 // A missing reading needs a mark, and any other has to be in range.

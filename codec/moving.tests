@@ -17,7 +17,11 @@ test "a real reading that equals the new mark is refused, so it can't go missing
 
 test "an old mark that's in the new range never becomes a real reading" {
   origin = Sensor(2, 1, 4095, mark: 0)
-  expect carried_over(origin, Sensor(2, 0, 4095), [5, 6, 0, 7]) fails :out_of_range(1, 0)
+  expect carried_over(origin, Sensor(2, 0, 4095), [5, 6, 0, 7]) fails MissingReading {
+    frame: 1,
+    channel: 0,
+  }
+
   expect carried_over(origin, Sensor(2, 0, 4095, mark: -1), [5, 6, 0, 7]) == [5, 6, -1, 7]
 }
 
@@ -27,7 +31,7 @@ test "the first reading that doesn't fit is named, whatever is wrong with the la
   expect carried_over(origin, marked, [-1, 9, 0, 5]) fails :out_of_range(0, 1)
   expect carried_over(origin, marked, [-1, 0, 9, 5]) fails :out_of_range(0, 1)
   expect carried_over(origin, plain, [5, 9, -1, 5]) fails :out_of_range(0, 1)
-  expect carried_over(origin, plain, [5, -1, 9, 5]) fails :out_of_range(0, 1)
+  expect carried_over(origin, plain, [5, -1, 9, 5]) fails MissingReading { frame: 0, channel: 1 }
 }
 
 test "another number of channels is refused, with both numbers" {
