@@ -80,6 +80,23 @@ never see. The demo's ten minutes grow by this much, with the same kind of gaps 
 If a joint is out for good, train again, since rotations that expect it can cost 14% more. Training
 still found the shared motions with 1 reading in 5 missing at random, but none with 1 in 2.
 
+### Glitches that aren't marked
+
+If your sensor drops out to a number, declare that number as the mark. Otherwise each glitch is coded as
+a real leap, which undoes the rotations. A model that was trained without glitches spreads each one over
+many channels, and does worse than no rotations. One that's trained with them learns little or nothing.
+
+Here 1 reading in 1,000 of the demo's glove drops to 0. These are the bytes for ten minutes, against no
+rotations, for four hands that were each trained on one minute:
+
+| 0 is | Trained | 25 frames a second | 100 frames a second |
+|-|-|-|-|
+| A reading | Without glitches | 10% more | 23% to 32% more |
+| A reading | With them | 1% to 2% more | The same, as it finds no rotations |
+| The mark | Either way | 20% to 24% fewer | 5% to 7% fewer |
+
+So `Sensor(24, 1, 4095, mark: 0)` cures both. Every reading comes back exactly, with or without it.
+
 ## The limit on decoding
 
 One byte can stand for 64 readings, so a small file can need a lot of memory. `decode` therefore has a
