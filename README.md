@@ -77,8 +77,19 @@ never see. The demo's ten minutes grow by this much, with the same kind of gaps 
 | One joint for the last 200 frames of every 1,000 | 3.0% | 0.6% |
 | One joint, throughout | -3.9% | -3.9% |
 
-If a joint is out for good, train again, since rotations that expect it can cost 14% more. Training
-still found the shared motions with 1 reading in 5 missing at random, but none with 1 in 2.
+If a joint is out for good, train again, since rotations that expect it can cost 14% more.
+
+With 1 reading in 5 missing at random, training still finds the shared motions at 25 frames a second. At
+100 it finds few of them, so train on a recording with fewer gaps. With 1 in 2 missing, it found none at
+either rate. For four of the demo's hands, each trained on one minute, the rotations save this much of
+ten minutes:
+
+| Missing in training | Missing in the ten minutes | 25 frames a second | 100 frames a second |
+|-|-|-:|-:|
+| Nothing | Nothing | 20% to 24% | 5.8% to 7.5% |
+| 1 reading in 5 | Nothing | 20% to 23% | 0.2% to 3.5% |
+| Nothing | 1 reading in 5 | 10% to 12% | 1.6% to 2.3% |
+| 1 reading in 5 | 1 reading in 5 | 10% to 12% | 0.0% to 1.0% |
 
 ### Glitches that aren't marked
 
