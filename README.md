@@ -186,10 +186,22 @@ minute, and codes ten new ones. In bits a reading, of which the glove's noise al
 
 ## Speed
 
-Where a frame is sure to fit in 16 bits through all of a model's rotations, as with 24 joints of 12
-bits, the code in codec/narrow/ does the work. Anything else takes the 32-bit code in codec/wide/,
-which encodes and decodes several times slower. Both give the same models, bytes and readings.
-Training, and a long recording in 16 bits, use several cores, and `STET_CORES` limits how many.
+Where a frame is sure to fit in 16 bits through all of a model's rotations, the code in codec/narrow/
+does the work. Anything else takes the slower 32-bit code in codec/wide/. Both give the same models,
+bytes and readings. Training, and a long recording in 16 bits, use several cores, and `STET_CORES`
+limits how many.
+
+That depends on the model as well as the sensor. With 24 joints of 12 bits, any 125 rotations fit. More
+may, if few enough of them follow one another through shared joints, and trained models stop fitting at
+about 200 to 250. Four hands of the demo's glove, trained on five minutes at 25 frames a second, gave these:
+
+| Shared motions | Rotations | Code | Encode an hour | Decode it |
+|-|-:|-:|-:|-:|
+| Four, as in the demo | 125 to 151 | 16-bit | 1 ms | 0.8 ms |
+| Eight, over the same range | 238 to 250 | 32-bit | 12 ms | 5 ms |
+
+One of the four hands missed the 16-bit code with six motions, and three with seven. At 100 frames a
+second, training kept too few rotations for that, with up to ten motions.
 
 The benchmark times a lab's archive of eight wearers at 100 frames a second. On four shared cores of
 an x86-64 server with AVX-512, it takes about 2.6 s in all, and 3.8 s with only AVX2:
