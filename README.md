@@ -200,8 +200,9 @@ about 200 to 250. Four hands of the demo's glove, trained on five minutes at 25 
 | Four, as in the demo | 125 to 151 | 16-bit | 1 ms | 0.8 ms |
 | Eight, over the same range | 238 to 250 | 32-bit | 12 ms | 5 ms |
 
-One of the four hands missed the 16-bit code with six motions, and three with seven. At 100 frames a
-second, training kept too few rotations for that, with up to ten motions.
+For eight, demo/glove.stet had `motions = 8`, and weights of 354 in place of 500. One of the four hands
+missed the 16-bit code with six motions, and three did with seven. At 100 frames a second, training kept
+far fewer rotations, and every model fitted, with up to ten motions.
 
 The benchmark times a lab's archive of eight wearers at 100 frames a second. On four shared cores of
 an x86-64 server with AVX-512, it takes about 2.6 s in all, and 3.8 s with only AVX2:
