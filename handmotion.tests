@@ -521,6 +521,12 @@ test "a move takes no more memory than decoding and encoding do, and none if it'
 }
 
 test "a refusal says what's wrong" {
+  expect Sensor(0, 0, 9) fails InvalidSensor(problem)
+    and "{problem}" == "a sensor needs from 1 to 255 channels"
+  expect Sensor(1, 9, 0) fails InvalidSensor(problem)
+    and "{problem}" == "a sensor's lowest reading can't be above its highest"
+  expect encode(Model.untrained(Sensor(2, 0, 9)), [1, 2, 3]) fails InvalidReadings(problem)
+    and "{problem}" == "the last frame lacks some of its readings"
   expect "{InvalidSensor.range_too_wide}" == "a sensor's range can have at most 1048576 values"
   expect "{InvalidSensor.mark_in_range}"
     == "a sensor's mark for a missing reading has to be outside its range"
@@ -531,4 +537,59 @@ test "a refusal says what's wrong" {
   refusal = TooLarge { readings: 3000, limit: 2999 }
   expect "{refusal}"
     == "the recording is too large: its count of readings is 3000, and the limit is 2999"
+}
+
+test "training finds the same rotations wherever the range lies, and with a mark" {
+  readings = readme_readings()
+  rotations = train(Sensor(3, 0, 4095), readings).rotations
+
+  lowered = readings.map(reading => reading - 1_000_000)
+  shifted = train(Sensor(3, -1_000_000, -995_905), lowered)
+  expect shifted.rotations == rotations and encode(shifted, lowered).size == 2459
+
+  marked = train(Sensor(3, 0, 4095, mark: -1), readings)
+  expect marked.rotations == rotations and encode(marked, readings).size == 2464
+}
+
+test "joints that leap between their limits return, through 125 rotations in 16 bits or 126 in 32" {
+  count = each(125, 126)
+  rotations = List.filled(count, Rotation { first: 0, second: 1, angle: 50 })
+  model = Model.from_rotations(Sensor(24, 0, 4095), rotations) else panic("there is room")
+  expect fit_16_bits(model.sensor, rotations) == (count == 125)
+  expect_round_trip(model, List.filled_by(24 * 300, at => i32(at / 24 % 2 * 4095)))
+}
+
+// The readings 7, 8 and 7, from a joint that can only read 7 and has the mark 8.
+fn one_value_recording(row: u8 = 31) -> List<u8> {
+  sealed(concat(["HMT2", [1, 7, 0, 0, 0, 7, 0, 0, 0, 8, 0, 0, 0, 0, 0], [1, 2, 3, 0, row]]))
+}
+
+const one_value_sensor = Sensor { channels: 1, low: 7, high: 7, mark: 8 }
+
+test "a sensor with only one value returns it, and its gaps" {
+  model = Model.untrained(one_value_sensor)
+  expect encode(model, [7, 8, 7]) == one_value_recording() and one_value_recording().size == 28
+  expect_round_trip(model, [7, 8, 7])
+}
+
+test "each kind of damage is refused in its own words" {
+  (bytes, words) = each(
+    (concat(["HMT"]), "this isn't a hand motion recording in a known format"),
+    (concat(["HMT2"]), "the recording is damaged or incomplete"),
+    (one_value_recording() + one_value_recording(), "the recording is damaged or incomplete"),
+    (sealed("HMT2"), "the recording's contents are impossible"),
+  )
+  expect decode(bytes) fails Damaged(damage) and "{damage}" == words
+}
+
+test "a row that names a worse predictor still decodes, and a move writes it afresh" {
+  forged = one_value_recording(row: 255)
+  expect decode(forged).readings == [7, 8, 7]
+  expect move(forged, Model.untrained(one_value_sensor)) == one_value_recording()
+}
+
+test "a saved model moves to any range and mark, under a limit of 0" {
+  model = Model.untrained(Sensor(1, 0, 1))
+  moved = move(encode(Model.untrained(one_value_sensor), []), model, 0)
+  expect moved == encode(model, []) and moved.size == 20
 }

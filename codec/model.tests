@@ -20,6 +20,13 @@ test "a model can't name a missing channel, or have more rotations than there is
   expect Model.from_rotations(sensor, [Rotation { ..rotation, second: 24 }]) is none
 }
 
+test "a range of 20 bits has room for 178 rotations of 64 joints, and 89 of 128" {
+  (joints, room) = each((64, 178), (128, 89))
+  (sensor, rotation) = (Sensor(joints, 0, 1_048_575), Rotation { first: 0, second: 1, angle: 50 })
+  expect Model.from_rotations(sensor, List.filled(room, rotation)) is not none
+  expect Model.from_rotations(sensor, List.filled(room + 1, rotation)) is none
+}
+
 test "128 joints at the limit of a wide range can be gathered into one channel" {
   var rotations = List<Rotation>()
   for level in 0..7 {
