@@ -9,6 +9,7 @@ pub module
 // This covers all that an importer can call, including the methods of the types below.
 must not panic
 
+import ./codec/damage as damages { has_right_checksum }
 import ./codec/exact/recordings as exact { recording_bytes, saving_shrinks_the_recording }
 import ./codec/exact/sources { source_of }
 import ./codec/format
@@ -35,7 +36,7 @@ pub type Recording = format.Recording
 
 pub type InvalidSensor = sensors.InvalidSensor
 pub type InvalidReadings = sensors.InvalidReadings
-pub type Damaged = format.Damaged
+pub type Damaged = damages.Damaged
 pub type TooLarge = format.TooLarge
 pub type DifferentChannels = moving.DifferentChannels
 pub type MissingReading = moving.MissingReading
@@ -106,7 +107,7 @@ pub fn decode(encoded: [u8], limit: Limit = usual_limit) -> Recording fails Dama
   // Whatever the bytes, it never returns more than the limit, or calls what's within it too large.
   claim if succeeds { result.readings.size <= limit }
   claim if fails TooLarge(refusal) {
-    refusal.limit == limit and refusal.readings > limit and format.has_right_checksum(encoded)
+    refusal.limit == limit and refusal.readings > limit and has_right_checksum(encoded)
   }
 
   // These are what set memory aside for the readings.
@@ -118,7 +119,7 @@ pub fn decode(encoded: [u8], limit: Limit = usual_limit) -> Recording fails Dama
 
   // A wrong checksum is refused, and not even a forgery gives readings that its sensor couldn't.
   claim if succeeds {
-    format.has_right_checksum(encoded)
+    has_right_checksum(encoded)
       and sensors.are_valid_or_missing(result.model.sensor, result.readings)
   }
 

@@ -14,19 +14,19 @@
 //
 // What's rotated is each reading less the middle of the sensor's range, which is rounded up.
 // A missing reading is coded as a stand-in, which may be any value in the range.
+// row_format.stet describes a row. The first block is predicted as if each channel had always had
+// its first value.
 //
-// A row is one byte and then its residuals, as rice.stet describes. That byte's top three bits name
-// the predictor. The other five are how many low bits the codes have, or 31 if they're all zero.
-// The first block is predicted as if each channel had always had its first value.
+// This lies above the coders in narrow/ and wide/, and chooses between them. What they share is in
+// row_format.stet, row_header.stet and damage.stet, so none of them imports this.
 
 import crc
 import cursor { Cursor }
 import leb128
 
+import ./damage { Damaged, checksum_size, has_right_checksum }
 import ./exact/blocks as written { first_values_are_a_prefix, first_values_bytes }
 import ./exact/codes { code_of }
-import ./exact/costs { first_value_cost }
-import ./exact/encoding { max_row_cost, row_bytes, row_can_be_coded, row_cost }
 import ./exact/gaps as exact_gaps { Marked, stand_ins_are_in_range }
 import ./exact/recordings {
   contents_bytes, counted_frames_bytes, model_bytes, recording_bytes, rotation_bytes,
@@ -41,9 +41,7 @@ import ./model { Model, Rotation }
 import ./narrow/decoder as narrow_decoder
 import ./narrow/encoder as narrow_encoder
 import ./narrow/rotations { fit_16_bits }
-import ./prediction { Predictor, window_of }
-import ./rice { Coding }
-import ./rows { FrameCount, Row, block_frames, max_magnitude, numbers }
+import ./rows { block_frames, max_magnitude, numbers }
 import ./sensor { InvalidReadings, Sensor, are_valid, are_valid_or_missing }
 import ./wide/decoder as wide_decoder
 import ./wide/encoder as wide_encoder
@@ -52,26 +50,11 @@ import ./wide/encoder as wide_encoder
 const plain_magic = "HMT1"
 const marked_magic = "HMT2"
 const magic_size = 4
-pub const checksum_size = 4
-pub const all_zero_mark = 31
 
 // The bytes that it takes to describe one rotation.
 pub const rotation_size = 3
 
 pub data Recording { model: Model, readings: List<i32> }
-
-// A recording that's `malformed` has the right checksum, but can't have come from `encode`.
-pub type Damaged = unknown_format | wrong_checksum | malformed
-
-Damaged is Shown {
-  fn text(self) -> Text {
-    match self {
-      :unknown_format => "this isn't a hand motion recording in a known format"
-      :wrong_checksum => "the recording is damaged or incomplete"
-      :malformed => "the recording's contents are impossible"
-    }
-  }
-}
 
 pub type Limit = Int where it >= 0
 
@@ -163,11 +146,6 @@ pub fn decode(input: [u8], limit: Limit = usual_limit) -> Recording fails Damage
 pub spec fn is_encoding_of(input: [u8], saved: Recording) -> Bool {
   are_valid_or_missing(saved.model.sensor, saved.readings)
     and input == recording_bytes(source_of(saved.model, saved.readings))
-}
-
-pub spec fn has_right_checksum(input: [u8]) -> Bool {
-  end = input.size - checksum_size
-  end >= 0 and input.load_le32(end) == crc.crc32_of(0, input[..end])
 }
 
 fn read_recording(contents: [u8], has_mark: Bool, limit: Limit) -> Recording {
@@ -430,70 +408,4 @@ inline fn read_first_value(edit input: Cursor) -> i32 {
   }
 
   i32.of(input.zigzag_varint()) else fail Damaged.malformed
-}
-
-pub fn write_first_value(value: i32, edit output: List<u8>) {
-  claim output == old output + leb128.encoding(code_of(value))
-  claim never panics
-  claim terminates
-
-  leb128.put_zigzag(edit output, value)
-}
-
-pub fn first_value_size(value: i32) -> Size {
-  claim result == first_value_cost(value) and result <= leb128.max_size
-  claim never panics
-  claim terminates
-
-  var bytes = List<u8>()
-  write_first_value(value, edit bytes)
-  bytes.size
-}
-
-pub fn row_size(before: Row, row: Row, count: FrameCount) -> Size {
-  spec window = window_of(before, row, count)
-
-  proved require window.is_within(max_magnitude)
-
-  claim result == row_cost(window) and result <= max_row_cost
-  claim never panics
-  claim terminates
-
-  proof row_can_be_coded(window)
-  var residuals = [i32(0); block_frames]
-  _ = prediction.predict(before, row, count, edit residuals)
-  1 + rice.plan(residuals, count).size
-}
-
-pub fn write_row(before: Row, row: Row, count: FrameCount, edit output: List<u8>) {
-  spec window = window_of(before, row, count)
-
-  proved require window.is_within(max_magnitude)
-
-  claim output == old output + row_bytes(window)
-  claim never panics
-  claim terminates
-
-  proof row_can_be_coded(window)
-  var residuals = [i32(0); block_frames]
-  predictor = prediction.predict(before, row, count, edit residuals)
-  coding = rice.plan(residuals, count).coding
-  output.push(row_header(predictor, coding))
-  rice.write(residuals, count, coding, edit output)
-}
-
-fn row_header(predictor: Predictor, coding: Coding) -> u8 {
-  claim parse_row_header(result) == (predictor, coding)
-
-  mark = match coding {
-    :all_zero => all_zero_mark
-    :rice(low_bits) => low_bits
-  }
-
-  u8(Int(predictor) * 32 + mark)
-}
-
-pub fn parse_row_header(header: u8) -> (Predictor, Coding) {
-  mark = header % 32
-  (Predictor.all[header / 32], if mark == all_zero_mark { :all_zero } else { :rice(mark) })
 }

@@ -11,10 +11,10 @@
 import cursor { Cursor }
 import leb128
 
+import ./damage { Damaged }
 import ./exact/gaps as exact {
   Marked, frame_is_passed, gap_bytes, gap_is_missing, gap_is_passed, nothing_is_skipped, on_line,
 }
-import ./format { Damaged }
 import ./sensor { Sensor, are_valid }
 
 // Returns the readings with a stand-in for each missing one. A jump would be rotated into every

@@ -1,7 +1,7 @@
 // Defines the motions that a recording's blocks stand for.
 
-import ../format { parse_row_header }
 import ../prediction { Predictor }
+import ../row_header { parse_row_header }
 import ../rows { FrameCount, block_frames, history, max_magnitude }
 import ./bits { byte_at }
 import ./reading { Coded }

@@ -4,14 +4,16 @@ part strip_layout
 
 import parallel
 
+import ../damage { checksum_size }
 import ../exact/blocks as exact {
   blocks_bytes, blocks_join, first_values_bytes, frames_bytes, rows_bytes,
 }
 import ../exact/encoding { best_residuals, row_bytes, row_can_be_coded }
 import ../exact/sources { Source, blocks_for, frames_in, source_of, window_is_bounded }
 import ../exact/windows { Window }
-import ../format { all_zero_mark, checksum_size, write_first_value, write_row }
 import ../model { Model }
+import ../row_format { write_first_value, write_row }
+import ../row_header { all_zero_mark, header_of_fields }
 import ../rows { FrameCount, block_frames, history }
 import ../sensor { ChannelCount, Sensor, are_valid }
 import ./planning { Codes, Plans, is_plan_of, lane_of, plan, widened_rows, window_size }
@@ -363,7 +365,7 @@ inline fn write_planned(
   proof row_can_be_coded(row)
   if at + 1 + row_room > output.size { output.grow_to(at + 16 * row_room, 0) }
   low_bits = group.plans.low_bits[lane]
-  output[at] = u8(32 * group.plans.predictors[lane] + low_bits)
+  output[at] = header_of_fields(group.plans.predictors[lane], low_bits)
   if low_bits != all_zero_mark {
     edit target = output[at + 1..][..row_room]
     write_codes(

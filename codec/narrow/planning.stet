@@ -10,8 +10,8 @@ part planning_bounds
 import ../exact/codes as exact { all_zero_bits, best_low_bits, code_of, fewest_low_bits, rice_size }
 import ../exact/encoding { best_residuals, coding_of, mark_of, row_cost }
 import ../exact/windows { Window, item, times_window, total_of_last }
-import ../format { all_zero_mark }
 import ../prediction { Predictor, window_of }
+import ../row_header { all_zero_mark }
 import ../rows { Row, block_frames, history }
 import ./vectors { Vector, lanes, max_magnitude, vector_of, zeros }
 

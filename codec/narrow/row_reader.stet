@@ -10,9 +10,9 @@ import ../exact/codes { residual_of }
 import ../exact/decoding { Rows, coded_at }
 import ../exact/reading { Coded, has_quotients, quotients_size }
 import ../exact/windows { are_within, total }
-import ../format { parse_row_header }
 import ../ones as listing { add_ones, byte_adds_its_ones, lists_ones, ones_below }
 import ../rice { plane_size }
+import ../row_header { coding_field, parse_row_header, predictor_field }
 import ../rows { FrameCount, block_frames, numbers }
 import ./vectors { Tile, Vector, is_narrow, lanes, max_magnitude, run, vector_of }
 
@@ -97,7 +97,7 @@ pub inline fn read_group(
     invariant every done in 0..min(channel, size) {
       starts[done] == rows.start_of(done)
         and rows.is_valid(done)
-        and group.predictors[done] == byte_at(input, starts[done]) / 32
+        and group.predictors[done] == predictor_field(byte_at(input, starts[done]))
     }
 
     invariant every done in 0..min(channel, size) {
@@ -111,7 +111,7 @@ pub inline fn read_group(
     if channel < size {
       if at >= input.size { return none }
       starts[channel] = at
-      group.predictors[channel] = input[at] / 32
+      group.predictors[channel] = predictor_field(input[at])
       (at, low_bits[channel]) =
         try scan_row(input, at, count, channel, edit scratch.ones[channel], edit group)
     }
@@ -169,7 +169,7 @@ inline fn scan_row(
       }
   }
 
-  low_bits = input[at] % 32
+  low_bits = coding_field(input[at])
   quotients = at + 1 + Int(low_bits) * plane_size(count)
   if low_bits <= usual_low_bits and quotients <= input.size - margin {
     if find_ones(input[quotients..][..margin], count, edit ones) is some(bytes) {

@@ -11,8 +11,8 @@ import ../exact/encoding { max_row_cost, row_can_be_coded, row_cost }
 import ../exact/sources {
   Source, frames_in, motion_is_bounded, rotation_turns_its_pair, window_is_bounded,
 }
-import ../format { first_value_size, row_size }
 import ../model { Rotation }
+import ../row_format { first_value_size, row_size }
 import ../rows { block_frames, history }
 import ../sensor { Sensor }
 import ./planning { Codes, are_narrow, lane_of, plan, widened_rows, window_size }

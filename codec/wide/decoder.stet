@@ -1,12 +1,13 @@
 // Decodes a recording's blocks in 32 bits, one at a time.
 
+import ../damage { Damaged }
 import ../exact/decoding { Blocks, Rows, row_has_its_motions }
 import ../exact/sources { Source, frames_in, motion_is_bounded, source_of }
 import ../exact/windows { Predicted, are_within }
-import ../format { Damaged, parse_row_header }
 import ../model { Model, combine, separated }
 import ../prediction { history_of }
 import ../rice
+import ../row_header { parse_row_header }
 import ../rows { FrameCount, Row, block_frames, frame_of, history, max_magnitude, numbers }
 import ../sensor { are_valid }
 

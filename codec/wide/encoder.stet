@@ -2,9 +2,9 @@
 
 import ../exact/blocks as written { blocks_bytes, first_values_bytes, frames_bytes, rows_bytes }
 import ../exact/sources { Source, frames_in, source_of, window_is_bounded }
-import ../format { write_first_value, write_row }
 import ../model { Model, separate }
 import ../prediction { window_of }
+import ../row_format { write_first_value, write_row }
 import ../rows { FrameCount, Row, block_frames, frame_of }
 import ../sensor { are_valid }
 

@@ -9,10 +9,10 @@ import ../exact/sources {
   Source, blocks_for, frames_in, motion_is_bounded, rotation_turns_its_pair, window_is_bounded,
 }
 import ../exact/windows
-import ../format
 import ../lifting
 import ../model { Rotation }
 import ../prediction
+import ../row_format { first_value_size, row_size }
 import ../rows { Row, block_frames, max_magnitude }
 import ../sensor { Sensor, are_valid }
 
@@ -190,12 +190,12 @@ pub fn channel_size(rows: [Row], frames: Size) -> Size {
   claim terminates
 
   if frames == 0 { return 0 }
-  var size = format.first_value_size(rows[0][0]), before = [rows[0][0]; block_frames]
+  var size = first_value_size(rows[0][0]), before = [rows[0][0]; block_frames]
   for index, row in rows {
     invariant size <= leb128.max_size + index * encoding.max_row_cost
       and before == row_before(rows, index)
 
-    size += format.row_size(before, row, min(block_frames, frames - index * block_frames))
+    size += row_size(before, row, min(block_frames, frames - index * block_frames))
     before = row
   }
 
