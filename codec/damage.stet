@@ -1,5 +1,4 @@
-// The ways in which a recording can be damaged, and the checksum at its end that shows most of
-// them.
+// The ways in which a recording can be damaged, and the checksum that shows most of them.
 
 import crc
 

@@ -28,7 +28,7 @@ pub const predictor_count = 8
 // The table's columns, laid out to be loaded as vectors.
 data Lanes { follows_steps: [Bool; predictor_count], shifts: [Shift; predictor_count] }
 
-const lanes = lay_out_lanes()
+const by_lane = lay_out_lanes()
 
 fn lay_out_lanes() -> Lanes {
   var columns = Lanes { follows_steps: [false; predictor_count], shifts: [0; predictor_count] }
@@ -78,8 +78,8 @@ pub simd fn predict(before: Row, row: Row, count: FrameCount, edit residuals: Ro
       }
 
       proof step_fits(window, Predictor.all[lane], frame)
-      target = if lanes.follows_steps[lane] { value -% previous } else { value }
-      misses[lane] = target -% (sums[lane] >> lanes.shifts[lane])
+      target = if by_lane.follows_steps[lane] { value -% previous } else { value }
+      misses[lane] = target -% (sums[lane] >> by_lane.shifts[lane])
       sums[lane] +%= misses[lane]
       errors[lane] +%= misses[lane].abs()
     }

@@ -237,7 +237,7 @@ inline fn with_bit(code: u32, plane: u32, frame: Int) -> u32 {
   (code <<% 1) | ((plane >> frame) & 1)
 }
 
-// The quotients are the gaps between the 1 bits.
+// Each quotient is the number of 0 bits between two 1 bits.
 inline fn read_quotients(
   input: [u8],
   count: FrameCount,
@@ -263,8 +263,8 @@ inline fn read_quotients(
   proof last_one_is_in_the_last_byte(input, count, size)
   if found > count { return none }
   for frame in 0..block_frames {
-    gap = ones[frame + 1] -% ones[frame] -% 1
-    quotients[frame] = u32(if u8(frame) < u8(count) { gap } else { 0 })
+    zeros = ones[frame + 1] -% ones[frame] -% 1
+    quotients[frame] = u32(if u8(frame) < u8(count) { zeros } else { 0 })
   }
 
   prove every frame in 0..count { quotients[frame] == quotient_in(input, frame) } by {

@@ -5,13 +5,13 @@ import ./prediction { Predictor }
 import ./rice { Coding }
 
 const coding_field_values = 32
-pub const all_zero_mark = 31
+pub const all_zero_field = 31
 
 pub fn header_for(predictor: Predictor, coding: Coding) -> u8 {
   claim parse_row_header(result) == (predictor, coding)
 
   field = match coding {
-    :all_zero => all_zero_mark
+    :all_zero => all_zero_field
     :rice(low_bits) => low_bits
   }
 
@@ -22,7 +22,7 @@ pub fn parse_row_header(header: u8) -> (Predictor, Coding) {
   field = coding_field(header)
   (
     Predictor.all[predictor_field(header)],
-    if field == all_zero_mark { :all_zero } else { :rice(field) },
+    if field == all_zero_field { :all_zero } else { :rice(field) },
   )
 }
 

@@ -39,12 +39,12 @@ pub proof fn row_can_be_coded(window: Window) {
 }
 
 // The part of a row's header that names its coding.
-pub spec fn mark_of(coding: Coding) -> Int {
+pub spec fn coding_field_of(coding: Coding) -> Int {
   if coding is :rice(low_bits) { low_bits } else { 31 }
 }
 
 pub spec fn header_of(window: Window) -> u8 {
-  u8(32 * Int(window.best()) + mark_of(coding_of(window)))
+  u8(32 * Int(window.best()) + coding_field_of(coding_of(window)))
 }
 
 pub spec fn row_bytes(window: Window) -> [u8] {

@@ -4,7 +4,7 @@ import ../headroom { has_room }
 import ../lifting { exact_rotation }
 import ../model { Model, Rotation, separated, stays_bounded }
 import ../narrow/rotations { is_sure_to_fit, stays_narrow }
-import ../narrow/vectors
+import ../narrow/vectors { narrow_limit }
 import ../rows { block_frames, history, max_magnitude }
 import ../sensor { Sensor, are_valid, is_centered }
 import ./gaps { Marked }
@@ -103,9 +103,7 @@ pub proof fn motion_is_bounded(source: Source, channel: Int, frame: Int) {
 
 pub proof fn window_is_bounded(source: Source, channel: Int, block: Int) {
   claim if source.is_valid() { source.window(channel, block).is_within(max_magnitude) }
-  claim if source.is_narrow() {
-    source.window(channel, block).is_within(vectors.max_magnitude)
-  }
+  claim if source.is_narrow() { source.window(channel, block).is_within(narrow_limit) }
 
   prove every frame in block * block_frames - history..(block + 1) * block_frames {
     (if source.is_valid() { source.motion(channel, frame).abs() <= max_magnitude })

@@ -2,7 +2,7 @@
 //
 // It doesn't test each value for overflow. If the readings come out in range, then rotating them
 // gives back the values that were restored, and `fit_16_bits` says that those are within
-// `max_magnitude`. No step from one value to the next is large enough to wrap around to such a
+// `narrow_limit`. No step from one value to the next is large enough to wrap around to such a
 // value, so they're all the ones that unlimited integers give. decoder_steps.stet proves that.
 
 part decoder_steps
@@ -21,9 +21,9 @@ import ./rotations {
   Strip, StripFrames, empty_strip, fit_16_bits, frame_of, is_sure_to_fit, stays_narrow, store_rows,
   strip_frames,
 }
-import ./row_reader { Group, Scratch, read_group }
+import ./row_reader { ResidualGroup, Scratch, read_group }
 import ./vectors {
-  Tile, Vector, is_narrow, lanes, max_magnitude, run, store_tile, transposed, vector_of,
+  Tile, Vector, is_narrow, lanes, narrow_limit, run, store_tile, transposed, vector_of,
 }
 
 // A long recording is decoded in parts, on several cores. A smaller part isn't worth waking one
@@ -45,9 +45,9 @@ pub fn decode(input: [u8], model: Model, first_values: [i32], frames: Size) -> L
   claim terminates
 
   if not fit_16_bits(model.sensor, model.rotations) { return none }
-  if first_values.any(value => value.abs() > max_magnitude) { return none }
+  if first_values.any(value => value.abs() > narrow_limit) { return none }
 
-  reader = Reader(first_values, proof_only(Place { blocks, model, block: 0 }))
+  reader = Reader(first_values, proof_only(BlockPlace { blocks, model, block: 0 }))
   size = frames * model.sensor.channels
   var readings = List<i32>()
   end = if size < 2 * min_part_readings {
@@ -61,7 +61,7 @@ pub fn decode(input: [u8], model: Model, first_values: [i32], frames: Size) -> L
   }
 
   if end != input.size { return none }
-  proof decoded_frames_are_exact(Place { blocks, model, block: 0 }, readings)
+  proof decoded_frames_are_exact(BlockPlace { blocks, model, block: 0 }, readings)
   readings
 }
 
@@ -257,8 +257,12 @@ fn Decoder.next(edit self, input: [u8], model: Model, frames: StripFrames) -> Bo
 }
 
 // Where the next block starts, and the transposed tile that each group of channels ended with.
-type Reader { at: Size = 0, channels: ChannelCount, latest: List<Tile>, place: ProofOnly<Place> }
-  where latest.size == (channels + 7) / run
+type Reader {
+  at: Size = 0,
+  channels: ChannelCount,
+  latest: List<Tile>,
+  place: ProofOnly<BlockPlace>,
+} where latest.size == (channels + 7) / run
 
 // Whether a reader has all that it needs to start at its place.
 spec fn Reader.is_ready(self) -> Bool {
@@ -269,7 +273,7 @@ spec fn Reader.is_ready(self) -> Bool {
     and every index in 0..@latest.size { @place.has_history(index, @latest[index]) }
 }
 
-fn Reader.new(first_values: [i32], place: ProofOnly<Place>) -> Reader {
+fn Reader.new(first_values: [i32], place: ProofOnly<BlockPlace>) -> Reader {
   require 1 <= first_values.size <= max_channels
   proved require place.is_sound()
     and place.block == 0
@@ -282,7 +286,7 @@ fn Reader.new(first_values: [i32], place: ProofOnly<Place>) -> Reader {
   Reader { channels: first_values.size, latest, place }
 }
 
-fn first_tile(first_values: [i32], index: Size, place: ProofOnly<Place>) -> Tile {
+fn first_tile(first_values: [i32], index: Size, place: ProofOnly<BlockPlace>) -> Tile {
   proved require place.is_sound()
     and place.block == 0
     and place.blocks.first_values == numbers(first_values)
@@ -303,9 +307,9 @@ simd fn Reader.skimmed(self, input: [u8], frames: Size) -> Reader? {
   claim never panics
   claim terminates
 
-  var scratch = Scratch(), group = Group {}, at = @at, latest = copy @latest
+  var scratch = Scratch(), group = ResidualGroup {}, at = @at, latest = copy @latest
   for block in 0..frames / block_frames {
-    spec place = Place { ..@place, block: @place.block + block }
+    spec place = BlockPlace { ..@place, block: @place.block + block }
 
     invariant latest.size == @latest.size and is_between_groups(place, 0, at, latest)
 
@@ -353,9 +357,9 @@ simd fn Reader.read_strip(
   claim never panics
   claim terminates
 
-  var scratch = Scratch(), group = Group {}, at = @at
+  var scratch = Scratch(), group = ResidualGroup {}, at = @at
   for block in 0..(frames + 63) / block_frames {
-    spec place = Place { ..start, block: start.block + block }
+    spec place = BlockPlace { ..start, block: start.block + block }
 
     invariant is_between_groups(place, 0, at, @latest)
       and start.blocks.are_valid(start.block, place.block)
@@ -400,10 +404,10 @@ simd fn Reader.read_strip(
 // Restores a group into one block of its strips.
 inline fn restore_group(
   start: State,
-  group: Group,
+  group: ResidualGroup,
   count: FrameCount,
   block: Int,
-  place: ProofOnly<Place>,
+  place: ProofOnly<BlockPlace>,
   index: ProofOnly<Int>,
   edit latest: Tile,
   edit strips: [Strip],
@@ -439,7 +443,7 @@ inline fn restore_group(
 
 inline fn by_channel(
   values: Tile,
-  place: ProofOnly<Place>,
+  place: ProofOnly<BlockPlace>,
   index: ProofOnly<Int>,
   half: ProofOnly<Int>,
 ) -> Tile {
@@ -462,7 +466,7 @@ inline fn by_channel(
   rows
 }
 
-inline fn pad(frames: StripFrames, place: ProofOnly<Place>, edit strips: [Strip]) {
+inline fn pad(frames: StripFrames, place: ProofOnly<BlockPlace>, edit strips: [Strip]) {
   require frames % block_frames != 0
   proved require place.has_frames(frames)
     and place.has_vectors(strips, strips.size, 0, 2 * blocks_for(frames))

@@ -22,7 +22,7 @@ fn Encoded.in_16_bits(self) -> List<i32>? { decode(@blocks, @model, @first_value
 fn Encoded.in_parts(self, parts: PartCount) -> List<i32>? {
   var readings = List.filled(@frames * @first_values.size, i32(0))
   spec blocks = Blocks { input: @blocks, first_values: numbers(@first_values), frames: @frames }
-  reader = Reader(@first_values, proof_only(Place { blocks, model: @model, block: 0 }))
+  reader = Reader(@first_values, proof_only(BlockPlace { blocks, model: @model, block: 0 }))
   end = Parts.decode(@blocks, @model, reader, @frames, parts, edit readings)
   if end == @blocks.size { readings } else { none }
 }

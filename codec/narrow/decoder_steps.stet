@@ -1,35 +1,35 @@
 // Proves the argument at the top of decoder.stet. None of this runs.
 //
 // A part is decoded before anything is known of the parts before it. So each fact here supposes
-// that the exact motions in all earlier frames are within `max_magnitude`. Once every reading is
+// that the exact motions in all earlier frames are within `narrow_limit`. Once every reading is
 // found to be in range, `decoded_frames_are_exact` goes through the frames in order, and shows that
 // they are.
 
 part of decoder
 
 // The start of one of a recording's blocks.
-spec data Place { blocks: Blocks, model: Model, block: Int }
+spec data BlockPlace { blocks: Blocks, model: Model, block: Int }
 
-spec fn Place.is_sound(self) -> Bool {
+spec fn BlockPlace.is_sound(self) -> Bool {
   @block >= 0
     and is_sure_to_fit(@model.sensor, @model.rotations)
     and @blocks.channels() == @model.sensor.channels
-    and are_within(@blocks.first_values, max_magnitude)
+    and are_within(@blocks.first_values, narrow_limit)
 }
 
-spec fn Place.has(self, input: [u8], model: Model) -> Bool {
+spec fn BlockPlace.has(self, input: [u8], model: Model) -> Bool {
   @blocks.input == input and @model == model
 }
 
-spec fn Place.frame(self) -> Int { @block * block_frames }
-spec fn Place.next(self) -> Place { Place { ..self, block: @block + 1 } }
+spec fn BlockPlace.frame(self) -> Int { @block * block_frames }
+spec fn BlockPlace.next(self) -> BlockPlace { BlockPlace { ..self, block: @block + 1 } }
 
-spec fn Place.after(self, frames: Int) -> Place {
-  Place { ..self, block: @block + blocks_for(frames) }
+spec fn BlockPlace.after(self, frames: Int) -> BlockPlace {
+  BlockPlace { ..self, block: @block + blocks_for(frames) }
 }
 
 // Whether these frames are whole strips, or all that are left.
-spec fn Place.has_frames(self, frames: Int) -> Bool {
+spec fn BlockPlace.has_frames(self, frames: Int) -> Bool {
   end = @frame() + frames
   end == @blocks.frames or (end < @blocks.frames and frames % strip_frames == 0)
 }
@@ -38,12 +38,12 @@ spec fn Reader.can_fill(self, input: [u8], model: Model, frames: Int, size: Int)
   @is_ready() and @place.has(input, model) and @place.has_readings(frames, size)
 }
 
-spec fn Place.has_readings(self, frames: Int, size: Int) -> Bool {
+spec fn BlockPlace.has_readings(self, frames: Int, size: Int) -> Bool {
   opaque
   @has_frames(frames) and size == frames * @model.sensor.channels
 }
 
-proof fn parts_can_be_filled(place: Place, frames: Int, size: Int, first: Int) {
+proof fn parts_can_be_filled(place: BlockPlace, frames: Int, size: Int, first: Int) {
   require place.has_readings(frames, size), 0 <= first <= frames, first % strip_frames == 0
 
   spec early = first * place.model.sensor.channels
@@ -61,16 +61,16 @@ spec fn is_narrow_before(blocks: Blocks, end: Int) -> Bool {
 
 // ## From the bytes to the strips
 
-spec fn Place.group_size(self, index: Int) -> Int {
+spec fn BlockPlace.group_size(self, index: Int) -> Int {
   (@blocks.channels() - index * run).clamp(0, run)
 }
 
-spec fn Place.row(self, index: Int, channel: Int) -> Predicted {
+spec fn BlockPlace.row(self, index: Int, channel: Int) -> Predicted {
   @blocks.row(index * run + channel, @block)
 }
 
 // A group's rows, if their history is narrow enough to say anything about them.
-spec fn Place.rows(self, index: Int) -> [Predicted] {
+spec fn BlockPlace.rows(self, index: Int) -> [Predicted] {
   opaque
 
   claim result.size == if is_narrow_before(@blocks, @frame()) { @group_size(index) } else { 0 }
@@ -80,7 +80,7 @@ spec fn Place.rows(self, index: Int) -> [Predicted] {
   range_list(0, @group_size(index)).map(channel => @row(index, channel))
 }
 
-spec fn Place.has_history(self, index: Int, tile: Tile) -> Bool {
+spec fn BlockPlace.has_history(self, index: Int, tile: Tile) -> Bool {
   opaque
   if @frame() < @blocks.frames and is_narrow_before(@blocks, @frame()) {
     every channel in 0..@group_size(index) {
@@ -89,7 +89,7 @@ spec fn Place.has_history(self, index: Int, tile: Tile) -> Bool {
   }
 }
 
-spec fn Place.has_tile(self, index: Int, half: Int, tile: Tile) -> Bool {
+spec fn BlockPlace.has_tile(self, index: Int, half: Int, tile: Tile) -> Bool {
   rows = @rows(index)
   every channel in 0..rows.size {
     every frame in 0..min(lanes, rows[channel].residuals.size - half * lanes) {
@@ -98,18 +98,18 @@ spec fn Place.has_tile(self, index: Int, half: Int, tile: Tile) -> Bool {
   }
 }
 
-spec fn Place.start_of_group(self, index: Int) -> Int {
+spec fn BlockPlace.start_of_group(self, index: Int) -> Int {
   @blocks.rows(@block).start_of(min(index * run, @blocks.channels()))
 }
 
-spec fn Place.has_valid_groups(self, count: Int) -> Bool {
+spec fn BlockPlace.has_valid_groups(self, count: Int) -> Bool {
   every channel in 0..min(count * run, @blocks.channels()) {
     @blocks.rows(@block).is_valid(channel)
   }
 }
 
 // Whether the first few groups of this block have been read.
-spec fn is_between_groups(place: Place, done: Int, at: Int, latest: [Tile]) -> Bool {
+spec fn is_between_groups(place: BlockPlace, done: Int, at: Int, latest: [Tile]) -> Bool {
   at == place.start_of_group(done) and every index in 0..latest.size {
     if index < done {
       place.next().has_history(index, latest[index])
@@ -119,7 +119,13 @@ spec fn is_between_groups(place: Place, done: Int, at: Int, latest: [Tile]) -> B
   }
 }
 
-proof fn group_is_ready(place: Place, index: Int, group: Group, before: Tile, state: State) {
+proof fn group_is_ready(
+  place: BlockPlace,
+  index: Int,
+  group: ResidualGroup,
+  before: Tile,
+  state: State,
+) {
   spec all = place.blocks.rows(place.block)
   spec own = all.skip(index * run)
   spec size = place.group_size(index)
@@ -137,14 +143,14 @@ proof fn group_is_ready(place: Place, index: Int, group: Group, before: Tile, st
   }
 
   spec rows = place.rows(index)
-  prove every channel in 0..rows.size { are_within(rows[channel].before, max_magnitude) } by {
+  prove every channel in 0..rows.size { are_within(rows[channel].before, narrow_limit) } by {
     row_has_its_motions(place.blocks, index * run + channel, place.block)
   }
 
   start_is_ready(state, group, before, rows)
 }
 
-proof fn last_tile_is_history(place: Place, index: Int, tile: Tile) {
+proof fn last_tile_is_history(place: BlockPlace, index: Int, tile: Tile) {
   require place.is_sound(), index >= 0, place.has_tile(index, 1, tile)
 
   claim place.next().has_history(index, tile)
@@ -177,7 +183,7 @@ spec fn matches(vector: Vector, blocks: Blocks, channel: Int, first: Int) -> Boo
 }
 
 // Whether the first few strips match, in their vectors from `start` up to `end`.
-spec fn Place.has_vectors(self, strips: [Strip], channels: Int, start: Int, end: Int) -> Bool {
+spec fn BlockPlace.has_vectors(self, strips: [Strip], channels: Int, start: Int, end: Int) -> Bool {
   channels <= strips.size
     and 0 <= start
     and end <= strip_frames / lanes
@@ -189,7 +195,7 @@ spec fn Place.has_vectors(self, strips: [Strip], channels: Int, start: Int, end:
 }
 
 proof fn restored_values_match(
-  place: Place,
+  place: BlockPlace,
   index: Int,
   half: Int,
   tile: Tile,
@@ -226,7 +232,7 @@ spec fn is_frame(blocks: Blocks, model: Model, frame: Int, joints: [Int]) -> Boo
 }
 
 // Whether these are the readings of the next few frames, if decoding them came to an end.
-spec fn Place.is_decoded(self, frames: Int, readings: [i32], end: Size?) -> Bool {
+spec fn BlockPlace.is_decoded(self, frames: Int, readings: [i32], end: Size?) -> Bool {
   opaque
 
   claim if end is none { result }
@@ -241,7 +247,7 @@ spec fn Place.is_decoded(self, frames: Int, readings: [i32], end: Size?) -> Bool
 }
 
 proof fn strip_is_decoded(
-  place: Place,
+  place: BlockPlace,
   frames: StripFrames,
   motions: [Strip],
   strips: [Strip],
@@ -279,7 +285,7 @@ proof fn strip_is_decoded(
 }
 
 proof fn parts_join(
-  place: Place,
+  place: BlockPlace,
   first: Int,
   frames: Int,
   readings: [i32],
@@ -315,7 +321,7 @@ proof fn frames_keep_their_joints(whole: Source, first: Int, frame: Int) {
     == if frame < first { early.joints(frame) } else { late.joints(frame - first) }
 }
 
-proof fn decoded_frames_are_exact(place: Place, readings: [i32]) {
+proof fn decoded_frames_are_exact(place: BlockPlace, readings: [i32]) {
   spec (blocks, source) = (place.blocks, source_of(place.model, readings))
 
   require place.is_sound(), place.block == 0, blocks.input.size <= 1 << 56
@@ -338,7 +344,7 @@ proof fn decoded_frames_are_exact(place: Place, readings: [i32]) {
   }
 }
 
-proof fn frame_is_exact(place: Place, readings: [i32], frame: Int) {
+proof fn frame_is_exact(place: BlockPlace, readings: [i32], frame: Int) {
   spec (blocks, source) = (place.blocks, source_of(place.model, readings))
 
   require place.is_sound(), source.is_narrow(), 0 <= frame

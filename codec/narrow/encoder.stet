@@ -13,7 +13,7 @@ import ../exact/sources { Source, blocks_for, frames_in, source_of, window_is_bo
 import ../exact/windows { Window }
 import ../model { Model }
 import ../row_format { write_first_value, write_row }
-import ../row_header { all_zero_mark, header_of_fields }
+import ../row_header { all_zero_field, header_of_fields }
 import ../rows { FrameCount, block_frames, history }
 import ../sensor { ChannelCount, Sensor, are_valid }
 import ./planning { Codes, Plans, is_plan_of, lane_of, plan, widened_rows, window_size }
@@ -22,7 +22,7 @@ import ./rotations {
 }
 import ./row_writer { are_codes_of, row_room, write_codes }
 import ./vectors {
-  Tile, Vector, lanes, max_magnitude, run, runs_transposed, transposed, vector_of, zeros,
+  Tile, Vector, lanes, narrow_limit, run, runs_transposed, transposed, vector_of, zeros,
 }
 
 // A long recording is encoded in parts of about this many readings, on several cores. Only a batch
@@ -110,9 +110,9 @@ fn encode_part(model: Model, readings: [i32], start: Size, end: Size) -> List<u8
 
   for strip in start..end {
     invariant writer.channels == channels and output == strips_bytes(source, start, strip)
-    invariant strip == 0 or writer.holds(Place { source, strip: strip - 1 }, 0)
+    invariant strip == 0 or writer.holds(StripPlace { source, strip: strip - 1 }, 0)
 
-    spec place = Place { source, strip }
+    spec place = StripPlace { source, strip }
     frames = min(strip_frames, readings.size / channels - strip * strip_frames)
     writer.load(model, readings, strip, frames)
     if strip == 0 { writer.start_recording(proof_only(source), edit output) }
@@ -131,10 +131,10 @@ fn encode_part(model: Model, readings: [i32], start: Size, end: Size) -> List<u8
 }
 
 // A strip of eight channels is planned at once. Run `r` of each vector in its window is block `r`.
-data Group { window: [Vector; window_size], plans: Plans }
+data PlannedGroup { window: [Vector; window_size], plans: Plans }
 
 // The strips hold first joints, then motions, and then their codes.
-type Writer { channels: ChannelCount, strips: List<Strip>, groups: List<Group> }
+type Writer { channels: ChannelCount, strips: List<Strip>, groups: List<PlannedGroup> }
   claim @groups.size == (@channels + 7) / run and @strips.size == run * @groups.size
 
 fn Writer.new(channels: ChannelCount) -> Writer {
@@ -142,21 +142,24 @@ fn Writer.new(channels: ChannelCount) -> Writer {
   Writer {
     channels,
     strips: List.filled(channels.round_up(run), empty_strip),
-    groups: List.filled(channels.ceil_div(run), Group { window: [zeros; window_size], plans }),
+    groups: List.filled(channels.ceil_div(run), PlannedGroup {
+      window: [zeros; window_size],
+      plans,
+    }),
   }
 }
 
 // Moves on to the next strip of readings.
 fn Writer.load(edit self, model: Model, readings: [i32], strip: Size, frames: StripFrames) {
   spec source = source_of(model, readings)
-  spec place = Place { source, strip }
+  spec place = StripPlace { source, strip }
 
   proved require source.is_narrow()
     and @channels == model.sensor.channels
     and frames == place.frames()
 
   claim @channels == old @channels and @holds(place, 0)
-  claim if (old self).holds(Place { source, strip: strip - 1 }, 0) { @holds(place, -history) }
+  claim if (old self).holds(StripPlace { source, strip: strip - 1 }, 0) { @holds(place, -history) }
   claim never panics
   claim terminates
 
@@ -182,7 +185,7 @@ fn Writer.load(edit self, model: Model, readings: [i32], strip: Size, frames: St
 
 // Writes the first values, and makes them the history of the first block.
 fn Writer.start_recording(edit self, source: ProofOnly<Source>, edit output: List<u8>) {
-  spec place = Place { source, strip: 0 }
+  spec place = StripPlace { source, strip: 0 }
 
   proved require source.frames() > 0 and @channels == source.sensor.channels and @holds(place, 0)
 
@@ -220,7 +223,7 @@ fn repeat_first_frame(edit window: [Vector; window_size]) {
 }
 
 // Plans every row, and leaves its codes in the strips.
-simd fn Writer.plan(edit self, frames: StripFrames, place: ProofOnly<Place>) {
+simd fn Writer.plan(edit self, frames: StripFrames, place: ProofOnly<StripPlace>) {
   proved require place.source.is_narrow() and @channels == place.source.sensor.channels
   proved require frames == place.frames() and @holds(place, -history)
 
@@ -244,10 +247,10 @@ simd fn Writer.plan(edit self, frames: StripFrames, place: ProofOnly<Place>) {
 }
 
 inline fn plan_group(
-  edit group: Group,
+  edit group: PlannedGroup,
   size: Int,
   frames: StripFrames,
-  place: ProofOnly<Place>,
+  place: ProofOnly<StripPlace>,
   index: ProofOnly<Int>,
   edit codes: Codes,
   edit strips: [Strip],
@@ -272,8 +275,7 @@ inline fn plan_group(
   prove every lane in 0..lanes {
     row = lane_of(group.window, lane, counts[lane])
     counts[lane] == 0
-      or (row == place.window(index * run + lane % run, lane / run)
-        and row.is_within(max_magnitude))
+      or (row == place.window(index * run + lane % run, lane / run) and row.is_within(narrow_limit))
   } by {
     lane_is_a_window(group.window, place, index, lane)
   }
@@ -299,7 +301,12 @@ inline fn plan_group(
 }
 
 // Rows are written over a margin of zeros, which is cut off at the end.
-simd fn Writer.write(self, frames: StripFrames, place: ProofOnly<Place>, edit output: List<u8>) {
+simd fn Writer.write(
+  self,
+  frames: StripFrames,
+  place: ProofOnly<StripPlace>,
+  edit output: List<u8>,
+) {
   proved require @channels == place.source.sensor.channels and frames == place.frames()
   proved require @has_planned(place, @channels)
 
@@ -337,7 +344,7 @@ simd fn Writer.write(self, frames: StripFrames, place: ProofOnly<Place>, edit ou
 
 // Writes a row at `at`, and moves that past it.
 inline fn write_planned(
-  group: Group,
+  group: PlannedGroup,
   channel: Int,
   block: Int,
   strip: Strip,
@@ -366,7 +373,7 @@ inline fn write_planned(
   if at + 1 + row_room > output.size { output.grow_to(at + 16 * row_room, 0) }
   low_bits = group.plans.low_bits[lane]
   output[at] = header_of_fields(group.plans.predictors[lane], low_bits)
-  if low_bits != all_zero_mark {
+  if low_bits != all_zero_field {
     edit target = output[at + 1..][..row_room]
     write_codes(
       strip[2 * block],
@@ -384,7 +391,7 @@ inline fn write_planned(
 // Fills the strips with the readings, less their center, and then with zeros.
 simd fn load_strips(sensor: Sensor, readings: [i32], edit strips: [Strip]) {
   require strips.size >= sensor.channels, readings.size <= strip_frames * sensor.channels
-  proved require are_valid(sensor, readings) and sensor.radius() <= max_magnitude
+  proved require are_valid(sensor, readings) and sensor.radius() <= narrow_limit
 
   claim are_loaded(strips, sensor, readings, sensor.channels, 0, readings.size / sensor.channels)
   claim never panics
@@ -429,7 +436,7 @@ simd fn load_strips(sensor: Sensor, readings: [i32], edit strips: [Strip]) {
 // The transposed tile of eight channels, from `first` on.
 inline fn load_tile(sensor: Sensor, readings: [i32], first: Size) -> Tile {
   require readings.size == lanes * sensor.channels, first + run <= sensor.channels
-  proved require are_valid(sensor, readings) and sensor.radius() <= max_magnitude
+  proved require are_valid(sensor, readings) and sensor.radius() <= narrow_limit
 
   claim every i in 0..run {
     every lane in 0..lanes {
@@ -502,7 +509,7 @@ simd fn fill_window(strips: [Strip], edit window: [Vector; window_size]) {
   for frame in 0..history {
     invariant every done in 0..frame {
       every lane in 0..lanes {
-        window[done][lane] == history_in(filled, old window, done, lane)
+        window[done][lane] == carried_history(filled, old window, done, lane)
       }
     }
 

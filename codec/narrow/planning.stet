@@ -8,12 +8,12 @@
 part planning_bounds
 
 import ../exact/codes as exact { all_zero_bits, best_low_bits, code_of, fewest_low_bits, rice_size }
-import ../exact/encoding { best_residuals, coding_of, mark_of, row_cost }
+import ../exact/encoding { best_residuals, coding_of, coding_field_of, row_cost }
 import ../exact/windows { Window, item, times_window, total_of_last }
 import ../prediction { Predictor, window_of }
-import ../row_header { all_zero_mark }
+import ../row_header { all_zero_field }
 import ../rows { Row, block_frames, history }
-import ./vectors { Vector, lanes, max_magnitude, vector_of, zeros }
+import ./vectors { Vector, lanes, narrow_limit, vector_of, zeros }
 
 pub const window_size = history + block_frames
 
@@ -52,11 +52,11 @@ spec fn row_in(window: [Vector], counts: Vector, lane: Int) -> Window {
   lane_of(window, lane, counts[lane])
 }
 
-// Whether each lane has no frames, or a row that's within `max_magnitude`.
+// Whether each lane has no frames, or a row that's within `narrow_limit`.
 pub spec fn are_narrow(window: [Vector], counts: Vector) -> Bool {
   window.size == window_size and every lane in 0..lanes {
     0 <= counts[lane] <= block_frames
-      and (counts[lane] == 0 or row_in(window, counts, lane).is_within(max_magnitude))
+      and (counts[lane] == 0 or row_in(window, counts, lane).is_within(narrow_limit))
   }
 }
 
@@ -65,8 +65,8 @@ pub spec fn is_plan_of(plans: Plans, lane: Int, row: Window) -> Bool {
   require 0 <= lane < lanes
 
   plans.predictors[lane] == Int(row.best())
-    and plans.low_bits[lane] == mark_of(coding_of(row))
-    and (plans.low_bits[lane] <= 15 or plans.low_bits[lane] == all_zero_mark)
+    and plans.low_bits[lane] == coding_field_of(coding_of(row))
+    and (plans.low_bits[lane] <= 15 or plans.low_bits[lane] == all_zero_field)
     and plans.sizes[lane] == row_cost(row)
 }
 
@@ -79,7 +79,7 @@ pub spec fn has_codes_of(codes: Codes, lane: Int, row: Window) -> Bool {
   }
 }
 
-// Plans the first `counts` frames of each row, and writes their Rice codes.
+// Plans the first `counts` frames of each row, and works out their Rice codes.
 pub inline fn plan(window: [Vector], counts: Vector, edit codes: Codes) -> Plans {
   require window.size == window_size
   proved require are_narrow(window, counts)
@@ -94,7 +94,7 @@ pub inline fn plan(window: [Vector], counts: Vector, edit codes: Codes) -> Plans
   (travel, step_errors) = measure_travel(window, counts)
   start = Start(window, vector_of(lane => if travel[lane] <= max_travel { -1 } else { 0 }))
   predictors = best_predictors(window, counts, start, step_errors)
-  totals = write_codes(window, counts, start, predictors, edit codes)
+  totals = work_out_codes(window, counts, start, predictors, edit codes)
   low_bits = least_low_bits(totals, counts)
   zero_bits = count_zero_bits(codes, low_bits)
   plans = choose_codings(counts, travel, predictors, totals, low_bits, zero_bits)
@@ -195,7 +195,7 @@ inline fn choose_codings(
     (more, size) =
       extra_bits(count, bits, [zero_bits[0][lane], zero_bits[1][lane], zero_bits[2][lane]])
     sizes[lane] = 1 +% if totals[lane] == 0 { 0 } else { size }
-    low_bits[lane] = if totals[lane] == 0 { all_zero_mark } else { bits +% more }
+    low_bits[lane] = if totals[lane] == 0 { all_zero_field } else { bits +% more }
     fits[lane] = if (travel[lane] > max_travel) | ((more == 2) & (count < block_frames)) {
       0
     } else {
@@ -548,7 +548,7 @@ inline fn miss_of(value: i16, base: i16, average: i16, frames_left: i16) -> i16 
 }
 
 // Runs each row's own predictor, and returns the total of its codes.
-inline fn write_codes(
+inline fn work_out_codes(
   window: [Vector],
   counts: Vector,
   start: Start,

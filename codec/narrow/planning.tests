@@ -2,7 +2,7 @@ import random { Rng }
 
 import ../prediction
 import ../rice
-import ./vectors { max_magnitude }
+import ./vectors { narrow_limit }
 
 // Checks each lane that fits against the 32-bit code, and returns how many do.
 fn check_plans(window: [Vector], counts: Vector) -> Int {
@@ -34,7 +34,7 @@ fn random_window(bits: Int, edit rng: Rng) -> List<Vector> {
     for frame in 0..window_size {
       position += speed
         + if frame == leap_at { rng.between(-1, 1) * rng.below(64 << bits) } else { 0 }
-      window[frame][lane] = i16((position + rng.below(noise)).clamp(-max_magnitude, max_magnitude))
+      window[frame][lane] = i16((position + rng.below(noise)).clamp(-narrow_limit, narrow_limit))
     }
   }
 
@@ -55,9 +55,7 @@ test "a leap to the limit of a row's travel fits at any frame, and one more does
   leap = each(-max_travel - 1, -max_travel, max_travel, max_travel + 1)
   first = each(8, 40)
   window = List.filled_by(window_size, frame => {
-    vector_of(
-      lane => i16(leap.sign() * max_magnitude - if frame < first + lane { leap } else { 0 })
-    )
+    vector_of(lane => i16(leap.sign() * narrow_limit - if frame < first + lane { leap } else { 0 }))
   })
 
   expect check_plans(window, vector_of(_ => block_frames))

@@ -4,7 +4,7 @@ part of planning
 
 spec fn is_tame(row: Window) -> Bool {
   opaque
-  row.is_within(max_magnitude)
+  row.is_within(narrow_limit)
     and row.values.size >= 1
     and travel_of(row, row.values.size) <= max_travel
 }
@@ -70,7 +70,7 @@ spec fn Start.is_start_of(self, row: Window, lane: Int) -> Bool {
 proof fn start_fits(row: Window) {
   require is_tame(row)
 
-  claim row.is_within(max_magnitude) and travel_of(row, 0) <= max_travel
+  claim row.is_within(narrow_limit) and travel_of(row, 0) <= max_travel
   claim every at in history - 9..history {
     (row.before[at] - row.before[history - 1]).abs() <= travel_of(row, 0)
   }
@@ -128,7 +128,7 @@ proof fn total_stays_near(row: Window, count: Int) {
   require is_tame(row), 1 <= count <= history
 
   claim (total_of_last(row.before, count) - count * row.value(-1)).abs()
-    <= (count - 1) * max_travel + max(0, count - 9) * 2 * max_magnitude
+    <= (count - 1) * max_travel + max(0, count - 9) * 2 * narrow_limit
   decreases count
 
   start_fits(row)
@@ -394,7 +394,7 @@ spec fn is_chosen(
 
   (more, size) = extra_bits(count, fewest, zero_bits)
   plans.sizes[lane] == (if total == 0 { 1 } else { 1 +% size })
-    and plans.low_bits[lane] == (if total == 0 { all_zero_mark } else { fewest +% more })
+    and plans.low_bits[lane] == (if total == 0 { all_zero_field } else { fewest +% more })
     and if plans.fits[lane] != 0 { more != 2 or count >= block_frames }
 }
 

@@ -2,7 +2,7 @@
 // predictor. The four runs of a tile are restored side by side, since a predictor's sum at the
 // start of a run depends only on the total of the residuals before it.
 //
-// While the values stay within `max_magnitude`, nothing here overflows. The operators wrap so that
+// While the values stay within `narrow_limit`, nothing here overflows. The operators wrap so that
 // a forged recording can't cause a panic.
 
 part restoring_bounds
@@ -14,15 +14,15 @@ import ../exact/windows {
 }
 import ../prediction { Predictor }
 import ../rows { FrameCount, history }
-import ./row_reader { Group, have_small_totals }
-import ./vectors { Tile, Vector, is_narrow, lanes, max_magnitude, run, transposed, vector_of }
+import ./row_reader { ResidualGroup, have_small_totals }
+import ./vectors { Tile, Vector, is_narrow, lanes, narrow_limit, run, transposed, vector_of }
 
 // The predictors of a group's channels, and where they've got to. Every run holds the same. A value
 // is predicted to be `base + (sum >> shift)`, and `base` moves with it if it follows steps.
 pub data State { follows_steps: Vector, shifts: Vector, sums: Vector, bases: Vector }
 
 // Starts a block. `before` is the transposed tile that ended the last one.
-pub inline fn State.new(group: Group, before: Tile) -> State {
+pub inline fn State.new(group: ResidualGroup, before: Tile) -> State {
   claim result.starts_after(group, before)
 
   var codes = [u8(0); lanes]
@@ -63,7 +63,7 @@ pub inline fn State.new(group: Group, before: Tile) -> State {
     starts_from(state.lane(lane), group.predictors[lane % run], history_in(before, lane % run))
   } by {
     spec (end, values) = (3 * run + lane % run, history_in(before, lane % run))
-    prove group.predictors[lane % run] < 8 and are_within(values, max_magnitude)
+    prove group.predictors[lane % run] < 8 and are_within(values, narrow_limit)
     spec predictor = Predictor.all[group.predictors[lane % run]]
     prove predictors[end] == Int(predictor)
       and predictors[lane] == Int(predictor)
@@ -105,20 +105,20 @@ inline fn window_sum(
   vector_of(lane => if shifts[lane] == 4 { eight[lane] +% earlier[lane] } else { four[lane] })
 }
 
-// Whether any Group's residuals can be added to the sums. Only a joint that leaps fails this.
+// Whether any group's residuals can be added to the sums. Only a joint that leaps fails this.
 pub inline fn State.has_room(self) -> Bool {
   claim if result {
     every lane in 0..lanes { is_narrow(@sums[lane]) }
   }
 
-  masks.bitmask_x32(lane => @sums[lane].abs() > max_magnitude) == 0
+  masks.bitmask_x32(lane => @sums[lane].abs() > narrow_limit) == 0
 }
 
 // Returns the transposed tile of values in one half of a block of `count` frames. `rows` is what
 // the group stands for.
 pub inline fn State.restore(
   edit self,
-  group: Group,
+  group: ResidualGroup,
   count: FrameCount,
   half: Int,
   rows: ProofOnly<List<Predicted>>,

@@ -6,13 +6,13 @@ import ../rows { Row, block_frames }
 type Width = Int where 0 <= it <= 13
 
 test "each channel is restored as prediction.stet restores it" (spread: Width, seed: u32) {
-  var rng = random.new(seed), group = Group {}, before = [[i16(0); lanes]; run]
+  var rng = random.new(seed), group = ResidualGroup {}, before = [[i16(0); lanes]; run]
   var rows = List<Row>()
   for channel in 0..run {
-    level = rng.between(-max_magnitude, max_magnitude)
+    level = rng.between(-narrow_limit, narrow_limit)
     var row = [i32(0); block_frames], residuals = [i32(0); block_frames]
     for frame in 0..block_frames {
-      row[frame] = i32((level + rng.below(1 << spread)).clamp(-max_magnitude, max_magnitude))
+      row[frame] = i32((level + rng.below(1 << spread)).clamp(-narrow_limit, narrow_limit))
       residuals[frame] = i32(rng.between(-250, 250))
       before[channel][frame % lanes] = i16(row[frame])
       group.halves[frame / lanes][channel][frame % lanes] = i16(residuals[frame])
@@ -39,6 +39,6 @@ test "a trend that follows a leap has no room" {
   var before = [[i16(0); lanes]; run]
   before[3][30] = -9000
   before[3][31] = 9000
-  expect State(Group { predictors: [0; run] }, transposed(before)).has_room()
-  expect not State(Group { predictors: [4; run] }, transposed(before)).has_room()
+  expect State(ResidualGroup { predictors: [0; run] }, transposed(before)).has_room()
+  expect not State(ResidualGroup { predictors: [4; run] }, transposed(before)).has_room()
 }

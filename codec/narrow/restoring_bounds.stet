@@ -21,7 +21,7 @@ pub spec fn history_in(tile: Tile, channel: Int) -> [Int] {
   range_list(0, history).map(at => Int(value_in(tile, channel, lanes - history + at)))
 }
 
-// After a value that's within `max_magnitude`, the next is exact if it's within that too, or even
+// After a value that's within `narrow_limit`, the next is exact if it's within that too, or even
 // if it only seems to be. No step is large enough to wrap around to such a value.
 pub spec fn is_restored(value: Int, row: Predicted, frame: Int) -> Bool {
   opaque
@@ -47,7 +47,7 @@ spec fn State.lane(self, lane: Int) -> Lane {
 spec fn Lane.has(self, predictor: Predictor) -> Bool {
   (@follows_steps != 0) == predictor.follows_steps
     and @shift == predictor.shift
-    and (predictor.follows_steps or -max_magnitude - 1 <= @base <= max_magnitude)
+    and (predictor.follows_steps or -narrow_limit - 1 <= @base <= narrow_limit)
 }
 
 // The part of the predictor's sum that its base stands for.
@@ -62,7 +62,7 @@ spec fn Lane.starts(self, predictor: Predictor, before: [Int]) -> Bool {
 }
 
 spec fn starts_from(lane: Lane, predictor: u8, before: [Int]) -> Bool {
-  if predictor < 8 and are_within(before, max_magnitude) and is_narrow(lane.sum) {
+  if predictor < 8 and are_within(before, narrow_limit) and is_narrow(lane.sum) {
     lane.starts(Predictor.all[predictor], before)
   }
 }
@@ -83,26 +83,26 @@ spec fn State.is_at(self, rows: [Predicted], frames: Int) -> Bool {
   }
 }
 
-pub spec fn is_ready(state: State, group: Group, rows: [Predicted], frames: Int) -> Bool {
+pub spec fn is_ready(state: State, group: ResidualGroup, rows: [Predicted], frames: Int) -> Bool {
   rows.size <= run
     and state.is_at(rows, frames)
     and every channel in 0..rows.size { group.has_residuals(channel, rows[channel].residuals) }
 }
 
-pub spec fn State.starts_after(self, group: Group, before: Tile) -> Bool {
+pub spec fn State.starts_after(self, group: ResidualGroup, before: Tile) -> Bool {
   every lane in 0..lanes {
     @lane(lane) == @lane(lane % run)
       and starts_from(@lane(lane), group.predictors[lane % run], history_in(before, lane % run))
   }
 }
 
-pub proof fn start_is_ready(state: State, group: Group, before: Tile, rows: [Predicted]) {
+pub proof fn start_is_ready(state: State, group: ResidualGroup, before: Tile, rows: [Predicted]) {
   require state.starts_after(group, before), every lane in 0..lanes { is_narrow(state.sums[lane]) }
   require rows.size <= run,
     every channel in 0..rows.size {
       row = rows[channel]
       row.before == history_in(before, channel)
-        and are_within(row.before, max_magnitude)
+        and are_within(row.before, narrow_limit)
         and group.predictors[channel] == Int(row.predictor)
         and group.has_residuals(channel, row.residuals)
     }
@@ -119,7 +119,7 @@ spec fn split_total(before: [Int], count: Int) -> (Int, Int) {
 }
 
 proof fn split_total_is_exact(before: [Int], pairs: Int) {
-  require are_within(before, max_magnitude), 0 <= pairs <= 8
+  require are_within(before, narrow_limit), 0 <= pairs <= 8
 
   spec sixteenths = split_total(before, 2 * pairs).0
   spec remainders = split_total(before, 2 * pairs).1
@@ -155,14 +155,14 @@ proof fn start_is_exact(
   sixteenths: i16,
   remainders: i16,
 ) {
-  require before.size == history, are_within(before, max_magnitude)
+  require before.size == history, are_within(before, narrow_limit)
   require are_parts_of(before, predictor, steps, sixteenths, remainders)
 
   spec shift = i16(predictor.shift)
   spec sum = rounded(if predictor.follows_steps { steps } else { remainders }, shift)
   spec base = if predictor.follows_steps { 0 } else { average_of(sixteenths, shift) }
 
-  claim -max_magnitude - 1 <= base <= max_magnitude
+  claim -narrow_limit - 1 <= base <= narrow_limit
   claim if is_narrow(sum) {
     sum + times_window(base, predictor) == first_sum(before, predictor)
   }
@@ -235,7 +235,13 @@ spec fn Run.has_offset(self, i: Int, from: Int, offset: i16) -> Bool {
   i >= @left or offset == i16.wrap(@row.value(@start + i) - @base(from))
 }
 
-proof fn runs_are_ready(state: State, group: Group, rows: [Predicted], half: Int, residuals: Tile) {
+proof fn runs_are_ready(
+  state: State,
+  group: ResidualGroup,
+  rows: [Predicted],
+  half: Int,
+  residuals: Tile,
+) {
   require 0 <= half < 2, is_ready(state, group, rows, half * lanes)
   require every i in 0..run {
     every lane in 0..lanes {
@@ -303,9 +309,9 @@ proof fn value_is_restored(own: Run, i: Int, offset: i16, base: i16) {
 
   prove is_narrow(total(row.residuals, frame)) and is_narrow(total(row.residuals, frame + 1))
 
-  // So a value is within three times `max_magnitude`. To wrap around into range, it would need
+  // So a value is within three times `narrow_limit`. To wrap around into range, it would need
   // more.
-  prove (row.value(frame) - own.base(i)).abs() <= 2 * max_magnitude by { cases row.predictor }
+  prove (row.value(frame) - own.base(i)).abs() <= 2 * narrow_limit by { cases row.predictor }
 }
 
 proof fn run_ends(own: Run, sum: i16, base: i16, travel: i16) {

@@ -1,4 +1,4 @@
-// Proves that the rotations which `fit_16_bits` accepts keep every value within `max_magnitude`,
+// Proves that the rotations which `fit_16_bits` accepts keep every value within `narrow_limit`,
 // and so never overflow. None of this runs.
 //
 // A layer of rotations can multiply a pair's energy by 129/128. So the proof weighs each channel's
@@ -15,7 +15,7 @@ pub spec fn is_sure_to_fit(sensor: Sensor, rotations: [Rotation]) -> Bool {
 pub spec fn fits_with_more(sensor: Sensor, rotations: [Rotation], more: Int) -> Bool {
   opaque
   grown(rounded_energy(sensor, rotations.size + more), depth_of(rotations) + more)
-    <= max_magnitude * max_magnitude
+    <= narrow_limit * narrow_limit
 }
 
 pub proof fn stays_narrow(sensor: Sensor, rotations: [Rotation], joints: [Int]) {
@@ -58,7 +58,7 @@ pub proof fn fewer_fit(sensor: Sensor, rotations: [Rotation], count: Int) {
   fewer_fit(sensor, earlier, count)
 }
 
-// Within `max_magnitude`, none of a rotation's three steps overflows.
+// Within `narrow_limit`, none of a rotation's three steps overflows.
 pub proof fn rotation_is_exact(first: i16, second: i16, angle: Angle) {
   require is_narrow(first), is_narrow(second)
 
@@ -69,11 +69,11 @@ pub proof fn rotation_is_exact(first: i16, second: i16, angle: Angle) {
   scale_is_exact(second, angle)
   spec sheared = i16(first + exact_scale(second, angle))
   scale_is_exact(sheared, sine_of(angle))
-  product_is_within(second, max_magnitude, angle, max_angle)
+  product_is_within(second, narrow_limit, angle, max_angle)
   product_is_within(sheared, 23_167, sine_of(angle), 181)
   scale_is_exact(i16(second - exact_scale(sheared, sine_of(angle))), angle)
   rotation_adds_little(first, second, angle)
-  product_is_within(first, max_magnitude, first, max_magnitude)
+  product_is_within(first, narrow_limit, first, narrow_limit)
   prove -30_000 <= exact_rotation(first, second, angle).0 <= 30_000
 }
 
@@ -352,7 +352,7 @@ proof fn pair_gains_little(rotations: [Rotation], joints: [Int], depth: Int) {
 
 proof fn small_square_is_narrow(value: Int, own_weight: Int, least_weight: Int, energy: Int) {
   require 1 <= least_weight <= own_weight, square(value) * own_weight <= energy * least_weight
-  require energy <= max_magnitude * max_magnitude
+  require energy <= narrow_limit * narrow_limit
 
   claim is_narrow(value)
 }

@@ -7,7 +7,7 @@ import ../lifting { Angle, exact_rotation, exact_scale, max_angle, product_is_wi
 import ../model { Model, Rotation, separated, square }
 import ../rows { block_frames }
 import ../sensor { Sensor, is_centered, max_channels }
-import ./vectors { Tile, Vector, is_narrow, lanes, max_magnitude, zeros }
+import ./vectors { Tile, Vector, is_narrow, lanes, narrow_limit, zeros }
 
 // Blocks are rotated several at a time, since each rotation has to wait for the one before it.
 pub const strip_blocks = 4
@@ -51,7 +51,7 @@ pub inline fn store_rows(rows: Tile, index: Int, edit strips: [Strip]) {
   for channel in 0..vectors.run { strips[channel][index] = rows[channel] }
 }
 
-// Whether any readings from the sensor stay within `max_magnitude`, all through these rotations
+// Whether any readings from the sensor stay within `narrow_limit`, all through these rotations
 // and any `more` after them.
 //
 // This limits a frame's energy as headroom.stet does, but more tightly. A rotation only adds to the
@@ -73,7 +73,7 @@ pub fn fit_16_bits(sensor: Sensor, rotations: [Rotation], more: u8 = 0) -> Bool 
     depth = max(depth, layer)
   }
 
-  limit = max_magnitude * max_magnitude
+  limit = narrow_limit * narrow_limit
   var energy =
     sensor.channels * (sensor.radius() * sensor.radius()) + 4096 * (rotations.size + more)
   depth += more

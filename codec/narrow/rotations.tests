@@ -1,7 +1,7 @@
 import ../lifting
 import ./vectors { vector_of }
 
-type Value = i16 where -max_magnitude <= it <= max_magnitude
+type Value = i16 where -narrow_limit <= it <= narrow_limit
 
 test "a pair is rotated as it is in 32 bits, and comes back" (a: Value, b: Value, angle: Angle) {
   var first: Vector = [a; lanes], second: Vector = [b; lanes]
@@ -33,7 +33,7 @@ test "the widest range that fits comes close to the limit, and stays within it" 
   joints = List.filled(16, [vector_of(_ => 4032); 2 * strip_blocks])
   var strips = copy joints
   separate(model, edit strips, 3)
-  expect 16_000 < strips[0][5][31] <= max_magnitude
+  expect 16_000 < strips[0][5][31] <= narrow_limit
   expect strips[0][6] == joints[0][6]
   combine(model, edit strips, 3)
   expect strips == joints

@@ -14,13 +14,16 @@ import ../ones as listing { add_ones, byte_adds_its_ones, lists_ones, ones_below
 import ../rice { plane_size }
 import ../row_header { coding_field, parse_row_header, predictor_field }
 import ../rows { FrameCount, block_frames, numbers }
-import ./vectors { Tile, Vector, is_narrow, lanes, max_magnitude, run, vector_of }
+import ./vectors { Tile, Vector, is_narrow, lanes, narrow_limit, run, vector_of }
 
 // One block of up to eight channels.
-pub data Group { predictors: [u8; run] = [0; run], halves: [Tile; 2] = [[[0; lanes]; run]; 2] }
+pub data ResidualGroup {
+  predictors: [u8; run] = [0; run],
+  halves: [Tile; 2] = [[[0; lanes]; run]; 2],
+}
 
 // Whether the first few rows are in the format, and the group has them.
-pub spec fn Group.has_rows(self, rows: Rows, size: Int) -> Bool {
+pub spec fn ResidualGroup.has_rows(self, rows: Rows, size: Int) -> Bool {
   size <= run and every channel in 0..size {
     rows.is_valid(channel)
       and @predictors[channel] == Int(rows.predictor(channel))
@@ -29,7 +32,7 @@ pub spec fn Group.has_rows(self, rows: Rows, size: Int) -> Bool {
 }
 
 // Whether a channel has these residuals, and they're small enough to restore in 16 bits.
-pub spec fn Group.has_residuals(self, channel: Int, residuals: [Int]) -> Bool {
+pub spec fn ResidualGroup.has_residuals(self, channel: Int, residuals: [Int]) -> Bool {
   require 0 <= channel < run
 
   are_residuals(@halves[0][channel], @halves[1][channel], residuals)
@@ -45,7 +48,7 @@ pub spec fn are_residuals(early: Vector, late: Vector, residuals: [Int]) -> Bool
 }
 
 pub spec fn have_small_totals(residuals: [Int]) -> Bool {
-  are_within(residuals, max_magnitude)
+  are_within(residuals, narrow_limit)
     and every count in 0..residuals.size + 1 { is_narrow(total(residuals, count)) }
 }
 
@@ -72,14 +75,14 @@ type Ones = [u8; 3 * block_frames]
 pub fn Scratch.new() -> Scratch { Scratch {} }
 
 // Reads rows from `start`, and returns where they end. Returns none if they aren't in the format,
-// or are too large for a Group. Residuals past `count` are unspecified.
+// or are too large for a ResidualGroup. Residuals past `count` are unspecified.
 pub inline fn read_group(
   input: [u8],
   start: Size,
   size: GroupSize,
   count: FrameCount,
   edit scratch: Scratch,
-  edit group: Group,
+  edit group: ResidualGroup,
 ) -> Size? {
   spec rows = Rows { input, start, count }
 
@@ -151,7 +154,7 @@ inline fn scan_row(
   count: FrameCount,
   channel: Int,
   edit ones: Ones,
-  edit group: Group,
+  edit group: ResidualGroup,
 ) -> (Size, u8)? {
   require at < input.size, 0 <= channel < run
   proved require ones[0] == 255
@@ -225,7 +228,7 @@ inline fn read_usual(
   count: FrameCount,
   ones: Ones,
   channel: Int,
-  edit group: Group,
+  edit group: ResidualGroup,
 ) -> Bool {
   spec coded = coded_at(input, at, count)
 
@@ -235,12 +238,13 @@ inline fn read_usual(
   claim changes_only(group, old group, channel)
   claim if result { group.has_residuals(channel, coded.residuals()) }
 
-  var gaps = [u8(0); block_frames]
-  for frame in 0..block_frames { gaps[frame] = ones[frame + 1] -% ones[frame] }
-  too_long = masks.bitmask_x64(frame => gaps[frame] > usual_quotient + 1)
+  // Each 1 bit's spacing from the one before it is its quotient plus 1.
+  var spacings = [u8(0); block_frames]
+  for frame in 0..block_frames { spacings[frame] = ones[frame + 1] -% ones[frame] }
+  too_long = masks.bitmask_x64(frame => spacings[frame] > usual_quotient + 1)
   if too_long <<% (block_frames - count) != 0 { return false }
   prove every frame in 0..count {
-    1 <= gaps[frame] <= usual_quotient + 1 and gaps[frame] == coded.code(frame, 0) + 1
+    1 <= spacings[frame] <= usual_quotient + 1 and spacings[frame] == coded.code(frame, 0) + 1
   } by {
     ones_are_in_order(coded.quotients(), frame, 8 * usual_bytes)
     low_bits_are_clear(too_long, count, frame)
@@ -249,11 +253,11 @@ inline fn read_usual(
   // The last plane holds the signs, and the rest of a code is its residual's size.
   planes = input[at + 1..][..margin]
   weights = weights_by_low_bits[low_bits]
-  var by_gap = [i8(0); 16], residuals = [i8(0); block_frames]
-  for gap in 0..16 { by_gap[gap] = weights.by_gap[gap] }
-  for frame in 0..block_frames { residuals[frame] = by_gap[Int(gaps[frame] & 15)] }
+  var by_spacing = [i8(0); 16], residuals = [i8(0); block_frames]
+  for spacing in 0..16 { by_spacing[spacing] = weights.by_spacing[spacing] }
+  for frame in 0..block_frames { residuals[frame] = by_spacing[Int(spacings[frame] & 15)] }
   prove every frame in 0..count { is_weighed(coded, frame, 0, residuals[frame]) } by {
-    gap_is_weighed(coded, frame, gaps[frame])
+    spacing_is_weighed(coded, frame, spacings[frame])
   }
 
   for index in 0..usual_low_bits - 1 {
@@ -302,7 +306,7 @@ inline fn read_usual(
   true
 }
 
-inline fn store_row(early: Vector, late: Vector, channel: Int, edit group: Group) {
+inline fn store_row(early: Vector, late: Vector, channel: Int, edit group: ResidualGroup) {
   require 0 <= channel < run
 
   claim changes_only(group, old group, channel)
@@ -315,7 +319,7 @@ inline fn store_row(early: Vector, late: Vector, channel: Int, edit group: Group
 // What each part of a code adds to its residual, for one number of low bits.
 data Weights {
   by_plane: [[i8; block_frames]; usual_low_bits - 1] = [[0; block_frames]; usual_low_bits - 1],
-  by_gap: [i8; 16] = [0; 16],
+  by_spacing: [i8; 16] = [0; 16],
   sign_plane: Int where 0 <= it < usual_low_bits = 0,
   sign_mask: u64 = 0,
 }
@@ -325,13 +329,16 @@ const weights_by_low_bits = list_weights()
 fn list_weights() -> [Weights; usual_low_bits + 1] {
   var list = [Weights {}; usual_low_bits + 1]
   for quotient in 0..=usual_quotient {
-    list[0].by_gap[quotient + 1] =
+    list[0].by_spacing[quotient + 1] =
       i8(if quotient % 2 == 0 { quotient / 2 } else { -(quotient + 1) / 2 })
   }
 
   for bits in 1..=usual_low_bits {
     edit weights = list[bits]
-    for quotient in 0..=usual_quotient { weights.by_gap[quotient + 1] = i8(quotient << (bits - 1)) }
+    for quotient in 0..=usual_quotient {
+      weights.by_spacing[quotient + 1] = i8(quotient << (bits - 1))
+    }
+
     for index in 0..bits - 1 { weights.by_plane[index].fill(i8(1 << (bits - 2 - index))) }
     weights.sign_plane = bits - 1
     weights.sign_mask = u64.max_value()
@@ -340,13 +347,13 @@ fn list_weights() -> [Weights; usual_low_bits + 1] {
   list
 }
 
-// Reads any row that a Group can hold, and returns where it ends.
+// Reads any row that a ResidualGroup can hold, and returns where it ends.
 simd fn read_unusual(
   input: [u8],
   at: Size,
   count: FrameCount,
   channel: Int,
-  edit group: Group,
+  edit group: ResidualGroup,
 ) -> Size? {
   require at < input.size, 0 <= channel < run
 
@@ -385,14 +392,14 @@ inline fn totals_fit(residuals: [i32]) -> Bool {
     distance += residual.abs()
   }
 
-  if distance <= max_magnitude { return true }
+  if distance <= narrow_limit { return true }
 
   for at, residual in residuals {
     invariant sum == total(values, at) and every done in 0..at { is_narrow(values[done]) }
     invariant every done in 0..at + 1 { is_narrow(total(values, done)) }
 
     sum += residual
-    if residual.abs() > max_magnitude or sum.abs() > max_magnitude { return false }
+    if residual.abs() > narrow_limit or sum.abs() > narrow_limit { return false }
   }
 
   true

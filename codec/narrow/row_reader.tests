@@ -20,7 +20,7 @@ fn plain_read(input: [u8], size: Int, count: FrameCount) -> (Size, List<(u8, Lis
 }
 
 fn expect_same_rows(input: [u8], size: GroupSize, count: FrameCount) {
-  var scratch = Scratch(), group = Group {}
+  var scratch = Scratch(), group = ResidualGroup {}
   end = read_group(input, 0, size, count, edit scratch, edit group)
   rows = List.filled_by(
     size,

@@ -3,7 +3,7 @@
 
 part of row_reader
 
-spec fn is_unchanged(group: Group, earlier: Group, channel: Int) -> Bool {
+spec fn is_unchanged(group: ResidualGroup, earlier: ResidualGroup, channel: Int) -> Bool {
   require 0 <= channel < run
 
   group.predictors[channel] == earlier.predictors[channel]
@@ -11,7 +11,7 @@ spec fn is_unchanged(group: Group, earlier: Group, channel: Int) -> Bool {
     and group.halves[1][channel] == earlier.halves[1][channel]
 }
 
-spec fn changes_only(group: Group, earlier: Group, channel: Int) -> Bool {
+spec fn changes_only(group: ResidualGroup, earlier: ResidualGroup, channel: Int) -> Bool {
   group.predictors == earlier.predictors
     and every other in 0..run { other == channel or is_unchanged(group, earlier, other) }
 }
@@ -119,12 +119,17 @@ spec fn is_weighed(coded: Coded, frame: Int, planes: Int, weight: i8) -> Bool {
   0 <= code < 120 and weight < 120 and weight == weight_of(code, coded.low_bits(), used)
 }
 
-proof fn gap_is_weighed(coded: Coded, frame: Int, gap: u8) {
+proof fn spacing_is_weighed(coded: Coded, frame: Int, spacing: u8) {
   require coded.low_bits() <= usual_low_bits,
-    1 <= gap <= usual_quotient + 1,
-    gap == coded.code(frame, 0) + 1
+    1 <= spacing <= usual_quotient + 1,
+    spacing == coded.code(frame, 0) + 1
 
-  claim is_weighed(coded, frame, 0, weights_by_low_bits[coded.low_bits()].by_gap[Int(gap & 15)])
+  claim is_weighed(
+    coded,
+    frame,
+    0,
+    weights_by_low_bits[coded.low_bits()].by_spacing[Int(spacing & 15)],
+  )
 }
 
 proof fn plane_is_weighed(coded: Coded, frame: Int, index: Int, weight: i8) {

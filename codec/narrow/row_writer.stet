@@ -13,13 +13,13 @@ import ../rice { plane_size }
 import ../rows { FrameCount, block_frames }
 import ./vectors { Vector, lanes }
 
-pub type LowBits = Int where 0 <= it <= 15
+pub type NarrowLowBits = Int where 0 <= it <= 15
 
 // The bytes that may be written for a row, including some past its end.
 pub const row_room = 8 * 16 + 32
 
-// This many planes are written whatever the row needs, and those that it doesn't are written over.
-const usual_low_bits = 3
+// Any of these planes that a row doesn't need are written over.
+const planes_always_written = 3
 
 // Whether two vectors hold the codes of these residuals, followed by zeros.
 pub spec fn are_codes_of(early: Vector, late: Vector, row: [Int]) -> Bool {
@@ -33,7 +33,7 @@ pub inline fn write_codes(
   early: Vector,
   late: Vector,
   count: FrameCount,
-  low_bits: LowBits,
+  low_bits: NarrowLowBits,
   row: ProofOnly<List<Int>>,
   edit output: [u8],
 ) {
@@ -46,7 +46,7 @@ pub inline fn write_codes(
   claim never panics
   claim terminates
 
-  for index in 0..usual_low_bits {
+  for index in 0..planes_always_written {
     invariant planes_bytes(row, low_bits, min(index, low_bits)).is_prefix_of(output)
 
     write_plane(
@@ -59,7 +59,7 @@ pub inline fn write_codes(
     )
   }
 
-  for index in usual_low_bits..low_bits {
+  for index in planes_always_written..low_bits {
     invariant planes_bytes(row, low_bits, min(index, low_bits)).is_prefix_of(output)
 
     write_plane(early, late, low_bits - 1 - index, row, index * plane_size(count), edit output)
@@ -76,7 +76,7 @@ pub inline fn write_codes(
 inline fn write_plane(
   early: Vector,
   late: Vector,
-  bit: LowBits,
+  bit: NarrowLowBits,
   row: ProofOnly<List<Int>>,
   at: Size,
   edit output: [u8],
@@ -107,7 +107,7 @@ inline fn places_of_ones(
   early: Vector,
   late: Vector,
   count: FrameCount,
-  low_bits: LowBits,
+  low_bits: NarrowLowBits,
   row: ProofOnly<List<Int>>,
 ) -> Places {
   proved require row.size == count
@@ -213,11 +213,11 @@ spec fn have_ones(words: [[u64; 8]; 4], places: Places, count: Int, bytes: [u8])
 }
 
 // The 0 bits in `count` quotients, ending with this frame's.
-spec fn latest_zeros(row: [Int], low_bits: LowBits, frame: Int, count: Int) -> Int {
+spec fn latest_zeros(row: [Int], low_bits: NarrowLowBits, frame: Int, count: Int) -> Int {
   zero_bits(row, low_bits, frame + 1) - zero_bits(row, low_bits, frame + 1 - count)
 }
 
-proof fn places_are_the_ones(places: Places, row: [Int], low_bits: LowBits) {
+proof fn places_are_the_ones(places: Places, row: [Int], low_bits: NarrowLowBits) {
   require 1 <= row.size <= block_frames
   require every frame in 0..block_frames {
     places[frame] + 1 == quotients_end(row, low_bits, if frame < row.size { frame + 1 } else { 1 })
@@ -240,6 +240,6 @@ proof fn places_are_the_ones(places: Places, row: [Int], low_bits: LowBits) {
   }
 }
 
-proof fn mask_tests_a_bit(code: i16, bit: LowBits) {
+proof fn mask_tests_a_bit(code: i16, bit: NarrowLowBits) {
   claim (code & i16.wrap(1 << bit) != 0) == has_bit(u16.wrap(code), bit)
 }

@@ -3,7 +3,7 @@ import random
 import ../rice
 import ./vectors { vector_of }
 
-fn expect_same_bytes(codes: [Int], low_bits: LowBits) {
+fn expect_same_bytes(codes: [Int], low_bits: NarrowLowBits) {
   var residuals = [i32(0); block_frames], expected = List<u8>(), output = [u8(255); row_room]
   for frame, code in codes {
     residuals[frame] = i32(if code % 2 == 0 { code / 2 } else { -(code + 1) / 2 })
@@ -17,7 +17,11 @@ fn expect_same_bytes(codes: [Int], low_bits: LowBits) {
   expect output[..expected.size] == expected
 }
 
-test "a row's bytes are those of rice.stet" (count: FrameCount, low_bits: LowBits, seed: u32) {
+test "a row's bytes are those of rice.stet" (
+  count: FrameCount,
+  low_bits: NarrowLowBits,
+  seed: u32,
+) {
   var rng = random.new(seed)
   limit = min(4 << low_bits, 65_536)
   expect_same_bytes(List.filled_by(count, _ => rng.below(limit)), low_bits)

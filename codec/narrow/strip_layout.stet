@@ -3,22 +3,25 @@
 part of encoder
 
 // One of a recording's strips.
-spec data Place { source: Source, strip: Int }
+spec data StripPlace { source: Source, strip: Int }
 
-spec fn Place.frames(self) -> Int { min(strip_frames, @source.frames() - @strip * strip_frames) }
-spec fn Place.block(self, block: Int) -> Int { strip_blocks * @strip + block }
+spec fn StripPlace.frames(self) -> Int {
+  min(strip_frames, @source.frames() - @strip * strip_frames)
+}
 
-spec fn Place.window(self, channel: Int, block: Int) -> Window {
+spec fn StripPlace.block(self, block: Int) -> Int { strip_blocks * @strip + block }
+
+spec fn StripPlace.window(self, channel: Int, block: Int) -> Window {
   @source.window(channel, @block(block))
 }
 
 // The rows of its first few blocks.
-spec fn Place.rows_bytes(self, blocks: Int) -> [u8] {
+spec fn StripPlace.rows_bytes(self, blocks: Int) -> [u8] {
   if blocks <= 0 { return [] }
   @rows_bytes(blocks - 1) + rows_bytes(@source, @block(blocks - 1), @source.sensor.channels)
 }
 
-proof fn strip_is_its_blocks(place: Place) {
+proof fn strip_is_its_blocks(place: StripPlace) {
   require place.frames() > 0, place.strip >= 0
 
   spec source = place.source
@@ -73,7 +76,7 @@ spec fn is_filled(window: [Vector; window_size], strips: [Strip], frames: Int) -
   }
 }
 
-spec fn history_in(
+spec fn carried_history(
   window: [Vector; window_size],
   earlier: [Vector; window_size],
   at: Int,
@@ -90,16 +93,23 @@ spec fn history_in(
 
 spec fn has_history(window: [Vector; window_size], earlier: [Vector; window_size]) -> Bool {
   every at in 0..history {
-    every lane in 0..lanes { window[at][lane] == history_in(window, earlier, at, lane) }
+    every lane in 0..lanes {
+      window[at][lane] == carried_history(window, earlier, at, lane)
+    }
   }
 }
 
 // Whether the windows have a strip's exact motions, from its frame `start` on.
-spec fn Writer.holds(self, place: Place, start: Int) -> Bool {
+spec fn Writer.holds(self, place: StripPlace, start: Int) -> Bool {
   every index in 0..@groups.size { holds_group(@groups[index].window, place, index, start) }
 }
 
-spec fn holds_group(window: [Vector; window_size], place: Place, index: Int, start: Int) -> Bool {
+spec fn holds_group(
+  window: [Vector; window_size],
+  place: StripPlace,
+  index: Int,
+  start: Int,
+) -> Bool {
   opaque
   every at in 0..window_size {
     every lane in 0..lanes {
@@ -115,7 +125,7 @@ proof fn window_moves_on(
   strips: [Strip],
   earlier: [Vector; window_size],
   window: [Vector; window_size],
-  place: Place,
+  place: StripPlace,
   index: Int,
 ) {
   require strips.size == run, place.frames() > 0
@@ -128,12 +138,12 @@ proof fn window_moves_on(
   }
 
   claim holds_group(window, place, index, 0)
-  claim if holds_group(earlier, Place { ..place, strip: place.strip - 1 }, index, 0) {
+  claim if holds_group(earlier, StripPlace { ..place, strip: place.strip - 1 }, index, 0) {
     holds_group(window, place, index, -history)
   }
 }
 
-proof fn lane_is_a_window(window: [Vector; window_size], place: Place, index: Int, lane: Int) {
+proof fn lane_is_a_window(window: [Vector; window_size], place: StripPlace, index: Int, lane: Int) {
   spec channel = index * run + lane % run
   spec count = frames_in(place.block(lane / run), place.source.frames())
 
@@ -141,13 +151,13 @@ proof fn lane_is_a_window(window: [Vector; window_size], place: Place, index: In
   require 0 <= lane < lanes, channel < place.source.sensor.channels, count > 0
 
   claim lane_of(window, lane, count) == place.window(channel, lane / run)
-  claim lane_of(window, lane, count).is_within(max_magnitude)
+  claim lane_of(window, lane, count).is_within(narrow_limit)
 
   window_is_bounded(place.source, channel, place.block(lane / run))
 }
 
 // Whether the rows of the first few channels are ready to be written.
-spec fn Writer.has_planned(self, place: Place, channels: Int) -> Bool {
+spec fn Writer.has_planned(self, place: StripPlace, channels: Int) -> Bool {
   channels <= @channels and every channel in 0..channels {
     every block in 0..blocks_for(place.frames()) {
       is_planned(
@@ -161,13 +171,19 @@ spec fn Writer.has_planned(self, place: Place, channels: Int) -> Bool {
   }
 }
 
-spec fn is_planned(group: Group, channel: Int, block: Int, codes: Strip, row: Window) -> Bool {
+spec fn is_planned(
+  group: PlannedGroup,
+  channel: Int,
+  block: Int,
+  codes: Strip,
+  row: Window,
+) -> Bool {
   opaque
 
   require 0 <= channel < run, 0 <= block < strip_blocks
 
   lane = block * run + channel
-  row.is_within(max_magnitude)
+  row.is_within(narrow_limit)
     and lane_of(group.window, lane, row.values.size) == row
     and if group.plans.fits[lane] != 0 {
       is_plan_of(group.plans, lane, row)

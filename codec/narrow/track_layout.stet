@@ -230,7 +230,7 @@ proof fn measuring_goes_on(track: Track, block: Int, window: [Vector], counts: V
   }
 
   prove every lane in 0..lanes {
-    counts[lane] == 0 or lane_of(window, lane, counts[lane]).is_within(vectors.max_magnitude)
+    counts[lane] == 0 or lane_of(window, lane, counts[lane]).is_within(vectors.narrow_limit)
   } by {
     window_is_bounded(track.source, track.channel, lane * track.blocks + block)
   }

@@ -8,9 +8,9 @@ pub const lanes = 32
 pub type Vector = [i16; lanes]
 
 // No value after a rotation is further from 0 than this, so the sum or difference of two fits too.
-pub const max_magnitude = (1 << 14) - 1
+pub const narrow_limit = (1 << 14) - 1
 
-pub spec fn is_narrow(value: Int) -> Bool { -max_magnitude <= value <= max_magnitude }
+pub spec fn is_narrow(value: Int) -> Bool { -narrow_limit <= value <= narrow_limit }
 
 // A vector is four runs of eight lanes. Moving values within a run is cheap on every processor.
 pub const run = 8
