@@ -10,9 +10,12 @@ part planning_bounds
 import ../exact/codes as exact { all_zero_bits, best_low_bits, code_of, fewest_low_bits, rice_size }
 import ../exact/encoding { best_residuals, coding_of, coding_field_of, row_cost }
 import ../exact/windows { Window, item, times_window, total_of_last }
-import ../prediction { Predictor, window_of }
+import ../prediction { Predictor, predictor_count, window_of }
 import ../row_header { all_zero_field }
 import ../rows { Row, block_frames, history }
+import ./predictors as positions {
+  first_trend, level_1, level_16, level_2, level_4, shift_of, trend_count,
+}
 import ./vectors { Vector, lanes, narrow_limit, vector_of, zeros }
 
 pub const window_size = history + block_frames
@@ -260,7 +263,7 @@ inline fn coded_size(count: i16, low_bits: i16, zero_bits: u16) -> i16 {
 // Each predictor's starting sum, in the order of their table. Those of values are measured from
 // `last`, to keep them small, except that `level_16` is measured from `average`. `mask` clears the
 // lanes of rows that are too wild.
-data Start { mask: Vector, last: Vector, average: Vector, sums: [Vector; 8] }
+data Start { mask: Vector, last: Vector, average: Vector, sums: [Vector; predictor_count] }
 
 inline fn Start.new(window: [Vector], mask: Vector) -> Start {
   require window.size == window_size
@@ -287,22 +290,26 @@ inline fn Start.new(window: [Vector], mask: Vector) -> Start {
   }
 
   last = vector_of(lane => before[history - 1][lane])
-  var sums = [zeros; 8]
-  sums[1] = vector_of(lane => 1 +% before[history - 2][lane] -% last[lane])
+  var sums = [zeros; predictor_count]
+  sums[level_2] = vector_of(lane => 1 +% before[history - 2][lane] -% last[lane])
   earlier = vector_of(
     lane => (before[history - 3][lane] -% last[lane]) +% (before[history - 4][lane] -% last[lane])
   )
-  sums[2] = vector_of(lane => 1 +% sums[1][lane] +% earlier[lane])
-  sums[3] = vector_of(lane => remainders[lane] & 15)
+  sums[level_4] = vector_of(lane => 1 +% sums[level_2][lane] +% earlier[lane])
+  sums[level_16] = vector_of(lane => remainders[lane] & 15)
 
   spec level_sums = sums
-  for shift in 0..4 {
-    invariant every index in 0..4 { sums[index] == level_sums[index] }
+  for shift in 0..trend_count {
+    invariant every index in 0..first_trend { sums[index] == level_sums[index] }
     invariant every done in 0..shift {
-      every lane in 0..lanes { sums[4 + done][lane] == trend_sum(before, done, lane) }
+      every lane in 0..lanes {
+        sums[first_trend + done][lane] == trend_sum(before, done, lane)
+      }
     }
 
-    for lane in 0..lanes { sums[4 + shift][lane] = trend_sum(before, shift, lane) }
+    for lane in 0..lanes {
+      sums[first_trend + shift][lane] = trend_sum(before, shift, lane)
+    }
   }
 
   average = vector_of(lane => sixteenths[lane] +% (remainders[lane] >> 4))
@@ -317,17 +324,20 @@ inline fn Start.new(window: [Vector], mask: Vector) -> Start {
     prove every frame in 0..history { before[frame][lane] == row.before[frame] }
     start_fits(row)
     totals_agree(before, lane, row, history)
-    prove 16 * average[lane] + sums[3][lane] == row.sum(:level_16, 0)
-    prove sums[0][lane] == narrow_sum(row, :level_1, 0)
-    prove sums[1][lane] == narrow_sum(row, :level_2, 0)
-    prove sums[2][lane] == narrow_sum(row, :level_4, 0) by { unfold total_of_last(row.before, 4) 5 }
-    prove every shift in 0..4 {
-      trend_sum(before, shift, lane) == narrow_sum(row, Predictor.all[4 + shift], 0)
+    prove 16 * average[lane] + sums[level_16][lane] == row.sum(:level_16, 0)
+    prove sums[level_1][lane] == narrow_sum(row, :level_1, 0)
+    prove sums[level_2][lane] == narrow_sum(row, :level_2, 0)
+    prove sums[level_4][lane] == narrow_sum(row, :level_4, 0) by {
+      unfold total_of_last(row.before, 4) 5
+    }
+
+    prove every shift in 0..trend_count {
+      trend_sum(before, shift, lane) == narrow_sum(row, Predictor.all[first_trend + shift], 0)
     } by {
       cases shift
     }
 
-    prove every index in 0..8 {
+    prove every index in 0..predictor_count {
       sums[index][lane] == narrow_sum(row, Predictor.all[index], 0)
     } by {
       cases index
@@ -338,7 +348,7 @@ inline fn Start.new(window: [Vector], mask: Vector) -> Start {
 }
 
 inline fn trend_sum(before: [Vector; history], shift: Int, lane: Int) -> i16 {
-  require 0 <= shift < 4, 0 <= lane < lanes
+  require 0 <= shift < trend_count, 0 <= lane < lanes
 
   steps = before[history - 1][lane] -% before[history - 1 - (1 << shift)][lane]
   steps +% i16((1 << shift) / 2)
@@ -349,8 +359,6 @@ inline fn masked(values: Vector, mask: Vector) -> Vector {
 
   vector_of(lane => values[lane] & mask[lane])
 }
-
-const shifts = [0, 1, 2, 4, 0, 1, 2, 3]
 
 // Returns the predictor with the smallest total error. That of `level_1` is already known.
 inline fn best_predictors(
@@ -372,20 +380,25 @@ inline fn best_predictors(
     }
   }
 
-  var errors = [[u16(0); lanes]; 8], sums = start.sums, average = start.average
+  var errors = [[u16(0); lanes]; predictor_count], sums = start.sums, average = start.average
   var previous = start.last, left = counts
   for frame in history..window_size {
     spec done = frame - history
 
     invariant every lane in 0..lanes { left[lane] == counts[lane] - done }
     invariant every lane in 0..lanes {
-      has_average(row_in(window, counts, lane), done, average[lane], sums[3][lane], errors[3][lane])
-        and has_value(row_in(window, counts, lane), done - 1, previous[lane])
+      has_average(
+        row_in(window, counts, lane),
+        done,
+        average[lane],
+        sums[level_16][lane],
+        errors[level_16][lane],
+      ) and has_value(row_in(window, counts, lane), done - 1, previous[lane])
     }
 
-    invariant every index in 1..8 {
+    invariant every index in level_2..predictor_count {
       every lane in 0..lanes {
-        index == 3
+        index == level_16
           or has_reached(
             row_in(window, counts, lane),
             index,
@@ -397,15 +410,15 @@ inline fn best_predictors(
     }
 
     values = masked(window[frame], start.mask)
-    spec (old_average, old_remainders, old_errors) = (average, sums[3], errors[3])
-    try_level_16(values, left, edit average, edit sums[3], edit errors[3])
+    spec (old_average, old_remainders, old_errors) = (average, sums[level_16], errors[level_16])
+    try_level_16(values, left, edit average, edit sums[level_16], edit errors[level_16])
     prove every lane in 0..lanes {
       has_average(
         row_in(window, counts, lane),
         done + 1,
         average[lane],
-        sums[3][lane],
-        errors[3][lane],
+        sums[level_16][lane],
+        errors[level_16][lane],
       )
     } by {
       average_step(
@@ -419,10 +432,10 @@ inline fn best_predictors(
       )
     }
 
-    for index in 0..8 {
-      invariant every other in 1..8 {
+    for index in 0..predictor_count {
+      invariant every other in level_2..predictor_count {
         every lane in 0..lanes {
-          other == 3
+          other == level_16
             or has_reached(
               row_in(window, counts, lane),
               other,
@@ -433,11 +446,13 @@ inline fn best_predictors(
         }
       }
 
-      if index == 0 or index == 3 { continue }
+      if index == level_1 or index == level_16 { continue }
       spec own_sums = sums[index]
       spec own_errors = errors[index]
-      bases = vector_of(lane => if index < 4 { start.last[lane] } else { previous[lane] })
-      try_predictor(values, bases, shifts[index], left, edit sums[index], edit errors[index])
+      predictor = Predictor.all[index]
+      bases =
+        vector_of(lane => if predictor.follows_steps { previous[lane] } else { start.last[lane] })
+      try_predictor(values, bases, predictor.shift, left, edit sums[index], edit errors[index])
       prove every lane in 0..lanes {
         has_reached(
           row_in(window, counts, lane),
@@ -467,13 +482,13 @@ inline fn best_predictors(
   var best = zeros, least = copy step_errors
   prove every lane in 0..lanes {
     if is_tame(row_in(window, counts, lane)) {
-      least[lane] == row_in(window, counts, lane).total_error(0) and least[lane] <= max_travel
+      least[lane] == row_in(window, counts, lane).total_error(level_1) and least[lane] <= max_travel
     }
   } by {
     step_errors_are_travel(row_in(window, counts, lane), counts[lane])
   }
 
-  for index in 1..8 {
+  for index in level_2..predictor_count {
     invariant every lane in 0..lanes {
       if is_tame(row_in(window, counts, lane)) {
         best[lane] == row_in(window, counts, lane).best_of(index)
@@ -572,11 +587,12 @@ inline fn work_out_codes(
     }
   }
 
+  // The sum of `level_1` starts at 0.
   var sums = zeros, totals = [u16(0); lanes], left = counts
-  for index in 1..8 {
+  for index in level_2..predictor_count {
     invariant every lane in 0..lanes {
       sums[lane]
-        == if 1 <= predictors[lane] < index { start.sums[predictors[lane]][lane] } else { 0 }
+        == if level_2 <= predictors[lane] < index { start.sums[predictors[lane]][lane] } else { 0 }
     }
 
     for lane in 0..lanes {
@@ -584,9 +600,12 @@ inline fn work_out_codes(
     }
   }
 
-  own_shifts = vector_of(lane => if predictors[lane] == 3 { 4 } else { predictors[lane] & 3 })
-  var bases =
-    vector_of(lane => if predictors[lane] == 3 { start.average[lane] } else { start.last[lane] })
+  own_shifts = vector_of(lane => shift_of(predictors[lane]))
+  var bases = vector_of(lane => if predictors[lane] == i16(level_16) {
+    start.average[lane]
+  } else {
+    start.last[lane]
+  })
 
   for frame in 0..block_frames {
     invariant every done in 0..frame {
@@ -629,7 +648,7 @@ inline fn work_out_codes(
 
       miss = miss_of(value, bases[lane], sums[lane] >> Int(own_shifts[lane] & 15), left[lane])
       sums[lane] +%= miss
-      bases[lane] = if predictors[lane] >= 4 { value } else { bases[lane] }
+      bases[lane] = if predictors[lane] >= i16(first_trend) { value } else { bases[lane] }
       code = to_code(miss)
       codes[frame][lane] = code
       totals[lane] +%= code

@@ -61,7 +61,7 @@ spec fn Start.is_start_of(self, row: Window, lane: Int) -> Bool {
     @mask[lane] == -1
       and @last[lane] == row.value(-1)
       and @average[lane] == origin(row, :level_16)
-      and every index in 0..8 {
+      and every index in 0..predictor_count {
         @sums[index][lane] == narrow_sum(row, Predictor.all[index], 0)
       }
   }
@@ -171,7 +171,7 @@ spec fn has_value(row: Window, frame: Int, value: Int) -> Bool {
 spec fn has_reached(row: Window, index: Int, frames: Int, sum: Int, error: Int) -> Bool {
   opaque
 
-  require 0 <= index < 8
+  require 0 <= index < predictor_count
 
   if is_tame(row) {
     error == row.error(Predictor.all[index], min(frames, row.values.size))
@@ -216,15 +216,22 @@ proof fn trial_step(
   error: u16,
   left: i16,
 ) {
-  require 1 <= index < 8, index != 3, frame >= 0, left == row.values.size - frame
-  require has_value(row, frame, value), has_value(row, if index < 4 { -1 } else { frame - 1 }, base)
+  require level_2 <= index < predictor_count,
+    index != level_16,
+    frame >= 0,
+    left == row.values.size - frame
+
+  spec predictor = Predictor.all[index]
+
+  require has_value(row, frame, value),
+    has_value(row, if predictor.follows_steps { frame - 1 } else { -1 }, base)
   require has_reached(row, index, frame, sum, error)
 
-  spec miss = miss_of(value, base, sum >> shifts[index], left)
+  spec miss = miss_of(value, base, sum >> Int(predictor.shift), left)
 
   claim has_reached(row, index, frame + 1, sum +% miss, error +% miss.abs())
 
-  if is_tame(row) and left > 0 { trial_fits(row, Predictor.all[index], frame) }
+  if is_tame(row) and left > 0 { trial_fits(row, predictor, frame) }
 }
 
 proof fn average_step(
@@ -293,7 +300,9 @@ proof fn best_error_is_small(row: Window, frames: Int) {
 
   claim row.error(row.best(), frames) <= max_travel
 
-  prove every count in 1..9 { row.total_error(row.best_of(count)) <= row.total_error(0) }
+  prove every count in 1..predictor_count + 1 {
+    row.total_error(row.best_of(count)) <= row.total_error(level_1)
+  }
 
   step_errors_are_travel(row, row.values.size)
   errors_grow(row, row.best(), frames, row.values.size)

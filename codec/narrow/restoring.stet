@@ -12,8 +12,9 @@ import masks
 import ../exact/windows {
   Predicted, are_within, first_sum, item, times_window, total, total_of_last,
 }
-import ../prediction { Predictor }
+import ../prediction { Predictor, predictor_count }
 import ../rows { FrameCount, history }
+import ./predictors as positions { shift_of, trend_bit }
 import ./row_reader { ResidualGroup, have_small_totals }
 import ./vectors { Tile, Vector, is_narrow, lanes, narrow_limit, run, transposed, vector_of }
 
@@ -28,8 +29,8 @@ pub inline fn State.new(group: ResidualGroup, before: Tile) -> State {
   var codes = [u8(0); lanes]
   for lane in 0..lanes { codes[lane] = group.predictors[lane % run] }
   predictors = vector_of(lane => codes[lane])
-  follows_steps = vector_of(lane => predictors[lane] >> 2)
-  shifts = vector_of(lane => if predictors[lane] == 3 { 4 } else { predictors[lane] & 3 })
+  follows_steps = vector_of(lane => trend_bit(predictors[lane]))
+  shifts = vector_of(lane => shift_of(predictors[lane]))
 
   // The sum of a window of values may not fit, so its sixteenths and their remainders are kept
   // apart.
@@ -63,7 +64,7 @@ pub inline fn State.new(group: ResidualGroup, before: Tile) -> State {
     starts_from(state.lane(lane), group.predictors[lane % run], history_in(before, lane % run))
   } by {
     spec (end, values) = (3 * run + lane % run, history_in(before, lane % run))
-    prove group.predictors[lane % run] < 8 and are_within(values, narrow_limit)
+    prove group.predictors[lane % run] < predictor_count and are_within(values, narrow_limit)
     spec predictor = Predictor.all[group.predictors[lane % run]]
     prove predictors[end] == Int(predictor)
       and predictors[lane] == Int(predictor)
@@ -102,7 +103,11 @@ inline fn window_sum(
   four = vector_of(lane => part_of(last[lane]) +% part_of(next[lane]))
   eight = vector_of(lane => four[lane] +% part_of(third[lane]) +% part_of(first[lane]))
   earlier = moved_on(eight, 1)
-  vector_of(lane => if shifts[lane] == 4 { eight[lane] +% earlier[lane] } else { four[lane] })
+  vector_of(lane => if shifts[lane] == Predictor.level_16.shift {
+    eight[lane] +% earlier[lane]
+  } else {
+    four[lane]
+  })
 }
 
 // Whether any group's residuals can be added to the sums. Only a joint that leaps fails this.

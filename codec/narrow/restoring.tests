@@ -18,7 +18,7 @@ test "each channel is restored as prediction.stet restores it" (spread: Width, s
       group.halves[frame / lanes][channel][frame % lanes] = i16(residuals[frame])
     }
 
-    group.predictors[channel] = u8(rng.below(8))
+    group.predictors[channel] = u8(rng.below(predictor_count))
     prediction.restore(edit row, Predictor.all[group.predictors[channel]], residuals, block_frames)
     rows.push(row)
   }
@@ -39,6 +39,10 @@ test "a trend that follows a leap has no room" {
   var before = [[i16(0); lanes]; run]
   before[3][30] = -9000
   before[3][31] = 9000
-  expect State(ResidualGroup { predictors: [0; run] }, transposed(before)).has_room()
-  expect not State(ResidualGroup { predictors: [4; run] }, transposed(before)).has_room()
+  expect State(ResidualGroup { predictors: [u8(Int(Predictor.level_1)); run] }, transposed(before))
+    .has_room()
+  expect not State(
+    ResidualGroup { predictors: [u8(Int(Predictor.trend_1)); run] },
+    transposed(before),
+  ).has_room()
 }

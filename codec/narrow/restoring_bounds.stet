@@ -62,7 +62,7 @@ spec fn Lane.starts(self, predictor: Predictor, before: [Int]) -> Bool {
 }
 
 spec fn starts_from(lane: Lane, predictor: u8, before: [Int]) -> Bool {
-  if predictor < 8 and are_within(before, narrow_limit) and is_narrow(lane.sum) {
+  if predictor < predictor_count and are_within(before, narrow_limit) and is_narrow(lane.sum) {
     lane.starts(Predictor.all[predictor], before)
   }
 }
