@@ -380,105 +380,7 @@ inline fn best_predictors(
     }
   }
 
-  var errors = [[u16(0); lanes]; predictor_count], sums = start.sums, average = start.average
-  var previous = start.last, left = counts
-  for frame in history..window_size {
-    spec done = frame - history
-
-    invariant every lane in 0..lanes { left[lane] == counts[lane] - done }
-    invariant every lane in 0..lanes {
-      has_average(
-        row_in(window, counts, lane),
-        done,
-        average[lane],
-        sums[level_16][lane],
-        errors[level_16][lane],
-      ) and has_value(row_in(window, counts, lane), done - 1, previous[lane])
-    }
-
-    invariant every index in level_2..predictor_count {
-      every lane in 0..lanes {
-        index == level_16
-          or has_reached(
-            row_in(window, counts, lane),
-            index,
-            done,
-            sums[index][lane],
-            errors[index][lane],
-          )
-      }
-    }
-
-    values = masked(window[frame], start.mask)
-    spec (old_average, old_remainders, old_errors) = (average, sums[level_16], errors[level_16])
-    try_level_16(values, left, edit average, edit sums[level_16], edit errors[level_16])
-    prove every lane in 0..lanes {
-      has_average(
-        row_in(window, counts, lane),
-        done + 1,
-        average[lane],
-        sums[level_16][lane],
-        errors[level_16][lane],
-      )
-    } by {
-      average_step(
-        row_in(window, counts, lane),
-        done,
-        values[lane],
-        old_average[lane],
-        old_remainders[lane],
-        old_errors[lane],
-        left[lane],
-      )
-    }
-
-    for index in 0..predictor_count {
-      invariant every other in level_2..predictor_count {
-        every lane in 0..lanes {
-          other == level_16
-            or has_reached(
-              row_in(window, counts, lane),
-              other,
-              if other < index { done + 1 } else { done },
-              sums[other][lane],
-              errors[other][lane],
-            )
-        }
-      }
-
-      if index == level_1 or index == level_16 { continue }
-      spec own_sums = sums[index]
-      spec own_errors = errors[index]
-      predictor = Predictor.all[index]
-      bases =
-        vector_of(lane => if predictor.follows_steps { previous[lane] } else { start.last[lane] })
-      try_predictor(values, bases, predictor.shift, left, edit sums[index], edit errors[index])
-      prove every lane in 0..lanes {
-        has_reached(
-          row_in(window, counts, lane),
-          index,
-          done + 1,
-          sums[index][lane],
-          errors[index][lane],
-        )
-      } by {
-        trial_step(
-          row_in(window, counts, lane),
-          index,
-          done,
-          values[lane],
-          bases[lane],
-          own_sums[lane],
-          own_errors[lane],
-          left[lane],
-        )
-      }
-    }
-
-    previous = values
-    for lane in 0..lanes { left[lane] -%= 1 }
-  }
-
+  errors = total_errors(window, counts, start)
   var best = zeros, least = copy step_errors
   prove every lane in 0..lanes {
     if is_tame(row_in(window, counts, lane)) {
@@ -503,6 +405,94 @@ inline fn best_predictors(
   }
 
   best
+}
+
+// Runs every predictor but `level_1` over the rows, and returns each one's total error.
+inline fn total_errors(
+  window: [Vector],
+  counts: Vector,
+  start: Start,
+) -> [Totals; predictor_count] {
+  require window.size == window_size
+  proved require are_narrow(window, counts)
+  proved require every lane in 0..lanes { start.is_start_of(row_in(window, counts, lane), lane) }
+
+  claim every index in level_2..predictor_count {
+    every lane in 0..lanes {
+      is_total_error(row_in(window, counts, lane), index, result[index][lane])
+    }
+  }
+
+  var errors = [[u16(0); lanes]; predictor_count], sums = start.sums, average = start.average
+  var previous = start.last, left = counts
+  for frame in history..window_size {
+    spec step = Step { window, counts, frame: frame - history }
+
+    invariant step.has_left(left) and step.has_values(step.frame - 1, previous)
+    invariant step.has_averages(average, sums[level_16], errors[level_16])
+    invariant step.has_trials(0, sums, errors)
+
+    values = masked(window[frame], start.mask)
+    try_level_16(
+      values,
+      left,
+      proof_only(step),
+      edit average,
+      edit sums[level_16],
+      edit errors[level_16],
+    )
+    try_the_rest(values, previous, start.last, left, proof_only(step), edit sums, edit errors)
+    previous = values
+    for lane in 0..lanes { left[lane] -%= 1 }
+  }
+
+  errors
+}
+
+// Moves each predictor but `level_1` and `level_16` on by a frame. A trend is measured from the
+// `previous` frame, and a level from the `last` one before the row.
+inline fn try_the_rest(
+  values: Vector,
+  previous: Vector,
+  last: Vector,
+  left: Vector,
+  step: ProofOnly<Step>,
+  edit sums: [Vector; predictor_count],
+  edit errors: [Totals; predictor_count],
+) {
+  proved require step.has_left(left) and step.has_trials(0, sums, errors)
+  proved require step.has_values(step.frame, values)
+    and step.has_values(step.frame - 1, previous)
+    and step.has_values(-1, last)
+
+  claim step.has_trials(predictor_count, sums, errors)
+  claim sums[level_16] == old sums[level_16] and errors[level_16] == old errors[level_16]
+
+  for index in 0..predictor_count {
+    invariant step.has_trials(index, sums, errors)
+    invariant sums[level_16] == old sums[level_16] and errors[level_16] == old errors[level_16]
+
+    if index == level_1 or index == level_16 { continue }
+    predictor = Predictor.all[index]
+    bases = vector_of(lane => if predictor.follows_steps { previous[lane] } else { last[lane] })
+    spec (own_sums, own_errors) = (sums[index], errors[index])
+    try_predictor(values, bases, predictor.shift, left, edit sums[index], edit errors[index])
+    prove every lane in 0..lanes {
+      has_reached(step.row(lane), index, step.frame + 1, sums[index][lane], errors[index][lane])
+    } by {
+      spec (sum, error) = (own_sums[lane], own_errors[lane])
+      trial_step(
+        step.row(lane),
+        index,
+        step.frame,
+        values[lane],
+        bases[lane],
+        sum,
+        error,
+        left[lane],
+      )
+    }
+  }
 }
 
 // Moves one predictor on by a frame.
@@ -532,10 +522,15 @@ inline fn try_predictor(
 inline fn try_level_16(
   values: Vector,
   left: Vector,
+  step: ProofOnly<Step>,
   edit average: Vector,
   edit remainders: Vector,
   edit errors: Totals,
 ) {
+  proved require step.has_left(left) and step.has_values(step.frame, values)
+  proved require step.has_averages(average, remainders, errors)
+
+  claim Step { ..step, frame: step.frame + 1 }.has_averages(average, remainders, errors)
   claim every lane in 0..lanes {
     miss = miss_of(values[lane], 0, old average[lane], left[lane])
     average[lane] == old average[lane] +% ((old remainders[lane] +% miss) >> 4)
@@ -548,6 +543,13 @@ inline fn try_level_16(
   for lane in 0..lanes { remainders[lane] = (remainders[lane] +% misses[lane]) & 15 }
   for lane in 0..lanes {
     errors[lane] = add_error(errors[lane], misses[lane], left[lane])
+  }
+
+  prove every lane in 0..lanes {
+    has_average(step.row(lane), step.frame + 1, average[lane], remainders[lane], errors[lane])
+  } by {
+    spec (before, remainder, error) = (old average[lane], old remainders[lane], old errors[lane])
+    average_step(step.row(lane), step.frame, values[lane], before, remainder, error, left[lane])
   }
 }
 

@@ -190,6 +190,56 @@ spec fn has_average(row: Window, frames: Int, average: Int, remainder: Int, erro
   }
 }
 
+// Only the error of `level_16` can be too large, and then it's stuck at the top.
+spec fn is_total_error(row: Window, index: Int, error: Int) -> Bool {
+  require 0 <= index < predictor_count
+
+  exact_error = row.total_error(index)
+  if is_tame(row) {
+    error == if index == level_16 { min(65_535, exact_error) } else { exact_error }
+  }
+}
+
+// The frame that the predictors are about to try, in all the rows of a window.
+spec data Step { window: List<Vector>, counts: Vector, frame: Int }
+  where window.size == window_size and frame >= 0
+
+spec fn Step.row(self, lane: Int) -> Window {
+  require 0 <= lane < lanes
+
+  row_in(@window, @counts, lane)
+}
+
+spec fn Step.has_left(self, left: Vector) -> Bool {
+  every lane in 0..lanes { left[lane] == @row(lane).values.size - @frame }
+}
+
+spec fn Step.has_values(self, frame: Int, values: Vector) -> Bool {
+  every lane in 0..lanes { has_value(@row(lane), frame, values[lane]) }
+}
+
+spec fn Step.has_averages(self, average: Vector, remainders: Vector, errors: Totals) -> Bool {
+  every lane in 0..lanes {
+    has_average(@row(lane), @frame, average[lane], remainders[lane], errors[lane])
+  }
+}
+
+// Whether the first few predictors have tried this frame, and the others are about to.
+spec fn Step.has_trials(
+  self,
+  tried: Int,
+  sums: [Vector; predictor_count],
+  errors: [Totals; predictor_count],
+) -> Bool {
+  every index in level_2..predictor_count {
+    every lane in 0..lanes {
+      frames = if index < tried { @frame + 1 } else { @frame }
+      index == level_16
+        or has_reached(@row(lane), index, frames, sums[index][lane], errors[index][lane])
+    }
+  }
+}
+
 spec fn fits_i16(number: Int) -> Bool { -32_768 <= number <= 32_767 }
 
 proof fn trial_fits(row: Window, predictor: Predictor, frame: Int) {
