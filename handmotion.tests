@@ -4,6 +4,7 @@ import sim
 import ./codec/headroom
 import ./codec/narrow/rotations as narrow { fit_16_bits }
 import ./demo/glove { Hand }
+import ./tests/gathering { gathering }
 import ./tests/plain_decoder
 import ./tests/recordings { random_model }
 import ./tests/still { sealed }
@@ -93,13 +94,7 @@ test "every joint can jump between the limits at once" {
 
 test "joints at the limits of the widest range that fits in 16 bits return, and so do the next" {
   // These gather all that 16 joints share into the first, which comes within 2% of its limit.
-  var rotations = List<Rotation>()
-  for level in 0..4 {
-    for first in 0..16 by 2 << level {
-      rotations.push(Rotation { first: u8(first), second: u8(first + (1 << level)), angle: 106 })
-    }
-  }
-
+  rotations = gathering(16)
   limit = i32(each(4032, 4033))
   period = each(1, 20, 63, 64)
   model = Model.from_rotations(Sensor(16, -limit, limit), rotations) else panic("there is room")
@@ -113,7 +108,7 @@ test "joints at the limits of the widest range that fits in 16 bits return, and 
 
 test "a hand's grasps return, with a model that was saved as an empty recording" {
   var hand = Hand(2)
-  model = train(Sensor(glove.joints, 0, glove.highest_reading), hand.record(5, 100))
+  model = train(glove.sensor, hand.record(5, 100))
   saved = encode(model, [])
   expect decode(saved).model == model
   expect_round_trip(decode(saved).model, hand.record(10, 100))

@@ -1,3 +1,4 @@
+import ../tests/gathering { gathering }
 import ./rows { block_frames, max_magnitude }
 
 type RotationOfFour = Rotation where it.second < 4
@@ -28,15 +29,7 @@ test "a range of 20 bits has room for 178 rotations of 64 joints, and 89 of 128"
 }
 
 test "128 joints at the limit of a wide range can be gathered into one channel" {
-  var rotations = List<Rotation>()
-  for level in 0..7 {
-    for pair in 0..(64 >> level) {
-      first = pair << (level + 1)
-      rotations.push(Rotation { first: u8(first), second: u8(first + (1 << level)), angle: 106 })
-    }
-  }
-
-  model = Model.from_rotations(Sensor(128, 0, 800_000), rotations) else panic("there is room")
+  model = Model.from_rotations(Sensor(128, 0, 800_000), gathering(128)) else panic("there is room")
   var block = List.filled(128, [i32(400_000); block_frames])
   separate(model, edit block)
   expect 4_500_000 <= block[0][0] <= max_magnitude  // That is about the square root of 128 times.

@@ -57,12 +57,10 @@ test "a rotation that only breaks even is dropped, and one that gains a byte is 
   expect gains.has(0) and gains.has(1)
 }
 
-const glove_sensor = Sensor { channels: glove.joints, low: 0, high: glove.highest_reading }
-
 test "every rotation pays for itself on a whole hand" {
   var hand = Hand(1)
   lesson = hand.record(6, 25)
-  model = train(glove_sensor, lesson)
+  model = train(glove.sensor, lesson)
   expect model.rotations.size > glove.joints
   expect_each_rotation_pays(model, lesson)
 }
@@ -76,7 +74,7 @@ test "the model is the one that a plain search finds" (session: Session) {
 test "a whole hand's model is the one that a plain search finds" {
   var hand = Hand(4, independence: 40.0)
   lesson = hand.record(7, 100)
-  expect train(glove_sensor, lesson).rotations == plain_training.train(glove_sensor, lesson)
+  expect train(glove.sensor, lesson).rotations == plain_training.train(glove.sensor, lesson)
 }
 
 test "a search that outgrows 16 bits carries on in 32" {
@@ -92,10 +90,10 @@ test "a search that outgrows 16 bits carries on in 32" {
 
 test "what's learned from a hand shrinks its next recording by a fifth" {
   var hand = Hand(1)
-  model = train(glove_sensor, hand.record(60, 25))
+  model = train(glove.sensor, hand.record(60, 25))
   next = hand.record(240, 25)
-  unrotated_size = encoded_size(glove_sensor, [], next)
-  expect encoded_size(glove_sensor, model.rotations, next) < unrotated_size * 80 / 100
+  unrotated_size = encoded_size(glove.sensor, [], next)
+  expect encoded_size(glove.sensor, model.rotations, next) < unrotated_size * 80 / 100
 }
 
 test "a shared tremor is found beneath larger motions that aren't shared" {
@@ -123,7 +121,7 @@ test "nothing is learned from no frames, a still hand or a single joint" {
 
 test "a sweep stops when there's no room for more rotations" {
   var hand = Hand(1)
-  var search = Search(glove_sensor, hand.record(4, 25))
+  var search = Search(glove.sensor, hand.record(4, 25))
   search.sweep(0, 5)
   expect search.rotations.size == 5
 }

@@ -5,7 +5,7 @@ import crc
 import handmotion { Sensor }
 import random
 
-import ./dropouts { Dropout, mark }
+import ./dropouts { Dropout, marked_sensor }
 import ./glove { Hand }
 
 const wearers = 8
@@ -21,11 +21,10 @@ type Totals {
 }
 
 fn main() {
-  sensor = Sensor(glove.joints, 0, glove.highest_reading)
   var sessions = Totals {}, short = Totals {}
   for wearer in 1..=wearers {
     var hand = Hand(wearer, independence: 40.0), rng = random.new(wearer)
-    model = sessions.train(sensor, hand.record(300, frames_per_second))
+    model = sessions.train(glove.sensor, hand.record(300, frames_per_second))
     var archive = List<List<u8>>()
     session = sessions.encode(model, hand.record(3600, frames_per_second))
     for _ in 0..trials {
@@ -43,22 +42,21 @@ fn main() {
   Console.print("the whole archive took {(sessions.total() + short.total()).ms()} ms")
 
   var hand = Hand(1, independence: 40.0)
-  time_unusual("one frame", sensor, hand.record(1, 10)[..glove.joints], 10_000)
-  time_unusual("25 frames/s", sensor, hand.record(600, 25), 10)
+  time_unusual("one frame", glove.sensor, hand.record(1, 10)[..glove.joints], 10_000)
+  time_unusual("25 frames/s", glove.sensor, hand.record(600, 25), 10)
 
   var rng = random.new(1)
   noise = List.filled_by(24 * 15_000, _ => i32(rng.below(4096)))
-  time_unusual("pure noise", sensor, noise, 10)
+  time_unusual("pure noise", glove.sensor, noise, 10)
   time_unusual("one joint", Sensor(1, 0, 4095), noise.map(reading => reading / 256), 10)
 
   fine = hand.record(150, frames_per_second).map(reading => 256 * reading + i32(rng.below(256)))
   time_unusual("20 bits", Sensor(glove.joints, 0, 1_048_575), fine, 10)
 
-  marked = Sensor(glove.joints, 0, glove.highest_reading, mark)
   hour = hand.record(3600, frames_per_second)
-  time_hour("no mark", sensor, hour)
-  time_hour("no gaps", marked, hour)
-  time_hour("1% missing", marked, Dropout.common.applied_to(hour, edit rng))
+  time_hour("no mark", glove.sensor, hour)
+  time_hour("no gaps", marked_sensor, hour)
+  time_hour("1% missing", marked_sensor, Dropout.common.applied_to(hour, edit rng))
 }
 
 fn time_hour(label: Str, sensor: Sensor, readings: [i32]) {

@@ -1,10 +1,12 @@
 // The ways in which the simulated glove drops readings.
 
+import handmotion { Sensor }
 import random { Rng }
 
 import ./glove { joints }
 
-pub const mark = i32(-1)
+const mark = i32(-1)
+pub const marked_sensor = Sensor { ..glove.sensor, mark }
 
 pub table Dropout | title: Str {
   rare            | "1 reading in 1,000"

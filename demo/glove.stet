@@ -1,12 +1,15 @@
 // A simulated data glove, for the demo, the benchmark and the tests. Its hand moves smoothly from
 // one grasp to the next, and every grasp is a mix of the same few motions.
 
+import handmotion { Sensor }
 import random { Rng }
 
 pub const joints = 24
 
 // Readings have 12 bits, and stop at 0 and at this.
 pub const highest_reading = 4095
+
+pub const sensor = Sensor(joints, 0, highest_reading)
 
 const motions = 4
 const noise = 1.5  // The standard deviation of a reading's error.

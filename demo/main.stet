@@ -1,14 +1,13 @@
 // Learns from a minute of a simulated hand, and then codes ten new minutes of it. It then does
 // the same with readings missing from both.
 
-import handmotion { Model, Sensor }
+import handmotion { Model }
 import random
 
-import ./dropouts { Dropout, mark }
-import ./glove { Hand }
+import ./dropouts { Dropout, marked_sensor }
+import ./glove { Hand, sensor }
 
 fn main() {
-  sensor = Sensor(glove.joints, 0, glove.highest_reading)
   for frames_per_second in [25, 100] {
     var hand = Hand(1)
     lesson = hand.record(60, frames_per_second)
@@ -29,12 +28,11 @@ fn main() {
 }
 
 fn show_gaps(lesson: [i32], readings: [i32], whole_size: Size) {
-  sensor = Sensor(glove.joints, 0, glove.highest_reading, mark)
   var rng = random.new(1)
   Console.print("  with readings missing:")
   for dropout in Dropout.all {
     gappy = dropout.applied_to(readings, edit rng)
-    model = handmotion.train(sensor, dropout.applied_to(lesson, edit rng))
+    model = handmotion.train(marked_sensor, dropout.applied_to(lesson, edit rng))
     encoded = handmotion.encode(model, gappy)
     is_exact = handmotion.decode(encoded).readings == gappy
 

@@ -7,7 +7,7 @@ copy=$(mktemp -d)
 trap 'rm -rf "$copy"' EXIT
 mkdir "$copy/tests"
 cp -R package.stet handmotion.stet codec "$copy"
-cp tests/extremes.stet "$copy/tests"
+cp tests/extremes.stet tests/gathering.stet "$copy/tests"
 
 # Only these lines are meant to wrap. They work on bits, and not on amounts.
 cat >"$copy/checked.sed" <<'END'

@@ -5,6 +5,8 @@
 import handmotion { Model, Rotation, Sensor }
 import random { Rng }
 
+import ./gathering { gathering }
+
 fn main() {
   rounds = Env.args()[0].to_int() else panic("pass the number of rounds")
   var rng = random.new(1)
@@ -45,25 +47,13 @@ fn run_through(joints: Int, limit: Int, frames: Int, edit rng: Rng) {
 
 fn return_from(sensor: Sensor, readings: [i32], edit rng: Rng) {
   for model in [
-    gathering(sensor),
+    Model.from_rotations(sensor, gathering(sensor.channels)) else panic("there is room"),
     scrambling(sensor, edit rng),
     handmotion.train(sensor, readings),
   ] {
     decoded = handmotion.decode(handmotion.encode(model, readings))
     if decoded.readings != readings { panic("the readings changed") }
   }
-}
-
-// Gathers what the joints share into the first.
-fn gathering(sensor: Sensor) -> Model {
-  var rotations = List<Rotation>()
-  for level in 0..8 {
-    for first in 0..sensor.channels - (1 << level) by 2 << level {
-      rotations.push(Rotation { first: u8(first), second: u8(first + (1 << level)), angle: 106 })
-    }
-  }
-
-  Model.from_rotations(sensor, rotations) else panic("there is room")
 }
 
 // Turns each joint with an earlier one, by any angle.

@@ -11,7 +11,7 @@ import ../demo/glove { Hand }
 fn main() {
   count = Env.args()[0].to_int() else panic("pass the number of recordings to generate")
   var hand = Hand(1, independence: 40.0), rng = random.new(1)
-  model = handmotion.train(Sensor(glove.joints, 0, glove.highest_reading), hand.record(300, 100))
+  model = handmotion.train(glove.sensor, hand.record(300, 100))
   Console.print("session {fingerprint(model, hand.record(3600, 100), 5, edit rng).hex(8)}")
 
   var total = u32(0)

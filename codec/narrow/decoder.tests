@@ -48,7 +48,7 @@ test "any readings that it returns are those that 32 bits give, even from a forg
 test "a hand's grasps are decoded without the 32-bit code" {
   var hand = Hand(3, independence: 40.0)
   rate = each(25, 100)
-  model = training.train(Sensor(glove.joints, 0, glove.highest_reading), hand.record(3, rate))
+  model = training.train(glove.sensor, hand.record(3, rate))
   readings = hand.record(600 / rate, rate)[..each(1, 256, 300, 577) * glove.joints].list()
   expect encode(model, readings).in_16_bits() == readings
 }

@@ -25,7 +25,7 @@ test "the bytes are those of 32 bits, in one part or many" (session: Session) {
 test "a hand's bytes are those of 32 bits" {
   var hand = Hand(5, independence: 40.0)
   rate = each(25, 100)
-  model = training.train(Sensor(glove.joints, 0, glove.highest_reading), hand.record(3, rate))
+  model = training.train(glove.sensor, hand.record(3, rate))
   expect fit_16_bits(model.sensor, model.rotations)
   expect_same_bytes(model, hand.record(900 / rate, rate))
 }

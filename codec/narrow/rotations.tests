@@ -1,3 +1,4 @@
+import ../../tests/gathering { gathering }
 import ../lifting
 import ./vectors { vector_of }
 
@@ -11,25 +12,13 @@ test "a pair is rotated as it is in 32 bits, and comes back" (a: Value, b: Value
   expect (first[7], second[7]) == (a, b)
 }
 
-// Gathers all that 16 channels share into the first, in four layers.
-fn gathering() -> List<Rotation> {
-  var rotations = List<Rotation>()
-  for level in 0..4 {
-    for first in 0..16 by 2 << level {
-      rotations.push(Rotation { first: u8(first), second: u8(first + (1 << level)), angle: 106 })
-    }
-  }
-
-  rotations
-}
-
 test "the widest range that fits comes close to the limit, and stays within it" {
   sensor = Sensor(16, -4032, 4032)
-  expect fit_16_bits(sensor, gathering())
-  expect not fit_16_bits(sensor, gathering(), more: 1)
-  expect not fit_16_bits(Sensor(16, -4033, 4033), gathering())
+  expect fit_16_bits(sensor, gathering(16))
+  expect not fit_16_bits(sensor, gathering(16), more: 1)
+  expect not fit_16_bits(Sensor(16, -4033, 4033), gathering(16))
 
-  model = Model.from_rotations(sensor, gathering()) else panic("there is room")
+  model = Model.from_rotations(sensor, gathering(16)) else panic("there is room")
   joints = List.filled(16, [vector_of(_ => 4032); 2 * strip_blocks])
   var strips = copy joints
   separate(model, edit strips, 3)
