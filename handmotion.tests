@@ -4,10 +4,10 @@ import sim
 import ./codec/headroom
 import ./codec/narrow/rotations as narrow { fit_16_bits }
 import ./demo/glove { Hand }
-import ./tests/gathering { gathering }
-import ./tests/plain_decoder
-import ./tests/recordings { random_model }
-import ./tests/still { sealed }
+import ./tests/helpers/gathering { gathering }
+import ./tests/helpers/plain_decoder
+import ./tests/helpers/recordings { random_model }
+import ./tests/helpers/still { sealed }
 
 type Motion = still | wandering | noise | slamming
 type Placement = lowest | around_zero | highest

@@ -1,6 +1,6 @@
 import random { Rng }
 
-import ../tests/still { sealed }
+import ../tests/helpers/still { sealed }
 
 // With a mark, it has some short gaps and a long one.
 fn sample(mark: i32? = none) -> List<u8> {

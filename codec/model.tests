@@ -1,4 +1,4 @@
-import ../tests/gathering { gathering }
+import ../tests/helpers/gathering { gathering }
 import ./rows { block_frames, max_magnitude }
 
 type RotationOfFour = Rotation where it.second < 4

@@ -1,8 +1,8 @@
 import random
 
 import ../demo/glove { Hand }
-import ../tests/plain_training
-import ../tests/recordings { Session }
+import ../tests/helpers/plain_training
+import ../tests/helpers/recordings { Session }
 import ./format
 
 fn encoded_size(sensor: Sensor, rotations: [Rotation], readings: [i32]) -> Size {

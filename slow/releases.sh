@@ -16,19 +16,19 @@ if [ "$(grep -c '^```stet' README.md)" != 4 ]; then
   exit 1
 fi
 
-readme_example 1 | tests/release.sh '2459 bytes, exact: true'
+readme_example 1 | tests/programs/release_and_run.sh '2459 bytes, exact: true'
 
 readme_example 2 'fn main() {
   encoded = encode_with_gaps(Model.untrained(Sensor(3, 0, 4095)))
   Console.print("{encoded.is_empty()}")
-}' | tests/release.sh false
+}' | tests/programs/release_and_run.sh false
 
 readme_example 3 'fn main() { Console.print(report("RIFF and more")) }' |
-  tests/release.sh "bad: this isn't a hand motion recording in a known format"
+  tests/programs/release_and_run.sh "bad: this isn't a hand motion recording in a known format"
 
-readme_example 4 | tests/release.sh '[-9999, 10, 20, 5, -9999, -9999]'
+readme_example 4 | tests/programs/release_and_run.sh '[-9999, 10, 20, 5, -9999, -9999]'
 
-tests/release.sh '[1, -1, 3]' <<'END'
+tests/programs/release_and_run.sh '[1, -1, 3]' <<'END'
 import lab/handmotion { Model, Sensor }
 
 fn main() {

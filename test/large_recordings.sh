@@ -2,7 +2,7 @@
 set -e
 
 # The largest recording that this decodes or moves takes 1 GiB.
-stet build tests/large.stet -o tmp/large
+stet build tests/programs/large.stet -o tmp/large
 tmp/large >tmp/large.txt
 diff - tmp/large.txt <<'END'
 a still week, 24000047 bytes: the recording is too large: its count of readings is 1536000000, and the limit is 268435456

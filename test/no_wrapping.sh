@@ -5,9 +5,7 @@ set -e
 # or is thrown away. This builds a copy of the codec that panics wherever it would wrap.
 copy=$(mktemp -d)
 trap 'rm -rf "$copy"' EXIT
-mkdir "$copy/tests"
-cp -R package.stet handmotion.stet codec "$copy"
-cp tests/extremes.stet tests/gathering.stet "$copy/tests"
+cp -R package.stet handmotion.stet codec demo tests "$copy"
 
 # Only these lines are meant to wrap. They work on bits, and not on amounts.
 cat >"$copy/checked.sed" <<'END'
@@ -29,9 +27,9 @@ done
 
 cd "$copy"
 if [ "$1" = long ]; then
-  stet build tests/extremes.stet -o extremes
+  stet build tests/programs/extremes.stet -o extremes
   ./extremes 200
 else
-  stet build tests/extremes.stet --dev -o extremes
+  stet build tests/programs/extremes.stet --dev -o extremes
   ./extremes 15
 fi

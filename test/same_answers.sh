@@ -5,6 +5,6 @@ set -e
 expected="session 029dba71
 generated b51d44bd"
 
-stet build tests/fingerprint.stet -o tmp/fingerprint
+stet build tests/programs/fingerprint.stet -o tmp/fingerprint
 test "$(tmp/fingerprint 500)" = "$expected"
 test "$(STET_CORES=1 tmp/fingerprint 500)" = "$expected"

@@ -2,7 +2,7 @@ import cursor
 import random { Rng }
 
 import ../../demo/glove { Hand }
-import ../../tests/recordings { Session, random_model }
+import ../../tests/helpers/recordings { Session, random_model }
 import ../format
 import ../training
 import ../wide/decoder as wide

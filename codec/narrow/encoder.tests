@@ -1,7 +1,7 @@
 import random
 
 import ../../demo/glove { Hand }
-import ../../tests/recordings { Session }
+import ../../tests/helpers/recordings { Session }
 import ../training
 import ../wide/encoder as wide
 import ./rotations { fit_16_bits }

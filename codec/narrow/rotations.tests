@@ -1,4 +1,4 @@
-import ../../tests/gathering { gathering }
+import ../../tests/helpers/gathering { gathering }
 import ../lifting
 import ./vectors { vector_of }
 

@@ -1,6 +1,6 @@
 import random
 
-import ../../tests/recordings { Session }
+import ../../tests/helpers/recordings { Session }
 import ../model as models { Model }
 import ./rotations { fit_16_bits }
 import ../wide/tracks

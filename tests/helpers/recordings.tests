@@ -2,8 +2,8 @@
 
 import random { Rng }
 
-import ../codec/model { Model, Rotation }
-import ../codec/sensor { Sensor }
+import ../../codec/model { Model, Rotation }
+import ../../codec/sensor { Sensor }
 
 pub type Channels = Int where 1 <= it <= 26
 pub type Frames = Int where 0 <= it <= 600

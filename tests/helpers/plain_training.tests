@@ -1,14 +1,14 @@
 // Chooses rotations the slow way. It measures one candidate at a time, by encoding the whole of
 // both channels again, and remembers nothing.
 
-import ../codec/covariance { Covariance }
-import ../codec/format { rotation_size }
-import ../codec/headroom { max_rotations }
-import ../codec/lifting
-import ../codec/model { Rotation }
-import ../codec/rows { Row, block_frames }
-import ../codec/sensor { Sensor }
-import ../codec/wide/tracks
+import ../../codec/covariance { Covariance }
+import ../../codec/format { rotation_size }
+import ../../codec/headroom { max_rotations }
+import ../../codec/lifting
+import ../../codec/model { Rotation }
+import ../../codec/rows { Row, block_frames }
+import ../../codec/sensor { Sensor }
+import ../../codec/wide/tracks
 
 type Track { rows: List<Row>, size: Size }
 

@@ -4,8 +4,8 @@
 import handmotion { Model, decode, encode, train }
 import random
 
-import ../demo/dropouts { Dropout, marked_sensor }
-import ../demo/glove { Hand }
+import ../../demo/dropouts { Dropout, marked_sensor }
+import ../../demo/glove { Hand }
 
 table allowed_percent(dropout: Dropout) -> Int {
   :rare          => 3

@@ -3,7 +3,7 @@
 
 import handmotion { Limit, Model, Recording, Sensor, decode, encode, move }
 
-import ./still { nonsense_row, sealed }
+import ../helpers/still { nonsense_row, sealed }
 
 fn main() {
   glove = Sensor(24, 0, 4095)

@@ -3,7 +3,7 @@
 import crc
 import leb128
 
-import ../codec/sensor { Sensor }
+import ../../codec/sensor { Sensor }
 
 // A row whose residuals are all zero, and one whose 30 low bits are missing.
 pub const still_row = u8(31)

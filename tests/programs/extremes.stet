@@ -5,7 +5,7 @@
 import handmotion { Model, Rotation, Sensor }
 import random { Rng }
 
-import ./gathering { gathering }
+import ../helpers/gathering { gathering }
 
 fn main() {
   rounds = Env.args()[0].to_int() else panic("pass the number of rounds")

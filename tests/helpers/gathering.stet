@@ -1,6 +1,6 @@
 // The rotations that make the largest values, for tests of what fits in each width.
 
-import ../codec/model { Rotation }
+import ../../codec/model { Rotation }
 
 // Gathers all that the joints share into the first, by 45 degrees at a time, in layers of pairs.
 pub fn gathering(joints: Int) -> List<Rotation> {

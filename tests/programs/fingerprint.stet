@@ -6,7 +6,7 @@ import crc
 import handmotion { Model, Sensor }
 import random { Rng }
 
-import ../demo/glove { Hand }
+import ../../demo/glove { Hand }
 
 fn main() {
   count = Env.args()[0].to_int() else panic("pass the number of recordings to generate")
