@@ -6,48 +6,10 @@ import ./codec/narrow/rotations as narrow { fit_16_bits }
 import ./demo/glove { Hand }
 import ./tests/helpers/gathering { gathering }
 import ./tests/helpers/plain_decoder
-import ./tests/helpers/recordings { random_model }
+import ./tests/helpers/recordings {
+  EdgeCase, FewChannels, FewFrames, Motion, RangeBits, Session, random_model,
+}
 import ./tests/helpers/still { sealed }
-
-type Motion = still | wandering | noise | slamming
-type Placement = lowest | around_zero | highest
-type Channels = Int where 1 <= it <= 5
-type Frames = Int where 0 <= it <= 200
-type Bits = Int where 0 <= it <= 20
-
-data Session {
-  channels: Channels,
-  frames: Frames,
-  bits: Bits,
-  placement: Placement,
-  motion: Motion,
-  seed: u32,
-}
-
-fn Session.sensor(self) -> Sensor {
-  span = i32((1 << @bits) - 1)
-  low = match @placement {
-    :lowest => i32.min_value()
-    :around_zero => -span / 2
-    :highest => i32.max_value() - span
-  }
-
-  Sensor(@channels, low, low + span)
-}
-
-fn record(sensor: Sensor, frames: Int, motion: Motion, edit rng: Rng) -> List<i32> {
-  var position = rng.between(sensor.low, sensor.high)
-  List.filled_by(frames * sensor.channels, _ => {
-    position = match motion {
-      :still => position
-      :wandering => (position + rng.between(-40, 40)).clamp(sensor.low, sensor.high)
-      :noise => rng.between(sensor.low, sensor.high)
-      :slamming => if rng.chance(0.5) { sensor.low } else { sensor.high }
-    }
-
-    i32(position)
-  })
-}
 
 fn expect_round_trip(model: Model, readings: [i32]) {
   encoded = encode(model, readings)
@@ -55,14 +17,13 @@ fn expect_round_trip(model: Model, readings: [i32]) {
   expect plain_decoder.decode(encoded) == readings
 }
 
-test "every reading returns exactly, whatever the model" (session: Session, rotations: u8) {
-  var rng = random.new(session.seed)
-  model = random_model(session.sensor(), rotations, edit rng)
-  readings = record(model.sensor, session.frames, session.motion, edit rng)
+test "every reading returns exactly, whatever the model" (edge: EdgeCase, rotations: u8) {
+  var rng = random.new(edge.seed)
+  (model, readings) = edge.record(rotations, edit rng)
   expect_round_trip(model, readings)
 }
 
-test "every reading returns exactly, from many joints of few bits" (session: recordings.Session) {
+test "every reading returns exactly, from many joints of few bits" (session: Session) {
   var rng = random.new(session.seed)
   (model, readings) = session.record(edit rng)
   expect_round_trip(model, readings)
@@ -72,14 +33,15 @@ test "the limits of the widest sensor return, through the most rotations, at a b
   var rng = random.new(1)
   sensor = Sensor(each(2, 24, 255), 0, 1_048_575)
   model = random_model(sensor, headroom.max_rotations(sensor), edit rng)
-  readings = record(sensor, each(0, 1, 63, 64, 65, 128), :slamming, edit rng)
+  readings = Motion.slamming.record(sensor, each(0, 1, 63, 64, 65, 128), edit rng)
   expect_round_trip(model, readings)
 }
 
 test "the most joints return, when their range is narrow" {
   var rng = random.new(1)
   sensor = Sensor(each(100, 255), 0, 1023)
-  expect_round_trip(random_model(sensor, 300, edit rng), record(sensor, 70, :wandering, edit rng))
+  model = random_model(sensor, 300, edit rng)
+  expect_round_trip(model, Motion.wandering.record(sensor, 70, edit rng))
 }
 
 test "every joint can jump between the limits at once" {
@@ -128,12 +90,11 @@ test "a still hand takes one byte for each channel of each block" {
 }
 
 test "a recording returns under any limit that has room for it, and is too large for any other" (
-  session: Session,
+  edge: EdgeCase,
   other: Limit,
 ) {
-  var rng = random.new(session.seed)
-  model = random_model(session.sensor(), 5, edit rng)
-  readings = record(model.sensor, session.frames, session.motion, edit rng)
+  var rng = random.new(edge.seed)
+  (model, readings) = edge.record(5, edit rng)
   encoded = encode(model, readings)
   for limit in [0, max(readings.size - 1, 0), readings.size, Int.max_value(), other] {
     if readings.size <= limit {
@@ -232,22 +193,20 @@ test "every reading may be missing" {
   expect decode(encode(model, []), 0).model.sensor.mark == -1
 }
 
-test "every reading returns exactly, whatever the gaps" (session: Session, rotations: u8) {
-  var rng = random.new(session.seed)
-  plain = random_model(session.sensor(), rotations, edit rng)
-  model =
-    with_mark(plain, if session.placement is :lowest { i32.max_value() } else { i32.min_value() })
-  var readings = record(model.sensor, session.frames, session.motion, edit rng)
+test "every reading returns exactly, whatever the gaps" (edge: EdgeCase, rotations: u8) {
+  var rng = random.new(edge.seed)
+  (plain, whole) = edge.record(rotations, edit rng)
+  mark = if edge.placement is :lowest { i32.max_value() } else { i32.min_value() }
+  var readings = copy whole
 
   // Each channel drops out and comes back at random, so gaps have any length.
   (drop, stay) = (rng.float().powi(3), rng.float().sqrt())
-  mark = model.sensor.mark else panic("it was just given")
   for at in 0..readings.size {
-    was_missing = readings.get(at - session.channels) == mark
+    was_missing = readings.get(at - edge.channels) == mark
     if rng.chance(if was_missing { stay } else { drop }) { readings[at] = mark }
   }
 
-  expect_round_trip(model, readings)
+  expect_round_trip(with_mark(plain, mark), readings)
 }
 
 test "the README's example needs a limit of 3,000, in either width" {
@@ -290,7 +249,7 @@ fn memory_to_decode(encoded: [u8], limit: Limit) -> Int {
 
 test "whatever its rows hold, a recording that's over the limit gets no memory for its readings" (
   channels: ChannelCount,
-  bits: Bits,
+  bits: RangeBits,
   row: u8,
   seed: u32,
 ) {
@@ -456,8 +415,8 @@ fn small_sensor(channels: Int, edit rng: Rng) -> Sensor {
 }
 
 test "a move gives what encoding would, or names the first reading that doesn't fit" (
-  channels: Channels,
-  frames: Frames,
+  channels: FewChannels,
+  frames: FewFrames,
   seed: u32,
 ) {
   var rng = random.new(seed)

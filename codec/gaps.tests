@@ -1,3 +1,5 @@
+import ../tests/helpers/recordings { FewChannels }
+
 const three = Sensor { channels: 3, low: 0, high: 4095, mark: -1 }
 
 test "a list of gaps, worked by hand" {
@@ -7,9 +9,7 @@ test "a list of gaps, worked by hand" {
   expect list(three, List.filled(3000, i32(-1))) == [1, 230, 7, 1, 230, 7, 1, 230, 7]
 }
 
-type Channels = Int where 1 <= it <= 5
-
-test "any pattern of gaps is put back" (channels: Channels, pattern: List<Bool>) {
+test "any pattern of gaps is put back" (channels: FewChannels, pattern: List<Bool>) {
   sensor = Sensor(channels, 0, 9, mark: 10)
   readings = pattern.map(is_missing => i32(if is_missing { 10 } else { 3 }))
   var restored = List.filled(readings.size, i32(3))
@@ -40,7 +40,7 @@ test "stand-ins lie on a line across their gap, and stay level at the ends" {
 }
 
 test "stand-ins are in range, however far away the mark is" (
-  channels: Channels,
+  channels: FewChannels,
   pattern: List<u8>,
 ) {
   (low, mark) =

@@ -1,15 +1,18 @@
-// Generates recordings on each side of what fits in 16 bits, to compare that code with the rest.
+// Generates recordings and models.
 
 import random { Rng }
 
 import ../../codec/model { Model, Rotation }
 import ../../codec/sensor { Sensor }
 
-pub type Channels = Int where 1 <= it <= 26
-pub type Frames = Int where 0 <= it <= 600
-pub type Bits = Int where 0 <= it <= 15
-
-pub data Session { channels: Channels, frames: Frames, bits: Bits, low: i16, seed: u32 }
+// A recording like a glove's, on either side of what fits in 16 bits.
+pub data Session {
+  channels: Int where 1 <= it <= 26,
+  frames: Int where 0 <= it <= 600,
+  bits: Int where 0 <= it <= 15,
+  low: i16,
+  seed: u32,
+}
 
 // Each joint sweeps at its own speed, with its own share of a common motion, noise and leaps.
 pub fn Session.record(self, edit rng: Rng) -> (Model, List<i32>) {
@@ -34,6 +37,49 @@ pub fn Session.record(self, edit rng: Rng) -> (Model, List<i32>) {
   }
 
   (random_model(sensor, rng.below(3 * @channels), edit rng), readings)
+}
+
+pub type FewChannels = Int where 1 <= it <= 5
+pub type FewFrames = Int where 0 <= it <= 200
+pub type RangeBits = Int where 0 <= it <= 20
+pub type Motion = still | wandering | noise | slamming
+pub type Placement = lowest | around_zero | highest
+
+// A short recording of a few joints, whose range may be the widest, and at an end of 32 bits.
+pub data EdgeCase {
+  channels: FewChannels,
+  frames: FewFrames,
+  bits: RangeBits,
+  placement: Placement,
+  motion: Motion,
+  seed: u32,
+}
+
+pub fn EdgeCase.record(self, rotations: Int, edit rng: Rng) -> (Model, List<i32>) {
+  span = i32((1 << @bits) - 1)
+  low = match @placement {
+    :lowest => i32.min_value()
+    :around_zero => -span / 2
+    :highest => i32.max_value() - span
+  }
+
+  model = random_model(Sensor(@channels, low, low + span), rotations, edit rng)
+  readings = @motion.record(model.sensor, @frames, edit rng)
+  (model, readings)
+}
+
+pub fn Motion.record(self, sensor: Sensor, frames: Int, edit rng: Rng) -> List<i32> {
+  var position = rng.between(sensor.low, sensor.high)
+  List.filled_by(frames * sensor.channels, _ => {
+    position = match self {
+      :still => position
+      :wandering => (position + rng.between(-40, 40)).clamp(sensor.low, sensor.high)
+      :noise => rng.between(sensor.low, sensor.high)
+      :slamming => if rng.chance(0.5) { sensor.low } else { sensor.high }
+    }
+
+    i32(position)
+  })
 }
 
 pub fn random_model(sensor: Sensor, count: Int, edit rng: Rng) -> Model {
