@@ -95,3 +95,9 @@ pub fn random_model(sensor: Sensor, count: Int, edit rng: Rng) -> Model {
 
   Model.from_rotations(sensor, rotations) else panic("the test asked for too many rotations")
 }
+
+pub fn with_mark(model: Model, mark: i32) -> Model {
+  Sensor { channels, low, high, .. } = model.sensor
+  Model.from_rotations(Sensor(channels, low, high, mark), model.rotations)
+    else panic("a mark takes no room")
+}
