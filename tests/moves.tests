@@ -14,11 +14,24 @@ fn with_gaps_to_move() -> List<u8> {
   encode(Model.untrained(Sensor(3, 0, 4095, mark: -1)), [-1, 10, 20, 5, -1, -1, 4095, 0, -1])
 }
 
-fn with_a_dropped_zero() -> List<u8> {
-  encode(Model.untrained(Sensor(2, 1, 4095, mark: 0)), [5, 6, 0, 7])
+// The readings that come back, once they've been encoded for one sensor and moved to another.
+fn moved_readings(origin: Sensor, target: Sensor, readings: [i32]) -> List<i32> {
+  model = Model.untrained(target)
+  moved = move(encode(Model.untrained(origin), readings), model)
+  recording = decode(moved)
+  expect recording.model == model and moved == encode(model, recording.readings)
+  recording.readings
 }
 
-test "a move gives missing readings the new mark" {
+const from_zero = Sensor(2, 0, 4095)
+const drops_to_zero = Sensor(2, 1, 4095, mark: 0)
+
+test "a missing reading gets the new mark, and the others keep their numbers" {
+  origin = Sensor(2, 0, 9, mark: -1)
+  expect moved_readings(origin, Sensor(2, -5, 20, mark: 99), [0, -1, -1, 9]) == [0, 99, 99, 9]
+  expect moved_readings(origin, Sensor(2, 3, 4, mark: -1), [3, -1, -1, 4]) == [3, -1, -1, 4]
+  expect moved_readings(origin, Sensor(2, 3, 4), [3, 4]) == [3, 4]
+
   model = Model.untrained(Sensor(3, -100, 5000, mark: -9999))
   expect decode(move(with_gaps_to_move(), model))
     == Recording { model, readings: [-9999, 10, 20, 5, -9999, -9999, 4095, 0, -9999] }
@@ -51,34 +64,39 @@ test "a recording moves to a sensor with no mark only if nothing is missing" {
   expect move(whole, plain) == encode(plain, [1, 2, 3])
 }
 
-test "a move never makes a real reading missing, or a missing one real" {
-  (from_zero, drops_to_zero) =
-    (Model.untrained(Sensor(2, 0, 4095)), Model.untrained(Sensor(2, 1, 4095, mark: 0)))
-  expect move(encode(from_zero, [5, 6, 7, 0]), drops_to_zero) fails :out_of_range(1, 1)
-  expect move(encode(from_zero, [5, 6, 0, 7]), drops_to_zero) fails :out_of_range(1, 0)
-  expect move(encode(drops_to_zero, [5, 6, 7, 0]), from_zero) fails MissingReading {
+test "a real reading that equals the new mark is refused, so it can't go missing" {
+  origin = Sensor(2, 0, 4095, mark: each(none, -1))
+  expect moved_readings(origin, drops_to_zero, [5, 6, 7, 0]) fails :out_of_range(1, 1)
+  expect moved_readings(origin, drops_to_zero, [5, 6, 0, 7]) fails :out_of_range(1, 0)
+}
+
+test "a missing reading never becomes real, even if the old mark is in the new range" {
+  expect moved_readings(drops_to_zero, Sensor(2, 0, 4095, mark: -1), [5, 6, 0, 7]) == [5, 6, -1, 7]
+
+  plain = each(from_zero, Sensor(2, 1, 4095))
+  expect moved_readings(drops_to_zero, plain, [5, 6, 7, 0]) fails MissingReading {
     frame: 1,
     channel: 1,
   }
-}
 
-test "a move says that a missing reading lacks a mark, wherever the old mark lies" {
-  plain = Model.untrained(Sensor(2, i32(each(0, 1)), 4095))
-  expect move(with_a_dropped_zero(), plain) fails MissingReading(problem)
+  expect moved_readings(drops_to_zero, plain, [5, 6, 0, 7]) fails MissingReading(problem)
     and "{problem}"
       == "the reading in frame 1, channel 0 is missing, and the new sensor has no mark"
-
-  marked = Model.untrained(Sensor(2, 0, 4095, mark: -1))
-  expect decode(move(with_a_dropped_zero(), marked)).readings == [5, 6, -1, 7]
 }
 
-test "the first reading that doesn't fit decides, whichever reason it has" {
-  origin = Model.untrained(Sensor(2, 0, 4095, mark: -1))
-  target = Model.untrained(Sensor(2, 0, 2047))
-  expect move(encode(origin, [3000, -1]), target) fails :out_of_range(0, 0)
-  expect move(encode(origin, [-1, 3000]), target) fails MissingReading { frame: 0, channel: 0 }
-  expect move(encode(origin, [1, 3000, -1, 2]), target) fails :out_of_range(0, 1)
-  expect move(encode(origin, [1, 2]), target) == encode(target, [1, 2])
+test "the first reading that doesn't fit decides, whatever is wrong with the later ones" {
+  (origin, target) = (Sensor(2, 0, 4095, mark: -1), Sensor(2, 0, 2047))
+  expect moved_readings(origin, target, [3000, -1]) fails :out_of_range(0, 0)
+  expect moved_readings(origin, target, [-1, 3000]) fails MissingReading { frame: 0, channel: 0 }
+  expect moved_readings(origin, target, [1, 3000, -1, 2]) fails :out_of_range(0, 1)
+  expect moved_readings(origin, target, [1, 2]) == [1, 2]
+
+  // The first target's mark is a real reading here, and the second's range has the old mark.
+  (digits, marked, plain) = (Sensor(2, 0, 9, mark: -1), Sensor(2, 1, 8, mark: 0), Sensor(2, -1, 8))
+  expect moved_readings(digits, marked, [-1, 9, 0, 5]) fails :out_of_range(0, 1)
+  expect moved_readings(digits, marked, [-1, 0, 9, 5]) fails :out_of_range(0, 1)
+  expect moved_readings(digits, plain, [5, 9, -1, 5]) fails :out_of_range(0, 1)
+  expect moved_readings(digits, plain, [5, -1, 9, 5]) fails MissingReading { frame: 0, channel: 1 }
 }
 
 test "a move refuses what decoding does, before it looks at the new model" {
@@ -98,15 +116,10 @@ test "a move refuses what decoding does, before it looks at the new model" {
 }
 
 test "the channels and the limit are judged before a missing reading" {
-  expect move(with_a_dropped_zero(), Model.untrained(Sensor(3, 0, 4095))) fails DifferentChannels {
-    recording: 2,
-    model: 3,
-  }
-
-  expect move(with_a_dropped_zero(), Model.untrained(Sensor(2, 0, 4095)), 3) fails TooLarge {
-    readings: 4,
-    limit: 3,
-  }
+  encoded = encode(Model.untrained(drops_to_zero), [5, 6, 0, 7])
+  (more, plain) = (Model.untrained(Sensor(3, 0, 4095)), Model.untrained(from_zero))
+  expect move(encoded, more) fails DifferentChannels { recording: 2, model: 3 }
+  expect move(encoded, plain, 3) fails TooLarge { readings: 4, limit: 3 }
 }
 
 test "another number of channels is refused before any reading, and even with no frames" {
@@ -116,6 +129,9 @@ test "another number of channels is refused before any reading, and even with no
   for encoded in [encode(model, [1, 2, 3, 4, 5, 6]), saved] {
     expect move(encoded, fewer) fails DifferentChannels { recording: 3, model: 2 }
   }
+
+  expect moved_readings(Sensor(3, 0, 9), Sensor(2, 0, 9), []) fails DifferentChannels(refusal)
+    and "{refusal}" == "the recording's count of channels is 3, and the new model's is 2"
 
   trained = train(sensor, readme_readings())
   expect move(saved, trained) == encode(trained, [])
