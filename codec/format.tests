@@ -141,19 +141,17 @@ fn forgery(mark: i32?, edit rng: Rng) -> List<u8> {
   sealed(contents)
 }
 
-test "a forgery is refused, or gives readings in its sensor's range" (seed: u32) {
-  var rng = random.new(seed)
-  recording = decode(forgery(none, edit rng)) catch _ { return }
-  sensor = recording.model.sensor
-  expect recording.readings.all(reading => sensor.low <= reading <= sensor.high)
-}
-
-test "a forgery with gaps is refused, or gives whole frames in range or missing" (seed: u32) {
-  var rng = random.new(seed)
-  recording = decode(forgery(-101, edit rng)) catch _ { return }
-  Sensor { channels, low, high, mark } = recording.model.sensor
-  expect recording.readings.size % channels == 0
-  expect recording.readings.all(reading => low <= reading <= high or reading == mark)
+test "a forgery is refused, or gives whole frames that are in range or missing" (seed: u32) {
+  marks: List<i32?> = [none, -101]
+  for original_mark in marks {
+    var rng = random.new(seed)
+    recording = decode(forgery(original_mark, edit rng)) catch _ { continue }
+    Sensor { channels, low, high, mark } = recording.model.sensor
+    expect recording.readings.size % channels == 0
+    expect recording.readings.all(
+      reading => low <= reading <= high or (original_mark is not none and reading == mark)
+    )
+  }
 }
 
 // What `decode` answers, in a form that can be compared.

@@ -1,4 +1,4 @@
-import random
+import random { Rng }
 
 import ../demo/glove { Hand }
 import ../tests/helpers/plain_training
@@ -22,14 +22,9 @@ fn expect_each_rotation_pays(model: Model, readings: [i32]) {
 type Frames = Int where 0 <= it <= 140
 type Bits = Int where 0 <= it <= 19
 
-// In short recordings, many rotations save within a byte or two of their cost.
-test "every rotation pays for itself" (
-  frames: Frames,
-  shared_bits: Bits,
-  own_bits: Bits,
-  seed: u32,
-) {
-  var rng = random.new(seed), readings = List<i32>()
+// Four joints that each have a share of one motion, and their own noise.
+fn four_joints(frames: Frames, shared_bits: Bits, own_bits: Bits, edit rng: Rng) -> List<i32> {
+  var readings = List<i32>()
   for _ in 0..frames {
     motion = rng.below(1 << shared_bits)
     for joint in 1..=4 {
@@ -37,9 +32,30 @@ test "every rotation pays for itself" (
     }
   }
 
-  model = train(Sensor(4, 0, 1_048_575), readings)
-  expect_each_rotation_pays(model, readings)
-  expect format.decode(format.encode(model, readings)).readings == readings
+  readings
+}
+
+// In short recordings, many rotations save within a byte or two of their cost.
+test "every rotation pays for itself, with or without gaps" (
+  frames: Frames,
+  shared_bits: Bits,
+  own_bits: Bits,
+  seed: u32,
+) {
+  var rng = random.new(seed)
+  whole = four_joints(frames, shared_bits, own_bits, edit rng)
+
+  // This one has the strongest motion, so that it's still found among the gaps.
+  (gap_mark, chance) = (i32.min_value(), rng.float().powi(3))
+  strong = four_joints(frames, 19, own_bits, edit rng)
+  gappy = strong.map(reading => if rng.chance(chance) { gap_mark } else { reading })
+
+  cases: List<(i32?, List<i32>)> = [(none, whole), (gap_mark, gappy)]
+  for (mark, readings) in cases {
+    model = train(Sensor(4, 0, 1_048_575, mark), readings)
+    expect_each_rotation_pays(model, readings)
+    expect format.decode(format.encode(model, readings)).readings == readings
+  }
 }
 
 test "a rotation that only breaks even is dropped, and one that gains a byte is kept" {
@@ -129,19 +145,4 @@ test "a sweep stops when there's no room for more rotations" {
 test "training refuses what encoding does" {
   expect train(Sensor(2, 0, 9), [1, 10]) fails :out_of_range(0, 1)
   expect train(Sensor(2, 0, 9), [1]) fails :incomplete_frame
-}
-
-test "every rotation pays for itself, gaps and all" (frames: Frames, own_bits: Bits, seed: u32) {
-  var rng = random.new(seed), readings = List<i32>()
-  (mark, chance) = (i32.min_value(), rng.float().powi(3))
-  for _ in 0..frames {
-    motion = rng.below(1 << 19)
-    for joint in 1..=4 {
-      readings.push(
-        if rng.chance(chance) { mark } else { i32(motion / joint + rng.below(1 << own_bits)) }
-      )
-    }
-  }
-
-  expect_each_rotation_pays(train(Sensor(4, 0, 1_048_575, mark), readings), readings)
 }
