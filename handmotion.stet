@@ -15,7 +15,7 @@ import ./codec/exact/sources { source_of }
 import ./codec/format
 import ./codec/lifting
 import ./codec/model as models
-import ./codec/moving { all_fit, is_first_misfit, with_new_marks }
+import ./codec/moving { first_misfit, with_new_marks }
 import ./codec/narrow/decoder as narrow_decoder
 import ./codec/sensor as sensors
 import ./codec/training
@@ -144,24 +144,18 @@ pub fn move(encoded: [u8], model: Model, limit: Limit = usual_limit) -> List<u8>
     (origin, target) = (saved.model.sensor, model.sensor)
     if origin.channels != target.channels {
       fails DifferentChannels { recording: origin.channels, model: target.channels }
-    } else if all_fit(origin, target, saved.readings) {
-      succeeds and result == encode(model, with_new_marks(origin, target, saved.readings))
-    } else if fails MissingReading { frame, channel } {
-      is_first_misfit(origin, target, saved.readings, frame, channel)
+    } else if first_misfit(origin, target, saved.readings) is some(misfit) {
+      // It names the first reading that doesn't fit, with a reason that's true of that reading.
+      if misfit.reading == origin.mark {
+        fails MissingReading { frame: misfit.frame, channel: misfit.channel }
+          and target.mark is none
+      } else {
+        fails :out_of_range(frame, channel)
+          and (frame, channel) == (misfit.frame, misfit.channel)
+          and not (target.low <= misfit.reading <= target.high)
+      }
     } else {
-      fails :out_of_range(frame, channel)
-        and is_first_misfit(origin, target, saved.readings, frame, channel)
-    }
-  }
-
-  // A refusal's reason is true of the reading that it names.
-  claim if decode(encoded, limit) returns saved {
-    (origin, target) = (saved.model.sensor, model.sensor)
-    if fails MissingReading { frame, channel } {
-      saved.readings[frame * origin.channels + channel] == origin.mark and target.mark is none
-    } else if fails :out_of_range(frame, channel) {
-      reading = saved.readings[frame * origin.channels + channel]
-      reading != origin.mark and not (target.low <= reading <= target.high)
+      succeeds and result == encode(model, with_new_marks(origin, target, saved.readings))
     }
   }
 

@@ -28,15 +28,14 @@ pub fn carry_over(origin: Sensor, target: Sensor, edit readings: [i32])
     fails DifferentChannels | MissingReading | InvalidReadings {
   claim if origin.channels != target.channels {
     fails DifferentChannels { recording: origin.channels, model: target.channels }
-  } else if all_fit(origin, target, old readings) {
-    succeeds and readings == with_new_marks(origin, target, old readings)
-  } else if fails MissingReading { frame, channel } {
-    is_first_misfit(origin, target, old readings, frame, channel)
-      and (old readings)[frame * origin.channels + channel] == origin.mark
+  } else if first_misfit(origin, target, old readings) is some(misfit) {
+    if misfit.reading == origin.mark {
+      fails MissingReading { frame: misfit.frame, channel: misfit.channel }
+    } else {
+      fails :out_of_range(frame, channel) and (frame, channel) == (misfit.frame, misfit.channel)
+    }
   } else {
-    fails :out_of_range(frame, channel)
-      and is_first_misfit(origin, target, old readings, frame, channel)
-      and (old readings)[frame * origin.channels + channel] != origin.mark
+    succeeds and readings == with_new_marks(origin, target, old readings)
   }
 
   claim never panics
@@ -56,29 +55,21 @@ pub fn carry_over(origin: Sensor, target: Sensor, edit readings: [i32])
   }
 }
 
-// A missing reading needs a mark, and any other has to be in range.
-pub spec fn all_fit(origin: Sensor, target: Sensor, readings: [i32]) -> Bool {
-  every reading in readings {
-    if reading == origin.mark {
-      target.mark is not none
-    } else {
-      target.low <= reading <= target.high
-    }
-  }
+// A reading that can't be moved, and where it is.
+pub spec data Misfit { reading: i32, frame: Int, channel: Int }
+
+pub spec fn first_misfit(origin: Sensor, target: Sensor, readings: [i32]) -> Misfit? {
+  at = try readings.find_where(reading => not fits(origin, target, reading))
+  Misfit { reading: readings[at], frame: at / origin.channels, channel: at % origin.channels }
 }
 
-pub spec fn is_first_misfit(
-  origin: Sensor,
-  target: Sensor,
-  readings: [i32],
-  frame: Int,
-  channel: Int,
-) -> Bool {
-  at = frame * target.channels + channel
-  0 <= channel < target.channels
-    and 0 <= at < readings.size
-    and all_fit(origin, target, readings[..at])
-    and not all_fit(origin, target, readings[..at + 1])
+// A missing reading needs a mark, and any other has to be in range.
+spec fn fits(origin: Sensor, target: Sensor, reading: i32) -> Bool {
+  if reading == origin.mark {
+    target.mark is not none
+  } else {
+    target.low <= reading <= target.high
+  }
 }
 
 pub spec fn with_new_marks(origin: Sensor, target: Sensor, readings: [i32]) -> [i32] {
