@@ -37,14 +37,25 @@ pub type Recording = format.Recording
 pub type InvalidSensor = sensors.InvalidSensor
 pub type InvalidReadings = sensors.InvalidReadings
 pub type Damaged = damages.Damaged
-pub type TooLarge = format.TooLarge
 pub type DifferentChannels = moving.DifferentChannels
 pub type MissingReading = moving.MissingReading
 
 // The most readings that `decode` may return, counted as frames times channels. Each takes 4 bytes,
 // even if it's missing.
-pub type Limit = format.Limit
-pub const usual_limit = format.usual_limit
+pub type Limit = Int where it >= 0
+
+// These readings take 1 GiB, and are 31 hours of 24 joints at 100 frames a second.
+pub const usual_limit = 268_435_456
+
+// A recording says that it has more readings than the limit. It may well be sound, but its first
+// values, blocks and gaps haven't been read.
+pub data TooLarge { readings: Int, limit: Limit }
+
+TooLarge is Shown {
+  fn text(self) -> Text {
+    "the recording is too large: its count of readings is {@readings}, and the limit is {@limit}"
+  }
+}
 
 // Learns rotations from a recording. Each one saves more bytes there than it takes to describe.
 pub fn train(sensor: Sensor, readings: [i32]) -> Model fails InvalidReadings {
@@ -127,7 +138,9 @@ pub fn decode(encoded: [u8], limit: Limit = usual_limit) -> Recording fails Dama
   claim never panics
   claim terminates
 
-  format.decode(encoded, limit)
+  outline = format.read_outline(encoded)
+  if outline.size() > limit { fail TooLarge { readings: outline.size(), limit } }
+  format.read_recording(outline)
 }
 
 // Encodes a recording again, with another model. Each missing reading gets the new sensor's mark.

@@ -25,7 +25,7 @@ import cursor { Cursor }
 import leb128
 
 import ./damage { Damaged, checksum_size, has_right_checksum }
-import ./exact/blocks as written { first_values_are_a_prefix, first_values_bytes }
+import ./exact/blocks as written { first_values_are_a_prefix, first_values_bytes, frames_bytes }
 import ./exact/codes { code_of }
 import ./exact/gaps as exact_gaps { Marked, stand_ins_are_in_range }
 import ./exact/recordings {
@@ -33,7 +33,7 @@ import ./exact/recordings {
   rotations_bytes, sensor_bytes,
 }
 import ./exact/round_trip { blocks_of, blocks_read_back, first_values_of, readings_are_unique }
-import ./exact/sources { Source, source_of }
+import ./exact/sources { Source, blocks_for, source_of }
 import ./gaps
 import ./headroom { rotations_are_few }
 import ./lifting { Angle }
@@ -55,21 +55,6 @@ const magic_size = 4
 pub const rotation_size = 3
 
 pub data Recording { model: Model, readings: List<i32> }
-
-pub type Limit = Int where it >= 0
-
-// These readings take 1 GiB, and are 31 hours of 24 joints at 100 frames a second.
-pub const usual_limit = 268_435_456
-
-// A recording says that it has more readings than the limit. It may well be sound, but its first
-// values, blocks and gaps haven't been read.
-pub data TooLarge { readings: Int, limit: Limit }
-
-TooLarge is Shown {
-  fn text(self) -> Text {
-    "the recording is too large: its count of readings is {@readings}, and the limit is {@limit}"
-  }
-}
 
 pub fn encode(model: Model, readings: [i32]) -> List<u8> fails InvalidReadings {
   claim succeeds == are_valid_or_missing(model.sensor, readings)
@@ -111,27 +96,32 @@ fn write_frames(model: Model, readings: [i32], edit output: List<u8>) {
   }
 }
 
-pub fn decode(input: [u8], limit: Limit = usual_limit) -> Recording fails Damaged | TooLarge {
+// A recording that has been read as far as its number of frames. That tells its size, before any
+// memory is set aside for its readings.
+pub type Outline { model: Model, listed_gaps: [u8], frames: Size, rest: [u8] }
+  claim @frames * @model.sensor.channels <= block_frames * @rest.size
+
+// How many readings it says that it has.
+pub fn Outline.size(self) -> Int { @frames * @model.sensor.channels }
+
+pub spec fn Outline.is_of(self, saved: Recording) -> Bool {
+  source = source_of(saved.model, saved.readings)
+  @model == saved.model
+    and @listed_gaps == source.marked().gaps_bytes(0)
+    and are_frames_of(@rest, @frames, source.filled())
+}
+
+pub fn read_outline(input: [u8]) -> Outline fails Damaged {
   claim every saved: Recording {
     if is_encoding_of(input, saved) {
-      if saved.readings.size <= limit {
-        succeeds and result == saved
-      } else {
-        fails TooLarge(refusal) and refusal.readings == saved.readings.size
-      }
+      succeeds and result.is_of(saved) and result.size() == saved.readings.size
     }
   }
 
-  claim if succeeds { result.readings.size <= limit }
-  claim if fails TooLarge(refusal) {
-    refusal.limit == limit and refusal.readings > limit and has_right_checksum(input)
-  }
-
   claim if succeeds {
-    has_right_checksum(input) and are_valid_or_missing(result.model.sensor, result.readings)
+    has_right_checksum(input) and result.size() <= block_frames * input.size
   }
 
-  claim if succeeds { result.readings.size <= block_frames * input.size }
   claim never panics
   claim terminates
 
@@ -140,7 +130,31 @@ pub fn decode(input: [u8], limit: Limit = usual_limit) -> Recording fails Damage
   end = input.size - checksum_size
   if end < magic_size or input.load_le32(end) != crc.crc32(0, input[..end]) { fail :wrong_checksum }
 
-  read_recording(input[magic_size..end], has_mark, limit) catch cursor.Error(_) { fail :malformed }
+  outline_of(input[magic_size..end], has_mark) catch cursor.Error(_) { fail :malformed }
+}
+
+// Decodes the rest, however many readings there are.
+pub fn read_recording(take outline: Outline) -> Recording fails Damaged {
+  claim every saved: Recording {
+    if (old outline).is_of(saved) { succeeds and result == saved }
+  }
+
+  claim if succeeds {
+    result.readings.size == (old outline).size()
+      and are_valid_or_missing(result.model.sensor, result.readings)
+  }
+
+  claim never panics
+  claim terminates
+
+  Outline { model, listed_gaps, frames, rest } = take outline
+  {
+    var readings = read_frames(rest, model, frames)
+    gaps.restore(model.sensor, listed_gaps, edit readings)
+    Recording { model, readings }
+  } catch cursor.Error(_) {
+    fail :malformed
+  }
 }
 
 pub spec fn is_encoding_of(input: [u8], saved: Recording) -> Bool {
@@ -148,23 +162,16 @@ pub spec fn is_encoding_of(input: [u8], saved: Recording) -> Bool {
     and input == recording_bytes(source_of(saved.model, saved.readings))
 }
 
-fn read_recording(contents: [u8], has_mark: Bool, limit: Limit) -> Recording {
+fn outline_of(contents: [u8], has_mark: Bool) -> Outline {
   claim every saved: Recording {
     if are_valid_or_missing(saved.model.sensor, saved.readings)
         and has_mark == (saved.model.sensor.mark is not none)
         and contents == contents_bytes(source_of(saved.model, saved.readings)) {
-      if saved.readings.size <= limit {
-        succeeds and result == saved
-      } else {
-        fails TooLarge(refusal) and refusal.readings == saved.readings.size
-      }
+      succeeds and result.is_of(saved) and result.size() == saved.readings.size
     }
   }
 
-  claim if succeeds { result.readings.size <= limit }
-  claim if fails TooLarge(refusal) { refusal.limit == limit and refusal.readings > limit }
-  claim if succeeds { are_valid_or_missing(result.model.sensor, result.readings) }
-  claim if succeeds { result.readings.size <= block_frames * contents.size }
+  claim if succeeds { result.size() <= block_frames * contents.size }
 
   prove every saved: Recording {
     source = source_of(saved.model, saved.readings)
@@ -178,10 +185,9 @@ fn read_recording(contents: [u8], has_mark: Bool, limit: Limit) -> Recording {
 
   var input = cursor.new(contents)
   model = read_model(edit input, has_mark)
-  listed = input.bytes(if has_mark { input.varint_size() } else { 0 })
-  var readings = read_frames(input.rest, model, limit)
-  gaps.restore(model.sensor, listed, edit readings)
-  Recording { model, readings }
+  listed_gaps = input.bytes(if has_mark { input.varint_size() } else { 0 })
+  frames = read_frame_count(edit input, model.sensor)
+  Outline { model, listed_gaps, frames, rest: input.rest }
 }
 
 fn write_model(model: Model, edit output: List<u8>) {
@@ -275,66 +281,68 @@ inline fn read_rotation(edit input: Cursor) -> Rotation {
   Rotation { first, second, angle }
 }
 
-fn read_frames(bytes: [u8], model: Model, limit: Limit) -> List<i32> {
-  claim every saved: List<i32> {
-    if are_frames_of(bytes, source_of(model, saved)) {
-      if saved.size <= limit {
-        succeeds and result == saved
-      } else {
-        fails TooLarge(refusal) and refusal.readings == saved.size
-      }
+fn read_frame_count(edit input: Cursor, sensor: Sensor) -> Size {
+  claim every source: Source {
+    if source.sensor == sensor and are_counted_frames_of(old input.rest, source) {
+      succeeds
+        and are_frames_of(input.rest, result, source)
+        and result * sensor.channels == source.readings.size
     }
   }
 
-  claim if succeeds { result.size <= limit }
-  claim if fails TooLarge(refusal) { refusal.limit == limit and refusal.readings > limit }
+  claim if succeeds { result * sensor.channels <= block_frames * input.rest.size }
+
+  prove every source: Source {
+    if are_counted_frames_of(input.rest, source) and source.frames() > 0 {
+      blocks_for(source.frames()) * source.sensor.channels <= frames_bytes(source).size
+    }
+  } by {
+    blocks_read_back(source)
+  }
+
+  frames = input.varint_size()
+
+  // Every row takes a byte. A count that the bytes can't hold is damage, under any limit.
+  if frames.ceil_div(block_frames) * sensor.channels > input.remaining() { fail Damaged.malformed }
+
+  frames
+}
+
+fn read_frames(bytes: [u8], model: Model, frames: Size) -> List<i32> {
+  proved require frames <= 1 << 55
+
+  claim every saved: List<i32> {
+    if are_frames_of(bytes, frames, source_of(model, saved)) { succeeds and result == saved }
+  }
+
   claim if succeeds {
-    are_valid(model.sensor, result) and result.size <= block_frames * bytes.size
+    are_valid(model.sensor, result) and result.size == frames * model.sensor.channels
   }
 
   claim never panics
   claim terminates
 
+  if frames == 0 {
+    return if bytes.is_empty() { [] } else { fail Damaged.malformed }
+  }
+
   prove every saved: List<i32> {
     source = source_of(model, saved)
-    if are_frames_of(bytes, source) and source.frames() > 0 {
+    if are_frames_of(bytes, frames, source) {
       blocks_of(source).stand_for(source)
-        and bytes
-          == leb128.encoding(source.frames())
-            + first_values_bytes(source, model.sensor.channels)
-            + blocks_of(source).input
+        and bytes == first_values_bytes(source, model.sensor.channels) + blocks_of(source).input
     }
   } by {
     blocks_read_back(source_of(model, saved))
   }
 
   var input = cursor.new(bytes)
-  frames = input.varint_size()
-  prove every saved: List<i32> {
-    source = source_of(model, saved)
-    if are_frames_of(bytes, source) {
-      frames == source.frames() and input.rest == written.frames_bytes(source)
-    }
-  }
-
-  if frames == 0 {
-    return if input.is_at_end() { [] } else { fail Damaged.malformed }
-  }
-
-  // Every row takes a byte. A count that the bytes can't hold is damage, under any limit.
-  if frames.ceil_div(block_frames) * model.sensor.channels > input.remaining() {
-    fail Damaged.malformed
-  }
-
-  size = frames * model.sensor.channels
-  if size > limit { fail TooLarge { readings: size, limit } }
-
   first_values = read_first_values(edit input, model)
   readings = narrow_decoder.decode(input.rest, model, first_values, frames)
     else return wide_decoder.decode(input.rest, model, first_values, frames)
 
   prove every saved: List<i32> {
-    if are_frames_of(bytes, source_of(model, saved)) { readings == saved }
+    if are_frames_of(bytes, frames, source_of(model, saved)) { readings == saved }
   } by {
     readings_are_unique(
       blocks_of(source_of(model, saved)),
@@ -355,9 +363,14 @@ pub proof fn decoders_agree(input: [u8], model: Model, first_values: [i32], fram
   }
 }
 
-spec fn are_frames_of(bytes: [u8], source: Source) -> Bool {
+spec fn are_counted_frames_of(bytes: [u8], source: Source) -> Bool {
   opaque
   source.is_valid() and bytes == counted_frames_bytes(source)
+}
+
+spec fn are_frames_of(bytes: [u8], frames: Int, source: Source) -> Bool {
+  opaque
+  source.is_valid() and frames == source.frames() and bytes == frames_bytes(source)
 }
 
 fn read_first_values(edit input: Cursor, model: Model) -> List<i32> {

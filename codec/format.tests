@@ -1,3 +1,4 @@
+import handmotion { Limit, TooLarge, decode }
 import random { Rng }
 
 import ../tests/helpers/still { sealed }

@@ -1,13 +1,13 @@
+import handmotion { decode, encode }
 import random { Rng }
 
 import ../demo/glove { Hand }
 import ../tests/helpers/plain_training
 import ../tests/helpers/recordings { Session }
-import ./format
 
 fn encoded_size(sensor: Sensor, rotations: [Rotation], readings: [i32]) -> Size {
   model = Model.from_rotations(sensor, rotations) else panic("part of a model is a model")
-  format.encode(model, readings).size
+  encode(model, readings).size
 }
 
 // An encoded recording includes its rotations, so it only shrinks if one saves more than it costs.
@@ -54,7 +54,7 @@ test "every rotation pays for itself, with or without gaps" (
   for (mark, readings) in cases {
     model = train(Sensor(4, 0, 1_048_575, mark), readings)
     expect_each_rotation_pays(model, readings)
-    expect format.decode(format.encode(model, readings)).readings == readings
+    expect decode(encode(model, readings)).readings == readings
   }
 }
 
