@@ -1,7 +1,7 @@
 // The byte that starts a row has two fields. Its top three bits are the predictor's position in
 // their table. The other five are how many low bits the codes have, or 31 if they're all zero.
 
-import ./prediction { Predictor }
+import ./prediction { Predictor, predictor_count }
 import ./rice { Coding }
 
 const coding_field_values = 32
@@ -28,6 +28,8 @@ pub fn parse_row_header(header: u8) -> (Predictor, Coding) {
 
 // The 16-bit code keeps the fields as numbers, one in each lane.
 pub inline fn header_of_fields(predictor: Int, coding: Int) -> u8 {
+  proved require 0 <= predictor < predictor_count and 0 <= coding < coding_field_values
+
   u8(predictor * coding_field_values + coding)
 }
 
