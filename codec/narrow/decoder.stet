@@ -68,6 +68,9 @@ pub fn decode(input: [u8], model: Model, first_values: [i32], frames: Size) -> L
 // Decodes some frames in up to `parts` parts, and returns where the last one ends. Each part starts
 // the ones after it. They nest by their types and not by recursion, so the stack has a fixed size.
 trait InParts {
+  // How many parts can start another.
+  spec depth() -> Int
+
   decode(
     input: [u8],
     model: Model,
@@ -87,7 +90,12 @@ type OnePartAnd<Later: InParts> {}
 type FourPartsAnd<Later: InParts> = OnePartAnd<OnePartAnd<OnePartAnd<OnePartAnd<Later>>>>
 type Parts = FourPartsAnd<FourPartsAnd<FourPartsAnd<FourPartsAnd<LastPart>>>>
 
+// With less depth, the last part would silently take the work of several.
+claim Parts.depth() == max_parts
+
 LastPart is InParts {
+  spec fn depth() -> Int { 0 }
+
   fn decode(
     input: [u8],
     model: Model,
@@ -101,6 +109,8 @@ LastPart is InParts {
 }
 
 OnePartAnd<Later: InParts> is InParts {
+  spec fn depth() -> Int { 1 + Later.depth() }
+
   // Leaves the first part to another core, and skims it to find the state that the next one starts
   // in. Handing over the values themselves was slower than restoring them twice.
   fn decode(
