@@ -1,7 +1,4 @@
-// The modules in this folder define the format with unlimited integers, and prove that it reads
-// back. None of them runs. The real code, in both widths, claims to give their answers.
-//
-// This one defines prediction.
+// Defines prediction.
 
 import ../prediction { Predictor, predictor_count }
 import ../rows { block_frames, history }

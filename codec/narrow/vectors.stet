@@ -1,6 +1,4 @@
-// The modules in this folder do the codec's work in 16 bits, which is enough for most sensors, and
-// lets one instruction handle 32 values. They give the same answers as the 32-bit code above them,
-// and leave to it whatever doesn't fit.
+// Vectors of 32 values of 16 bits, and the ways in which tiles of them are rearranged.
 
 pub const lanes = 32
 
