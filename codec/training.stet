@@ -253,10 +253,6 @@ proof fn one_more_pays(source: Source, rotation: Rotation) {
   require frames_cost(source.then(rotation)) + rotation_size < frames_cost(source)
 
   claim each_rotation_pays(source.then(rotation))
-
-  prove every count in 0..source.rotations.size + 1 {
-    source.then(rotation).after(count) == source.after(count)
-  }
 }
 
 fn share_a_channel(a: Rotation, b: Rotation) -> Bool {

@@ -136,6 +136,4 @@ pub proof fn ones_are_in_order(bytes: [u8], number: Int, end: Int) {
   require 0 <= number < ones_before(bytes, end), end <= 8 * bytes.size
 
   claim place_of_one(bytes, number - 1) < place_of_one(bytes, number) < end
-
-  ones_add_up(bytes, end, 8 * bytes.size)
 }

@@ -92,7 +92,6 @@ pub proof fn trial_stays_true(
       and was.motion(tried.second, frame) == now.motion(tried.second, frame)
   } by {
     rotation_turns_its_pair(source, kept, frame)
-    rotation_turns_its_pair(source.then(kept), tried, frame)
   }
 
   alike_channels_cost_alike(was, now, tried.first)

@@ -147,6 +147,7 @@ proof fn group_is_ready(
     row_has_its_motions(place.blocks, index * run + channel, place.block)
   }
 
+  // With a narrow history, the state that `State.new` gave is the exact one at the block's start.
   start_is_ready(state, group, before, rows)
 }
 

@@ -109,6 +109,7 @@ fn encode_part(model: Model, readings: [i32], start: Size, end: Size) -> List<u8
   if start > 0 { writer.load(model, readings, start - 1, strip_frames) }
 
   for strip in start..end {
+    // The earlier strips are written, and the writer holds the last of them as this one's history.
     invariant writer.channels == channels and output == strips_bytes(source, start, strip)
     invariant strip == 0 or writer.holds(StripPlace { source, strip: strip - 1 }, 0)
 
@@ -288,7 +289,6 @@ inline fn plan_group(
     }
   } by {
     spec lane = block * run + channel
-    prove counts[lane] > 0
     prove lane_of(group.window, lane, counts[lane]) == place.window(index * run + channel, block)
     unfold is_planned(
       group,
@@ -477,8 +477,6 @@ simd fn fill_window(strips: [Strip], edit window: [Vector; window_size]) {
   for frame in 0..history { window[frame] = window[block_frames + frame] }
   spec start = window
   for half in 0..2 {
-    invariant window[..history] == start[..history] and is_filled(window, strips, half * lanes)
-
     var tiles = [[zeros; run]; 4]
     for channel in 0..run {
       invariant every done in 0..channel {

@@ -201,8 +201,6 @@ pub simd fn append(joints: [i16], center: i32, edit readings: List<i32>) {
   claim terminates
 
   for index in 0..joints.size / lanes {
-    invariant readings == old readings + all[..index * lanes]
-
     readings.extend(widened(joints.chunk(index, lanes), center))
   }
 

@@ -470,7 +470,6 @@ inline fn try_the_rest(
 
   for index in 0..predictor_count {
     invariant step.has_trials(index, sums, errors)
-    invariant sums[level_16] == old sums[level_16] and errors[level_16] == old errors[level_16]
 
     if index == level_1 or index == level_16 { continue }
     predictor = Predictor.all[index]

@@ -514,6 +514,4 @@ proof fn coding_is_exact(row: Window, codes: Codes, lane: Int, fewest: i16) {
   } by {
     unfold best_low_bits(residuals, fewest) 3
   }
-
-  unfold row_cost(row)
 }

@@ -311,7 +311,7 @@ proof fn value_is_restored(own: Run, i: Int, offset: i16, base: i16) {
 
   // So a value is within three times `narrow_limit`. To wrap around into range, it would need
   // more.
-  prove (row.value(frame) - own.base(i)).abs() <= 2 * narrow_limit by { cases row.predictor }
+  prove (row.value(frame) - own.base(i)).abs() <= 2 * narrow_limit
 }
 
 proof fn run_ends(own: Run, sum: i16, base: i16, travel: i16) {

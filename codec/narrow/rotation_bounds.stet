@@ -343,7 +343,6 @@ proof fn pair_gains_little(rotations: [Rotation], joints: [Int], depth: Int) {
     129 * (square(a) + square(b)) + 128 * 4095,
     weight(depth, layer),
   )
-  scaling_keeps_order(129 * weight(depth, layer), 128 * second_weight, square(b))
   prove gain(rotations, joints, depth, last.first)
     == square(pair.0) * weight(depth, layer) - square(a) * first_weight
   prove gain(rotations, joints, depth, last.second)

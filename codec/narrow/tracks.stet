@@ -95,8 +95,6 @@ fn load_tracks(
 
   (frames, center) = (readings.size / sensor.channels, sensor.center())
   for at in 0..history + blocks * block_frames {
-    invariant are_loaded(tracks, source, first, blocks, at, 0)
-
     for lane in 0..lanes {
       invariant are_loaded(tracks, source, first, blocks, at, lane)
 
@@ -138,7 +136,6 @@ simd fn Tracks.size_of(self, channel: Size) -> Size {
   spec track = Track { source: @source, channel, blocks: @counts.size }
   vectors = @channels[channel]
   var size = first_value_size(vectors[history][0]), codes: Codes = [[0; lanes]; block_frames]
-  proof measuring_starts(track, vectors[history], size)
   for block, count in @counts {
     // Each pass adds one block of every stretch.
     invariant is_measured(track, block, size)
